@@ -1,0 +1,34 @@
+// The stored data, and the rules that every change to it has to pass. There's one workshop, and
+// everyone who is signed in may see all of it.
+import server/saved_state { Tx }
+import server/store
+
+// The head mechanic's role. Volunteers have role 0.
+pub const mechanic_role = 1
+
+pub type Description = Text where it.char_count() <= 200
+
+pub data Shipment { description: Description, opened: Moment }
+
+pub type State {
+  pub shipments: store.Table<Text, Shipment> = store.Table(),  // by code
+}
+
+pub State is store.Tables
+
+pub const database = saved_state.Database<State>.new()
+
+pub State is saved_state.Stored {
+  keeps_members = true
+
+  fn rules(before: State, after: State, edit tx: Tx) {
+    // A new table won't compile until it's listed here.
+    State { shipments } = after
+
+    tx.guard_rule(
+      "there are at most 1,000 shipments",
+      shipments.size() <= 1_000,
+      message: "There are too many shipments.",
+    )
+  }
+}
