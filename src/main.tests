@@ -26,3 +26,35 @@ test "a shipment's code is used once, whatever its case, and survives a crash" w
     expect huda.post("/shipments", `{"code":"Jan"}`).status() == 409
   })
 }
+
+// Has the head mechanic add a volunteer, and logs them in.
+fn volunteer(name: Str) -> TestClient {
+  expect log_in("huda").post("/members", login(name)).status() == 201
+  log_in(name)
+}
+
+test "only the head mechanic adds and removes volunteers" with scenarios {
+  with_server(() => {
+    (huda, sami) = (log_in("huda"), volunteer("sami"))
+    id = anonymous().post("/login", login("sami")).text_at("id")
+    expect anonymous().post("/members", login("omar")).status() == 401
+    expect sami.post("/members", login("omar")).status() == 403
+    expect sami.delete("/members/{id}").status() == 403
+    expect huda.get("/members").int_at("members.size") == 2
+    expect sami.post("/shipments", `{"code":"jan"}`).status() == 201
+
+    expect huda.delete("/members/{id}").status() == 204
+    expect sami.post("/shipments", `{"code":"feb"}`).status() == 401
+  })
+}
+
+test "a volunteer can change their password" with scenarios {
+  with_server(() => {
+    sami = volunteer("sami")
+    change = `{"password":"sami's password","new_password":"only sami knows"}`
+    expect sami.post("/password", change).status() == 200
+    expect anonymous().post("/login", login("sami")).status() == 401
+    expect anonymous().post("/login", `{"name":"sami","password":"only sami knows"}`).status()
+      == 200
+  })
+}
