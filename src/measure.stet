@@ -1,0 +1,116 @@
+// Turns measurements as volunteers write them into millimeters that can be compared exactly.
+import unicode
+
+pub type Millimeters = Int where 1 <= it <= 2_000
+
+// The sizes that are believable for one kind of thing. They catch a wrong unit, and supply a
+// missing one.
+pub data Range { low: Millimeters, high: Millimeters }
+
+pub type MeasureError = unreadable | needs_unit | out_of_range
+
+type Amount = Decimal(4)
+
+// A size in tenths of a millimeter is a whole number for each of these.
+table Unit   | tenths: Int {
+  millimeter | 10
+  centimeter | 100
+  inch       | 254
+}
+
+table unit_named(name: Str) -> Unit? {
+  "mm" or "مم" or "ملم"    => :millimeter
+  "cm" or "سم"             => :centimeter
+  "in" or "inch" or "inches" or "\"" or "''" or "\u{2033}" or "”" => :inch
+  "انش" or "إنش" or "بوصة" => :inch
+  else                     => none
+}
+
+// Reads a measurement such as `45 cm`, `17 1/2"` or `٤٥ سم`. The unit may be left out if only one
+// would put the size in the range.
+pub fn read(typed: Str, range: Range) -> Millimeters {
+  claim if succeeds { range.low <= result <= range.high }
+
+  text = plain(typed)
+  number_end = text.bytes.find_where(byte => not is_in_number(byte)) else text.size
+  amount = read_amount(text[..number_end].trim()) else fail MeasureError.unreadable
+  unit_name = text[number_end..].trim_suffix(".")
+  if not unit_name.is_empty() {
+    unit = unit_named(unit_name) else fail MeasureError.unreadable
+    return size_in(amount, unit, range) else fail MeasureError.out_of_range
+  }
+
+  var found: Millimeters? = none
+  for unit in Unit.all {
+    invariant if found is some(size) { range.low <= size <= range.high }
+
+    size = size_in(amount, unit, range) else continue
+    if found is not none { fail MeasureError.needs_unit }
+    found = size
+  }
+
+  found else fail MeasureError.out_of_range
+}
+
+fn is_in_number(byte: u8) -> Bool { byte is '0'..='9' | '.' | ',' | '/' | ' ' }
+
+// Reads "17", "17.5", "17,5", "1/2" or "17 1/2".
+fn read_amount(text: Str) -> Amount? {
+  (before, denominator) = text.cut('/')
+  if denominator is none { return Amount.read(text.replace(",", ".")) }
+
+  (whole, numerator) = match before.cut(' ') {
+    (first, some(second)) => (first, second.trim())
+    (only, none) => ("0", only)
+  }
+
+  (top, bottom) = (try numerator.to_int(), try (try denominator).to_int())
+  if not (0 < top < bottom) { return none }
+  (try Amount.read(whole)).checked_add(try Amount.from_ratio(top, bottom, :half_up))
+}
+
+fn size_in(amount: Amount, unit: Unit, range: Range) -> Millimeters? {
+  claim if result is some(size) { range.low <= size <= range.high }
+
+  measured = try Millimeters.of((try amount.mul_div(unit.tenths, 10, :down)).to_int(:half_up))
+  size = standard(measured)
+  if range.low <= size <= range.high { size } else { none }
+}
+
+// Chairs are made in whole inches, and sold in metric countries at 25 mm to the inch, so a 600 mm
+// wheel is a 24 inch one. A size that's within that 1.6% of a whole number of inches becomes it.
+fn standard(measured: Millimeters) -> Int {
+  // A size never moves by more than 1.7%, and the rounding to a millimeter.
+  claim (result - measured).abs() * 1_000 <= measured * 17 + 500
+
+  tenths = nearest_inch(measured) * 254
+  if (measured * 10 - tenths).abs() * 1_000 <= tenths * 16 { (tenths + 5) / 10 } else { measured }
+}
+
+fn nearest_inch(size: Millimeters) -> Int { (size * 10 + 127) / 254 }
+
+// Writes a size for people, as in "457 mm (18 in)".
+pub fn describe(size: Millimeters) -> Text {
+  inches = nearest_inch(size)
+  if (inches * 254 + 5) / 10 == size { "{size} mm ({inches} in)" } else { "{size} mm" }
+}
+
+// Returns the text trimmed and in lower case, with ASCII digits, fractions and spaces, and without
+// the invisible direction marks that come with Arabic text.
+pub fn plain(typed: Str) -> Text {
+  var text = ""
+  for char in unicode.name_key(typed).chars {
+    match char {
+      '٠'..='٩' => text.add_int(Int(char) - 0x660)
+      '۰'..='۹' => text.add_int(Int(char) - 0x6f0)
+      '٫' => text.push('.')
+      '¼' => text.add(" 1/4")
+      '½' => text.add(" 1/2")
+      '¾' => text.add(" 3/4")
+      '\u{200e}' | '\u{200f}' | '\u{61c}' => {}
+      else => if char.is_space() { text.push(' ') } else { text.push_char(char) }
+    }
+  }
+
+  text.trim()
+}
