@@ -1,0 +1,111 @@
+// Chairs, their parts, and which part fits where.
+import json { Json }
+import ./measure { Millimeters }
+
+pub type Side = left | right
+
+// What a part's size measures. A part that has none is told apart by its fitting alone.
+pub type Sizing = diameter | seat_width | unsized
+
+// A part that `is_handed` is made for one side. A wheel or a caster goes on either.
+pub table Kind | sizing: Sizing | is_handed: Bool {
+  wheel        | :diameter      | false
+  caster       | :diameter      | false
+  brake        | :unsized       | true
+  footrest     | :unsized       | true
+  armrest      | :unsized       | true
+  seat         | :seat_width    | false
+  backrest     | :seat_width    | false
+}
+
+// The places on a frame. A finished chair has a part in every one.
+pub table Slot   | kind: Kind | side: Side? {
+  left_wheel     | :wheel     | :left
+  right_wheel    | :wheel     | :right
+  left_caster    | :caster    | :left
+  right_caster   | :caster    | :right
+  left_brake     | :brake     | :left
+  right_brake    | :brake     | :right
+  left_footrest  | :footrest  | :left
+  right_footrest | :footrest  | :right
+  left_armrest   | :armrest   | :left
+  right_armrest  | :armrest   | :right
+  seat           | :seat      | none
+  backrest       | :backrest  | none
+}
+
+pub fn Kind.slots(self) -> List<Slot> { Slot.all.filter(slot => slot.kind == self) }
+
+pub type Tire = air | solid
+pub type Wear = good | worn
+
+// All that decides where a part can go. Two parts of one design can stand in for each other.
+pub data Design { kind: Kind, side: Side?, size: Millimeters?, fitting: Text, tire: Tire? }
+
+// A usable part. It keeps its label for good, and no other part has that label.
+pub data Part { label: Text, design: Design, condition: Wear }
+
+pub type Frame = safe | unsafe
+
+// What a frame takes in one slot.
+pub data Mount { slot: Slot, size: Millimeters?, fitting: Text }
+
+pub data Attached { slot: Slot, part: Part }
+
+// A chair as it was inspected. A slot has no mount if the sheet didn't say what it takes.
+pub data Chair {
+  tag: Text,
+  model: Text,
+  frame: Frame,
+  width: Millimeters,
+  mounts: List<Mount>,
+  parts: List<Attached>,
+  broken: List<Slot>,
+}
+
+pub Slot is Json
+pub Part is Json
+pub Chair is Json
+
+pub fn Chair.part_in(self, slot: Slot) -> read Part? {
+  (try @parts.first_where(attached => attached.slot == slot)).part
+}
+
+// The slots for which no part can be chosen until the chair is inspected again.
+pub fn Chair.unknown_slots(self) -> List<Slot> {
+  Slot.all.filter(slot => not @mounts.any(mount => mount.slot == slot))
+}
+
+// Returns whether a part of this design can go in this slot of the chair.
+pub fn Chair.takes(self, slot: Slot, design: Design) -> Bool {
+  has_size = match slot.kind.sizing {
+    // A chair that came with odd wheels takes a pair in either size.
+    :diameter => design.size is not none
+      and @mounts.any(mount => mount.slot.kind == slot.kind and mount.size == design.size)
+    :seat_width => design.size == some(@width)
+    :unsized => true
+  }
+
+  design.kind == slot.kind
+    and (design.side == slot.side or not slot.kind.is_handed)
+    and @mounts.any(mount => mount.slot == slot and mount.fitting == design.fitting)
+    and has_size
+}
+
+// Returns whether two wheels, or two casters, may go on opposite sides of a chair.
+pub fn Design.matches(self, other: Design) -> Bool { @size == other.size and @tire == other.tire }
+
+// Reads a shipment's code, a chair's tag or a spare's label. It has no dots, so `label_of` can't
+// give two parts the same label, or give one a spare's.
+pub fn read_code(typed: Str) -> Text? {
+  code = measure.plain(typed).upper_ascii()
+  is_plain = code.bytes.all(byte => byte is 'A'..='Z' | '0'..='9' | '-')
+  if is_plain and 1 <= code.size <= 24 { code } else { none }
+}
+
+pub const code_rule: Literal = "must be 1 to 24 Latin letters, digits or hyphens"
+
+// The label of a part that arrived on a chair, as in JAN.A12.LEFT_WHEEL.
+pub fn label_of(shipment: Str, tag: Str, slot: Slot) -> Text {
+  "{shipment}.{tag}.{slot.name.upper_ascii()}"
+}
