@@ -1,0 +1,73 @@
+const header = "part,side,condition,size,fitting,tire\n"
+
+fn entries(sheet: Str) -> List<Entry> {
+  var found = List<Entry>()
+  for_each_row(sheet, ["part", "condition"], row => found.push(row.entry()))
+  found
+}
+
+// The row and column of each problem.
+fn places(sheet: [u8]) -> List<Text> {
+  for_each_row(sheet, ["part", "condition"], row => { _ = row.entry() }) catch e {
+    return e.problems.map(problem => "{problem.row else 0} {problem.column else "-"}")
+  }
+
+  []
+}
+
+test "a row is read however the spreadsheet saved it" {
+  sheet = each(
+    header + `wheel,both,worn,24",Quick-Release 12 mm,air`,
+    "\u{feff} Part ;SIDE;Condition;Size;Fitting;Tire;Notes\r\n;;;;;;\r\n"
+      + "Wheel;Both;Worn;60,5 cm;quick  release ١٢MM;Air;a bit rusty\r\n",
+  )
+
+  wheels = Entry {
+    kind: :wheel,
+    sides: [:left, :right],
+    condition: :worn,
+    size: 610,
+    fitting: "quick release 12mm",
+    tire: :air,
+  }
+
+  expect entries(sheet) == [wheels]
+}
+
+test "a bad cell is reported by its row and column" {
+  (row, column) = each(
+    ("bell,,good,,clip,", "part"),
+    ("brake,top,good,,push,", "side"),
+    ("brake,left,,,push,", "condition"),
+    ("brake,left,good,3 in,push,", "size"),
+    ("brake,left,good,,push,air", "tire"),
+    ("brake,left,good,,,", "fitting"),
+    ("brake,left,good,,?,", "fitting"),
+    ("brake,left,good,,{"x".repeat(61)},", "fitting"),
+    ("wheel,left,good,,bolt,air", "size"),
+    ("wheel,left,good,24 cm,bolt,air", "size"),
+    ("wheel,left,good,24 in,bolt,", "tire"),
+    ("caster,left,good,8,stem,solid", "size"),
+    ("seat,,good,45,5,sling,", "-"),
+  )
+
+  expect places(header + "wheel,left,missing,,,\n" + row) == ["3 {column}"]
+}
+
+test "every bad row is reported, up to a hundred" {
+  expect places(header + "a,,,,,\n\nb,,,,,\n") == ["2 part", "4 part"]
+  expect places(header + "a,,,,,\n".repeat(500)).size == 100
+}
+
+test "a file that isn't a sheet is refused" {
+  expect places("part,side\nwheel,left\n") == ["1 condition"]
+  expect places("") == ["1 part", "1 condition"]
+  expect places([0xff, 0xfe]) == ["0 -"]
+}
+
+test "no upload panics" (bytes: List<u8>, row: Text) {
+  _ = places(bytes)
+  _ = places(header + row)
+}
+
+expect fitting_key("1 1/2 in") != fitting_key("11/2 in")
