@@ -35,3 +35,23 @@ pub fn chair(tag: Str, lacks: [Slot] = [], width: Millimeters = 457) -> Chair {
     broken: [],
   }
 }
+
+pub const chairs_header = "chair,frame,width,part,side,condition,size,fitting,tire\n"
+pub const spares_header = "label,part,side,condition,size,fitting,tire\n"
+
+// The rows of an inspection sheet for a chair like `chair`'s.
+pub fn rows(tag: Str, lacks: [Slot] = [], width: Str = "18 in", frame: Str = "safe") -> Text {
+  var text = ""
+  for slot in Slot.all {
+    condition = if lacks.has(slot) { "missing" } else { "good" }
+    details = match slot.kind {
+      :wheel => "24 in,standard,solid"
+      :caster => "8 in,standard,solid"
+      else => ",standard,"
+    }
+
+    text.add("{tag},{frame},{width},{slot.kind},{slot.side?.name else ""},{condition},{details}\n")
+  }
+
+  text
+}

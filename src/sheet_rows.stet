@@ -63,6 +63,8 @@ pub fn Row.problem(self, column: Str, message: Str) -> Problem {
 // The cell in lower case, or "" if the sheet has no such column.
 pub fn Row.word(self, column: Str) -> Text { measure.plain(@reader.get(column) else "") }
 
+pub fn Row.has(self, column: Str) -> Bool { not @word(column).is_empty() }
+
 // The cell as it was typed.
 pub fn Row.name(self, column: Str) -> Text {
   name = unicode.trim(@reader.get(column) else "")
@@ -148,7 +150,7 @@ fn Row.sides(self) -> List<Side> {
 
 fn Row.part_size(self, kind: Kind) -> Millimeters? {
   if size_range(kind) is some(range) { return @size("size", range) }
-  if @word("size").is_empty() { return none }
+  if not @has("size") { return none }
   fail @problem("size", "must be blank for a {kind}, so put what matters in its fitting")
 }
 

@@ -1,0 +1,135 @@
+// Reads the sheets that volunteers upload: one kind for chairs, and one for spares.
+import ./measure { Millimeters }
+import ./parts { Attached, Chair, Frame, Mount, Part, Side, Slot }
+import ./sheet_rows { Entry, Problem, Row, bad_sheet, for_each_row, width_range }
+
+// What the rows so far say about one chair.
+type Findings {
+  first_row: Int,
+  model: Text? = none,
+  frame: Frame? = none,
+  width: Millimeters? = none,
+  entries: Map<Slot, Entry> = Map(),
+}
+
+// Each row describes one part of a chair, or a pair. Its frame, width and model can be on any of
+// its rows, or on all of them.
+pub fn read_chairs(shipment: Str, sheet: [u8]) -> List<Chair> {
+  var found = Map<Text, Findings>()
+  for_each_row(sheet, ["chair", "frame", "width", "part", "condition"], row => {
+    edit findings = found.get_or_insert(row.code("chair"), Findings { first_row: row.number() })
+    findings.add_frame(row)
+    if ["part", "side", "condition", "size", "fitting", "tire"].any(name => row.has(name)) {
+      findings.add_part(row)
+    }
+  })
+
+  var chairs = List<Chair>(), problems = List<Problem>()
+  for tag, findings in found {
+    chairs.push(findings.chair(shipment, tag)) catch problem { problems.push(problem) }
+  }
+
+  if not problems.is_empty() { fail bad_sheet(problems) }
+  chairs
+}
+
+fn Findings.add_frame(edit self, row: Row) {
+  if row.has("frame") {
+    frame =
+      Frame.from_name(row.word("frame")) else fail row.problem("frame", "must be safe or unsafe")
+    agree(edit @frame, frame, row, "frame")
+  }
+
+  if row.size("width", width_range) is some(width) { agree(edit @width, width, row, "width") }
+  if row.has("model") { agree(edit @model, row.name("model"), row, "model") }
+}
+
+fn agree<T: Equal>(edit known: T?, take value: T, row: Row, column: Str) {
+  if known is some(earlier) and earlier != value {
+    fail row.problem(column, "differs from an earlier row for this chair")
+  }
+
+  known = some(value)
+}
+
+fn Findings.add_part(edit self, row: Row) {
+  entry = row.entry()
+  slots = entry.kind.slots().filter(slot => match slot.side {
+    some(side) => entry.sides.has(side)
+    none => true
+  })
+
+  if slots.is_empty() { fail row.problem("side", "is needed for a {entry.kind}") }
+  for slot in slots {
+    if @entries.has(slot) { fail row.problem("part", "repeats this chair's {slot}") }
+    @entries[slot] = entry
+  }
+}
+
+fn Findings.chair(self, shipment: Str, tag: Str) -> Chair {
+  frame = @frame else fail @lacks("frame")
+  width = @width else fail @lacks("width")
+  var attached = List<Attached>()
+  for slot in Slot.all {
+    entry = @entries.get(slot) else continue
+    condition = entry.wear() else continue
+    var design = entry.design(slot.side)
+    if slot.kind.sizing is :seat_width and design.size is none { design.size = width }
+    part = Part { label: parts.label_of(shipment, tag, slot), design, condition }
+    attached.push(Attached { slot, part })
+  }
+
+  Chair {
+    tag,
+    model: @model else "",
+    frame,
+    width,
+    mounts: Slot.all.filter_map(slot => @mount(slot, width)),
+    parts: attached,
+    broken: Slot.all.filter(slot => @entries.get(slot)?.condition == :broken),
+  }
+}
+
+fn Findings.lacks(self, column: Str) -> Problem {
+  Problem { row: @first_row, column, message: "is needed on one of this chair's rows" }
+}
+
+// A slot takes what its own row says. Where that says nothing, it takes what the other side does.
+fn Findings.mount(self, slot: Slot, width: Millimeters) -> Mount? {
+  entries = ([slot] + slot.kind.slots()).filter_map(each => @entries.get(each))
+  fitting = try entries.filter_map(entry => entry.fitting).first()
+  size: Millimeters? = match slot.kind.sizing {
+    :diameter => try entries.filter_map(entry => entry.size).first()
+    :seat_width => width
+    :unsized => none
+  }
+
+  Mount { slot, size, fitting }
+}
+
+// Each row describes one spare.
+pub fn read_spares(sheet: [u8]) -> List<Part> {
+  var spares = List<Part>(), labels = Set<Text>()
+  for_each_row(sheet, ["label", "part", "condition", "fitting"], row => {
+    spare = read_spare(row)
+    if not labels.add(spare.label) { fail row.problem("label", "repeats an earlier row's") }
+    spares.push(spare)
+  })
+
+  spares
+}
+
+fn read_spare(row: Row) -> Part {
+  label = row.code("label")
+  entry = row.entry()
+  condition = entry.wear() else fail row.problem("condition", "must be good or worn for a spare")
+  if entry.kind.is_handed and entry.sides.size != 1 {
+    fail row.problem("side", "must be left or right for a spare {entry.kind}")
+  }
+
+  if entry.kind.sizing is :seat_width and entry.size is none {
+    fail row.problem("size", "is needed for a spare {entry.kind}")
+  }
+
+  Part { label, design: entry.design(entry.sides.first()), condition }
+}
