@@ -1,6 +1,7 @@
 // These tests run the real server on a simulated network, disk and clock.
 import json
-import server/scenarios { TestClient, anonymous, as_user, kill, start }
+import server/scenarios { Reply, TestClient, anonymous, as_user, kill, start }
+import ./samples { chairs_header, rows }
 
 const environment: List<Text> = ["MECHANIC_NAME=huda", "MECHANIC_PASSWORD=huda's password"]
 
@@ -56,5 +57,71 @@ test "a volunteer can change their password" with scenarios {
     expect anonymous().post("/login", login("sami")).status() == 401
     expect anonymous().post("/login", `{"name":"sami","password":"only sami knows"}`).status()
       == 200
+  })
+}
+
+// Logs the head mechanic in, and opens the shipment JAN.
+fn open_shipment() -> TestClient {
+  huda = log_in("huda")
+  expect huda.post("/shipments", `{"code":"jan"}`).status() == 201
+  huda
+}
+
+fn upload(client: TestClient, sheet: Str, path: Str = "/shipments/jan/chairs") -> Reply {
+  client.post(path, chairs_header + sheet, :text)
+}
+
+const replacing: Str = "/shipments/jan/chairs?replace=true"
+
+test "a volunteer's sheets are saved with their measurements normalized" with scenarios {
+  with_server(() => {
+    (huda, sami) = (open_shipment(), volunteer("sami"))
+    expect upload(sami, rows("a1", width: "45 cm")).int_at("added") == 1
+    expect upload(sami, "A2,safe,16,,,,,,\n").json_at("incomplete") == `["A2"]`
+    expect upload(sami, rows("a1"), "/shipments/feb/chairs").status() == 404
+
+    chairs = huda.get("/shipments/jan/chairs")
+    expect chairs.int_at("chairs.0.width") == 457
+    expect chairs.text_at("chairs.0.parts.0.part.label") == "JAN.A1.LEFT_WHEEL"
+    expect chairs.int_at("chairs.1.unknown_slots.size") == 12
+
+    expect sami.delete("/shipments/jan/chairs/a2").status() == 403
+    expect huda.delete("/shipments/jan/chairs/a2").status() == 204
+    expect sami.get("/shipments").int_at("shipments.0.chairs") == 1
+  })
+}
+
+test "a sheet with a bad row saves nothing" with scenarios {
+  with_server(() => {
+    huda = open_shipment()
+    reply = upload(huda, rows("A1") + "A2,safe,18 cm,,,,,,\n")
+    expect reply.status() == 422
+      and reply.json_at("problems")
+        == `[{"row":14,"column":"width","message":"must be from 200 to 770 mm"}]`
+    expect huda.get("/shipments/jan/chairs").int_at("chairs.size") == 0
+  })
+}
+
+test "a chair is only overwritten on request" with scenarios {
+  with_server(() => {
+    huda = open_shipment()
+    _ = upload(huda, rows("A1"))
+    expect upload(huda, rows("A1")).int_at("unchanged") == 1
+
+    corrected = rows("A0") + rows("A1", [:seat])
+    expect upload(huda, corrected).json_at("codes") == `["A1"]`
+    expect huda.get("/shipments/jan/chairs").int_at("chairs.size") == 1
+    expect upload(huda, corrected, replacing).int_at("replaced") == 1
+    expect huda.get("/shipments/jan/chairs").int_at("chairs.1.parts.size") == 11
+  })
+}
+
+test "nobody can clear a frame that was marked unsafe" with scenarios {
+  with_server(() => {
+    huda = open_shipment()
+    _ = upload(huda, rows("A1", frame: "unsafe"))
+    expect upload(huda, rows("A1"), replacing).text_at("error") == "unsafe_frame"
+    expect huda.delete("/shipments/jan/chairs/A1").text_at("error") == "unsafe_frame"
+    expect upload(huda, rows("A1", [:seat], frame: "unsafe"), replacing).status() == 200
   })
 }

@@ -1,21 +1,140 @@
 // The routes for shipments and the chairs in them.
 import error
+import format
 import json { Json }
-import server/http { Created, Reply, Request, Response, SignedIn }
+import server/http { Created, Reply, Request, Response, SignedIn, Staff }
 import server/verbs { Verbs }
-import ./parts
-import ./state { database, Description, Shipment }
+import ./inspection
+import ./parts { Chair, Slot }
+import ./state { database, Description, Shipment, State }
+import ./uploads
 
-pub fn add_routes(edit router: http.Router<Text>) { router.write("POST /shipments", open) }
+pub fn add_routes(edit router: http.Router<Text>) {
+  router.write("POST /shipments", open)
+  router.read("GET /shipments", list)
+  router.read("GET /shipments/:code/chairs", list_chairs)
+  router.write("DELETE /shipments/:code/chairs/:tag", remove_chair)
+  router.with(uploads.options, group => group.write("POST /shipments/:code/chairs", upload))
+}
+
+// Returns the stored form of a code from a path, or fails with 404.
+pub fn find(state: State, typed: Str) -> Text {
+  code = error.found(parts.read_code(typed))
+  if not state.shipments.has(code) { fail error.not_found("There's no such shipment.") }
+  code
+}
 
 data NewShipment is Json { code: Text, description: Description = "" }
-data ShipmentView is Json { code: Text, description: Text, opened: Moment }
+data ShipmentView is Json { code: Text, description: Text, opened: Moment, chairs: Int }
+data ShipmentList is Json { shipments: List<ShipmentView> }
+
+fn view(state: State, code: Str, shipment: Shipment) -> ShipmentView {
+  chairs = state.chairs.count_under(code)
+  ShipmentView { code, description: shipment.description, opened: shipment.opened, chairs }
+}
 
 fn open(caller: SignedIn<Text>, request: Request, new: NewShipment) -> Response {
   code = error.check_field("code", parts.read_code(new.code), parts.code_rule)
   database.write(request, caller, (state, tx) => {
     if state.shipments.has(code) { fail error.conflict("That code is in use.", code: "taken") }
-    state.shipments.insert(code, Shipment { description: new.description, opened: tx.now })
-    Created(ShipmentView { code, description: new.description, opened: tx.now }).respond()
+    shipment = Shipment { description: new.description, opened: tx.now }
+    state.shipments.insert(code, shipment)
+    Created(view(state, code, shipment)).respond()
+  })
+}
+
+fn list(_: SignedIn<Text>, request: Request) -> ShipmentList {
+  database.read(request, state => {
+    ShipmentList {
+      shipments: state.shipments.all()
+        .to_list()
+        .map(((code, shipment)) => view(state, code, shipment)),
+    }
+  })
+}
+
+data ChairView is Json { chair: format.Flat<Chair>, unknown_slots: List<Slot> }
+data ChairList is Json { chairs: List<ChairView> }
+
+fn list_chairs(_: SignedIn<Text>, request: Request, code: Str) -> ChairList {
+  database.read(request, state => {
+    chairs = state.chairs.all().under(find(state, code)).values().map(chair => {
+      ChairView { chair: format.Flat { value: chair }, unknown_slots: chair.unknown_slots() }
+    })
+
+    ChairList { chairs }
+  })
+}
+
+// Two volunteers may give two chairs one tag, so a chair is only overwritten on request.
+data UploadOptions is http.Query { replace: Bool = false }
+
+// `incomplete` lists the safe frames that can't be planned until more is known about them.
+data Uploaded is Json { added: Int, replaced: Int, unchanged: Int, incomplete: List<Text> }
+
+fn upload(
+  caller: SignedIn<Text>,
+  request: Request,
+  code: Str,
+  options: UploadOptions,
+  sheet: http.Body,
+) -> Response {
+  shipment = find(database.state(), code)
+  match uploads.read(request, () => inspection.read_chairs(shipment, sheet.bytes)) {
+    :refused(bad) => uploads.refuse_sheet(bad)
+    :rows(chairs) => database.write(request, caller, (state, _) => {
+      save_chairs(edit state, shipment, chairs, options.replace)
+    })
+  }
+}
+
+fn save_chairs(edit state: State, shipment: Str, chairs: [Chair], may_replace: Bool) -> Response {
+  var added = 0, replaced = List<Text>(), cleared = List<Text>()
+  for chair in chairs {
+    if state.chairs.get((shipment, chair.tag)) is some(earlier) {
+      if earlier == chair { continue }
+      if earlier.frame is :unsafe and chair.frame is :safe {
+        cleared.push(chair.tag)
+        continue
+      }
+
+      replaced.push(chair.tag)
+    } else {
+      added += 1
+    }
+
+    state.chairs.put((shipment, chair.tag), chair)
+  }
+
+  // A 409 discards the edits above.
+  if not cleared.is_empty() {
+    return uploads.refuse_codes("unsafe_frame", "A frame that was marked unsafe stays so.", cleared)
+  }
+
+  if not replaced.is_empty() and not may_replace {
+    message = "These chairs were inspected differently before. Add ?replace=true to correct them."
+    return uploads.refuse_codes("already_inspected", message, replaced)
+  }
+
+  incomplete = chairs.filter(chair => chair.frame is :safe and not chair.unknown_slots().is_empty())
+  http.json_of(200, Uploaded {
+    added,
+    replaced: replaced.size,
+    unchanged: chairs.size - added - replaced.size,
+    incomplete: incomplete.map(chair => chair.tag),
+  })
+}
+
+// This is for a chair that was entered by mistake.
+fn remove_chair(mechanic: Staff<Text>, request: Request, code: Str, tag: Str) -> Response {
+  database.write(request, mechanic, (state, _) => {
+    key = (find(state, code), error.found(parts.read_code(tag)))
+    chair = error.found(state.chairs.get(key))
+    if chair.frame is :unsafe {
+      fail error.conflict("A frame that was marked unsafe stays on record.", code: "unsafe_frame")
+    }
+
+    state.chairs.remove(key)
+    http.empty(204)
   })
 }

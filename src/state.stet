@@ -2,6 +2,7 @@
 // everyone who is signed in may see all of it.
 import server/saved_state { Tx }
 import server/store
+import ./parts { Chair }
 
 // The head mechanic's role. Volunteers have role 0.
 pub const mechanic_role = 1
@@ -11,7 +12,8 @@ pub type Description = Text where it.char_count() <= 200
 pub data Shipment { description: Description, opened: Moment }
 
 pub type State {
-  pub shipments: store.Table<Text, Shipment> = store.Table(),  // by code
+  pub shipments: store.Table<Text, Shipment> = store.Table(),    // by code
+  pub chairs: store.Table<(Text, Text), Chair> = store.Table(),  // by shipment and tag
 }
 
 pub State is store.Tables
@@ -23,7 +25,21 @@ pub State is saved_state.Stored {
 
   fn rules(before: State, after: State, edit tx: Tx) {
     // A new table won't compile until it's listed here.
-    State { shipments } = after
+    State { shipments, chairs } = after
+
+    stays_unsafe = chairs.all_changes(before.chairs, (_, old_chair, new_chair) => {
+      old_chair?.frame != :unsafe or new_chair?.frame == :unsafe
+    })
+
+    kept_stays_unsafe = tx.keeps_rule("a frame that's marked unsafe stays so", stays_unsafe)
+    proved require kept_stays_unsafe
+
+    // A request may go over these limits, and then gets 409 and the message.
+    tx.guard_rule(
+      "a shipment has at most 1,000 chairs",
+      chairs.all_changes(before.chairs, ((code, _), _, _) => chairs.count_under(code) <= 1_000),
+      message: "A shipment can have at most 1,000 chairs.",
+    )
 
     tx.guard_rule(
       "there are at most 1,000 shipments",
