@@ -12,10 +12,12 @@ import server/saved_state
 import ./accounts
 import ./shipments
 import ./state { database, mechanic_role }
+import ./workshop
 
 fn add_routes(edit router: http.Router<Text>) {
   accounts.add_routes(edit router)
   shipments.add_routes(edit router)
+  workshop.add_routes(edit router)
   router.health("/healthz", () => true)
 }
 

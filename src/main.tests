@@ -1,7 +1,7 @@
 // These tests run the real server on a simulated network, disk and clock.
 import json
 import server/scenarios { Reply, TestClient, anonymous, as_user, kill, start }
-import ./samples { chairs_header, rows }
+import ./samples { chairs_header, rows, spares_header }
 
 const environment: List<Text> = ["MECHANIC_NAME=huda", "MECHANIC_PASSWORD=huda's password"]
 
@@ -123,5 +123,44 @@ test "nobody can clear a frame that was marked unsafe" with scenarios {
     expect upload(huda, rows("A1"), replacing).text_at("error") == "unsafe_frame"
     expect huda.delete("/shipments/jan/chairs/A1").text_at("error") == "unsafe_frame"
     expect upload(huda, rows("A1", [:seat], frame: "unsafe"), replacing).status() == 200
+  })
+}
+
+fn shelve(client: TestClient, sheet: Str) -> Reply {
+  client.post("/spares", spares_header + sheet, :text)
+}
+
+fn spare_seat(label: Str) -> Text { "{label},seat,,good,18 in,standard,\n" }
+
+test "each spare is on the shelf once, however often its sheet is sent" with scenarios {
+  with_server(() => {
+    (huda, sami) = (log_in("huda"), volunteer("sami"))
+    expect shelve(sami, spare_seat("s1") + spare_seat("s2")).int_at("added") == 2
+    expect shelve(sami, spare_seat("S1")).int_at("unchanged") == 1
+    expect shelve(sami, spare_seat("S0") + "S1,brake,left,good,,push,\n").json_at("codes")
+      == `["S1"]`
+    expect shelve(sami, "S3,brake,,good,,push,\n").status() == 422
+
+    first = sami.get("/spares?limit=1")
+    expect first.int_at("total") == 2 and first.text_at("spares.0.label") == "S1"
+    expect sami.get("/spares?from={first.text_at("next")}").text_at("spares.0.label") == "S2"
+
+    expect sami.delete("/spares/s1").status() == 403
+    expect huda.delete("/spares/s1").status() == 204
+    expect huda.delete("/spares/s1").status() == 404
+  })
+}
+
+test "the head mechanic says which widths are needed" with scenarios {
+  with_server(() => {
+    (huda, sami) = (log_in("huda"), volunteer("sami"))
+    needs = `{"needs":[{"width":"18 in","chairs":2},{"width":"40 cm","chairs":1}]}`
+    expect sami.put("/needs", needs).status() == 403
+    expect huda.put("/needs", needs).status() == 200
+    expect huda.put("/needs", needs.replace("40", "45")).text_at("field") == "needs[1].width"
+    expect huda.put("/needs", needs.replace("18 in", "wide")).status() == 400
+    expect sami.get("/needs").json_at("needs")
+      == `[{"width":406,"chairs":1},{"width":457,"chairs":2}]`
+    expect huda.put("/needs", `{"needs":[]}`).int_at("needs.size") == 0
   })
 }

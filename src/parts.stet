@@ -109,3 +109,6 @@ pub const code_rule: Literal = "must be 1 to 24 Latin letters, digits or hyphens
 pub fn label_of(shipment: Str, tag: Str, slot: Slot) -> Text {
   "{shipment}.{tag}.{slot.name.upper_ascii()}"
 }
+
+// Returns the label that someone means, as it's stored.
+pub fn read_label(typed: Str) -> Text { measure.plain(typed).upper_ascii() }

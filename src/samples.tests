@@ -36,6 +36,11 @@ pub fn chair(tag: Str, lacks: [Slot] = [], width: Millimeters = 457) -> Chair {
   }
 }
 
+// A good spare that fits this slot of a sample chair.
+pub fn spare(label: Str, slot: Slot, width: Millimeters = 457) -> Part {
+  Part { label, design: design_for(slot, width), condition: :good }
+}
+
 pub const chairs_header = "chair,frame,width,part,side,condition,size,fitting,tire\n"
 pub const spares_header = "label,part,side,condition,size,fitting,tire\n"
 

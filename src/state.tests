@@ -1,19 +1,20 @@
 // These tests break each rule in `State.rules` on purpose. The routes never do, so nothing else
 // would notice if a rule were weakened or removed.
-import ./samples { chair }
+import ./samples { chair, spare }
 
-// A State with the safe chair A and the unsafe chair U.
+// A State with the safe chair A, the unsafe chair U and the spare S1.
 fn sample_state() -> State {
   var state = State {}
   state.chairs.put(("JAN", "A"), chair("A"))
   state.chairs.put(("JAN", "U"), Chair { ..chair("U"), frame: :unsafe })
+  state.spares.put("S1", spare("S1", :seat))
   state
 }
 
 // Returns whether the rules allow this edit of the sample State.
-fn is_allowed(make_edit: fn(edit State)) -> Bool {
+fn is_allowed(role: Int = mechanic_role, make_edit: fn(edit State)) -> Bool {
   before = sample_state()
-  var after = copy before, tx = saved_state.fake_tx("huda", Moment.epoch())
+  var after = copy before, tx = saved_state.fake_tx("huda", Moment.epoch(), role)
   make_edit(edit after)
   saved_state.run_rules(before, after, edit tx)
   tx.broken_rule is none
@@ -31,4 +32,20 @@ test "there are at most 1,000 shipments, of 1,000 chairs each" {
   expect is_allowed(state => for i in 0..count { state.shipments.put("{i}", shipment) }) == fits
   expect is_allowed(state => for i in 0..count { state.chairs.put(("FEB", "{i}"), chair("")) })
     == fits
+}
+
+test "the shelf has at most 50,000 spares" {
+  (count, fits) = each((49_999, true), (50_000, false))
+  seat = spare("", :seat)
+  expect is_allowed(state => for i in 0..count { state.spares.put("{i}", seat) }) == fits
+}
+
+test "only the head mechanic decides" {
+  role = each(0, mechanic_role)
+  may = role == mechanic_role
+  expect is_allowed(role, state => state.spares.put("S2", spare("S2", :seat)))
+  expect is_allowed(role, state => state.chairs.put(("JAN", "A"), chair("A", [:seat])))
+  expect is_allowed(role, state => state.chairs.remove(("JAN", "A"))) == may
+  expect is_allowed(role, state => state.spares.remove("S1")) == may
+  expect is_allowed(role, state => state.needs.put(457, 1)) == may
 }
