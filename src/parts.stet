@@ -71,6 +71,8 @@ pub fn Chair.part_in(self, slot: Slot) -> read Part? {
   (try @parts.first_where(attached => attached.slot == slot)).part
 }
 
+pub fn Chair.has(self, part: Part) -> Bool { @parts.any(attached => attached.part == part) }
+
 // The slots for which no part can be chosen until the chair is inspected again.
 pub fn Chair.unknown_slots(self) -> List<Slot> {
   Slot.all.filter(slot => not @mounts.any(mount => mount.slot == slot))

@@ -1,0 +1,152 @@
+// What a plan is, and the rules that every plan obeys. The planner only proposes: nothing can be
+// shown or committed until it has been made into a Plan here.
+import ./parts { Chair, Design, Part, Slot }
+
+// Where a part comes from. A donor is named by its tag.
+pub type Source = own | shelf | donor(Text)
+
+pub data Pick { slot: Slot, part: Part, source: Source }
+
+// One chair to repair, with the parts that it will have.
+pub type Build { pub readonly chair: Chair, pub readonly picks: List<Pick> }
+  claim is_sound(@chair, @picks)
+
+spec fn is_sound(chair: Chair, picks: [Pick]) -> Bool {
+  // A frame marked unsafe is never rebuilt.
+  chair.frame is not :unsafe
+    // It has all its required parts, in compatible sizes.
+    and every slot in Slot.all {
+      any pick in picks { pick.slot == slot }
+    }
+    and every pick in picks { is_compatible(chair, pick.slot, pick.part.design) }
+    // No slot or part is listed twice, and its wheels match on both sides.
+    and every i in 0..picks.size {
+      every j in 0..i { go_together(picks[i], picks[j]) }
+    }
+}
+
+// This says again what `Chair.takes` decides, so that one slip can't change both.
+spec fn is_compatible(chair: Chair, slot: Slot, design: Design) -> Bool {
+  design.kind == slot.kind
+    and any mount in chair.mounts { mount.slot == slot and mount.fitting == design.fitting }
+    and match slot {
+      :left_wheel | :right_wheel => takes_size(chair, :left_wheel, :right_wheel, design)
+      :left_caster | :right_caster => takes_size(chair, :left_caster, :right_caster, design)
+      :left_brake | :left_footrest | :left_armrest => design.side is some(:left)
+      :right_brake | :right_footrest | :right_armrest => design.side is some(:right)
+      :seat | :backrest => design.size is some(width) and width == chair.width
+    }
+}
+
+spec fn takes_size(chair: Chair, left: Slot, right: Slot, design: Design) -> Bool {
+  design.size is not none and any mount in chair.mounts {
+    (mount.slot == left or mount.slot == right) and mount.size == design.size
+  }
+}
+
+spec fn go_together(a: Pick, b: Pick) -> Bool {
+  (first, second) = (a.part.design, b.part.design)
+  is_pair = a.slot.kind == b.slot.kind and a.slot.kind is :wheel | :caster
+  a.slot != b.slot
+    and a.part.label != b.part.label
+    and (not is_pair or (first.size == second.size and first.tire == second.tire))
+}
+
+pub fn Build.of(take chair: Chair, take picks: List<Pick>) -> Build? {
+  claim (result is not none) == is_sound(old chair, old picks)
+  claim if result is some(build) { build.chair == old chair and build.picks == old picks }
+
+  if chair.frame is :unsafe { return none }
+  if not Slot.all.all(slot => picks.any(pick => pick.slot == slot)) { return none }
+  if not picks.all(pick => chair.takes(pick.slot, pick.part.design)) { return none }
+  for i, pick in picks {
+    for earlier in picks[..i] {
+      if pick.slot == earlier.slot or pick.part.label == earlier.part.label { return none }
+      is_pair = pick.slot.kind == earlier.slot.kind and pick.slot.kind.sizing is :diameter
+      if is_pair and not pick.part.design.matches(earlier.part.design) { return none }
+    }
+  }
+
+  Build { chair, picks }
+}
+
+// The chairs to repair and the chairs to take apart. Any others wait for a later plan.
+pub type Plan { pub readonly builds: List<Build>, pub readonly strips: List<Chair> }
+  // No part goes into two chairs, and a chair that's repaired gives no part to another.
+  claim every i in 0..@builds.size {
+    every j in 0..@builds.size {
+      if i != j { takes_nothing_from(@builds[i], @builds[j]) }
+    }
+  }
+  // A chair chosen for repair is never stripped.
+  claim every build in @builds {
+    every stripped in @strips { stripped.tag != build.chair.tag }
+  }
+  // A part that's said to be on a chair is on it, and a donor is one of the chairs to strip.
+  claim every build in @builds {
+    every pick in build.picks { is_at_source(pick, build.chair, @strips) }
+  }
+
+spec fn takes_nothing_from(build: Build, other: Build) -> Bool {
+  every pick in build.picks {
+    every theirs in other.picks { theirs.part.label != pick.part.label }
+      and every theirs in other.chair.parts { theirs.part.label != pick.part.label }
+  }
+}
+
+spec fn is_at_source(pick: Pick, chair: Chair, strips: [Chair]) -> Bool {
+  match pick.source {
+    :own => any attached in chair.parts { attached.part == pick.part }
+    :donor(tag) => any donor in strips {
+      donor.tag == tag and any attached in donor.parts { attached.part == pick.part }
+    }
+    :shelf => true  // A commit looks for it there.
+  }
+}
+
+// Returns none if these would break a rule.
+pub fn Plan.of(take builds: List<Build>, take strips: List<Chair>) -> Plan? {
+  claim if result is some(plan) { plan.builds == old builds and plan.strips == old strips }
+
+  if not are_apart(builds) { return none }
+  for build in builds {
+    if strips.any(stripped => stripped.tag == build.chair.tag) { return none }
+    if not build.picks.all(pick => is_found(pick, build.chair, strips)) { return none }
+  }
+
+  Plan { builds, strips }
+}
+
+// Gives each label to one build, and then checks that no other has it.
+fn are_apart(builds: [Build]) -> Bool {
+  claim if result {
+    every i in 0..builds.size {
+      every j in 0..builds.size {
+        if i != j { takes_nothing_from(builds[i], builds[j]) }
+      }
+    }
+  }
+
+  var holders = Map<Text, Int>()
+  for at, build in builds {
+    for pick in build.picks { holders[pick.part.label] = at }
+    for attached in build.chair.parts { holders[attached.part.label] = at }
+  }
+
+  for at, build in builds {
+    if not build.picks.all(pick => holders.get(pick.part.label) == some(at)) { return false }
+    if not build.chair.parts.all(own => holders.get(own.part.label) == some(at)) { return false }
+  }
+
+  true
+}
+
+fn is_found(pick: Pick, chair: Chair, strips: [Chair]) -> Bool {
+  claim result == is_at_source(pick, chair, strips)
+
+  match pick.source {
+    :own => chair.has(pick.part)
+    :donor(tag) => strips.any(donor => donor.tag == tag and donor.has(pick.part))
+    :shelf => true
+  }
+}
