@@ -1,0 +1,161 @@
+// Chooses which chairs to repair. Parts of one design are alike, so this only counts them.
+//
+// Finding the best choice is a knapsack problem. This takes the easiest repairs first, and then
+// tries giving up each one for whatever its parts would allow. It finds a good answer, and not
+// always the best.
+import ./measure { Millimeters }
+import ./parts { Kind, Slot }
+
+// A position in the supply.
+pub type DesignId = Size
+
+// One way to give a chair all its parts of one kind. `uses` has what it borrows, and also the parts
+// that the chair came with, since no other chair can have those once it's to be repaired.
+pub data Way { uses: List<DesignId>, borrows: List<(Slot, DesignId)> }
+
+// The ways for one kind of part, with the least work first. No design is of two kinds, so the
+// choice for one kind doesn't affect another's.
+pub data Options { kind: Kind, ways: List<Way> }
+
+pub data Candidate { width: Millimeters, options: List<Options> }
+
+pub type Outcome = repair(List<Way>) | short_of(List<Kind>)
+
+// Returns an outcome for each candidate. `supply` counts the parts of each design, wherever they
+// are, and `needs` counts the chairs that are wanted in each width.
+pub fn choose(
+  candidates: [Candidate],
+  supply: [Int],
+  needs: Map<Millimeters, Int>,
+) -> List<Outcome> {
+  var search = Search {
+    candidates,
+    order: List.filled_by(candidates.size, at => at).sorted_by(at => candidates[at].least_work()),
+    free: copy supply,
+    unmet: needs,
+    chosen: List.filled_by(candidates.size, _ => none),
+  }
+
+  for priority in Priority.all {
+    _ = search.fill(priority)
+    for _ in 0..max_rounds {
+      if not search.improve(priority) { break }
+    }
+  }
+
+  List.filled_by(candidates.size, at => search.outcome(at))
+}
+
+// A round takes time in the square of the number of chairs, and few rounds gain anything.
+const max_rounds = 8
+
+fn Candidate.least_work(self) -> Int {
+  @options.sum(options => options.ways.first()?.borrows.size else 0)
+}
+
+// Chairs of one priority are settled before any of the next gets a part.
+type Priority = needed | other
+
+// Earlier fields matter more.
+data Score is Ordered { needed: Int = 0, repairs: Int = 0, work_saved: Int = 0 }
+
+type Search {
+  candidates: [Candidate],
+  order: List<Int>,
+  free: List<Int>,
+  unmet: Map<Millimeters, Int>,  // This goes below 0 once a width has more repairs than it needs.
+  chosen: List<List<Way>?>,
+  score: Score = Score {},
+}
+
+// Adds every chair of this priority or a higher one that there are parts for, and returns them.
+fn Search.fill(edit self, lowest: Priority, except: Int? = none) -> List<Int> {
+  // Parts only get scarcer here, so a chair that lacks them now needn't be looked at again.
+  possible = @order.filter(at => @chosen[at] is none and some(at) != except and @has_parts(at))
+  var added = List<Int>()
+  for priority in Priority.all[..=Int(lowest)] {
+    for at in possible {
+      if @try_to_add(at, priority) { added.push(at) }
+    }
+  }
+
+  added
+}
+
+// Tries each repair's parts elsewhere, and returns whether that gained anything.
+fn Search.improve(edit self, lowest: Priority) -> Bool {
+  at_start = @score
+  for at in reverse copy @order {
+    if @chosen[at] is none { continue }
+    before = @score
+    ways = @remove(at)
+    var added = @fill(lowest, except: at)
+
+    // It may still be possible in another way, such as with other tires.
+    if @try_to_add(at, lowest) { added.push(at) }
+    if @score > before { continue }
+    for other in added { _ = @remove(other) }
+    @add(at, ways)
+  }
+
+  @score > at_start
+}
+
+fn Search.priority(self, at: Int) -> Priority {
+  if (@unmet.get(@candidates[at].width) else 0) > 0 { :needed } else { :other }
+}
+
+fn Search.can_supply(self, way: Way) -> Bool {
+  way.uses.all(design => @free[design] >= way.uses.count(each => each == design))
+}
+
+fn Search.has_parts(self, at: Int) -> Bool {
+  @candidates[at].options.all(options => options.ways.any(way => @can_supply(way)))
+}
+
+fn Search.try_to_add(edit self, at: Int, lowest: Priority) -> Bool {
+  if @chosen[at] is not none or Int(@priority(at)) > Int(lowest) or not @has_parts(at) {
+    return false
+  }
+
+  ways: List<Way> = @candidates[at].options.map(options => {
+    options.ways.first_where(way => @can_supply(way)) else panic("has_parts found a way")
+  })
+
+  @add(at, ways)
+  true
+}
+
+fn Search.add(edit self, at: Int, take ways: List<Way>) {
+  for way in ways {
+    for design in way.uses { @free[design] -= 1 }
+    @score.work_saved -= way.borrows.size
+  }
+
+  edit unmet = @unmet.get_or_insert(@candidates[at].width, 0)
+  if unmet > 0 { @score.needed += 1 }
+  unmet -= 1
+  @score.repairs += 1
+  @chosen[at] = ways
+}
+
+fn Search.remove(edit self, at: Int) -> List<Way> {
+  ways = @chosen[at].take() else panic("only a chosen chair is removed")
+  for way in ways {
+    for design in way.uses { @free[design] += 1 }
+    @score.work_saved += way.borrows.size
+  }
+
+  edit unmet = @unmet.get_or_insert(@candidates[at].width, 0)
+  unmet += 1
+  if unmet > 0 { @score.needed -= 1 }
+  @score.repairs -= 1
+  ways
+}
+
+fn Search.outcome(self, at: Int) -> Outcome {
+  if @chosen[at] is some(ways) { return :repair(ways) }
+  :short_of(@candidates[at].options.filter_map(options => {
+    if options.ways.any(way => @can_supply(way)) { none } else { options.kind }
+  }))
+}
