@@ -1,0 +1,210 @@
+// Proposes a plan: which chairs to repair, which to take apart, and where each part goes.
+import json { Json }
+import ./measure { Millimeters }
+import ./parts { Chair, Design, Kind, Part, Slot, Tire }
+import ./plan { Build, Pick, Plan, Source }
+import ./search { Candidate, DesignId, Options, Way }
+
+// All that a plan depends on. The same workbench always gets the same plan.
+pub data Workbench {
+  chairs: List<Chair>,
+  spares: List<Part> = [],
+  needs: Map<Millimeters, Int> = Map(),
+}
+
+pub type Reason = unsafe_frame | unknown_mounts | short_of_parts
+
+// Why a chair isn't repaired. `kinds` are the parts that the reason is about.
+pub data Obstacle is Json { chair: Text, reason: Reason, kinds: List<Kind> = [] }
+
+pub data Proposal { plan: Plan, obstacles: List<Obstacle> }
+
+pub fn propose(bench: Workbench) -> Proposal {
+  var stock = Stock {}
+  for spare in bench.spares { stock.add(spare) }
+  for chair in bench.chairs {
+    for attached in chair.parts { stock.add(attached.part) }
+  }
+
+  var obstacles = List<Obstacle>(), hopeful = List<Int>()
+  for at, chair in bench.chairs {
+    if obstacle_for(chair) is some(obstacle) { obstacles.push(obstacle) } else { hopeful.push(at) }
+  }
+
+  candidates = hopeful.map(at => stock.candidate(bench.chairs[at]))
+  var repairs = Map<Int, List<Way>>()
+  for position, outcome in search.choose(candidates, stock.supply, bench.needs) {
+    at = hopeful[position]
+    match outcome {
+      :repair(ways) => repairs[at] = ways
+      :short_of(kinds) => {
+        obstacles.push(Obstacle { chair: bench.chairs[at].tag, reason: :short_of_parts, kinds })
+      }
+    }
+  }
+
+  obstacles.sort_by(obstacle => obstacle.chair[..])
+  Proposal { plan: assemble(bench, stock, repairs), obstacles }
+}
+
+// Returns what rules out a repair whatever parts there are.
+fn obstacle_for(chair: Chair) -> Obstacle? {
+  if chair.frame is :unsafe { return Obstacle { chair: chair.tag, reason: :unsafe_frame } }
+  var kinds = chair.unknown_slots().map(slot => slot.kind)
+  kinds.dedup()
+  if kinds.is_empty() {
+    none
+  } else {
+    Obstacle { chair: chair.tag, reason: :unknown_mounts, kinds }
+  }
+}
+
+// Counts the parts that are on offer, by design.
+type Stock { ids: Map<Design, DesignId> = Map(), supply: List<Int> = [] }
+
+fn Stock.add(edit self, part: Part) {
+  id = @ids.get_or_insert(part.design, @supply.size)
+  @supply.grow_to(id + 1, 0)
+  @supply[id] += 1
+}
+
+fn Stock.id_of(self, part: Part) -> DesignId {
+  @ids.get(part.design) else panic("every part on offer was counted")
+}
+
+fn Stock.candidate(self, chair: Chair) -> Candidate {
+  options = Kind.all.map(kind => {
+    ways = layouts(chair, kind).filter_map(layout => @way(chair, layout))
+    Options { kind, ways: ways.sorted_by(way => way.borrows.size) }
+  })
+
+  Candidate { width: chair.width, options }
+}
+
+// A design for each slot of one kind.
+type Layout = List<(Slot, Design)>
+
+// Wheels and casters have a layout for each size and tire, and the other kinds have just one.
+fn layouts(chair: Chair, kind: Kind) -> List<Layout> {
+  mounts = chair.mounts.filter(mount => mount.slot.kind == kind)
+  var sizes = mounts.map(mount => mount.size)
+  sizes.dedup()
+  tires: List<Tire?> = if kind.sizing is :diameter {
+    Tire.all.map(tire => some(tire))
+  } else {
+    [none]
+  }
+
+  sizes.flat_map(size => tires.map(tire => mounts.map(mount => {
+    side = if kind.is_handed { mount.slot.side } else { none }
+    (mount.slot, Design { kind, side, size, fitting: mount.fitting, tire })
+  })))
+}
+
+// Returns none if the layout calls for a design that isn't on offer.
+fn Stock.way(self, chair: Chair, layout: Layout) -> Way? {
+  var way = Way { uses: [], borrows: [] }
+  for (slot, design) in layout {
+    if chair.part_in(slot) is some(own) {
+      way.uses.push(@id_of(own))
+      if own.design == design { continue }
+    }
+
+    id = try @ids.get(design)
+    way.uses.push(id)
+    way.borrows.push((slot, id))
+  }
+
+  way
+}
+
+// A part that has been freed for the repairs.
+data Loose { part: Part, source: Source }
+
+// Chooses the donors, and gives each repair particular parts. `repairs` is keyed by position in
+// `bench.chairs`.
+fn assemble(bench: Workbench, stock: Stock, repairs: Map<Int, List<Way>>) -> Plan {
+  strips = choose_donors(bench, stock, repairs).map(at => bench.chairs[at])
+  var bins = List.filled_by(stock.supply.size, _ => List<Loose>())
+  for part in bench.spares { bins[stock.id_of(part)].push(Loose { part, source: :shelf }) }
+  for donor in strips {
+    for attached in donor.parts {
+      bins[stock.id_of(attached.part)].push(Loose {
+        part: attached.part,
+        source: :donor(donor.tag),
+      })
+    }
+  }
+
+  // Parts are taken from the end: good before worn, and then the shelf's first.
+  for edit bin in bins {
+    bin.sort_by(loose => loose.part.condition is :worn)
+    bin.reverse()
+  }
+
+  var builds = List<Build>()
+  for at, ways in repairs {
+    chair = bench.chairs[at]
+    borrows = ways.flat_map(way => way.borrows)
+    var picks = List<Pick>()
+    for slot in Slot.all {
+      if borrows.first_where(((wanted, _)) => wanted == slot) is some((_, design)) {
+        loose = bins[design].pop() else panic("the search counted this part")
+        picks.push(Pick { slot, part: loose.part, source: loose.source })
+      } else {
+        part = chair.part_in(slot) else panic("what isn't borrowed is the chair's own")
+        picks.push(Pick { slot, part, source: :own })
+      }
+    }
+
+    builds.push(Build.of(chair, picks) else panic("the planner proposed an unsound chair"))
+  }
+
+  Plan.of(builds, strips) else panic("the planner's plan breaks a rule")
+}
+
+// An unsafe frame is always stripped. A safe one might be repaired another day, so it's only
+// stripped for what the shelf lacks, and those that supply the most go first.
+fn choose_donors(bench: Workbench, stock: Stock, repairs: Map<Int, List<Way>>) -> List<Int> {
+  var lacking = List.filled(stock.supply.size, 0)
+  for _, ways in repairs {
+    for way in ways {
+      for (_, design) in way.borrows { lacking[design] += 1 }
+    }
+  }
+
+  for spare in bench.spares { lacking[stock.id_of(spare)] -= 1 }
+  var donors = List<Int>(), others = List<(Int, List<DesignId>)>()
+  for at, chair in bench.chairs {
+    if repairs.has(at) { continue }
+    offer = chair.parts.map(attached => stock.id_of(attached.part))
+    if chair.frame is :unsafe {
+      donors.push(at)
+      for design in offer { lacking[design] -= 1 }
+    } else {
+      others.push((at, offer))
+    }
+  }
+
+  // Of two that supply as much, the one with fewer parts is further from being repaired.
+  while others.find_min_by(((_, offer)) => (-supplied(offer, lacking), offer.size)) is some(best) {
+    (at, offer) = others.remove(best)
+    if supplied(offer, lacking) == 0 { break }
+    donors.push(at)
+    for design in offer { lacking[design] -= 1 }
+  }
+
+  donors.sorted()
+}
+
+// Counts the parts in a donor's offer that are lacking.
+fn supplied(offer: [DesignId], lacking: [Int]) -> Int {
+  var count = 0
+  for at, design in offer {
+    if lacking[design] > 0 and lacking[design] > offer[..at].count(each => each == design) {
+      count += 1
+    }
+  }
+
+  count
+}
