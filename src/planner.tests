@@ -1,3 +1,4 @@
+import random
 import ./samples { chair, spare }
 
 fn repaired(bench: Workbench) -> List<Text> {
@@ -85,3 +86,119 @@ test "a chair isn't planned until all its mounts are known" {
 }
 
 expect repaired(Workbench { chairs: [] }).is_empty()
+
+// ## Against a model
+// The model tries every set of repairs with every choice of tires. Its chairs vary in these slots.
+const varied: List<Slot> = [:left_wheel, :right_wheel, :left_brake, :left_footrest, :seat]
+
+fn random_bench(edit rng: random.Rng, chair_count: Size) -> Workbench {
+  var bench = Workbench { chairs: [] }
+  for at in 0..chair_count {
+    lacks = varied.filter(_ => rng.below(4) == 0)
+    var sample = chair("C{at}", lacks, width: if rng.below(2) == 0 { 406 } else { 457 })
+    if rng.below(8) == 0 { sample.frame = :unsafe }
+    for slot in [Slot.left_brake, Slot.left_footrest] {
+      if rng.below(2) == 0 { continue }
+      sample = with_design(sample, slot, design => design.fitting = "other")
+      for edit mount in sample.mounts {
+        if mount.slot == slot { mount.fitting = "other" }
+      }
+    }
+
+    has_air = rng.below(2) == 0
+    for slot in Kind.wheel.slots() {
+      if has_air != (rng.below(8) == 0) {
+        sample = with_design(sample, slot, design => design.tire = :air)
+      }
+    }
+
+    bench.chairs.push(sample)
+  }
+
+  for at in 0..rng.below(3) {
+    bench.spares.push(spare("S{at}", varied[rng.below(varied.size)]))
+  }
+
+  bench.needs[406] = rng.below(3)
+  bench
+}
+
+// Whether the shelf and the other chairs have what these repairs lack. A chair that isn't repaired
+// has no tire.
+fn is_possible(bench: Workbench, tires: [Tire?]) -> Bool {
+  var loose = bench.spares.map(part => part.design), wanted = List<Design>()
+  for at, sample in bench.chairs {
+    if tires[at] is none {
+      loose.append(sample.parts.filter(own => varied.has(own.slot)).map(own => own.part.design))
+      continue
+    }
+
+    if sample.frame is :unsafe { return false }
+    for mount in sample.mounts {
+      if not varied.has(mount.slot) { continue }
+      var design = Design { ..samples.design_for(mount.slot, sample.width), fitting: mount.fitting }
+      if design.kind is :wheel { design.tire = tires[at] }
+      if not sample.parts.any(own => own.slot == mount.slot and own.part.design == design) {
+        wanted.push(design)
+      }
+    }
+  }
+
+  wanted.all(design => wanted.count(each => each == design) <= loose.count(each => each == design))
+}
+
+// How many needed chairs are repaired, and how many in all.
+fn worth(bench: Workbench, tires: [Tire?]) -> (Int, Int) {
+  var narrow = 0
+  for at, sample in bench.chairs {
+    if tires[at] is not none and sample.width == 406 { narrow += 1 }
+  }
+
+  (min(narrow, bench.needs.get(406) else 0), tires.count(tire => tire is not none))
+}
+
+fn best_worth(bench: Workbench) -> (Int, Int) {
+  choices: List<Tire?> = [none, :air, :solid]
+  var best = (0, 0)
+  for code in 0..Int(3).pow(bench.chairs.size) {
+    tires = List.filled_by(bench.chairs.size, at => choices[code / Int(3).pow(at) % 3])
+    if worth(bench, tires) > best and is_possible(bench, tires) { best = worth(bench, tires) }
+  }
+
+  best
+}
+
+fn planned_tires(bench: Workbench) -> List<Tire?> {
+  builds = propose(bench).plan.builds
+  bench.chairs.map(sample => {
+    build = try builds.first_where(each => each.chair.tag == sample.tag)
+    (try build.picks.first_where(pick => pick.slot == :left_wheel)).part.design.tire
+  })
+}
+
+test "the model agrees that a plan is possible, and can't add a repair to it" (
+  seed: u32,
+  count: u8,
+) {
+  var rng = random.new(seed)
+  bench = random_bench(edit rng, count % 20)
+  tires = planned_tires(bench)
+  expect is_possible(bench, tires)
+  for at, planned in tires {
+    if planned is not none { continue }
+    for tire in Tire.all {
+      var more = copy tires
+      more[at] = tire
+      expect not is_possible(bench, more)
+    }
+  }
+}
+
+test "on 500 sample shipments of six chairs, the plan is the best there is" {
+  set_time_limit(120s)
+  var rng = random.new(1)
+  for _ in 0..500 {
+    bench = random_bench(edit rng, 6)
+    expect worth(bench, planned_tires(bench)) == best_worth(bench)
+  }
+}

@@ -1,8 +1,9 @@
 // Chooses which chairs to repair. Parts of one design are alike, so this only counts them.
 //
 // Finding the best choice is a knapsack problem. This takes the easiest repairs first, and then
-// tries giving up each one for whatever its parts would allow. It finds a good answer, and not
-// always the best.
+// tries giving some up for whatever their parts would allow. It finds a good answer, and not always
+// the best.
+import random
 import ./measure { Millimeters }
 import ./parts { Kind, Slot }
 
@@ -38,9 +39,12 @@ pub fn choose(
 
   for priority in Priority.all {
     _ = search.fill(priority)
-    for _ in 0..max_rounds {
-      if not search.improve(priority) { break }
-    }
+    search.settle(priority)
+
+    var trial = copy search
+    trial.wander(priority)
+    trial.settle(priority)
+    if trial.score > search.score { search = trial }
   }
 
   List.filled_by(candidates.size, at => search.outcome(at))
@@ -48,6 +52,9 @@ pub fn choose(
 
 // A round takes time in the square of the number of chairs, and few rounds gain anything.
 const max_rounds = 8
+
+// On sample shipments, twenty times as many steps repaired under 0.5% more chairs.
+const wander_steps = 500
 
 fn Candidate.least_work(self) -> Int {
   @options.sum(options => options.ways.first()?.borrows.size else 0)
@@ -66,6 +73,7 @@ type Search {
   unmet: Map<Millimeters, Int>,  // This goes below 0 once a width has more repairs than it needs.
   chosen: List<List<Way>?>,
   score: Score = Score {},
+  takes_hardest_way: Bool = false,  // `wander` sets this at times, so that other tires get a try.
 }
 
 // Adds every chair of this priority or a higher one that there are parts for, and returns them.
@@ -80,6 +88,12 @@ fn Search.fill(edit self, lowest: Priority, except: Int? = none) -> List<Int> {
   }
 
   added
+}
+
+fn Search.settle(edit self, lowest: Priority) {
+  for _ in 0..max_rounds {
+    if not @improve(lowest) { break }
+  }
 }
 
 // Tries each repair's parts elsewhere, and returns whether that gained anything.
@@ -101,6 +115,29 @@ fn Search.improve(edit self, lowest: Priority) -> Bool {
   @score > at_start
 }
 
+// Exchanges a few repairs at a time for as many others, even if they're more work, to reach gains
+// that no single exchange would. The seed is fixed, so that a plan comes out the same each time.
+fn Search.wander(edit self, lowest: Priority) {
+  var rng = random.new(1)
+  easiest_first = copy @order
+  for _ in 0..wander_steps {
+    var repairs = @order.filter(at => @chosen[at] is not none)
+    if repairs.is_empty() or repairs.size == @order.size { break }
+    before = @score
+    rng.shuffle(edit repairs)
+    removed = repairs.first_items(1 + rng.below(3)).map(at => (at, @remove(at)))
+    rng.shuffle(edit @order)
+    @takes_hardest_way = rng.below(2) == 0
+    added = @fill(lowest)
+    if @score >= Score { ..before, work_saved: Int.min_value() } { continue }
+    for at in added { _ = @remove(at) }
+    for (at, ways) in removed { @add(at, ways) }
+  }
+
+  @order = easiest_first
+  @takes_hardest_way = false
+}
+
 fn Search.priority(self, at: Int) -> Priority {
   if (@unmet.get(@candidates[at].width) else 0) > 0 { :needed } else { :other }
 }
@@ -119,7 +156,8 @@ fn Search.try_to_add(edit self, at: Int, lowest: Priority) -> Bool {
   }
 
   ways: List<Way> = @candidates[at].options.map(options => {
-    options.ways.first_where(way => @can_supply(way)) else panic("has_parts found a way")
+    possible = options.ways.filter(way => @can_supply(way))
+    possible[if @takes_hardest_way { possible.size - 1 } else { 0 }]
   })
 
   @add(at, ways)
