@@ -164,3 +164,27 @@ test "the head mechanic says which widths are needed" with scenarios {
     expect huda.put("/needs", `{"needs":[]}`).int_at("needs.size") == 0
   })
 }
+
+fn plan(client: TestClient, shipment: Str = "jan") -> Reply {
+  client.get("/shipments/{shipment}/plan")
+}
+
+test "the plan follows the shelf and the workshop's needs" with scenarios {
+  with_server(() => {
+    huda = open_shipment()
+    _ = upload(huda, rows("A", [:seat]) + rows("B", [:left_wheel, :right_wheel], width: "40 cm"))
+    expect plan(huda).text_at("build_sheets.0.chair") == "B"
+    expect plan(huda).json_at("stripping_sheets.0.parts.0.to") == `{"chair":"B"}`
+
+    _ = shelve(huda, spare_seat("S1"))
+    expect plan(huda).text_at("build_sheets.0.chair") == "A"
+    expect plan(huda).text_at("spares_used.0.label") == "S1"
+    expect plan(huda).json_at("not_repaired")
+      == `[{"chair":"B","reason":"short_of_parts","kinds":["wheel"]}]`
+
+    _ = huda.put("/needs", `{"needs":[{"width":"16 in","chairs":3}]}`)
+    expect plan(huda).json_at("build_sheets.0.parts.0.source") == `{"donor":"A"}`
+    expect plan(huda).json_at("needs") == `[{"width":406,"needed":3,"planned":1}]`
+    expect plan(huda, "feb").status() == 404
+  })
+}
