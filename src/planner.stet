@@ -1,5 +1,6 @@
 // Proposes a plan: which chairs to repair, which to take apart, and where each part goes.
 import json { Json }
+import ./choices { Choice, Constraints }
 import ./measure { Millimeters }
 import ./parts { Chair, Design, Kind, Part, Slot, Tire }
 import ./plan { Build, Pick, Plan, Source }
@@ -10,9 +11,10 @@ pub data Workbench {
   chairs: List<Chair>,
   spares: List<Part> = [],
   needs: Map<Millimeters, Int> = Map(),
+  choices: List<Choice> = [],
 }
 
-pub type Reason = unsafe_frame | unknown_mounts | short_of_parts
+pub type Reason = unsafe_frame | rejected | pinned_to_strip | unknown_mounts | short_of_parts
 
 // Why a chair isn't repaired. `kinds` are the parts that the reason is about.
 pub data Obstacle is Json { chair: Text, reason: Reason, kinds: List<Kind> = [] }
@@ -20,18 +22,26 @@ pub data Obstacle is Json { chair: Text, reason: Reason, kinds: List<Kind> = [] 
 pub data Proposal { plan: Plan, obstacles: List<Obstacle> }
 
 pub fn propose(bench: Workbench) -> Proposal {
+  rules = Constraints.of(bench.choices, bench.chairs, bench.spares)
   var stock = Stock {}
-  for spare in bench.spares { stock.add(spare) }
+  for spare in bench.spares {
+    if rules.allows(spare) { stock.add(spare) }
+  }
+
   for chair in bench.chairs {
-    for attached in chair.parts { stock.add(attached.part) }
+    for part in rules.offer(chair) { stock.add(part) }
   }
 
   var obstacles = List<Obstacle>(), hopeful = List<Int>()
   for at, chair in bench.chairs {
-    if obstacle_for(chair) is some(obstacle) { obstacles.push(obstacle) } else { hopeful.push(at) }
+    if obstacle_for(chair, rules) is some(obstacle) {
+      obstacles.push(obstacle)
+    } else {
+      hopeful.push(at)
+    }
   }
 
-  candidates = hopeful.map(at => stock.candidate(bench.chairs[at]))
+  candidates = hopeful.map(at => stock.candidate(bench.chairs[at], rules))
   var repairs = Map<Int, List<Way>>()
   for position, outcome in search.choose(candidates, stock.supply, bench.needs) {
     at = hopeful[position]
@@ -44,12 +54,20 @@ pub fn propose(bench: Workbench) -> Proposal {
   }
 
   obstacles.sort_by(obstacle => obstacle.chair[..])
-  Proposal { plan: assemble(bench, stock, repairs), obstacles }
+  Proposal { plan: assemble(bench, rules, stock, repairs), obstacles }
 }
 
 // Returns what rules out a repair whatever parts there are.
-fn obstacle_for(chair: Chair) -> Obstacle? {
+fn obstacle_for(chair: Chair, rules: Constraints) -> Obstacle? {
   if chair.frame is :unsafe { return Obstacle { chair: chair.tag, reason: :unsafe_frame } }
+  if rules.must_not_repair.has(chair.tag) {
+    return Obstacle { chair: chair.tag, reason: :rejected }
+  }
+
+  if rules.must_strip.has(chair.tag) {
+    return Obstacle { chair: chair.tag, reason: :pinned_to_strip }
+  }
+
   var kinds = chair.unknown_slots().map(slot => slot.kind)
   kinds.dedup()
   if kinds.is_empty() {
@@ -72,13 +90,13 @@ fn Stock.id_of(self, part: Part) -> DesignId {
   @ids.get(part.design) else panic("every part on offer was counted")
 }
 
-fn Stock.candidate(self, chair: Chair) -> Candidate {
+fn Stock.candidate(self, chair: Chair, rules: Constraints) -> Candidate {
   options = Kind.all.map(kind => {
-    ways = layouts(chair, kind).filter_map(layout => @way(chair, layout))
+    ways = layouts(chair, kind).filter_map(layout => @way(chair, layout, rules))
     Options { kind, ways: ways.sorted_by(way => way.borrows.size) }
   })
 
-  Candidate { width: chair.width, options }
+  Candidate { width: chair.width, is_pinned: rules.must_repair.has(chair.tag), options }
 }
 
 // A design for each slot of one kind.
@@ -101,15 +119,21 @@ fn layouts(chair: Chair, kind: Kind) -> List<Layout> {
   })))
 }
 
-// Returns none if the layout calls for a design that isn't on offer.
-fn Stock.way(self, chair: Chair, layout: Layout) -> Way? {
+// Returns none if the layout calls for a design that isn't on offer, or goes against a pin.
+fn Stock.way(self, chair: Chair, layout: Layout, rules: Constraints) -> Way? {
   var way = Way { uses: [], borrows: [] }
   for (slot, design) in layout {
-    if chair.part_in(slot) is some(own) {
-      way.uses.push(@id_of(own))
-      if own.design == design { continue }
+    var can_keep = false
+    if chair.part_in(slot) is some(own) and rules.allows(own) {
+      if rules.may_strip(chair.tag) { way.uses.push(@id_of(own)) }
+      can_keep = own.design == design
     }
 
+    if rules.pinned_picks.get((chair.tag, slot)) is some(pinned) {
+      if pinned.part.design == design { continue } else { return none }
+    }
+
+    if can_keep { continue }
     id = try @ids.get(design)
     way.uses.push(id)
     way.borrows.push((slot, id))
@@ -123,16 +147,21 @@ data Loose { part: Part, source: Source }
 
 // Chooses the donors, and gives each repair particular parts. `repairs` is keyed by position in
 // `bench.chairs`.
-fn assemble(bench: Workbench, stock: Stock, repairs: Map<Int, List<Way>>) -> Plan {
-  strips = choose_donors(bench, stock, repairs).map(at => bench.chairs[at])
+fn assemble(
+  bench: Workbench,
+  rules: Constraints,
+  stock: Stock,
+  repairs: Map<Int, List<Way>>,
+) -> Plan {
+  strips = choose_donors(bench, rules, stock, repairs).map(at => bench.chairs[at])
   var bins = List.filled_by(stock.supply.size, _ => List<Loose>())
-  for part in bench.spares { bins[stock.id_of(part)].push(Loose { part, source: :shelf }) }
+  for part in bench.spares {
+    if rules.allows(part) { bins[stock.id_of(part)].push(Loose { part, source: :shelf }) }
+  }
+
   for donor in strips {
-    for attached in donor.parts {
-      bins[stock.id_of(attached.part)].push(Loose {
-        part: attached.part,
-        source: :donor(donor.tag),
-      })
+    for part in rules.offer(donor) {
+      bins[stock.id_of(part)].push(Loose { part, source: :donor(donor.tag) })
     }
   }
 
@@ -148,7 +177,9 @@ fn assemble(bench: Workbench, stock: Stock, repairs: Map<Int, List<Way>>) -> Pla
     borrows = ways.flat_map(way => way.borrows)
     var picks = List<Pick>()
     for slot in Slot.all {
-      if borrows.first_where(((wanted, _)) => wanted == slot) is some((_, design)) {
+      if rules.pinned_picks.get((chair.tag, slot)) is some(pinned) {
+        picks.push(pinned)
+      } else if borrows.first_where(((wanted, _)) => wanted == slot) is some((_, design)) {
         loose = bins[design].pop() else panic("the search counted this part")
         picks.push(Pick { slot, part: loose.part, source: loose.source })
       } else {
@@ -163,9 +194,15 @@ fn assemble(bench: Workbench, stock: Stock, repairs: Map<Int, List<Way>>) -> Pla
   Plan.of(builds, strips) else panic("the planner's plan breaks a rule")
 }
 
-// An unsafe frame is always stripped. A safe one might be repaired another day, so it's only
-// stripped for what the shelf lacks, and those that supply the most go first.
-fn choose_donors(bench: Workbench, stock: Stock, repairs: Map<Int, List<Way>>) -> List<Int> {
+// Unless the mechanic says otherwise, an unsafe frame is stripped. A safe one might be repaired
+// another day, so it's only stripped for what the shelf lacks, and those that supply the most go
+// first.
+fn choose_donors(
+  bench: Workbench,
+  rules: Constraints,
+  stock: Stock,
+  repairs: Map<Int, List<Way>>,
+) -> List<Int> {
   var lacking = List.filled(stock.supply.size, 0)
   for _, ways in repairs {
     for way in ways {
@@ -173,12 +210,15 @@ fn choose_donors(bench: Workbench, stock: Stock, repairs: Map<Int, List<Way>>) -
     }
   }
 
-  for spare in bench.spares { lacking[stock.id_of(spare)] -= 1 }
+  for spare in bench.spares {
+    if rules.allows(spare) { lacking[stock.id_of(spare)] -= 1 }
+  }
+
   var donors = List<Int>(), others = List<(Int, List<DesignId>)>()
   for at, chair in bench.chairs {
-    if repairs.has(at) { continue }
-    offer = chair.parts.map(attached => stock.id_of(attached.part))
-    if chair.frame is :unsafe {
+    if repairs.has(at) or not rules.may_strip(chair.tag) { continue }
+    offer = rules.offer(chair).map(part => stock.id_of(part))
+    if chair.frame is :unsafe or rules.must_strip.has(chair.tag) {
       donors.push(at)
       for design in offer { lacking[design] -= 1 }
     } else {

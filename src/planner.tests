@@ -1,4 +1,5 @@
 import random
+import ./choices { OfChair, OfPart, Placement }
 import ./samples { chair, spare }
 
 fn repaired(bench: Workbench) -> List<Text> {
@@ -86,6 +87,69 @@ test "a chair isn't planned until all its mounts are known" {
 }
 
 expect repaired(Workbench { chairs: [] }).is_empty()
+
+// ## The mechanic's choices
+// Left alone, the planner repairs B with a brake from A.
+fn with_choices(take choices: List<Choice>) -> Workbench {
+  Workbench { chairs: [chair("A", [:seat, :backrest]), chair("B", [:left_brake])], choices }
+}
+
+fn met(bench: Workbench) -> List<Bool> {
+  proposal = propose(bench)
+  bench.choices.map(choice => choice.is_met_by(proposal.plan))
+}
+
+const a = OfChair { chair: "A" }
+const b = OfChair { chair: "B" }
+
+test "each kind of choice changes the plan" {
+  choice = each(
+    Choice.pin_repair(a),
+    Choice.reject_repair(b),
+    Choice.pin_strip(b),
+    Choice.reject_strip(a),
+    Choice.pin_part(Placement { part: "JAN.B.SEAT", chair: "A", slot: :seat }),
+    Choice.reject_part(OfPart { part: "JAN.A.LEFT_BRAKE" }),
+  )
+
+  bench = with_choices([choice])
+  expect not choice.is_met_by(propose(with_choices([])).plan) and met(bench) == [true]
+  expect not repaired(bench).has("B")
+}
+
+test "a pinned repair comes before a needed width" {
+  bench = Workbench {
+    chairs: [chair("A", [:left_wheel]), chair("B", width: 406)],
+    needs: Map.of_pairs([(406, 1)]),
+    choices: [:pin_repair(a)],
+  }
+
+  expect repaired(bench) == ["A"]
+}
+
+test "a pinned wheel brings a matching one with it" {
+  var first = spare("S1", :left_wheel)
+  first.design.tire = :air
+  choices: List<Choice> = [:pin_part(Placement { part: "S1", chair: "A", slot: :right_wheel })]
+  spares = [first, Part { ..first, label: "S2" }]
+  expect borrowed(Workbench { chairs: [chair("A")], spares, choices }) == ["S2", "S1"]
+  expect met(Workbench { chairs: [chair("A")], spares: [first], choices }) == [false]
+}
+
+test "a chair's own part is replaced if it's rejected" {
+  choices: List<Choice> = [:reject_part(OfPart { part: "JAN.A.SEAT" })]
+  expect borrowed(Workbench { chairs: [chair("A")], spares: [spare("S1", :seat)], choices })
+    == ["S1"]
+}
+
+test "a pinned chair that can't be finished still isn't stripped" {
+  bench = with_choices([:pin_repair(a), :pin_repair(b)])
+  expect met(bench) == [false, false] and stripped(bench).is_empty()
+}
+
+test "no pin rebuilds an unsafe frame" {
+  expect met(Workbench { chairs: [unsafe(chair("A"))], choices: [:pin_repair(a)] }) == [false]
+}
 
 // ## Against a model
 // The model tries every set of repairs with every choice of tires. Its chairs vary in these slots.
@@ -200,5 +264,39 @@ test "on 500 sample shipments of six chairs, the plan is the best there is" {
   for _ in 0..500 {
     bench = random_bench(edit rng, 6)
     expect worth(bench, planned_tires(bench)) == best_worth(bench)
+  }
+}
+
+fn random_choice(edit rng: random.Rng, bench: Workbench) -> Choice {
+  tag = "C{rng.below(bench.chairs.size)}"
+  slot = varied[rng.below(varied.size)]
+  part = if rng.below(4) == 0 {
+    "S{rng.below(2)}"
+  } else {
+    parts.label_of("JAN", "C{rng.below(bench.chairs.size)}", slot.kind.slots()[0])
+  }
+
+  match rng.below(7) {
+    0 => :pin_repair(OfChair { chair: tag })
+    1 => :reject_repair(OfChair { chair: tag })
+    2 => :pin_strip(OfChair { chair: tag })
+    3 => :reject_strip(OfChair { chair: tag })
+    4 => :reject_part(OfPart { part })
+    else => :pin_part(Placement { part, chair: tag, slot })
+  }
+}
+
+test "whatever the mechanic chooses, there's a plan, and it meets every rejection" {
+  set_time_limit(120s)
+  var rng = random.new(2)
+  for _ in 0..1_000 {
+    var bench = random_bench(edit rng, 1 + rng.below(6))
+    for _ in 0..rng.below(8) { bench.choices.push(random_choice(edit rng, bench)) }
+    proposal = propose(bench)
+    for choice in bench.choices {
+      if choice is :reject_repair(_) | :reject_strip(_) | :reject_part(_) {
+        expect choice.is_met_by(proposal.plan)
+      }
+    }
   }
 }

@@ -18,7 +18,7 @@ pub data Way { uses: List<DesignId>, borrows: List<(Slot, DesignId)> }
 // choice for one kind doesn't affect another's.
 pub data Options { kind: Kind, ways: List<Way> }
 
-pub data Candidate { width: Millimeters, options: List<Options> }
+pub data Candidate { width: Millimeters, is_pinned: Bool = false, options: List<Options> }
 
 pub type Outcome = repair(List<Way>) | short_of(List<Kind>)
 
@@ -61,10 +61,10 @@ fn Candidate.least_work(self) -> Int {
 }
 
 // Chairs of one priority are settled before any of the next gets a part.
-type Priority = needed | other
+type Priority = pinned | needed | other
 
 // Earlier fields matter more.
-data Score is Ordered { needed: Int = 0, repairs: Int = 0, work_saved: Int = 0 }
+data Score is Ordered { pinned: Int = 0, needed: Int = 0, repairs: Int = 0, work_saved: Int = 0 }
 
 type Search {
   candidates: [Candidate],
@@ -139,6 +139,7 @@ fn Search.wander(edit self, lowest: Priority) {
 }
 
 fn Search.priority(self, at: Int) -> Priority {
+  if @candidates[at].is_pinned { return :pinned }
   if (@unmet.get(@candidates[at].width) else 0) > 0 { :needed } else { :other }
 }
 
@@ -173,6 +174,7 @@ fn Search.add(edit self, at: Int, take ways: List<Way>) {
   edit unmet = @unmet.get_or_insert(@candidates[at].width, 0)
   if unmet > 0 { @score.needed += 1 }
   unmet -= 1
+  if @candidates[at].is_pinned { @score.pinned += 1 }
   @score.repairs += 1
   @chosen[at] = ways
 }
@@ -187,6 +189,7 @@ fn Search.remove(edit self, at: Int) -> List<Way> {
   edit unmet = @unmet.get_or_insert(@candidates[at].width, 0)
   unmet += 1
   if unmet > 0 { @score.needed -= 1 }
+  if @candidates[at].is_pinned { @score.pinned -= 1 }
   @score.repairs -= 1
   ways
 }
