@@ -16,6 +16,9 @@ pub type Choice =
   | pin_part(Placement)
   | reject_part(OfPart)
 
+pub OfChair is Json
+pub OfPart is Json
+pub Placement is Json
 pub Choice is Json { tag = :member("type") }
 
 // This looks only at the finished plan, so it doesn't depend on the planner's understanding.

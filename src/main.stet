@@ -10,6 +10,7 @@ import server/http
 import server/members
 import server/saved_state
 import ./accounts
+import ./choosing
 import ./planning
 import ./shipments
 import ./state { database, mechanic_role }
@@ -20,6 +21,7 @@ fn add_routes(edit router: http.Router<Text>) {
   shipments.add_routes(edit router)
   workshop.add_routes(edit router)
   planning.add_routes(edit router)
+  choosing.add_routes(edit router)
   router.health("/healthz", () => true)
 }
 

@@ -188,3 +188,47 @@ test "the plan follows the shelf and the workshop's needs" with scenarios {
     expect plan(huda, "feb").status() == 404
   })
 }
+
+fn choose(client: TestClient, choice: Str) -> Reply {
+  client.post("/shipments/jan/choices", choice)
+}
+
+// Left alone, the plan repairs B with a brake from A.
+fn two_chairs() -> Text { rows("A", [:seat, :backrest]) + rows("B", [:left_brake]) }
+
+test "the head mechanic's choices change the plan until they're withdrawn" with scenarios {
+  with_server(() => {
+    (huda, sami) = (open_shipment(), volunteer("sami"))
+    _ = upload(sami, two_chairs())
+    pin = `{"type":"pin_part","part":"jan.b.seat","chair":"a","slot":"seat"}`
+    expect choose(sami, pin).status() == 403
+    id = choose(huda, pin).text_at("id")
+    expect choose(huda, pin).text_at("id") == id
+    expect plan(sami).text_at("build_sheets.0.chair") == "A"
+    expect plan(sami).json_at("choices.0.is_met") == "true"
+
+    expect choose(huda, `{"type":"reject_strip","chair":"B"}`).status() == 201
+    expect plan(sami).json_at("choices.0.is_met") == "false"
+
+    expect sami.delete("/shipments/jan/choices/{id}").status() == 403
+    expect huda.delete("/shipments/jan/choices/{id}").status() == 204
+    expect plan(sami).text_at("build_sheets.0.chair") == "B"
+  })
+}
+
+test "a choice that could never be met is refused" with scenarios {
+  with_server(() => {
+    huda = open_shipment()
+    _ = upload(huda, two_chairs() + rows("U", frame: "unsafe"))
+    expect choose(huda, `{"type":"pin_repair","chair":"U"}`).text_at("error") == "unsafe_frame"
+    expect choose(huda, `{"type":"pin_strip","chair":"Z"}`).text_at("field") == "chair"
+    expect choose(huda, `{"type":"reject_part","part":"JAN.A.SEAT"}`).text_at("field") == "part"
+    expect choose(huda, `{"type":"reject_part","part":"FEB.B.SEAT"}`).text_at("field") == "part"
+    long = json.object().put("type", "reject_part").put("part", "x".repeat(20_000)).finish()
+    expect choose(huda, long).text_at("field") == "part"
+
+    pin = `{"type":"pin_part","part":"JAN.A.RIGHT_BRAKE","chair":"B","slot":"left_brake"}`
+    expect choose(huda, pin).text_at("error") == "does_not_fit"
+    expect plan(huda).int_at("choices.size") == 0
+  })
+}

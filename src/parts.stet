@@ -112,5 +112,8 @@ pub fn label_of(shipment: Str, tag: Str, slot: Slot) -> Text {
   "{shipment}.{tag}.{slot.name.upper_ascii()}"
 }
 
+// The tag of the chair that a part arrived on.
+pub fn tag_in(label: Str) -> Str? { label.split('.').get(1) }
+
 // Returns the label that someone means, as it's stored.
 pub fn read_label(typed: Str) -> Text { measure.plain(typed).upper_ascii() }

@@ -3,6 +3,7 @@ import format
 import json { Json }
 import server/http { Request, SignedIn }
 import server/verbs { Verbs }
+import ./choices { Choice }
 import ./measure { Millimeters }
 import ./planner { Obstacle, Workbench }
 import ./sheets { Sheets }
@@ -18,14 +19,18 @@ fn workbench(state: State, shipment: Str) -> Workbench {
     chairs: state.chairs.all().under(shipment).values(),
     spares: state.spares.all().values(),
     needs: Map.of(state.needs.all().to_list(), ((width, chairs)) => (width, Int(chairs))),
+    choices: state.choices.all().under(shipment).values(),
   }
 }
 
 data Progress is Json { width: Millimeters, needed: Int, planned: Int }
 
+data ChoiceStatus is Json { id: Text, choice: Choice, is_met: Bool }
+
 data PlanView is Json {
   version: Text,
   needs: List<Progress>,
+  choices: List<ChoiceStatus>,
   not_repaired: List<Obstacle>,
   sheets: format.Flat<Sheets>,
 }
@@ -33,7 +38,8 @@ data PlanView is Json {
 // A plan isn't stored until it's committed, so it always reflects the shelf as it is now.
 fn show_plan(_: SignedIn<Text>, request: Request, code: Str) -> PlanView {
   database.read(request, state => {
-    bench = workbench(state, shipments.find(state, code))
+    shipment = shipments.find(state, code)
+    bench = workbench(state, shipment)
     proposal = planner.propose(bench)
     paperwork = sheets.sheets_for(proposal.plan)
     needs = bench.needs.map((width, needed) => {
@@ -44,9 +50,14 @@ fn show_plan(_: SignedIn<Text>, request: Request, code: Str) -> PlanView {
       }
     })
 
+    statuses = state.choices.all().under(shipment).to_list().map((((_, id), choice)) => {
+      ChoiceStatus { id, choice, is_met: choice.is_met_by(proposal.plan) }
+    })
+
     PlanView {
       version: paperwork.version(),
       needs,
+      choices: statuses,
       not_repaired: proposal.obstacles,
       sheets: format.Flat(paperwork),
     }

@@ -2,6 +2,7 @@
 // everyone who is signed in may see all of it.
 import server/saved_state { Tx }
 import server/store
+import ./choices { Choice }
 import ./measure { Millimeters }
 import ./parts { Chair, Part }
 
@@ -19,6 +20,7 @@ pub type State {
   pub chairs: store.Table<(Text, Text), Chair> = store.Table(),     // by shipment and tag
   pub spares: store.Table<Text, Part> = store.Table(),              // by label
   pub needs: store.Table<Millimeters, ChairCount> = store.Table(),  // chairs still wanted, by width
+  pub choices: store.Table<(Text, Text), Choice> = store.Table(),   // by shipment and id
 }
 
 pub State is store.Tables
@@ -30,7 +32,7 @@ pub State is saved_state.Stored {
 
   fn rules(before: State, after: State, edit tx: Tx) {
     // A new table won't compile until it's listed here.
-    State { shipments, chairs, spares, needs } = after
+    State { shipments, chairs, spares, needs, choices } = after
 
     stays_unsafe = chairs.all_changes(before.chairs, (_, old_chair, new_chair) => {
       old_chair?.frame != :unsafe or new_chair?.frame == :unsafe
@@ -43,6 +45,7 @@ pub State is saved_state.Stored {
     only_records = chairs.all_changes(before.chairs, (_, _, chair) => chair is not none)
       and spares.all_old_rows(before.spares, _ => false)
       and needs.all_changes(before.needs, (_, _, _) => false)
+      and choices.all_changes(before.choices, (_, _, _) => false)
     tx.guard_rule("only the head mechanic decides", only_records or tx.role >= mechanic_role)
 
     // A request may go over these limits, and then gets 409 and the message.
@@ -62,6 +65,12 @@ pub State is saved_state.Stored {
       "the shelf has at most 50,000 spares",
       spares.size() <= 50_000,
       message: "The shelf can have at most 50,000 spares.",
+    )
+
+    tx.guard_rule(
+      "a shipment has at most 2,000 choices",
+      choices.all_changes(before.choices, ((code, _), _, _) => choices.count_under(code) <= 2_000),
+      message: "A shipment can have at most 2,000 choices.",
     )
   }
 }

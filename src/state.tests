@@ -1,5 +1,6 @@
 // These tests break each rule in `State.rules` on purpose. The routes never do, so nothing else
 // would notice if a rule were weakened or removed.
+import ./choices { OfChair }
 import ./samples { chair, spare }
 
 // A State with the safe chair A, the unsafe chair U and the spare S1.
@@ -40,6 +41,13 @@ test "the shelf has at most 50,000 spares" {
   expect is_allowed(state => for i in 0..count { state.spares.put("{i}", seat) }) == fits
 }
 
+const pin = Choice.pin_repair(OfChair { chair: "A" })
+
+test "a shipment has at most 2,000 choices" {
+  (count, fits) = each((2_000, true), (2_001, false))
+  expect is_allowed(state => for i in 0..count { state.choices.put(("JAN", "{i}"), pin) }) == fits
+}
+
 test "only the head mechanic decides" {
   role = each(0, mechanic_role)
   may = role == mechanic_role
@@ -48,4 +56,5 @@ test "only the head mechanic decides" {
   expect is_allowed(role, state => state.chairs.remove(("JAN", "A"))) == may
   expect is_allowed(role, state => state.spares.remove("S1")) == may
   expect is_allowed(role, state => state.needs.put(457, 1)) == may
+  expect is_allowed(role, state => state.choices.put(("JAN", "1"), pin)) == may
 }
