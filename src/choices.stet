@@ -21,6 +21,8 @@ pub OfPart is Json
 pub Placement is Json
 pub Choice is Json { tag = :member("type") }
 
+pub fn Choice.is_pin(self) -> Bool { self is :pin_repair(_) | :pin_strip(_) | :pin_part(_) }
+
 // This looks only at the finished plan, so it doesn't depend on the planner's understanding.
 pub fn Choice.is_met_by(self, plan: Plan) -> Bool {
   match self {

@@ -64,8 +64,8 @@ fn checked(state: State, shipment: Str, sent: Choice) -> Choice {
 }
 
 fn find_chair(state: State, shipment: Str, typed: Str) -> Chair {
-  found = parts.read_code(typed).map(tag => state.chairs.get((shipment, tag))) else none
-  error.check_field("chair", found, "isn't a chair in this shipment")
+  found = parts.read_code(typed).map(tag => state.waiting_chair(shipment, tag)) else none
+  error.check_field("chair", found, "isn't a chair that's waiting in this shipment")
 }
 
 fn find_safe_chair(state: State, shipment: Str, typed: Str) -> Chair {
@@ -84,6 +84,6 @@ fn find_part(state: State, shipment: Str, typed: Str) -> Part {
 }
 
 fn part_on_chair(state: State, shipment: Str, label: Str) -> Part? {
-  chair = try state.chairs.get((shipment, try parts.tag_in(label)))
+  chair = try state.waiting_chair(shipment, try parts.tag_in(label))
   (try chair.parts.first_where(own => own.part.label == label)).part
 }

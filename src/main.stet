@@ -11,6 +11,7 @@ import server/members
 import server/saved_state
 import ./accounts
 import ./choosing
+import ./orders
 import ./planning
 import ./shipments
 import ./state { database, mechanic_role }
@@ -22,6 +23,7 @@ fn add_routes(edit router: http.Router<Text>) {
   workshop.add_routes(edit router)
   planning.add_routes(edit router)
   choosing.add_routes(edit router)
+  orders.add_routes(edit router)
   router.health("/healthz", () => true)
 }
 

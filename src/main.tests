@@ -232,3 +232,88 @@ test "a choice that could never be met is refused" with scenarios {
     expect plan(huda).int_at("choices.size") == 0
   })
 }
+
+fn approval(client: TestClient, shipment: Str = "jan") -> Text {
+  json.object().put("version", plan(client, shipment).text_at("version")).finish()
+}
+
+fn commit(client: TestClient) -> Reply { client.post("/shipments/jan/orders", approval(client)) }
+
+test "a commit saves the sheets, and updates the shelf and the needs" with scenarios {
+  with_server(() => {
+    (huda, sami) = (open_shipment(), volunteer("sami"))
+    _ = upload(sami, rows("A", [:seat, :backrest, :left_wheel]) + rows("B", [:left_brake, :seat]))
+    _ = shelve(sami, spare_seat("S1"))
+    _ = huda.put("/needs", `{"needs":[{"width":"18 in","chairs":3}]}`)
+    seen = plan(huda)
+    expect commit(sami).status() == 403
+    expect commit(huda).int_at("number") == 1
+
+    kill()
+    start([])
+    order = sami.get("/shipments/jan/orders/1")
+    for field in ["build_sheets", "stripping_sheets", "spares_used", "spares_added"] {
+      expect order.json_at(field) == seen.json_at(field)
+    }
+
+    // A had nine parts, and B took one of them.
+    spares = sami.get("/spares")
+    expect spares.int_at("total") == 8
+      and not spares.contains("S1")
+      and not spares.contains("LEFT_BRAKE")
+    expect sami.get("/needs").int_at("needs.0.chairs") == 2
+    expect sami.get("/shipments/jan/chairs").text_at("chairs.0.fate") == "stripped"
+    expect commit(huda).text_at("error") == "empty_plan"
+  })
+}
+
+test "an old sheet can't bring back a used spare or a finished chair" with scenarios {
+  with_server(() => {
+    huda = open_shipment()
+    _ = upload(huda, rows("A", [:seat]))
+    _ = shelve(huda, spare_seat("S1"))
+    expect commit(huda).status() == 201
+    expect shelve(huda, spare_seat("S1")).text_at("error") == "taken"
+    expect upload(huda, rows("A", [:seat])).int_at("unchanged") == 1
+    expect upload(huda, rows("A"), replacing).text_at("error") == "committed"
+    expect huda.delete("/shipments/jan/chairs/A").text_at("error") == "committed"
+    expect choose(huda, `{"type":"pin_strip","chair":"A"}`).status() == 400
+    expect plan(huda).int_at("build_sheets.size") == 0
+  })
+}
+
+test "a plan isn't committed if it has changed since it was seen" with scenarios {
+  with_server(() => {
+    huda = open_shipment()
+    _ = upload(huda, two_chairs())
+    seen = approval(huda)
+    _ = upload(huda, rows("B", [:left_brake], frame: "unsafe"), replacing)
+    expect huda.post("/shipments/jan/orders", seen).text_at("error") == "plan_changed"
+    expect huda.get("/shipments/jan/orders/1").status() == 404
+  })
+}
+
+test "a plan isn't committed while a choice is unmet" with scenarios {
+  with_server(() => {
+    huda = open_shipment()
+    _ = upload(huda, two_chairs())
+    _ = choose(huda, `{"type":"reject_strip","chair":"A"}`)
+    _ = choose(huda, `{"type":"pin_strip","chair":"A"}`)
+    expect commit(huda).text_at("error") == "unmet_choices"
+  })
+}
+
+test "chairs that wait can be planned later, and rejections still apply to them" with scenarios {
+  with_server(() => {
+    huda = open_shipment()
+    _ = upload(huda, rows("A") + rows("B", [:seat], width: "16 in") + rows("C"))
+    _ = choose(huda, `{"type":"pin_repair","chair":"A"}`)
+    _ = choose(huda, `{"type":"reject_repair","chair":"C"}`)
+    expect commit(huda).int_at("build_sheets.size") == 1
+
+    _ = shelve(huda, "S1,seat,,good,40 cm,standard,\n")
+    second = commit(huda)
+    expect second.int_at("number") == 2 and second.int_at("build_sheets.size") == 1
+    expect second.text_at("build_sheets.0.chair") == "B"
+  })
+}

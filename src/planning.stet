@@ -5,22 +5,13 @@ import server/http { Request, SignedIn }
 import server/verbs { Verbs }
 import ./choices { Choice }
 import ./measure { Millimeters }
-import ./planner { Obstacle, Workbench }
+import ./planner { Obstacle }
 import ./sheets { Sheets }
 import ./shipments
-import ./state { database, State }
+import ./state { database }
 
 pub fn add_routes(edit router: http.Router<Text>) {
   router.read("GET /shipments/:code/plan", show_plan)
-}
-
-fn workbench(state: State, shipment: Str) -> Workbench {
-  Workbench {
-    chairs: state.chairs.all().under(shipment).values(),
-    spares: state.spares.all().values(),
-    needs: Map.of(state.needs.all().to_list(), ((width, chairs)) => (width, Int(chairs))),
-    choices: state.choices.all().under(shipment).values(),
-  }
 }
 
 data Progress is Json { width: Millimeters, needed: Int, planned: Int }
@@ -39,7 +30,7 @@ data PlanView is Json {
 fn show_plan(_: SignedIn<Text>, request: Request, code: Str) -> PlanView {
   database.read(request, state => {
     shipment = shipments.find(state, code)
-    bench = workbench(state, shipment)
+    bench = state.workbench(shipment)
     proposal = planner.propose(bench)
     paperwork = sheets.sheets_for(proposal.plan)
     needs = bench.needs.map((width, needed) => {

@@ -6,7 +6,7 @@ import server/http { Created, Reply, Request, Response, SignedIn, Staff }
 import server/verbs { Verbs }
 import ./inspection
 import ./parts { Chair, Slot }
-import ./state { database, Description, Shipment, State }
+import ./state { database, Description, Fate, Shipment, State }
 import ./uploads
 
 pub fn add_routes(edit router: http.Router<Text>) {
@@ -25,12 +25,26 @@ pub fn find(state: State, typed: Str) -> Text {
 }
 
 data NewShipment is Json { code: Text, description: Description = "" }
-data ShipmentView is Json { code: Text, description: Text, opened: Moment, chairs: Int }
+
+data ShipmentView is Json {
+  code: Text,
+  description: Text,
+  opened: Moment,
+  chairs: Int,
+  orders: Int,
+}
+
 data ShipmentList is Json { shipments: List<ShipmentView> }
 
 fn view(state: State, code: Str, shipment: Shipment) -> ShipmentView {
   chairs = state.chairs.count_under(code)
-  ShipmentView { code, description: shipment.description, opened: shipment.opened, chairs }
+  ShipmentView {
+    code,
+    description: shipment.description,
+    opened: shipment.opened,
+    chairs,
+    orders: state.orders.count_under(code),
+  }
 }
 
 fn open(caller: SignedIn<Text>, request: Request, new: NewShipment) -> Response {
@@ -53,13 +67,15 @@ fn list(_: SignedIn<Text>, request: Request) -> ShipmentList {
   })
 }
 
-data ChairView is Json { chair: format.Flat<Chair>, unknown_slots: List<Slot> }
+data ChairView is Json { chair: format.Flat<Chair>, fate: Fate?, unknown_slots: List<Slot> }
 data ChairList is Json { chairs: List<ChairView> }
 
 fn list_chairs(_: SignedIn<Text>, request: Request, code: Str) -> ChairList {
   database.read(request, state => {
-    chairs = state.chairs.all().under(find(state, code)).values().map(chair => {
-      ChairView { chair: format.Flat { value: chair }, unknown_slots: chair.unknown_slots() }
+    shipment = find(state, code)
+    chairs = state.chairs.all().under(shipment).values().map(chair => {
+      fate = state.fates.get((shipment, chair.tag))
+      ChairView { chair: format.Flat(chair), fate, unknown_slots: chair.unknown_slots() }
     })
 
     ChairList { chairs }
@@ -89,24 +105,26 @@ fn upload(
 }
 
 fn save_chairs(edit state: State, shipment: Str, chairs: [Chair], may_replace: Bool) -> Response {
-  var added = 0, replaced = List<Text>(), cleared = List<Text>()
+  var added = 0, replaced = List<Text>(), cleared = List<Text>(), committed = List<Text>()
   for chair in chairs {
-    if state.chairs.get((shipment, chair.tag)) is some(earlier) {
-      if earlier == chair { continue }
-      if earlier.frame is :unsafe and chair.frame is :safe {
-        cleared.push(chair.tag)
-        continue
-      }
-
-      replaced.push(chair.tag)
+    key: (Text, Text) = (shipment, chair.tag)
+    earlier = state.chairs.get(key)
+    if earlier == chair { continue }
+    if state.fates.has(key) {
+      committed.push(chair.tag)
+    } else if earlier?.frame == :unsafe and chair.frame is :safe {
+      cleared.push(chair.tag)
     } else {
-      added += 1
+      if earlier is none { added += 1 } else { replaced.push(chair.tag) }
+      state.chairs.put(key, chair)
     }
-
-    state.chairs.put((shipment, chair.tag), chair)
   }
 
   // A 409 discards the edits above.
+  if not committed.is_empty() {
+    return uploads.refuse_codes("committed", "These chairs are in a committed plan.", committed)
+  }
+
   if not cleared.is_empty() {
     return uploads.refuse_codes("unsafe_frame", "A frame that was marked unsafe stays so.", cleared)
   }
@@ -130,6 +148,10 @@ fn remove_chair(mechanic: Staff<Text>, request: Request, code: Str, tag: Str) ->
   database.write(request, mechanic, (state, _) => {
     key = (find(state, code), error.found(parts.read_code(tag)))
     chair = error.found(state.chairs.get(key))
+    if state.fates.has(key) {
+      fail error.conflict("That chair is in a committed plan.", code: "committed")
+    }
+
     if chair.frame is :unsafe {
       fail error.conflict("A frame that was marked unsafe stays on record.", code: "unsafe_frame")
     }

@@ -5,6 +5,9 @@ import server/store
 import ./choices { Choice }
 import ./measure { Millimeters }
 import ./parts { Chair, Part }
+import ./plan { Build, Plan }
+import ./planner { Workbench }
+import ./sheets { Sheets }
 
 // The head mechanic's role. Volunteers have role 0.
 pub const mechanic_role = 1
@@ -15,12 +18,24 @@ pub type ChairCount = Int where 1 <= it <= 1_000_000
 
 pub data Shipment { description: Description, opened: Moment }
 
+pub type Fate = repaired | stripped
+
+// The chair that a part went into.
+pub data Home { shipment: Text, chair: Text }
+
+pub data Order { committed: Moment, sheets: Sheets }
+
 pub type State {
   pub shipments: store.Table<Text, Shipment> = store.Table(),       // by code
   pub chairs: store.Table<(Text, Text), Chair> = store.Table(),     // by shipment and tag
   pub spares: store.Table<Text, Part> = store.Table(),              // by label
   pub needs: store.Table<Millimeters, ChairCount> = store.Table(),  // chairs still wanted, by width
   pub choices: store.Table<(Text, Text), Choice> = store.Table(),   // by shipment and id
+
+  // Only a commit adds to these. A chair that has no fate yet is waiting for a plan.
+  pub readonly fates: store.Table<(Text, Text), Fate> = store.Table(),   // by shipment and tag
+  pub readonly homes: store.Table<Text, Home> = store.Table(),           // by the part's label
+  pub readonly orders: store.Table<(Text, Int), Order> = store.Table(),  // by shipment and number
 }
 
 pub State is store.Tables
@@ -32,7 +47,7 @@ pub State is saved_state.Stored {
 
   fn rules(before: State, after: State, edit tx: Tx) {
     // A new table won't compile until it's listed here.
-    State { shipments, chairs, spares, needs, choices } = after
+    State { shipments, chairs, spares, needs, choices, fates, homes, orders } = after
 
     stays_unsafe = chairs.all_changes(before.chairs, (_, old_chair, new_chair) => {
       old_chair?.frame != :unsafe or new_chair?.frame == :unsafe
@@ -41,11 +56,34 @@ pub State is saved_state.Stored {
     kept_stays_unsafe = tx.keeps_rule("a frame that's marked unsafe stays so", stays_unsafe)
     proved require kept_stays_unsafe
 
+    is_safe = fates.all_changes(before.fates, (key, _, fate) => {
+      fate != :repaired or chairs.get(key)?.frame == :safe
+    })
+
+    kept_is_safe = tx.keeps_rule("only a safe frame is repaired", is_safe)
+    proved require kept_is_safe
+
+    // So a part has one home, and a chair that was repaired isn't stripped or found unsafe later.
+    is_final = homes.all_old_rows(before.homes, _ => false)
+      and fates.all_old_rows(before.fates, _ => false)
+      and orders.all_old_rows(before.orders, _ => false)
+      and chairs.all_changes(before.chairs, (key, _, _) => not before.fates.has(key))
+    kept_is_final = tx.keeps_rule("what's committed is final", is_final)
+    proved require kept_is_final
+
+    is_in_one_place = spares.all_changes(before.spares, (label, _, spare) => {
+      spare is none or not homes.has(label)
+    }) and homes.all_changes(before.homes, (label, _, _) => not spares.has(label))
+
+    kept_one_place = tx.keeps_rule("a part that's in a chair isn't on the shelf", is_in_one_place)
+    proved require kept_one_place
+
     // A volunteer can add shipments, chairs and spares, and correct an inspection.
     only_records = chairs.all_changes(before.chairs, (_, _, chair) => chair is not none)
       and spares.all_old_rows(before.spares, _ => false)
       and needs.all_changes(before.needs, (_, _, _) => false)
       and choices.all_changes(before.choices, (_, _, _) => false)
+      and fates.all_changes(before.fates, (_, _, _) => false)
     tx.guard_rule("only the head mechanic decides", only_records or tx.role >= mechanic_role)
 
     // A request may go over these limits, and then gets 409 and the message.
@@ -73,4 +111,63 @@ pub State is saved_state.Stored {
       message: "A shipment can have at most 2,000 choices.",
     )
   }
+}
+
+pub fn State.waiting_chair(self, shipment: Str, tag: Str) -> Chair? {
+  if @fates.has((shipment, tag)) { none } else { @chairs.get((shipment, tag)) }
+}
+
+pub fn State.workbench(self, shipment: Str) -> Workbench {
+  Workbench {
+    chairs: @chairs.all()
+      .under(shipment)
+      .values()
+      .filter(chair => not @fates.has((shipment, chair.tag))),
+    spares: @spares.all().values(),
+    needs: Map.of(@needs.all().to_list(), ((width, chairs)) => (width, Int(chairs))),
+    choices: @choices.all().under(shipment).values(),
+  }
+}
+
+// Carries out a plan that was made from this shipment's workbench as it is now, and returns its
+// order's number. A plan for any other workbench panics if it names what isn't there.
+pub fn State.commit(edit self, shipment: Str, plan: Plan, now: Moment) -> Int {
+  for build in plan.builds { @repair(shipment, build) }
+  for chair in plan.strips { @finish(shipment, chair, :stripped) }
+
+  paperwork = sheets.sheets_for(plan)
+  for part in paperwork.spares_added {
+    if @homes.has(part.label) { panic("a part that's left over is in a chair") }
+    @spares.insert(part.label, part)
+  }
+
+  // The pins have been carried out. The rejections still apply to the chairs that wait.
+  for (key, choice) in @choices.all().under(shipment).to_list() {
+    if choice.is_pin() { @choices.remove(key) }
+  }
+
+  number = @orders.count_under(shipment) + 1
+  @orders.insert((shipment, number), Order { committed: now, sheets: paperwork })
+  number
+}
+
+fn State.repair(edit self, shipment: Str, build: Build) {
+  @finish(shipment, build.chair, :repaired)
+  for pick in build.picks {
+    label = pick.part.label
+    expected = if pick.source is :shelf { some(pick.part) } else { none }
+    if @spares.get(label) != expected { panic("the plan is wrong about the shelf") }
+    @spares.remove(label)
+    @homes.insert(label, Home { shipment, chair: build.chair.tag })
+  }
+
+  width = build.chair.width
+  if @needs.get(width) is some(wanted) {
+    if wanted > 1 { @needs.put(width, wanted - 1) } else { @needs.remove(width) }
+  }
+}
+
+fn State.finish(edit self, shipment: Str, chair: Chair, fate: Fate) {
+  if @waiting_chair(shipment, chair.tag) != chair { panic("the plan is wrong about a chair") }
+  @fates.insert((shipment, chair.tag), fate)
 }

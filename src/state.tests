@@ -3,12 +3,14 @@
 import ./choices { OfChair }
 import ./samples { chair, spare }
 
-// A State with the safe chair A, the unsafe chair U and the spare S1.
+// A State with the safe chair A, the unsafe chair U and the spare S1. Chair R has been repaired.
 fn sample_state() -> State {
   var state = State {}
   state.chairs.put(("JAN", "A"), chair("A"))
   state.chairs.put(("JAN", "U"), Chair { ..chair("U"), frame: :unsafe })
   state.spares.put("S1", spare("S1", :seat))
+  state.chairs.put(("JAN", "R"), chair("R"))
+  _ = state.commit("JAN", planner.propose(Workbench { chairs: [chair("R")] }).plan, Moment.epoch())
   state
 }
 
@@ -57,4 +59,25 @@ test "only the head mechanic decides" {
   expect is_allowed(role, state => state.spares.remove("S1")) == may
   expect is_allowed(role, state => state.needs.put(457, 1)) == may
   expect is_allowed(role, state => state.choices.put(("JAN", "1"), pin)) == may
+  expect is_allowed(role, state => state.fates.put(("JAN", "A"), :stripped)) == may
+}
+
+test "only a safe frame is repaired" {
+  expect is_allowed(state => state.fates.put(("JAN", "A"), :repaired))
+  expect not is_allowed(state => state.fates.put(("JAN", "U"), :repaired))
+}
+
+const home = Home { shipment: "JAN", chair: "A" }
+
+test "what's committed is final" {
+  expect not is_allowed(state => state.fates.put(("JAN", "R"), :stripped))
+  expect not is_allowed(state => state.homes.put("JAN.R.SEAT", home))
+  expect not is_allowed(state => state.homes.remove("JAN.R.SEAT"))
+  expect not is_allowed(state => state.orders.remove(("JAN", 1)))
+  expect not is_allowed(state => state.chairs.put(("JAN", "R"), chair("R", [:seat])))
+}
+
+test "a part that's in a chair isn't on the shelf" {
+  expect not is_allowed(state => state.spares.put("JAN.R.SEAT", spare("JAN.R.SEAT", :seat)))
+  expect not is_allowed(state => state.homes.put("S1", home))
 }

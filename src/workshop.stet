@@ -44,7 +44,9 @@ fn upload_spares(caller: SignedIn<Text>, request: Request, sheet: http.Body) -> 
 fn save_spares(edit state: State, spares: [Part]) -> Response {
   var added = 0, taken = List<Text>()
   for spare in spares {
-    if state.spares.get(spare.label) is some(earlier) {
+    if state.homes.has(spare.label) {
+      taken.push(spare.label)
+    } else if state.spares.get(spare.label) is some(earlier) {
       if earlier != spare { taken.push(spare.label) }
     } else {
       state.spares.insert(spare.label, spare)
@@ -54,7 +56,11 @@ fn save_spares(edit state: State, spares: [Part]) -> Response {
 
   // A 409 discards the edits above.
   if not taken.is_empty() {
-    return uploads.refuse_codes("taken", "Other parts have these labels.", taken)
+    return uploads.refuse_codes(
+      "taken",
+      "These labels are on other spares, or on parts that have been used.",
+      taken,
+    )
   }
 
   http.json_of(200, Uploaded { added, unchanged: spares.size - added })
