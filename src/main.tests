@@ -317,3 +317,19 @@ test "chairs that wait can be planned later, and rejections still apply to them"
     expect second.text_at("build_sheets.0.chair") == "B"
   })
 }
+
+test "an order prints as a sheet for each chair" with scenarios {
+  with_server(() => {
+    huda = open_shipment()
+    sheet = rows("A", [:seat]) + rows("U", frame: "unsafe")
+    _ = upload(huda, sheet.replace("standard", "<b>").replace("seat,,missing", "seat,,broken"))
+    _ = commit(huda)
+    printed = huda.get("/shipments/jan/orders/1/print").body
+    expect printed.count("<section>") == 2 and printed.count("Never rebuild it") == 1
+    expect printed.contains("<td>seat</td><td>Give to chair A</td><td>JAN.U.SEAT</td>")
+    expect printed.contains("<td>seat</td><td>Take off, and discard</td>")
+    expect printed.contains("<td>seat</td><td>Fit from chair U</td><td>JAN.U.SEAT</td>")
+    expect printed.contains("good, 610 mm (24 in), solid tire, &lt;b&gt;")
+    expect not printed.contains("<b>")
+  })
+}

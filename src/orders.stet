@@ -3,8 +3,10 @@ import error
 import format
 import json { Json }
 import server/http { Created, Reply, Request, Response, SignedIn, Staff }
+import server/page
 import server/verbs { Verbs }
 import ./planner
+import ./printout
 import ./sheets { Sheets }
 import ./shipments
 import ./state { database, Order, State }
@@ -15,6 +17,7 @@ pub fn add_routes(edit router: http.Router<Text>) {
     group => group.write("POST /shipments/:code/orders", commit),
   )
   router.read("GET /shipments/:code/orders/:number", show)
+  router.read("GET /shipments/:code/orders/:number/print", print)
 }
 
 data OrderView is Json { number: Int, committed: Moment, sheets: format.Flat<Sheets> }
@@ -60,4 +63,13 @@ fn find(state: State, shipment: Str, number: Int) -> Order {
 
 fn show(_: SignedIn<Text>, request: Request, code: Str, number: Int) -> OrderView {
   database.read(request, state => view(number, find(state, shipments.find(state, code), number)))
+}
+
+fn print(_: SignedIn<Text>, request: Request, code: Str, number: Int) -> Response {
+  html = database.read(request, state => {
+    shipment = shipments.find(state, code)
+    printout.page(shipment, number, find(state, shipment, number).sheets)
+  })
+
+  page.html(200, html)
 }
