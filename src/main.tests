@@ -1,5 +1,8 @@
 // These tests run the real server on a simulated network, disk and clock.
 import json
+import tasks
+import server/access_test { Customer }
+import server/request_search
 import server/scenarios { Reply, TestClient, anonymous, as_user, kill, start }
 import ./samples { chairs_header, rows, spares_header }
 
@@ -332,4 +335,104 @@ test "an order prints as a sheet for each chair" with scenarios {
     expect printed.contains("good, 610 mm (24 in), solid tire, &lt;b&gt;")
     expect not printed.contains("<b>")
   })
+}
+
+// ## Races and failures
+
+test "when two shipments are committed at once, only one gets the last spare" with scenarios {
+  with_server(() => {
+    huda = open_shipment()
+    _ = huda.post("/shipments", `{"code":"feb"}`)
+    _ = shelve(huda, spare_seat("S1"))
+    codes: List<Text> = ["jan", "feb", "jan"]
+    for code in codes {
+      _ = upload(huda, rows("A", [:seat]), "/shipments/{code}/chairs")
+    }
+
+    approvals = codes.map(code => approval(huda, code))
+    statuses = simulate(only: [], () => {
+      tasks.map_index(3, at => huda.post("/shipments/{codes[at]}/orders", approvals[at]).status())
+    })
+
+    expect statuses.sorted() == [201, 409, 409]
+    expect huda.get("/spares").int_at("total") == 0
+  })
+}
+
+test "when a frame is found unsafe as it's committed, only one of those is accepted"
+    with scenarios {
+  with_server(() => {
+    (huda, sami) = (open_shipment(), volunteer("sami"))
+    _ = upload(sami, rows("A"))
+    seen = approval(huda)
+    statuses = simulate(only: [], () => tasks.map_index(2, at => {
+      if at == 0 { return huda.post("/shipments/jan/orders", seen).status() }
+      upload(sami, rows("A", frame: "unsafe"), replacing).status()
+    }))
+
+    expect statuses == [201, 409] or statuses == [409, 200]
+  })
+}
+
+test "whatever fails, a commit is saved whole or not at all, and only once" with scenarios {
+  set_time_limit(120s)
+  with_server(() => {
+    huda = open_shipment()
+    _ = upload(huda, rows("A", [:seat, :backrest]) + rows("U", [:seat], frame: "unsafe"))
+    _ = shelve(huda, spare_seat("S1"))
+    seen = approval(huda)
+    reply = simulate(() => huda.post("/shipments/jan/orders", seen))
+
+    is_saved = huda.get("/shipments/jan/orders/1").status() == 200
+    if reply.end is :status(201) { expect is_saved }
+    expect huda.get("/spares").int_at("total") == if is_saved { 10 } else { 1 }
+
+    // A mechanic who got no reply tries again.
+    expect huda.post("/shipments/jan/orders", seen).status() == if is_saved { 409 } else { 201 }
+    expect huda.get("/spares").int_at("total") == 10
+    expect huda.get("/shipments").int_at("shipments.0.orders") == 1
+  })
+}
+
+// ## Every route
+
+// Takes a shipment through every step, and leaves it with more to plan.
+fn set_up_workshop(name: Str) -> Customer {
+  (huda, helper, leaver) = (log_in("huda"), volunteer(name), volunteer("{name}-leaver"))
+  shipment = "/shipments/{name}"
+  _ = helper.post("/shipments", json.object().put("code", name).put("description", name).finish())
+  _ = upload(helper, two_chairs(), "{shipment}/chairs")
+  _ = upload(helper, rows("B", [:right_brake]), "{shipment}/chairs?replace=true")
+  _ = huda.post("{shipment}/orders", approval(huda, name))
+  _ = upload(
+    helper,
+    rows("C", [:seat]) + rows("D") + rows("U", frame: "unsafe"),
+    "{shipment}/chairs",
+  )
+  _ = shelve(helper, spare_seat(name))
+  _ = huda.put("/needs", `{"needs":[{"width":"18 in","chairs":2}]}`)
+  _ = huda.post("{shipment}/choices", `{"type":"pin_repair","chair":"C"}`)
+
+  id = anonymous().post("/login", login("{name}-leaver")).text_at("id")
+  expect huda.delete("/members/{id}").status() == 204
+  Customer {
+    people: [huda, helper],
+    refused: [
+      (leaver, "/* except /login /healthz"),
+      (helper, "/members/*"),
+      (helper, "PUT DELETE /*"),
+      (helper, "POST /shipments/:code/choices"),
+      (helper, "POST /shipments/:code/orders"),
+    ],
+  }
+}
+
+test "each route refuses strangers, and volunteers can't decide" with scenarios {
+  set_time_limit(5m)
+  access_test.run(with_server, set_up_workshop, [:shared("/*")])
+}
+
+test "no sequence of requests breaks a rule or panics" (seed: request_search.Seed) with scenarios {
+  set_time_limit(5m)
+  request_search.run(with_server, seed, set_up_workshop)
 }
