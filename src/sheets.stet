@@ -38,6 +38,15 @@ pub data Sheets {
 pub Sheets is Json
 
 pub fn sheets_for(plan: Plan) -> Sheets {
+  // The sheets are for the plan's chairs and no others, and list the plan's parts.
+  claim result.build_sheets.size == plan.builds.size
+  claim every at, sheet in result.build_sheets {
+    sheet.chair == plan.builds[at].chair.tag and sheet.parts == plan.builds[at].picks
+  }
+
+  claim result.stripping_sheets.size == plan.strips.size
+  claim every at, sheet in result.stripping_sheets { sheet.chair == plan.strips[at].tag }
+
   var receivers = Map<Text, Text>()  // the chair that gets each part, by the part's label
   for build in plan.builds {
     for pick in build.picks { receivers[pick.part.label] = build.chair.tag }

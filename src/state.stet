@@ -132,7 +132,29 @@ pub fn State.workbench(self, shipment: Str) -> Workbench {
 // Carries out a plan that was made from this shipment's workbench as it is now, and returns its
 // order's number. A plan for any other workbench panics if it names what isn't there.
 pub fn State.commit(edit self, shipment: Str, plan: Plan, now: Moment) -> Int {
-  for build in plan.builds { @repair(shipment, build) }
+  // Every part that's used is recorded as being in its chair, and wasn't in any chair before.
+  claim every build in plan.builds {
+    every pick in build.picks {
+      (old @homes).row(pick.part.label) is none
+        and @homes.row(pick.part.label)?.chair == build.chair.tag
+    }
+  }
+
+  for done, build in plan.builds {
+    invariant every label: Text {
+      if (old @homes).row(label) is not none { @homes.row(label) is not none }
+    }
+
+    invariant every earlier in plan.builds[..done] {
+      every pick in earlier.picks {
+        (old @homes).row(pick.part.label) is none
+          and @homes.row(pick.part.label)?.chair == earlier.chair.tag
+      }
+    }
+
+    @repair(shipment, build)
+  }
+
   for chair in plan.strips { @finish(shipment, chair, :stripped) }
 
   paperwork = sheets.sheets_for(plan)
@@ -152,6 +174,15 @@ pub fn State.commit(edit self, shipment: Str, plan: Plan, now: Moment) -> Int {
 }
 
 fn State.repair(edit self, shipment: Str, build: Build) {
+  claim every label: Text {
+    if (old @homes).row(label) is not none { @homes.row(label) == (old @homes).row(label) }
+  }
+
+  claim every pick in build.picks {
+    (old @homes).row(pick.part.label) is none
+      and @homes.row(pick.part.label)?.chair == build.chair.tag
+  }
+
   @finish(shipment, build.chair, :repaired)
   for pick in build.picks {
     label = pick.part.label

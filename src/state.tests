@@ -1,6 +1,7 @@
 // These tests break each rule in `State.rules` on purpose. The routes never do, so nothing else
 // would notice if a rule were weakened or removed.
 import ./choices { OfChair }
+import ./parts { Slot }
 import ./samples { chair, spare }
 
 // A State with the safe chair A, the unsafe chair U and the spare S1. Chair R has been repaired.
@@ -80,4 +81,51 @@ test "what's committed is final" {
 test "a part that's in a chair isn't on the shelf" {
   expect not is_allowed(state => state.spares.put("JAN.R.SEAT", spare("JAN.R.SEAT", :seat)))
   expect not is_allowed(state => state.homes.put("S1", home))
+}
+
+// ## No part is lost or doubled
+
+data Arrival { lacks: List<Slot>, is_unsafe: Bool, has_odd_wheel: Bool, is_narrow: Bool }
+type Step = arrive(Arrival) | shelve(Slot) | commit
+
+// The labels of all the parts that are on the shelf, in a finished chair, or on a waiting one.
+fn all_labels(state: State) -> List<Text> {
+  var labels = state.spares.all().keys()
+  for order in state.orders.all().values() {
+    for sheet in order.sheets.build_sheets {
+      labels.append(sheet.parts.map(pick => pick.part.label))
+    }
+  }
+
+  for (key, waiting) in state.chairs.all().to_list() {
+    if not state.fates.has(key) { labels.append(waiting.parts.map(own => own.part.label)) }
+  }
+
+  labels.sorted()
+}
+
+test "over many plans, each part that came in is in exactly one place" (steps: List<Step>) {
+  var state = State {}, received = List<Text>()
+  for at, step in steps + [:commit] {
+    match step {
+      :arrive(it) => {
+        var arrived = chair("C{at}", it.lacks, width: if it.is_narrow { 406 } else { 457 })
+        if it.is_unsafe { arrived.frame = :unsafe }
+        for edit own in arrived.parts {
+          if it.has_odd_wheel and own.slot is :left_wheel { own.part.design.tire = :air }
+          received.push(own.part.label)
+        }
+
+        state.chairs.insert(("JAN", arrived.tag), arrived)
+      }
+      :shelve(slot) => {
+        state.spares.insert("S{at}", spare("S{at}", slot))
+        received.push("S{at}")
+      }
+      :commit =>
+        _ = state.commit("JAN", planner.propose(state.workbench("JAN")).plan, Moment.epoch())
+    }
+
+    expect all_labels(state) == received.sorted()
+  }
 }
