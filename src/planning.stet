@@ -11,7 +11,11 @@ import ./shipments
 import ./state { database }
 
 pub fn add_routes(edit router: http.Router<Text>) {
-  router.read("GET /shipments/:code/plan", show_plan)
+  // The largest shipments take about half a second to plan.
+  router.with(
+    http.Options { slow: :cut },
+    group => group.read("GET /shipments/:code/plan", show_plan),
+  )
 }
 
 data Progress is Json { width: Millimeters, needed: Int, planned: Int }

@@ -1,12 +1,12 @@
-// Checks the built server, for what a simulation can't show: real sockets and files, and speed.
+// Runs the built server at its limits: 1,000 chairs, 2,000 choices and 50,000 spares.
 import exec
 import json { Json }
+import random
 import settings
 import web
 
 data Login is Json { name: Text, password: Text }
 data Session is Json { token: Text }
-data Shipment is Json { code: Text }
 
 // Starts the server, and waits until it says that it's ready.
 fn start() -> exec.Child {
@@ -26,13 +26,90 @@ fn start() -> exec.Child {
   server
 }
 
+// Makes a request that has to succeed.
+fn call(api: web.Client, path: Url, request: web.Request = web.Request {}) -> json.Doc {
+  json.parse(api.request(path, request).body)
+}
+
+fn post_sheet(api: web.Client, path: Url, sheet: Str) {
+  _ = call(api, path, web.Request { method: "POST", body: :bytes("text/csv", sheet) })
+}
+
+// A quarter of the parts are missing, and each kind comes in four fittings.
+fn inspection_sheet() -> Text {
+  var rng = random.new(1), sheet = "chair,frame,width,part,side,condition,size,fitting,tire\n"
+  for number in 0..1_000 {
+    chair = "C{number},{if rng.below(10) == 0 { "unsafe" } else { "safe" }},{14 + rng.below(6)} in"
+    for kind in ["wheel", "caster", "brake", "footrest", "armrest", "seat", "backrest"] {
+      fitting = "the usual fitting of maker {rng.below(4)}"
+      tire = if rng.below(2) == 0 { "air" } else { "solid" }
+      details = match kind {
+        "wheel" => "600 mm,{fitting},{tire}"
+        "caster" => "8 in,{fitting},{tire}"
+        else => ",{fitting},"
+      }
+
+      sides: List<Text> = if kind is "seat" | "backrest" { [""] } else { ["left", "right"] }
+      for side in sides {
+        condition = if rng.below(4) == 0 { "missing" } else { "good" }
+        sheet.add("{chair},{kind},{side},{condition},{details}\n")
+      }
+    }
+  }
+
+  sheet
+}
+
+fn spares_sheet(from: Int, to: Int) -> Text {
+  var sheet = "label,part,side,condition,fitting\n"
+  for number in from..to {
+    sheet.add("S{number},brake,left,good,the usual fitting of maker {number % 5_000}\n")
+  }
+
+  sheet
+}
+
 fn main() {
   url = settings.url("URL") else panic("URL isn't set")
-  var api = web.Client { site: web.site(url) }, server = start()
+  var api = web.Client { site: web.site(url), timeout: 60s }, server = start()
   login = Login { name: "huda", password: "a long password" }
   token = api.post_json<Session>("/login", json.encode(login)).token
   api.auth = web.bearer_from_secret(copy token, url)
-  if api.post_json<Shipment>("/shipments", `{"code":"jan"}`).code != "JAN" { panic("wrong code") }
+
+  _ = api.post("/shipments", :json(`{"code":"jan"}`))
+  post_sheet(api, "/shipments/jan/chairs", inspection_sheet())
+  _ = call(api, "/shipments/jan/chairs")
+
+  // This leaves room on the shelf for what the commit adds.
+  post_sheet(api, "/spares", spares_sheet(0, 45_000))
+  needs = `{"needs":[{"width":"35 cm","chairs":100},{"width":"40 cm","chairs":500}]}`
+  _ = call(api, "/needs", web.Request { method: "PUT", body: :json(needs) })
+  for number in 0..2_000 {
+    choice = json.object().put("type", "reject_part").put("part", "S{number}").finish()
+    _ = api.post("/shipments/jan/choices", :json(choice))
+  }
+
+  plan = call(api, "/shipments/jan/plan")
+  repairs = plan.at("build_sheets").items().count()
+  if repairs < 600 { panic("the plan has too few repairs") }
+  approval = json.object().put("version", plan.at("version").text()).finish()
+  _ = call(api, "/shipments/jan/orders", web.Request { method: "POST", body: :json(approval) })
+
+  // The order is really on the disk.
+  _ = exec.stop(server, :kill, 0s)
+  server = start()
+  order = call(api, "/shipments/jan/orders/1")
+  if order.at("build_sheets").json() != plan.at("build_sheets").json() {
+    panic("the order differs")
+  }
+
+  _ = api.get("/shipments/jan/orders/1/print")
+
+  total = call(api, "/spares").at("total").int()
+  moved = order.at("spares_added").items().count() - order.at("spares_used").items().count()
+  if total != 45_000 + moved { panic("the shelf doesn't add up") }
+  post_sheet(api, "/spares", spares_sheet(45_000, 95_000 - total))
+  _ = call(api, "/shipments/jan/plan")
 
   if exec.stop(server, :term, 10s) is not :exited(0) { panic("the server didn't stop cleanly") }
 }
