@@ -2,9 +2,11 @@
 
 ## Open questions for the owner
 - **Which parts does a chair require?** The brief doesn't list them. I chose twelve: two each of rear wheels, casters, brakes, footrests and armrests, a seat and a backrest. A chair that was designed without armrests can't be planned.
-- **When do two wheels match?** I chose the same diameter and the same kind of tire, for casters as well as rear wheels.
-- **Can "unsafe" be taken back?** I chose no, not even by the head mechanic, so that an old or mistaken sheet can never clear it.
+- **When do two wheels match?** I chose the same diameter and the same kind of tire, for casters as well as rear wheels. A chair that arrives with two sizes of wheel may get a pair in either size.
+- **When are two sizes the same?** A measurement within 1.6% of a whole number of inches counts as that size, so 45 cm, 46 cm and 18 in are one width, and 600 mm is a 24 inch wheel. Others, such as 42 cm, have to agree to the millimeter. Would the mechanic accept more, or less?
+- **Can "unsafe" be taken back?** I chose no, not even by the head mechanic, so that an old or mistaken sheet can never clear it. After a slip of the pen, replace that chair with one that has no parts, and inspect it again under a new tag.
 - **Are the parts of an unsafe frame fit to use?** I chose yes. Each part has its own condition on the sheet.
+- **Can a commit be undone?** I chose no. If a crack is found during a committed build, the service can't record it, or return that chair's parts to the shelf, except as spares with new labels.
 
 ## Rules that must always hold
 1. No part goes into two chairs, in one plan or across plans.
@@ -13,3 +15,23 @@
 4. A frame marked unsafe is never rebuilt.
 5. Only the head mechanic decides, and what's committed is the plan that they saw, with all their pins and rejections.
 6. The shelf stays true: a commit removes the spares that it uses, and adds every usable part that it takes off and doesn't use.
+
+## Other rules
+Sheets:
+- A measurement may leave out its unit if only one of mm, cm and inches is believable. Widths are 200 to 770 mm, wheels 280 to 720, and casters 70 to 310.
+- Fittings are compared without regard to case, hyphens or extra spaces. "?", "unknown" and "n/a" count as blank. Codes, tags and labels ignore case.
+- A part that has no row is missing. If nothing says what its slot takes, the other side's row does. Failing that, the chair is `incomplete`: it can't be repaired, and may be stripped.
+- Wheels and casters go on either side. Brakes, footrests and armrests are left or right, and have no size.
+- A sheet that's sent again changes nothing. `replace` replaces the whole of each chair that's on the sheet.
+- A part from a chair is labeled as in JAN.A1.LEFT_WHEEL. The label of a part that has been used can't be put on the shelf again.
+
+Plans:
+- A plan aims first for the pinned repairs, then for needed widths up to the number needed, then for the most repairs, and then for the fewest parts moved.
+- A chair keeps its own parts where they fit, even worn ones. It's given good parts before worn ones, and then the shelf's before a donor's.
+- Unsafe frames are stripped. A safe one is stripped only for parts that the shelf and the unsafe frames lack. The head mechanic can overrule either.
+- Pinning a part also pins its chair's repair and its donor's stripping. A rejected part goes in no chair of that shipment, but is still shelved if it comes off, so correct its sheet if it's broken.
+- A choice that could never be met is refused. One that clashes with another or lacks parts is shown as not met, and stops a commit until it's withdrawn.
+- A plan reserves nothing, so another shipment's commit may change it.
+- A commit lowers the needs by the chairs that it repairs. The chairs that it leaves alone wait for a later plan in the same shipment, where earlier rejections still apply.
+
+Limits: 1,000 shipments, 1,000 chairs and 2,000 choices in each, 50,000 spares, 4 MiB in a sheet, and 60 characters in a fitting or a model. At most 100 of a sheet's problems are reported.
