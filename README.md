@@ -62,7 +62,7 @@ A sheet is CSV in UTF-8, like those in samples/. Other columns are ignored. If a
 ## What's proved, and what's tested
 
 **Proved, for every plan that's shown or committed.** The search that proposes a plan isn't proved. Its answer is checked on every call, and the proof is that no plan which breaks these gets through that check:
-- No part goes into two chairs.
+- No part goes into two chairs. Parts are told apart by their labels, and that no two get the same label is only tested.
 - A chair that's repaired isn't stripped, and gives no part to another.
 - Each repaired chair has one part in each of its twelve slots, of the kind, side, fitting and size that were recorded for its frame. Its wheels match in size and tire, and so do its casters.
 - No unsafe frame is rebuilt.
