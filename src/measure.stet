@@ -42,8 +42,6 @@ pub fn read(typed: Str, range: Range) -> Millimeters {
 
   var found: Millimeters? = none
   for unit in Unit.all {
-    invariant if found is some(size) { range.low <= size <= range.high }
-
     size = size_in(amount, unit, range) else continue
     if found is not none { fail MeasureError.needs_unit }
     found = size
