@@ -3,7 +3,7 @@
 ## Open questions for the owner
 - **Which parts does a chair require?** The brief doesn't list them. I chose twelve: two each of rear wheels, casters, brakes, footrests and armrests, a seat and a backrest. A chair that was designed without armrests can't be planned.
 - **When do two wheels match?** I chose the same diameter and the same kind of tire, for casters as well as rear wheels. A chair that arrives with two sizes of wheel may get a pair in either size.
-- **When are two sizes the same?** A measurement within 1.6% of a whole number of inches counts as that size, so 45 cm, 46 cm and 18 in are one width, and 600 mm is a 24 inch wheel. Others, such as 42 cm, have to agree to the millimeter. Would the mechanic accept more, or less?
+- **When are two sizes the same?** A measurement is taken to the nearest millimeter. One within 1.6% of a whole number of inches then counts as that size, so 45 cm, 46 cm and 18 in are one width, and 600 mm is a 24 inch wheel. Others, such as 42 cm, have to agree to the millimeter. Would the mechanic accept more, or less?
 - **Can "unsafe" be taken back?** I chose no, not even by the head mechanic, so that an old or mistaken sheet can never clear it. After a slip of the pen, replace that chair with one that has no parts, and inspect it again under a new tag.
 - **Are the parts of an unsafe frame fit to use?** I chose yes. Each part has its own condition on the sheet.
 - **Can a commit be undone?** I chose no. If a crack is found during a committed build, the service can't record it, or return that chair's parts to the shelf, except as spares with new labels.

@@ -78,12 +78,30 @@ fn size_in(amount: Amount, unit: Unit, range: Range) -> Millimeters? {
 // Chairs are made in whole inches, and sold in metric countries at 25 mm to the inch, so a 600 mm
 // wheel is a 24 inch one. A size that's within that 1.6% of a whole number of inches becomes it.
 fn standard(measured: Millimeters) -> Int {
-  // A size never moves by more than 1.7%, and the rounding to a millimeter.
-  claim (result - measured).abs() * 1_000 <= measured * 17 + 500
+  // Such a size does become that one. Past 31 inches, which no sheet may give, two could be as
+  // near.
+  claim every inches in 1..=31 {
+    if is_near(measured, inches) { is_written_as(inches, result) }
+  }
+
+  // No other size is changed.
+  claim result == measured
+    or any inches in 1..=79 { is_near(measured, inches) and is_written_as(inches, result) }
+
+  // The 1.6% is of the inches, so it's up to 1.63% of what was measured, and half a millimeter.
+  claim (result - measured).abs() * 984 <= measured * 16 + 492
 
   tenths = nearest_inch(measured) * 254
   if (measured * 10 - tenths).abs() * 1_000 <= tenths * 16 { (tenths + 5) / 10 } else { measured }
 }
+
+// Whether a size in millimeters is from 98.4% to 101.6% of this many inches.
+spec fn is_near(size: Int, inches: Int) -> Bool {
+  inches * 254 * 984 <= size * 10_000 <= inches * 254 * 1_016
+}
+
+// Whether a size is this many inches, to the nearest millimeter.
+spec fn is_written_as(inches: Int, size: Int) -> Bool { -5 < size * 10 - inches * 254 <= 5 }
 
 fn nearest_inch(size: Millimeters) -> Int { (size * 10 + 127) / 254 }
 

@@ -38,6 +38,22 @@ test "sizes between whole inches stay apart" {
   expect read("7 1/2 in", caster) == 191
 }
 
+// 18 inches is 457.2 mm, and 1.6% of that is 7.3 mm.
+test "a measurement is taken to the nearest millimeter, and then to an inch within 1.6%" {
+  (typed, size) = each(
+    ("449 mm", 449),
+    ("44.94 cm", 449),
+    ("44.95 cm", 457),
+    ("17.69 in", 449),
+    ("17.7 in", 457),
+    ("18.28 in", 457),
+    ("18.29 in", 465),
+    ("464.4 mm", 457),
+    ("464.5 mm", 465),
+  )
+  expect read(typed, seat) == size
+}
+
 test "a missing unit isn't guessed when two would do" {
   expect read("8", caster) fails :needs_unit
   expect read("22", seat) fails :needs_unit
