@@ -72,20 +72,37 @@ pub fn Build.of(take chair: Chair, take picks: List<Pick>) -> Build? {
 
 // The chairs to repair and the chairs to take apart. Any others wait for a later plan.
 pub type Plan { pub readonly builds: List<Build>, pub readonly strips: List<Chair> }
+  claim keeps_the_rules(@builds, @strips)
+
+spec fn keeps_the_rules(builds: [Build], strips: [Chair]) -> Bool {
   // No part goes into two chairs, and a chair that's repaired gives no part to another.
-  claim every i in 0..@builds.size {
-    every j in 0..@builds.size {
-      if i != j { takes_nothing_from(@builds[i], @builds[j]) }
+  share_nothing(builds)
+    // A chair chosen for repair is never stripped.
+    and every build in builds {
+      every stripped in strips { stripped.tag != build.chair.tag }
+    }
+    // A part that's said to be on a chair is on it, and a donor is one of the chairs to strip.
+    and every build in builds {
+      every pick in build.picks { is_at_source(pick, build.chair, strips) }
+    }
+}
+
+spec fn share_nothing(builds: [Build]) -> Bool {
+  every i in 0..builds.size {
+    every j in 0..builds.size {
+      if i != j {
+        takes_nothing_from(builds[i], builds[j])
+          and share_no_label(builds[i].chair, builds[j].chair)
+      }
     }
   }
-  // A chair chosen for repair is never stripped.
-  claim every build in @builds {
-    every stripped in @strips { stripped.tag != build.chair.tag }
+}
+
+spec fn share_no_label(chair: Chair, other: Chair) -> Bool {
+  every own in chair.parts {
+    every theirs in other.parts { theirs.part.label != own.part.label }
   }
-  // A part that's said to be on a chair is on it, and a donor is one of the chairs to strip.
-  claim every build in @builds {
-    every pick in build.picks { is_at_source(pick, build.chair, @strips) }
-  }
+}
 
 spec fn takes_nothing_from(build: Build, other: Build) -> Bool {
   every pick in build.picks {
@@ -106,6 +123,7 @@ spec fn is_at_source(pick: Pick, chair: Chair, strips: [Chair]) -> Bool {
 
 // Returns none if these would break a rule.
 pub fn Plan.of(take builds: List<Build>, take strips: List<Chair>) -> Plan? {
+  claim (result is not none) == keeps_the_rules(old builds, old strips)
   claim if result is some(plan) { plan.builds == old builds and plan.strips == old strips }
 
   if not are_apart(builds) { return none }
@@ -117,28 +135,36 @@ pub fn Plan.of(take builds: List<Build>, take strips: List<Chair>) -> Plan? {
   Plan { builds, strips }
 }
 
-// Gives each label to one build, and then checks that no other has it.
 fn are_apart(builds: [Build]) -> Bool {
-  claim if result {
-    every i in 0..builds.size {
-      every j in 0..builds.size {
-        if i != j { takes_nothing_from(builds[i], builds[j]) }
-      }
+  claim result == share_nothing(builds)
+
+  var taken = Set<Text>()
+  for done, build in builds {
+    invariant share_nothing(builds[..done])
+    invariant every label: Text {
+      taken.has(label) == any i in 0..done { builds[i].holds(label) }
     }
-  }
 
-  var holders = Map<Text, Int>()
-  for at, build in builds {
-    for pick in build.picks { holders[pick.part.label] = at }
-    for attached in build.chair.parts { holders[attached.part.label] = at }
-  }
-
-  for at, build in builds {
-    if not build.picks.all(pick => holders.get(pick.part.label) == some(at)) { return false }
-    if not build.chair.parts.all(own => holders.get(own.part.label) == some(at)) { return false }
+    if build.picks.any(pick => taken.has(pick.part.label)) { return false }
+    if build.chair.parts.any(own => taken.has(own.part.label)) { return false }
+    build.add_labels(edit taken)
   }
 
   true
+}
+
+spec fn Build.holds(self, label: Str) -> Bool {
+  any pick in @picks { pick.part.label == label }
+    or any own in @chair.parts { own.part.label == label }
+}
+
+fn Build.add_labels(self, edit labels: Set<Text>) {
+  claim every label: Text {
+    labels.has(label) == ((old labels).has(label) or @holds(label))
+  }
+
+  for pick in @picks { labels.add(pick.part.label) }
+  for own in @chair.parts { labels.add(own.part.label) }
 }
 
 fn is_found(pick: Pick, chair: Chair, strips: [Chair]) -> Bool {

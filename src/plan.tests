@@ -54,3 +54,5 @@ test "a plan takes parts only from chairs that it strips, and never strips one t
   expect Plan.of([a, b], []) is none and Plan.of([a, b], [chair("B")]) is none
   expect Plan.of([b], [chair("B")]) is none
 }
+
+expect Plan.of([], []) is not none and Plan.of([], [chair("A")]) is not none
