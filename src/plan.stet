@@ -85,6 +85,11 @@ spec fn keeps_the_rules(builds: [Build], strips: [Chair]) -> Bool {
     and every build in builds {
       every pick in build.picks { is_at_source(pick, build.chair, strips) }
     }
+    // And the reverse: a part that's on one of these chairs isn't said to come from anywhere else.
+    and names_every_source(builds, strips)
+    // No chair is listed twice.
+    and builds.all_distinct(build => build.chair.tag)
+    and strips.all_distinct(stripped => stripped.tag)
 }
 
 spec fn share_nothing(builds: [Build]) -> Bool {
@@ -121,6 +126,21 @@ spec fn is_at_source(pick: Pick, chair: Chair, strips: [Chair]) -> Bool {
   }
 }
 
+spec fn names_every_source(builds: [Build], strips: [Chair]) -> Bool {
+  every build in builds {
+    every pick in build.picks {
+      names_source(pick, build.chair, :own)
+        and every donor in strips { names_source(pick, donor, :donor(donor.tag)) }
+    }
+  }
+}
+
+spec fn names_source(pick: Pick, chair: Chair, source: Source) -> Bool {
+  every own in chair.parts {
+    if own.part.label == pick.part.label { pick.part == own.part and pick.source == source }
+  }
+}
+
 // Returns none if these would break a rule.
 pub fn Plan.of(take builds: List<Build>, take strips: List<Chair>) -> Plan? {
   claim (result is not none) == keeps_the_rules(old builds, old strips)
@@ -132,6 +152,9 @@ pub fn Plan.of(take builds: List<Build>, take strips: List<Chair>) -> Plan? {
     if not build.picks.all(pick => is_found(pick, build.chair, strips)) { return none }
   }
 
+  if not are_sources_named(builds, strips) { return none }
+  if not are_distinct(builds.map(build => build.chair.tag)) { return none }
+  if not are_distinct(strips.map(stripped => stripped.tag)) { return none }
   Plan { builds, strips }
 }
 
@@ -175,4 +198,51 @@ fn is_found(pick: Pick, chair: Chair, strips: [Chair]) -> Bool {
     :donor(tag) => strips.any(donor => donor.tag == tag and donor.has(pick.part))
     :shelf => true
   }
+}
+
+fn are_sources_named(builds: [Build], strips: [Chair]) -> Bool {
+  proved require share_nothing(builds)
+  claim result == names_every_source(builds, strips)
+
+  picks = picks_by_label(builds)
+  builds.all(build => is_source_named(picks, build.chair, :own))
+    and strips.all(donor => is_source_named(picks, donor, :donor(donor.tag)))
+}
+
+fn is_source_named(picks: Map<Text, Pick>, chair: Chair, source: Source) -> Bool {
+  chair.parts.all(own => {
+    pick = picks.get(own.part.label) else return true
+    pick.part == own.part and pick.source == source
+  })
+}
+
+fn picks_by_label(builds: [Build]) -> Map<Text, Pick> {
+  proved require share_nothing(builds)
+  claim every build in builds {
+    every pick in build.picks { result.get(pick.part.label) == some(pick) }
+  }
+
+  claim every label: Text {
+    if result.get(label) is some(found) {
+      found.part.label == label and any build in builds { build.picks.has(found) }
+    }
+  }
+
+  var picks = Map<Text, Pick>()
+  for build in builds {
+    for pick in build.picks { picks[pick.part.label] = pick }
+  }
+
+  picks
+}
+
+fn are_distinct(tags: [Text]) -> Bool {
+  claim result == tags.all_distinct(tag => tag)
+
+  var seen = Set<Text>()
+  for tag in tags {
+    if not seen.add(tag) { return false }
+  }
+
+  true
 }

@@ -56,3 +56,21 @@ test "a plan takes parts only from chairs that it strips, and never strips one t
 }
 
 expect Plan.of([], []) is not none and Plan.of([], [chair("A")]) is not none
+
+test "a plan refuses a part that's on one of its chairs, and is said to come from elsewhere" {
+  (a, b) = (chair("A", [:seat]), chair("B"))
+  expect Plan.of([build(a, [Pick { ..from_donor(b, :seat), source: :shelf }])], [b]) is none
+  expect Plan.of([build(b, [Pick { ..from_donor(b, :seat), source: :shelf }])], []) is none
+
+  // Both donors would be told to give their seat to A.
+  expect Plan.of([build(a, [from_donor(b, :seat)])], [b, Chair { ..b, tag: "C" }]) is none
+}
+
+test "a plan refuses a chair that's listed twice" {
+  bare = chair("A", Slot.all)
+  donors: List<Chair> = [chair("B"), chair("C")]
+  builds = donors.map(donor => build(bare, Slot.all.map(slot => from_donor(donor, slot))))
+  expect Plan.of(copy builds[..1], donors) is not none
+  expect Plan.of(builds, donors) is none
+  expect Plan.of([], [bare, bare]) is none
+}
