@@ -141,6 +141,30 @@ spec fn names_source(pick: Pick, chair: Chair, source: Source) -> Bool {
   }
 }
 
+// Whether the part with this label goes into one of the plan's chairs, or stays in one.
+pub spec fn Plan.uses(self, label: Str) -> Bool {
+  any build in @builds {
+    any pick in build.picks { pick.part.label == label }
+  }
+}
+
+pub spec fn Plan.takes_from_shelf(self, part: Part) -> Bool {
+  any build in @builds {
+    any pick in build.picks { pick.part == part and pick.source is :shelf }
+  }
+}
+
+// Whether this is a usable part that the plan takes off a chair and doesn't use.
+pub spec fn Plan.leaves_over(self, part: Part) -> Bool {
+  not @uses(part.label)
+    and (any build in @builds {
+      any own in build.chair.parts { own.part == part }
+    }
+      or any donor in @strips {
+        any own in donor.parts { own.part == part }
+      })
+}
+
 // Returns none if these would break a rule.
 pub fn Plan.of(take builds: List<Build>, take strips: List<Chair>) -> Plan? {
   claim (result is not none) == keeps_the_rules(old builds, old strips)
