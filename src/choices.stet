@@ -2,6 +2,7 @@
 import json { Json }
 import ./parts { Chair, Part, Slot }
 import ./plan { Pick, Plan }
+import ./sheets { Sheets }
 
 // A chair is named by its tag, and a part by its label.
 pub data OfChair { chair: Text }
@@ -23,8 +24,53 @@ pub Choice is Json { tag = :member("type") }
 
 pub fn Choice.is_pin(self) -> Bool { self is :pin_repair(_) | :pin_strip(_) | :pin_part(_) }
 
+// What it means to meet a choice, in terms of the sheets that the workshop will work from.
+pub spec fn Choice.is_followed_on(self, paperwork: Sheets) -> Bool {
+  match self {
+    :pin_repair(it) => repairs(paperwork, it.chair) and not takes_from(paperwork, it.chair)
+    :reject_repair(it) => not repairs(paperwork, it.chair)
+    :pin_strip(it) => strips(paperwork, it.chair) and not repairs(paperwork, it.chair)
+    :reject_strip(it) => not takes_from(paperwork, it.chair)
+    // The part goes in that slot and no other, and nothing else goes there.
+    :pin_part(it) => uses_part(paperwork, it.part) and every sheet in paperwork.build_sheets {
+      every line in sheet.parts {
+        (line.part.label == it.part) == (sheet.chair == it.chair and line.slot == it.slot)
+      }
+    }
+    // If the part comes off a donor, it goes to the shelf.
+    :reject_part(it) => not uses_part(paperwork, it.part)
+      and every sheet in paperwork.stripping_sheets {
+        every line in sheet.parts { line.part.label != it.part or line.to is :shelf }
+      }
+  }
+}
+
+spec fn repairs(paperwork: Sheets, tag: Str) -> Bool {
+  any sheet in paperwork.build_sheets { sheet.chair == tag }
+}
+
+spec fn strips(paperwork: Sheets, tag: Str) -> Bool {
+  any sheet in paperwork.stripping_sheets { sheet.chair == tag }
+}
+
+spec fn takes_from(paperwork: Sheets, tag: Str) -> Bool {
+  strips(paperwork, tag) or any sheet in paperwork.build_sheets {
+    any line in sheet.parts { line.source is :donor(donor) and donor == tag }
+  }
+}
+
+spec fn uses_part(paperwork: Sheets, label: Str) -> Bool {
+  any sheet in paperwork.build_sheets {
+    any line in sheet.parts { line.part.label == label }
+  }
+}
+
 // This looks only at the finished plan, so it doesn't depend on the planner's understanding.
 pub fn Choice.is_met_by(self, plan: Plan) -> Bool {
+  claim every paperwork: Sheets {
+    if paperwork.are_for(plan) { result == @is_followed_on(paperwork) }
+  }
+
   match self {
     :pin_repair(it) => plan.builds.any(build => build.chair.tag == it.chair)
     :reject_repair(it) => plan.builds.all(build => build.chair.tag != it.chair)
