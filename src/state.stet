@@ -86,7 +86,11 @@ pub State is saved_state.Stored {
       and needs.all_changes(before.needs, (_, _, _) => false)
       and choices.all_changes(before.choices, (_, _, _) => false)
       and fates.all_changes(before.fates, (_, _, _) => false)
-    tx.guard_rule("only the head mechanic decides", only_records or tx.role >= mechanic_role)
+      and homes.all_changes(before.homes, (_, _, _) => false)
+      and orders.all_changes(before.orders, (_, _, _) => false)
+    is_permitted = only_records or tx.role >= mechanic_role
+    kept_is_permitted = tx.keeps_rule("only the head mechanic decides", is_permitted)
+    proved require kept_is_permitted
 
     // A request may go over these limits, and then gets 409 and the message.
     tx.guard_rule(

@@ -51,6 +51,11 @@ test "a shipment has at most 2,000 choices" {
   expect is_allowed(state => for i in 0..count { state.choices.put(("JAN", "{i}"), pin) }) == fits
 }
 
+fn empty_order() -> Order {
+  nothing = planner.propose(Workbench { chairs: [] }).plan
+  Order { committed: Moment.epoch(), sheets: sheets.sheets_for(nothing) }
+}
+
 test "only the head mechanic decides" {
   role = each(0, mechanic_role)
   may = role == mechanic_role
@@ -61,6 +66,8 @@ test "only the head mechanic decides" {
   expect is_allowed(role, state => state.needs.put(457, 1)) == may
   expect is_allowed(role, state => state.choices.put(("JAN", "1"), pin)) == may
   expect is_allowed(role, state => state.fates.put(("JAN", "A"), :stripped)) == may
+  expect is_allowed(role, state => state.homes.put("S2", home)) == may
+  expect is_allowed(role, state => state.orders.put(("JAN", 2), empty_order())) == may
 }
 
 test "only a safe frame is repaired" {
