@@ -3,20 +3,24 @@ part of state
 
 // Carries out a plan that was made from this shipment's workbench as it is now, and returns its
 // order's number. A plan for any other workbench panics if it names what isn't there.
-pub fn State.commit(edit self, shipment: Str, plan: Plan, now: Moment) -> Int {
-  // The order is a new one, and has this plan's sheets.
+pub fn State.commit(edit self, shipment: Str, approved: Approval, now: Moment) -> Int {
+  // No route can commit sheets that go against one of the shipment's pins or rejections.
+  proved require every id: Text {
+    if @choices.row((shipment, id)) is some(choice) { choice.is_followed_on(approved.sheets) }
+  }
+
+  // The order is a new one, and has the sheets that were approved.
   claim (old @orders).row((shipment, result)) is none
   claim @orders.row((shipment, result)) is some(order)
     and order.committed == now
-    and order.sheets == sheets.sheets_for(plan)
-    and order.sheets.are_for(plan)
+    and order.sheets == approved.sheets
   claim @orders.differs_only_at(old @orders, (shipment, result))
 
-  claim are_fates_after(plan, shipment, old @fates, @fates)
-  claim are_chairs_of(plan, shipment, @chairs)
-  claim are_homes_after(plan, shipment, old @homes, @homes)
-  claim is_shelf_after(plan, old @spares, @spares)
-  claim are_needs_after(plan.builds, old @needs, @needs)
+  claim are_fates_after(approved.plan, shipment, old @fates, @fates)
+  claim are_chairs_of(approved.plan, shipment, @chairs)
+  claim are_homes_after(approved.plan, shipment, old @homes, @homes)
+  claim is_shelf_after(approved.plan, old @spares, @spares)
+  claim are_needs_after(approved.plan.builds, old @needs, @needs)
   claim are_choices_after(shipment, old @choices, @choices)
 
   // It puts no part both in a chair and on the shelf.
@@ -27,16 +31,15 @@ pub fn State.commit(edit self, shipment: Str, plan: Plan, now: Moment) -> Int {
     }
   }
 
-  paperwork = sheets.sheets_for(plan)
-  @finish_chairs(shipment, plan)
-  @take_spares(paperwork.spares_used)
-  @record_homes(shipment, plan)
-  @shelve(paperwork.spares_added)
-  @lower_needs(plan)
+  @finish_chairs(shipment, approved.plan)
+  @take_spares(approved.sheets.spares_used)
+  @record_homes(shipment, approved.plan)
+  @shelve(approved.sheets.spares_added)
+  @lower_needs(approved.plan)
   @remove_pins(shipment)
 
   number = @orders.count_under(shipment) + 1
-  @orders.insert((shipment, number), Order { committed: now, sheets: paperwork })
+  @orders.insert((shipment, number), Order { committed: now, sheets: approved.sheets })
   number
 }
 

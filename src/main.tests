@@ -374,6 +374,20 @@ test "when a frame is found unsafe as it's committed, only one of those is accep
   })
 }
 
+test "when a repair is rejected as it's committed, only one of those is accepted" with scenarios {
+  with_server(() => {
+    huda = open_shipment()
+    _ = upload(huda, rows("A"))
+    seen = approval(huda)
+    statuses = simulate(only: [], () => tasks.map_index(2, at => {
+      if at == 0 { return huda.post("/shipments/jan/orders", seen).status() }
+      choose(huda, `{"type":"reject_repair","chair":"A"}`).status()
+    }))
+
+    expect statuses == [201, 400] or statuses == [409, 201]
+  })
+}
+
 test "whatever fails, a commit is saved whole or not at all, and only once" with scenarios {
   set_time_limit(120s)
   with_server(() => {

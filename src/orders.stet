@@ -5,6 +5,7 @@ import json { Json }
 import server/http { Created, Reply, Request, Response, SignedIn, Staff }
 import server/page
 import server/verbs { Verbs }
+import ./approval
 import ./planner
 import ./printout
 import ./sheets { Sheets }
@@ -27,9 +28,9 @@ fn view(number: Int, order: Order) -> OrderView {
 }
 
 // `version` is that of the plan that the mechanic has looked at.
-data Approval is Json { version: Text }
+data Seen is Json { version: Text }
 
-fn commit(mechanic: Staff<Text>, request: Request, code: Str, approval: Approval) -> Response {
+fn commit(mechanic: Staff<Text>, request: Request, code: Str, seen: Seen) -> Response {
   // Planning is too slow to make other writers wait for it.
   (shipment, bench, plan) = database.read(request, state => {
     found = shipments.find(state, code)
@@ -37,24 +38,25 @@ fn commit(mechanic: Staff<Text>, request: Request, code: Str, approval: Approval
     (found, current, planner.propose(current).plan)
   })
 
-  is_as_seen = request.compute(() => sheets.sheets_for(plan).version() == approval.version)
-  is_as_chosen = request.compute(() => bench.choices.all(choice => choice.is_met_by(plan)))
+  verdict = request.compute(() => approval.judge(plan, bench, seen.version))
   database.write(request, mechanic, (state, tx) => {
-    if not is_as_seen or state.workbench(shipment) != bench {
-      fail error.conflict("The plan has changed, so look at it again.", code: "plan_changed")
-    }
-
-    if not is_as_chosen {
+    if verdict is :unmet_choices {
       fail error.conflict("Withdraw the choices that the plan can't meet.", code: "unmet_choices")
     }
 
+    :approved(approved) = verdict else fail plan_changed()
+    if state.workbench(shipment) != approved.bench { fail plan_changed() }
     if plan.builds.is_empty() and plan.strips.is_empty() {
       fail error.conflict("The plan has nothing to repair or strip.", code: "empty_plan")
     }
 
-    number = state.commit(shipment, plan, tx.now)
+    number = state.commit(shipment, approved, tx.now)
     Created(view(number, find(state, shipment, number))).respond()
   })
+}
+
+fn plan_changed() -> error.Error {
+  error.conflict("The plan has changed, so look at it again.", code: "plan_changed")
 }
 
 fn find(state: State, shipment: Str, number: Int) -> Order {

@@ -4,6 +4,7 @@ part committing
 
 import server/saved_state { Tx }
 import server/store
+import ./approval { Approval }
 import ./choices { Choice }
 import ./measure { Millimeters }
 import ./parts { Chair, Part }
@@ -124,6 +125,10 @@ pub fn State.waiting_chair(self, shipment: Str, tag: Str) -> Chair? {
 }
 
 pub fn State.workbench(self, shipment: Str) -> Workbench {
+  claim every id: Text {
+    if @choices.row((shipment, id)) is some(choice) { result.choices.has(choice) }
+  }
+
   Workbench {
     chairs: @chairs.all()
       .under(shipment)

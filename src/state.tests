@@ -4,6 +4,13 @@ import ./choices { OfChair }
 import ./parts { Slot }
 import ./samples { chair, spare }
 
+fn State.commit_plan_for(edit self, bench: Workbench) {
+  proposed = planner.propose(bench).plan
+  version = sheets.sheets_for(proposed).version()
+  :approved(approved) = approval.judge(proposed, bench, version) else panic("it's as seen")
+  _ = @commit("JAN", approved, Moment.epoch())
+}
+
 // A State with the safe chair A, the unsafe chair U and the spare S1. Chair R has been repaired.
 fn sample_state() -> State {
   var state = State {}
@@ -11,7 +18,7 @@ fn sample_state() -> State {
   state.chairs.put(("JAN", "U"), Chair { ..chair("U"), frame: :unsafe })
   state.spares.put("S1", spare("S1", :seat))
   state.chairs.put(("JAN", "R"), chair("R"))
-  _ = state.commit("JAN", planner.propose(Workbench { chairs: [chair("R")] }).plan, Moment.epoch())
+  state.commit_plan_for(Workbench { chairs: [chair("R")] })
   state
 }
 
@@ -129,8 +136,7 @@ test "over many plans, each part that came in is in exactly one place" (steps: L
         state.spares.insert("S{at}", spare("S{at}", slot))
         received.push("S{at}")
       }
-      :commit =>
-        _ = state.commit("JAN", planner.propose(state.workbench("JAN")).plan, Moment.epoch())
+      :commit => state.commit_plan_for(state.workbench("JAN"))
     }
 
     expect all_labels(state) == received.sorted()
