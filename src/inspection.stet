@@ -15,8 +15,14 @@ type Findings {
 // Each row describes one part of a chair, or a pair. Its frame, width and model can be on any of
 // its rows, or on all of them.
 pub fn read_chairs(shipment: Str, sheet: [u8]) -> List<Chair> {
+  claim if succeeds and parts.is_code(shipment) {
+    every chair in result { chair.is_labeled(shipment) }
+  }
+
   var found = Map<Text, Findings>()
   for_each_row(sheet, ["chair", "frame", "width", "part", "condition"], row => {
+    invariant every tag, _ in found { parts.is_code(tag) }
+
     edit findings = found.get_or_insert(row.code("chair"), Findings { first_row: row.number() })
     findings.add_frame(row)
     if ["part", "side", "condition", "size", "fitting", "tire"].any(name => row.has(name)) {
@@ -67,6 +73,10 @@ fn Findings.add_part(edit self, row: Row) {
 }
 
 fn Findings.chair(self, shipment: Str, tag: Str) -> Chair {
+  claim if succeeds and parts.is_code(shipment) and parts.is_code(tag) {
+    result.is_labeled(shipment)
+  }
+
   frame = @frame else fail @lacks("frame")
   width = @width else fail @lacks("width")
   var attached = List<Attached>()
@@ -109,8 +119,14 @@ fn Findings.mount(self, slot: Slot, width: Millimeters) -> Mount? {
 
 // Each row describes one spare.
 pub fn read_spares(sheet: [u8]) -> List<Part> {
+  claim if succeeds {
+    every spare in result { parts.is_code(spare.label) }
+  }
+
   var spares = List<Part>(), labels = Set<Text>()
   for_each_row(sheet, ["label", "part", "condition", "fitting"], row => {
+    invariant every earlier in spares { parts.is_code(earlier.label) }
+
     spare = read_spare(row)
     if not labels.add(spare.label) { fail row.problem("label", "repeats an earlier row's") }
     spares.push(spare)
@@ -120,6 +136,8 @@ pub fn read_spares(sheet: [u8]) -> List<Part> {
 }
 
 fn read_spare(row: Row) -> Part {
+  claim if succeeds { parts.is_code(result.label) }
+
   label = row.code("label")
   entry = row.entry()
   condition = entry.wear() else fail row.problem("condition", "must be good or worn for a spare")

@@ -97,9 +97,13 @@ pub fn Chair.takes(self, slot: Slot, design: Design) -> Bool {
 // Returns whether two wheels, or two casters, may go on opposite sides of a chair.
 pub fn Design.matches(self, other: Design) -> Bool { @size == other.size and @tire == other.tire }
 
-// Reads a shipment's code, a chair's tag or a spare's label. It has no dots, so `label_of` can't
-// give two parts the same label, or give one a spare's.
+// All that the proofs about labels need of a shipment's code, a chair's tag or a spare's label.
+pub spec fn is_code(text: Str) -> Bool { not text.bytes.has('.') }
+
+// Reads a shipment's code, a chair's tag or a spare's label.
 pub fn read_code(typed: Str) -> Text? {
+  claim if result is some(code) { is_code(code) }
+
   code = measure.plain(typed).upper_ascii()
   is_plain = code.bytes.all(byte => byte is 'A'..='Z' | '0'..='9' | '-')
   if is_plain and 1 <= code.size <= 24 { code } else { none }
@@ -109,7 +113,31 @@ pub const code_rule: Literal = "must be 1 to 24 Latin letters, digits or hyphens
 
 // The label of a part that arrived on a chair, as in JAN.A12.LEFT_WHEEL.
 pub fn label_of(shipment: Str, tag: Str, slot: Slot) -> Text {
+  claim if is_code(shipment) and is_code(tag) { is_label_of(result, shipment, tag, slot) }
+
   "{shipment}.{tag}.{slot.name.upper_ascii()}"
+}
+
+pub spec fn is_label_of(label: Str, shipment: Str, tag: Str, slot: Slot) -> Bool {
+  pieces = label.bytes.parts('.')
+  pieces.size == 3
+    and pieces[0] == shipment.bytes
+    and pieces[1] == tag.bytes
+    and pieces[2] == slot.name.upper_ascii().bytes
+}
+
+// A label says which slot of which chair a part arrived in, and is never that of an uploaded spare.
+pub proof fn a_label_names_one_place(label: Text, a: (Text, Text, Slot), b: (Text, Text, Slot)) {
+  require is_label_of(label, a.0, a.1, a.2), is_label_of(label, b.0, b.1, b.2)
+
+  claim a == b
+  claim not is_code(label)
+}
+
+// Each of the chair's parts is in a slot of its own, and has that slot's label.
+pub spec fn Chair.is_labeled(self, shipment: Str) -> Bool {
+  @parts.all_distinct(own => own.slot)
+    and every own in @parts { is_label_of(own.part.label, shipment, @tag, own.slot) }
 }
 
 // The tag of the chair that a part arrived on.

@@ -76,6 +76,8 @@ pub fn Row.name(self, column: Str) -> Text {
 }
 
 pub fn Row.code(self, column: Str) -> Text {
+  claim if succeeds { parts.is_code(result) }
+
   parts.read_code(@word(column)) else fail @problem(column, parts.code_rule)
 }
 
