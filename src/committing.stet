@@ -31,6 +31,8 @@ pub fn State.commit(edit self, shipment: Str, approved: Approval, now: Moment) -
     }
   }
 
+  claim if (old self).is_labeled() { @is_labeled() }
+
   @finish_chairs(shipment, approved.plan)
   @take_spares(approved.sheets.spares_used)
   @record_homes(shipment, approved.plan)
@@ -40,6 +42,10 @@ pub fn State.commit(edit self, shipment: Str, approved: Approval, now: Moment) -
 
   number = @orders.count_under(shipment) + 1
   @orders.insert((shipment, number), Order { committed: now, sheets: approved.sheets })
+  prove if (old self).is_labeled() { @is_labeled() } by {
+    a_commit_keeps_labels(approved.plan, shipment, old self, self)
+  }
+
   number
 }
 

@@ -3,6 +3,22 @@ import ./measure { Millimeters }
 import ./parts { Attached, Chair, Frame, Mount, Part, Side, Slot }
 import ./sheet_rows { Entry, Problem, Row, bad_sheet, for_each_row, width_range }
 
+// Sheets that have been read. Their types carry what's known of their labels into the change that
+// saves them.
+pub type ChairSheet { pub readonly shipment: Text, pub readonly chairs: List<Chair> }
+  claim every chair in @chairs { chair.is_labeled(@shipment) }
+
+pub type SpareSheet { pub readonly spares: List<Part> }
+  claim every spare in @spares { parts.is_code(spare.label) }
+
+pub fn ChairSheet.read(shipment: Str, sheet: [u8]) -> ChairSheet {
+  proved require parts.is_code(shipment)
+
+  ChairSheet { shipment, chairs: read_chairs(shipment, sheet) }
+}
+
+pub fn SpareSheet.read(sheet: [u8]) -> SpareSheet { SpareSheet { spares: read_spares(sheet) } }
+
 // What the rows so far say about one chair.
 type Findings {
   first_row: Int,
@@ -14,7 +30,7 @@ type Findings {
 
 // Each row describes one part of a chair, or a pair. Its frame, width and model can be on any of
 // its rows, or on all of them.
-pub fn read_chairs(shipment: Str, sheet: [u8]) -> List<Chair> {
+fn read_chairs(shipment: Str, sheet: [u8]) -> List<Chair> {
   claim if succeeds and parts.is_code(shipment) {
     every chair in result { chair.is_labeled(shipment) }
   }
@@ -118,7 +134,7 @@ fn Findings.mount(self, slot: Slot, width: Millimeters) -> Mount? {
 }
 
 // Each row describes one spare.
-pub fn read_spares(sheet: [u8]) -> List<Part> {
+fn read_spares(sheet: [u8]) -> List<Part> {
   claim if succeeds {
     every spare in result { parts.is_code(spare.label) }
   }

@@ -4,7 +4,7 @@ import format
 import json { Json }
 import server/http { Created, Reply, Request, Response, SignedIn, Staff }
 import server/verbs { Verbs }
-import ./inspection
+import ./inspection { ChairSheet }
 import ./parts { Chair, Slot }
 import ./state { database, Description, Fate, Shipment, State }
 import ./uploads
@@ -19,6 +19,8 @@ pub fn add_routes(edit router: http.Router<Text>) {
 
 // Returns the stored form of a code from a path, or fails with 404.
 pub fn find(state: State, typed: Str) -> Text {
+  claim if succeeds { parts.is_code(result) }
+
   code = error.found(parts.read_code(typed))
   if not state.shipments.has(code) { fail error.not_found("There's no such shipment.") }
   code
@@ -96,15 +98,17 @@ fn upload(
   sheet: http.Body,
 ) -> Response {
   shipment = find(database.state(), code)
-  match uploads.read(request, () => inspection.read_chairs(shipment, sheet.bytes)) {
+  match uploads.read(request, () => ChairSheet.read(shipment, sheet.bytes)) {
     :refused(bad) => uploads.refuse_sheet(bad)
-    :rows(chairs) => database.write(request, caller, (state, _) => {
-      save_chairs(edit state, shipment, chairs, options.replace)
+    :rows(rows) => database.write(request, caller, (state, _) => {
+      save_chairs(edit state, rows, options.replace)
     })
   }
 }
 
-fn save_chairs(edit state: State, shipment: Str, chairs: [Chair], may_replace: Bool) -> Response {
+fn save_chairs(edit state: State, sheet: ChairSheet, may_replace: Bool) -> Response {
+  shipment = sheet.shipment
+  chairs = sheet.chairs
   var added = 0, replaced = List<Text>(), cleared = List<Text>(), committed = List<Text>()
   for chair in chairs {
     key: (Text, Text) = (shipment, chair.tag)

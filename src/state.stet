@@ -1,13 +1,13 @@
 // The stored data, and the rules that every change to it has to pass. There's one workshop, and
 // everyone who is signed in may see all of it.
-part committing
+part committing, labels
 
 import server/saved_state { Tx }
 import server/store
 import ./approval { Approval }
 import ./choices { Choice }
 import ./measure { Millimeters }
-import ./parts { Chair, Part }
+import ./parts { Chair, Part, Slot }
 import ./plan { Build, Plan }
 import ./planner { Workbench }
 import ./sheets { Sheets }
@@ -117,6 +117,11 @@ pub State is saved_state.Stored {
       choices.all_changes(before.choices, ((code, _), _, _) => choices.count_under(code) <= 2_000),
       message: "A shipment can have at most 2,000 choices.",
     )
+
+    // This is about every row, so it's only proved, and never run.
+    if not tx.skips_proof {
+      proved require if before.is_labeled() { after.is_labeled() }
+    }
   }
 }
 

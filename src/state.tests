@@ -1,7 +1,6 @@
 // These tests break each rule in `State.rules` on purpose. The routes never do, so nothing else
 // would notice if a rule were weakened or removed.
 import ./choices { OfChair }
-import ./parts { Slot }
 import ./samples { chair, spare }
 
 fn State.commit_plan_for(edit self, bench: Workbench) {

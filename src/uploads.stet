@@ -5,12 +5,12 @@ import ./sheet_rows { BadSheet, Problem }
 
 pub const options = http.Options { max_body: 4 << 20, cpu: 2s }
 
-pub type Upload<T> = rows(List<T>) | refused(BadSheet)
+pub type Upload<T> = rows(T) | refused(BadSheet)
 
 // Reads a sheet while other requests go on.
 pub fn read<T: Copy + Owned>(
   request: http.Request,
-  parse: pure fn() -> List<T> fails BadSheet,
+  parse: pure fn() -> T fails BadSheet,
 ) -> Upload<T> {
   request.compute(() => Upload<T>.rows(parse()) catch sheet { Upload<T>.refused(sheet) })
 }

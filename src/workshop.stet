@@ -4,7 +4,7 @@ import error
 import json { Json }
 import server/http { Request, Response, SignedIn, Staff }
 import server/verbs { Verbs }
-import ./inspection
+import ./inspection { SpareSheet }
 import ./measure { Millimeters }
 import ./parts { Part }
 import ./sheet_rows { width_range }
@@ -35,15 +35,15 @@ fn list_spares(_: SignedIn<Text>, request: Request, wanted: Wanted) -> SpareList
 data Uploaded is Json { added: Int, unchanged: Int }
 
 fn upload_spares(caller: SignedIn<Text>, request: Request, sheet: http.Body) -> Response {
-  match uploads.read(request, () => inspection.read_spares(sheet.bytes)) {
+  match uploads.read(request, () => SpareSheet.read(sheet.bytes)) {
     :refused(bad) => uploads.refuse_sheet(bad)
-    :rows(spares) => database.write(request, caller, (state, _) => save_spares(edit state, spares))
+    :rows(rows) => database.write(request, caller, (state, _) => save_spares(edit state, rows))
   }
 }
 
-fn save_spares(edit state: State, spares: [Part]) -> Response {
+fn save_spares(edit state: State, sheet: SpareSheet) -> Response {
   var added = 0, taken = List<Text>()
-  for spare in spares {
+  for spare in sheet.spares {
     if state.homes.has(spare.label) {
       taken.push(spare.label)
     } else if state.spares.get(spare.label) is some(earlier) {
@@ -63,7 +63,7 @@ fn save_spares(edit state: State, spares: [Part]) -> Response {
     )
   }
 
-  http.json_of(200, Uploaded { added, unchanged: spares.size - added })
+  http.json_of(200, Uploaded { added, unchanged: sheet.spares.size - added })
 }
 
 // This is for a spare that's lost, broken or wrongly described.
