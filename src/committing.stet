@@ -32,6 +32,7 @@ pub fn State.commit(edit self, shipment: Str, approved: Approval, now: Moment) -
   }
 
   claim if (old self).is_labeled() { @is_labeled() }
+  claim if (old self).agrees_with_orders() { @agrees_with_orders() }
 
   @finish_chairs(shipment, approved.plan)
   @take_spares(approved.sheets.spares_used)

@@ -1,6 +1,6 @@
 // The stored data, and the rules that every change to it has to pass. There's one workshop, and
 // everyone who is signed in may see all of it.
-part committing, labels
+part committing, history, labels
 
 import server/saved_state { Tx }
 import server/store
@@ -10,7 +10,7 @@ import ./measure { Millimeters }
 import ./parts { Chair, Part, Slot }
 import ./plan { Build, Plan }
 import ./planner { Workbench }
-import ./sheets { Sheets }
+import ./sheets { BuildSheet, Sheets }
 
 // The head mechanic's role. Volunteers have role 0.
 pub const mechanic_role = 1
@@ -118,9 +118,10 @@ pub State is saved_state.Stored {
       message: "A shipment can have at most 2,000 choices.",
     )
 
-    // This is about every row, so it's only proved, and never run.
+    // These are about every row, so they're only proved, and never run.
     if not tx.skips_proof {
       proved require if before.is_labeled() { after.is_labeled() }
+      proved require if before.agrees_with_orders() { after.agrees_with_orders() }
     }
   }
 }
