@@ -81,6 +81,16 @@ pub State is saved_state.Stored {
     kept_one_place = tx.keeps_rule("a part that's in a chair isn't on the shelf", is_in_one_place)
     proved require kept_one_place
 
+    follows_orders = orders.all_changes(before.orders, (_, _, order) => {
+      paperwork = (order else return true).sheets
+      paperwork.spares_used.all(part => before.spares.get(part.label) == part)
+        and paperwork.spares_used.all(part => not spares.has(part.label))
+        and paperwork.spares_added.all(part => spares.get(part.label) == part)
+    })
+
+    kept_follows_orders = tx.keeps_rule("the shelf changes as a new order says", follows_orders)
+    proved require kept_follows_orders
+
     // A volunteer can add shipments, chairs and spares, and correct an inspection.
     only_records = chairs.all_changes(before.chairs, (_, _, chair) => chair is not none)
       and spares.all_old_rows(before.spares, _ => false)

@@ -96,6 +96,22 @@ test "a part that's in a chair isn't on the shelf" {
   expect not is_allowed(state => state.homes.put("S1", home))
 }
 
+test "the shelf changes as a new order says" {
+  used = spare(each("S1", "S9"), :seat)
+  added = spare("S2", :seat)
+  (removes, shelves) = (each(true, false), each(true, false))
+  var order = empty_order()
+  order.sheets.spares_used.push(used)
+  order.sheets.spares_added.push(added)
+  allowed = is_allowed(state => {
+    state.orders.put(("JAN", 2), order)
+    if removes { state.spares.remove(used.label) }
+    if shelves { state.spares.put(added.label, added) }
+  })
+
+  expect allowed == (used.label == "S1" and removes and shelves)
+}
+
 // ## No part is lost or doubled
 
 data Arrival { lacks: List<Slot>, is_unsafe: Bool, has_odd_wheel: Bool, is_narrow: Bool }
