@@ -1,5 +1,6 @@
 import random
 import ./choices { OfChair, OfPart, Placement }
+import ./containers { container, most_needed, most_repairs }
 import ./samples { chair, spare }
 
 fn repaired(bench: Workbench) -> List<Text> {
@@ -299,4 +300,34 @@ test "whatever the mechanic chooses, there's a plan, and it meets every rejectio
       }
     }
   }
+}
+
+// ## Whole containers
+
+test "the limit on a plan is never below what an exhaustive search finds" (seed: u32) {
+  set_time_limit(120s)
+  var rng = random.new(seed)
+  bench = random_bench(edit rng, 6)
+  (needed, repairs) = best_worth(bench)
+  expect most_needed(bench) >= needed and most_repairs(bench, needed) >= repairs
+}
+
+test "on 100 sample containers of 150 chairs, the plan is at or near the limit" {
+  set_time_limit(5m)
+  var shortfalls = List<Int>()
+  for seed in 0..100 {
+    bench = container(u32(seed))
+    builds = propose(bench).plan.builds
+    var needed = 0
+    for width, wanted in bench.needs {
+      needed += min(wanted, builds.count(build => build.chair.width == width))
+    }
+
+    expect needed == most_needed(bench)
+    shortfalls.push(most_repairs(bench, needed) - builds.size)
+  }
+
+  // README.md gives these numbers.
+  expect shortfalls.all(shortfall => 0 <= shortfall <= 2)
+  expect shortfalls.count(shortfall => shortfall == 0) >= 88 and shortfalls.sum() <= 13
 }
