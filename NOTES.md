@@ -31,6 +31,7 @@ Plans:
 - Unsafe frames are stripped. A safe one is stripped only for parts that the shelf and the unsafe frames lack. The head mechanic can overrule either.
 - Pinning a part also pins its chair's repair and its donor's stripping. A rejected part goes in no chair of that shipment, but is still shelved if it comes off, so correct its sheet if it's broken.
 - A choice that could never be met is refused. One that clashes with another or lacks parts is shown as not met, and stops a commit until it's withdrawn.
+- If a plan meets every choice, and none of those is a `pin_repair`, then pinning any or all of its repairs leaves every choice met.
 - A plan reserves nothing, so another shipment's commit may change it.
 - A commit lowers the needs by the chairs that it repairs. The chairs that it leaves alone wait for a later plan in the same shipment, where earlier rejections still apply.
 

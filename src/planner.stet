@@ -22,6 +22,21 @@ pub data Obstacle is Json { chair: Text, reason: Reason, kinds: List<Kind> = [] 
 pub data Proposal { plan: Plan, obstacles: List<Obstacle> }
 
 pub fn propose(bench: Workbench) -> Proposal {
+  proposal = propose_once(bench)
+  others = bench.choices.filter(choice => choice is not :pin_repair(_))
+  if others.size == bench.choices.size or proposal.meets(bench.choices) { return proposal }
+
+  // Pinned repairs change the search's order, so it can miss a plan that it would find without
+  // them. The mechanic may have pinned them from that very plan.
+  unpinned = propose_once(Workbench { ..bench, choices: others })
+  if unpinned.meets(bench.choices) { unpinned } else { proposal }
+}
+
+fn Proposal.meets(self, choices: [Choice]) -> Bool {
+  choices.all(choice => choice.is_met_by(@plan))
+}
+
+fn propose_once(bench: Workbench) -> Proposal {
   rules = Constraints.of(bench.choices, bench.chairs, bench.spares)
   var stock = Stock {}
   for spare in bench.spares {

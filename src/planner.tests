@@ -331,3 +331,19 @@ test "on 100 sample containers of 150 chairs, the plan is at or near the limit" 
   expect shortfalls.all(shortfall => 0 <= shortfall <= 2)
   expect shortfalls.count(shortfall => shortfall == 0) >= 88 and shortfalls.sum() <= 13
 }
+
+// The same container, with every repair in its plan pinned.
+fn with_repairs_pinned(bench: Workbench) -> Workbench {
+  Workbench {
+    ..bench,
+    choices: repaired(bench).map(tag => Choice.pin_repair(OfChair { chair: tag })),
+  }
+}
+
+// Starting from these pins, the search finds all but one of the repairs.
+expect not met(with_repairs_pinned(container(28))).has(false)
+
+test "the mechanic can pin all the repairs that were proposed" (seed: u32) {
+  set_time_limit(5m)
+  expect not met(with_repairs_pinned(container(seed))).has(false)
+}

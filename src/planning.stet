@@ -11,7 +11,7 @@ import ./shipments
 import ./state { database }
 
 pub fn add_routes(edit router: http.Router<Text>) {
-  // The largest shipments take about half a second to plan.
+  // The largest shipments take about half a second to plan, or twice that if a choice isn't met.
   router.with(
     http.Options { slow: :cut },
     group => group.read("GET /shipments/:code/plan", show_plan),

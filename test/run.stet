@@ -69,6 +69,25 @@ fn spares_sheet(from: Int, to: Int) -> Text {
   sheet
 }
 
+// This is the slowest kind of plan, since it's searched for twice.
+fn plan_with_an_unmet_pin(api: web.Client) {
+  var sheet = "chair,frame,width,part,side,condition,size,fitting\n"
+  for part in ["wheel,both,missing,24 in", "caster,both,missing,8 in"] {
+    sheet.add("C0,safe,18 in,{part},rare\n")
+  }
+
+  for kind in ["brake", "footrest", "armrest", "seat", "backrest"] {
+    sheet.add("C0,safe,18 in,{kind},both,missing,,rare\n")
+  }
+
+  post_sheet(api, "/shipments/jan/chairs?replace=true", sheet)
+  pin = web.Request { method: "POST", body: :json(`{"type":"pin_repair","chair":"C0"}`) }
+  id = call(api, "/shipments/jan/choices", pin).at("id").text()
+  plan = call(api, "/shipments/jan/plan")
+  if plan.at("choices").item(0).at("is_met").bool() { panic("no part fits that chair") }
+  _ = api.request("/shipments/jan/choices/{id}", web.Request { method: "DELETE" })
+}
+
 fn main() {
   url = settings.url("URL") else panic("URL isn't set")
   var api = web.Client { site: web.site(url), timeout: 60s }, server = start()
@@ -84,6 +103,7 @@ fn main() {
   post_sheet(api, "/spares", spares_sheet(0, 45_000))
   needs = `{"needs":[{"width":"35 cm","chairs":100},{"width":"40 cm","chairs":500}]}`
   _ = call(api, "/needs", web.Request { method: "PUT", body: :json(needs) })
+  plan_with_an_unmet_pin(api)
   for number in 0..2_000 {
     choice = json.object().put("type", "reject_part").put("part", "S{number}").finish()
     _ = api.post("/shipments/jan/choices", :json(choice))
