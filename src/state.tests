@@ -1,13 +1,15 @@
 // These tests break each rule in `State.rules` on purpose. The routes never do, so nothing else
 // would notice if a rule were weakened or removed.
-import ./choices { OfChair }
+import random
+import ./choices { OfChair, OfPart, Placement }
+import ./inspection { ChairSheet }
 import ./samples { chair, spare }
 
-fn State.commit_plan_for(edit self, bench: Workbench) {
+fn State.commit_plan_for(edit self, bench: Workbench, shipment: Str = "JAN") {
   proposed = planner.propose(bench).plan
   version = sheets.sheets_for(proposed).version()
   :approved(approved) = approval.judge(proposed, bench, version) else panic("it's as seen")
-  _ = @commit("JAN", approved, Moment.epoch())
+  _ = @commit(shipment, approved, Moment.epoch())
 }
 
 // A State with the safe chair A, the unsafe chair U and the spare S1. Chair R has been repaired.
@@ -154,6 +156,85 @@ test "over many plans, each part that came in is in exactly one place" (steps: L
       :commit => state.commit_plan_for(state.workbench("JAN"))
     }
 
+    expect all_labels(state) == received.sorted()
+  }
+}
+
+// ## A valid plan is accepted
+// The proofs allow the planner or a commit to panic in place of breaking a rule, so this tries them
+// on the oddest chairs that a sheet can describe.
+
+// Returns `usual` four times in five.
+fn mostly(edit rng: random.Rng, usual: Str, other: Str) -> Text {
+  if rng.below(5) == 0 { other } else { usual }
+}
+
+// The two sides of this chair may differ in size, tire and fitting, and its seat may not fit it.
+fn odd_chair(edit rng: random.Rng, shipment: Str, tag: Str) -> Chair {
+  frame = "{tag},{mostly(edit rng, "safe", "unsafe")},{mostly(edit rng, "18 in", "16 in")}"
+  var sheet = "{samples.chairs_header}{frame},,,,,,\n"
+  for slot in Slot.all {
+    if rng.below(30) == 0 { continue }
+    condition =
+      mostly(edit rng, mostly(edit rng, "good", "worn"), mostly(edit rng, "missing", "broken"))
+    size: Text = match slot.kind {
+      :wheel => mostly(edit rng, "24 in", "22 in")
+      :caster => mostly(edit rng, "8 in", "6 in")
+      :seat | :backrest => mostly(edit rng, "", "16 in")
+      :brake | :footrest | :armrest => ""
+    }
+
+    tire: Text = if slot.kind is :wheel | :caster { mostly(edit rng, "solid", "air") } else { "" }
+    fitting = mostly(edit rng, "standard", "other")
+    sheet.add("{frame},{slot.kind},{slot.side?.name else ""},{condition},{size},{fitting},{tire}\n")
+  }
+
+  ChairSheet.read(shipment, sheet).chairs[0]
+}
+
+fn any_choice(edit rng: random.Rng, bench: Workbench) -> Choice? {
+  tag = (try rng.choice(bench.chairs)).tag
+  on_hand = bench.spares + bench.chairs.flat_map(waiting => waiting.parts.map(own => own.part))
+  part = try rng.choice(on_hand)
+  slots = part.design.kind.slots()
+  match rng.below(7) {
+    0 => :pin_repair(OfChair { chair: tag })
+    1 => :reject_repair(OfChair { chair: tag })
+    2 => :pin_strip(OfChair { chair: tag })
+    3 => :reject_strip(OfChair { chair: tag })
+    4 => :reject_part(OfPart { part: part.label })
+    else => :pin_part(Placement { part: part.label, chair: tag, slot: try rng.choice(slots) })
+  }
+}
+
+test "odd chairs in two shipments are planned and committed, with any choices" (seed: u32) {
+  set_time_limit(5m)
+  var rng = random.new(seed), state = State {}, received = List<Text>()
+  for round in 0..6 {
+    // The two shipments use the same tags.
+    shipment: Text = if round % 2 == 0 { "JAN" } else { "FEB" }
+    for at in 0..rng.below(6) {
+      arrived = odd_chair(edit rng, shipment, "C{round / 2}-{at}")
+      received.append(arrived.parts.map(own => own.part.label))
+      state.chairs.insert((shipment, arrived.tag), arrived)
+    }
+
+    // The mechanic withdraws a choice if the plan then fails to meet one.
+    for at in 0..rng.below(6) {
+      choice = any_choice(edit rng, state.workbench(shipment)) else break
+      state.choices.insert((shipment, "{round}-{at}"), choice)
+      bench = state.workbench(shipment)
+      proposed = planner.propose(bench).plan
+      if not bench.choices.all(made => made.is_met_by(proposed)) {
+        state.choices.remove((shipment, "{round}-{at}"))
+      }
+    }
+
+    before = copy state
+    var tx = saved_state.fake_tx("huda", Moment.epoch(), mechanic_role)
+    state.commit_plan_for(state.workbench(shipment), shipment)
+    saved_state.run_rules(before, state, edit tx)
+    expect tx.broken_rule is none
     expect all_labels(state) == received.sorted()
   }
 }
