@@ -1,0 +1,48 @@
+import ./inspection { ChairSheet }
+import ./planner { Workbench }
+import ./samples { chairs_header, rows, spare }
+
+// The place, the instruction and the label on each line of the sheet that has this heading.
+fn lines_under(heading: Str, printed: Str) -> List<Text> {
+  section =
+    (printed.cut_text(heading).1 else panic("there's such a sheet")).cut_text("</section>").0
+  section.split_text("<tr><td>☐</td><td>")
+    .list()[1..]
+    .map(row => row.split_text("</td><td>").list()[..3].join(" | "))
+}
+
+test "each line of the sheets is printed, under its own chair" {
+  odd = rows("A", [:seat])
+    .replace("seat,,missing", "seat,,broken")
+    .replace("wheel,left,good,24 in,standard,solid", "wheel,left,good,24 in,standard,air")
+  donor = rows("U", Slot.all.filter(slot => slot is not :seat | :backrest), frame: "unsafe")
+    .replace("brake,left,missing", "brake,left,broken")
+  bench = Workbench {
+    chairs: ChairSheet.read("JAN", chairs_header + odd + donor).chairs,
+    spares: [spare("S1", :left_wheel)],
+  }
+
+  printed = page("JAN", 1, sheets.sheets_for(planner.propose(bench).plan)).text()
+  expect lines_under("Strip chair U", printed) == [
+    "left brake | Take off, and discard | ",
+    "seat | Give to chair A | JAN.U.SEAT",
+    "backrest | Put on the shelf | JAN.U.BACKREST",
+  ]
+
+  expect lines_under("Build chair A", printed) == [
+    "seat | Take off, and discard | ",
+    "left wheel | Take off, and put on the shelf | JAN.A.LEFT_WHEEL",
+    "left wheel | Fit from the shelf | S1",
+    "right wheel | Keep | JAN.A.RIGHT_WHEEL",
+    "left caster | Keep | JAN.A.LEFT_CASTER",
+    "right caster | Keep | JAN.A.RIGHT_CASTER",
+    "left brake | Keep | JAN.A.LEFT_BRAKE",
+    "right brake | Keep | JAN.A.RIGHT_BRAKE",
+    "left footrest | Keep | JAN.A.LEFT_FOOTREST",
+    "right footrest | Keep | JAN.A.RIGHT_FOOTREST",
+    "left armrest | Keep | JAN.A.LEFT_ARMREST",
+    "right armrest | Keep | JAN.A.RIGHT_ARMREST",
+    "seat | Fit from chair U | JAN.U.SEAT",
+    "backrest | Keep | JAN.A.BACKREST",
+  ]
+}
