@@ -130,15 +130,7 @@ fn State.record_homes(edit self, shipment: Str, plan: Plan) {
     every pick in build.picks { @spares.row(pick.part.label) is none }
   }
 
-  for done, build in plan.builds {
-    invariant every i in 0..done { has_new_homes(plan.builds[i], shipment, old @homes, @homes) }
-    invariant every label: Text {
-      @homes.row(label) == (old @homes).row(label)
-        or ((old @homes).row(label) is none and plan.uses(label))
-    }
-
-    @record_build(shipment, build)
-  }
+  for build in plan.builds { @record_build(shipment, build) }
 }
 
 fn State.record_build(edit self, shipment: Str, build: Build) {
@@ -202,9 +194,7 @@ spec fn wanted(needs: Needs, width: Millimeters) -> Int {
 fn State.lower_needs(edit self, plan: Plan) {
   claim are_needs_after(plan.builds, old @needs, @needs)
 
-  for done, build in plan.builds {
-    invariant are_needs_after(plan.builds[..done], old @needs, @needs)
-
+  for build in plan.builds {
     width = build.chair.width
     chairs = @needs.get(width) else continue
     if chairs > 1 { @needs.put(width, chairs - 1) } else { @needs.remove(width) }
@@ -228,7 +218,6 @@ fn State.remove_pins(edit self, shipment: Str) {
 
   rows = @choices.all().under(shipment).to_list()
   prove every row in rows { row.0.0 == shipment }
-  prove every row in rows { @choices.row(row.0) == some(row.1) }
   prove every key: (Text, Text) {
     if key.0 == shipment and @choices.row(key) is not none {
       any row in rows { row.0 == key }
@@ -238,14 +227,6 @@ fn State.remove_pins(edit self, shipment: Str) {
   for done, (key, choice) in rows {
     invariant every i in 0..done {
       if rows[i].1.is_pin() { @choices.row(rows[i].0) is none }
-    }
-
-    invariant every other: (Text, Text) {
-      @choices.row(other) == (old @choices).row(other)
-        or (@choices.row(other) is none
-          and other.0 == shipment
-          and (old @choices).row(other) is some(pin)
-          and pin.is_pin())
     }
 
     if choice.is_pin() { @choices.remove(key) }

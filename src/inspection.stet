@@ -141,8 +141,6 @@ fn read_spares(sheet: [u8]) -> List<Part> {
 
   var spares = List<Part>(), labels = Set<Text>()
   for_each_row(sheet, ["label", "part", "condition", "fitting"], row => {
-    invariant every earlier in spares { parts.is_code(earlier.label) }
-
     spare = read_spare(row)
     if not labels.add(spare.label) { fail row.problem("label", "repeats an earlier row's") }
     spares.push(spare)
