@@ -15,6 +15,7 @@
 4. A frame marked unsafe is never rebuilt.
 5. Only the head mechanic decides, and what's committed is the plan that they saw, with all their pins and rejections.
 6. The shelf stays true: a commit removes the spares that it uses, and adds every usable part that it takes off and doesn't use.
+7. No two parts in the workshop have the same label.
 
 ## Other rules
 Sheets:
@@ -23,7 +24,7 @@ Sheets:
 - A part that has no row is missing. If nothing says what its slot takes, the other side's row does. Failing that, the chair is `incomplete`: it can't be repaired, and may be stripped.
 - Wheels and casters go on either side. Brakes, footrests and armrests are left or right, and have no size.
 - A sheet that's sent again changes nothing. `replace` replaces the whole of each chair that's on the sheet.
-- A part from a chair is labeled as in JAN.A1.LEFT_WHEEL. The label of a part that has been used can't be put on the shelf again.
+- A part from a chair is labeled as in JAN.A1.LEFT_WHEEL. The label of a part that has been used can't be put on the shelf again, but that of a spare that was deleted can.
 
 Plans:
 - A plan aims first for the pinned repairs, then for needed widths up to the number needed, then for the most repairs, and then for the fewest parts moved.

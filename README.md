@@ -61,16 +61,46 @@ A sheet is CSV in UTF-8, like those in samples/. Other columns are ignored. If a
 
 ## What's proved, and what's tested
 
-**Proved, for every plan that's shown or committed.** The search that proposes a plan isn't proved. Its answer is checked on every call, and the proof is that no plan which breaks these gets through that check:
-- No part goes into two chairs. Parts are told apart by their labels, and that no two get the same label is only tested.
-- A chair that's repaired isn't stripped, and gives no part to another.
+The proofs start from the chairs and parts as they're recorded, and take the store and sign-in on trust. They allow a request to fail with 500 and save nothing, so that a valid one succeeds is only tested.
+
+**Checked on every plan, by a check that's proved** (src/plan.stet). The search that proposes a plan isn't proved. The check is proved to accept a plan if, and only if, it keeps these rules:
+- No part goes into two chairs, and no two chairs to repair have a label in common.
+- A chair that's repaired isn't stripped, and gives no part to another. No chair is listed twice.
 - Each repaired chair has one part in each of its twelve slots, of the kind, side, fitting and size that were recorded for its frame. Its wheels match in size and tire, and so do its casters.
 - No unsafe frame is rebuilt.
+- A part is said to come from one of the plan's chairs just if it's on that chair.
 
-**Proved, for every route.** A frame that's recorded as unsafe stays so, and is never recorded as repaired. Committed orders, their chairs and the record of where each part went never change. A part that's in a chair isn't also on the shelf. A commit records every part that it uses, and checks on every call that none was used before.
+**Proved of the sheets** (src/sheets.stet, src/choices.stet).
+- They're for exactly the plan's chairs. A build sheet has the plan's parts, and shelves the chair's other usable ones.
+- A stripping sheet sends each usable part to the chair whose build sheet expects it, or to the shelf if no chair uses it.
+- `spares_used` is just what comes from the shelf, and `spares_added` is just what comes off a chair and isn't used.
+- A pin or a rejection counts as met if, and only if, the sheets follow it.
 
-Also proved: a plan's sheets are for exactly its chairs, each build sheet has the plan's parts, and rounding to a standard size moves a measurement by at most 1.7% and half a millimeter.
+**Proved of a commit** (src/approval.stet, src/committing.stet).
+- It needs an approval, which is given just if the sheets have the version that's asked for and follow every choice. No route can commit sheets that go against a pin or a rejection that's stored at that moment.
+- The new order has those very sheets. Each chair in it is recorded as repaired or stripped, as the plan says, and no other is.
+- The shelf loses the spares that are used, gains the parts that are left over, and doesn't otherwise change.
+- Each used part is recorded as being in its chair, the needs go down by the repairs, and the shipment's pins are removed while its rejections stay.
 
-**Checked as it runs, and tested.** Only the head mechanic decides. A commit is of the version that was seen, and meets every pin and rejection.
+That the plan's chairs are still waiting and unchanged, its spares are on the shelf, and none of its parts was used before is checked on every commit.
 
-**Only tested.** Reading sheets and units. The lines of the stripping sheets, and the printed page. That the shelf adds up, with no part lost over many plans. Races, crashes and disk failures. How good a plan is: it equals an exhaustive search on 500 sample shipments of six chairs, but a larger one may miss a repair that was possible.
+**Proved for every route** (src/state.stet). These are also checked on every change.
+- A frame that's recorded as unsafe stays so, and is never recorded as repaired.
+- Committed orders, their chairs and the record of where each part went never change.
+- A part that's in a chair isn't also on the shelf, and a new order's spares leave and join the shelf as it says.
+- Only the head mechanic commits, changes the choices or the needs, or removes a chair or a spare.
+
+**Proved of all the data, starting from an empty store** (src/labels.stet, src/history.stet). Nothing checks these of data that an earlier version saved.
+- No two parts have the same label, whether they're on a waiting chair, on the shelf or in a finished chair.
+- Across all orders, no part goes into two chairs, no repaired chair is stripped, and no unsafe frame has a build sheet.
+
+**Proved of sizes** (src/measure.stet). A size in whole millimeters that's within 1.6% of a whole number of inches, up to 31, becomes that size. One that's within 1.6% of none isn't changed.
+
+**Checked on every change, and tested.** The limits on shipments, chairs, choices and spares.
+
+**Only tested.**
+- Reading sheets and units, apart from the labels and the rounding above.
+- That the replies and the printed page show the right sheets, and that the commit route passes on the version that was sent. A version is 96 bits of the sheets' SHA-256, and is assumed to differ when they do.
+- That the search always proposes a plan that passes the check, and follows the pins and rejections where it can.
+- Races, crashes and disk failures.
+- How good a plan is. It equals an exhaustive search on 500 sample shipments of six chairs. On 100 sample containers of 150 chairs, it's compared with a limit that no plan can beat (src/containers.tests). It meets as many needs as is possible in all of them, and also has the most repairs possible in at least 88. The rest miss at most two repairs each, and 13 in all. The samples are generated, and no test compares the number of parts moved with the fewest possible.
