@@ -39,3 +39,11 @@ test "the version changes with the plan, and only with it" {
   bench.spares[0].condition = :worn
   expect sheets_for(planner.propose(bench).plan).version() != version
 }
+
+test "the version changes if a chair is to be stripped, even though no build does" {
+  var bench = sample_bench()
+  seen = sheets_for(planner.propose(bench).plan)
+  bench.chairs.push(Chair { ..chair("V", Slot.all), frame: :unsafe })
+  now = sheets_for(planner.propose(bench).plan)
+  expect now.build_sheets == seen.build_sheets and now.version() != seen.version()
+}
