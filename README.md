@@ -103,4 +103,5 @@ That the plan's chairs are still waiting and unchanged, its spares are on the sh
 - That the replies and the printed page show the right sheets, and that the commit route passes on the version that was sent. A version is 96 bits of the sheets' SHA-256, and is assumed to differ when they do.
 - That the search always proposes a plan that passes the check, and follows the pins and rejections where it can.
 - Races, crashes and disk failures.
+- That the largest shipments are planned and committed within the server's limits on time (test/run.stet).
 - How good a plan is. It equals an exhaustive search on 500 sample shipments of six chairs. On 100 sample containers of 150 chairs, it's compared with a limit that no plan can beat (src/containers.tests). It meets as many needs as is possible in all of them, and also has the most repairs possible in at least 88. The rest miss at most two repairs each, and 13 in all. The samples are generated, and no test compares the number of parts moved with the fewest possible.

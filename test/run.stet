@@ -1,4 +1,5 @@
 // Runs the built server at its limits: 1,000 chairs, 2,000 choices and 50,000 spares.
+import clock { Clock }
 import exec
 import json { Json }
 import random
@@ -36,10 +37,12 @@ fn post_sheet(api: web.Client, path: Url, sheet: Str) {
 }
 
 // A quarter of the parts are missing, and each kind comes in four fittings.
-fn inspection_sheet() -> Text {
-  var rng = random.new(1), sheet = "chair,frame,width,part,side,condition,size,fitting,tire\n"
-  for number in 0..1_000 {
-    chair = "C{number},{if rng.below(10) == 0 { "unsafe" } else { "safe" }},{14 + rng.below(6)} in"
+fn inspection_sheet(from: Int, to: Int, all_safe: Bool = false) -> Text {
+  var rng = random.new(from + 1)
+  var sheet = "chair,frame,width,part,side,condition,size,fitting,tire\n"
+  for number in from..to {
+    frame = if rng.below(10) == 0 and not all_safe { "unsafe" } else { "safe" }
+    chair = "C{number},{frame},{14 + rng.below(6)} in"
     for kind in ["wheel", "caster", "brake", "footrest", "armrest", "seat", "backrest"] {
       fitting = "the usual fitting of maker {rng.below(4)}"
       tire = if rng.below(2) == 0 { "air" } else { "solid" }
@@ -88,6 +91,28 @@ fn plan_with_an_unmet_pin(api: web.Client) {
   _ = api.request("/shipments/jan/choices/{id}", web.Request { method: "DELETE" })
 }
 
+// A plan that took just about the server's 250 ms of CPU time once got 500, though quicker and
+// slower ones didn't. Its size depends on the machine, so this adds and removes chairs to find it.
+fn plan_around_the_cpu_limit(api: web.Client) {
+  _ = api.post("/shipments", :json(`{"code":"feb"}`))
+  var chairs = 0
+  for _ in 0..120 {
+    began = Clock.monotonic()
+    _ = api.get("/shipments/feb/plan")
+    wanted = (chairs + (255ms - clock.since(began)) / 2ms).clamp(0, 1_000)
+    if wanted > chairs {
+      // An unsafe frame couldn't be removed again.
+      post_sheet(api, "/shipments/feb/chairs", inspection_sheet(chairs, wanted, all_safe: true))
+    }
+
+    for number in wanted..chairs {
+      _ = api.request("/shipments/feb/chairs/C{number}", web.Request { method: "DELETE" })
+    }
+
+    chairs = wanted
+  }
+}
+
 fn main() {
   url = settings.url("URL") else panic("URL isn't set")
   var api = web.Client { site: web.site(url), timeout: 60s }, server = start()
@@ -96,13 +121,14 @@ fn main() {
   api.auth = web.bearer_from_secret(copy token, url)
 
   _ = api.post("/shipments", :json(`{"code":"jan"}`))
-  post_sheet(api, "/shipments/jan/chairs", inspection_sheet())
+  post_sheet(api, "/shipments/jan/chairs", inspection_sheet(0, 1_000))
   _ = call(api, "/shipments/jan/chairs")
 
   // This leaves room on the shelf for what the commit adds.
   post_sheet(api, "/spares", spares_sheet(0, 45_000))
   needs = `{"needs":[{"width":"35 cm","chairs":100},{"width":"40 cm","chairs":500}]}`
   _ = call(api, "/needs", web.Request { method: "PUT", body: :json(needs) })
+  plan_around_the_cpu_limit(api)
   plan_with_an_unmet_pin(api)
   for number in 0..2_000 {
     choice = json.object().put("type", "reject_part").put("part", "S{number}").finish()
