@@ -52,6 +52,11 @@ test "a frame is never taken to be safe unless the sheet says just that" {
   expect chair_problems("A,unsafe,18,,,,,,\nA,safe,18,,,,,,\n") == "3 frame"
 }
 
+test "ditto marks don't hide the row that says a frame is unsafe" {
+  sheet = "chair,frame,width,part,condition,notes\nA,safe,18,,,\"\nA,unsafe,,,,\"\n"
+  expect read_chairs("JAN", sheet) fails BadSheet { .. }
+}
+
 test "a chair that's unclear is refused" {
   expect chair_problems("A,safe,,,,,,,\n") == "2 width"
   expect chair_problems("A,safe,18,,,,,,\nA,safe,16,,,,,,\n") == "3 width"
