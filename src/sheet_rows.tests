@@ -59,6 +59,32 @@ test "every bad row is reported, up to a hundred" {
   expect places(header + "a,,,,,\n".repeat(500)).size == 100
 }
 
+// What may be in a column that's ignored. Some of these are only ever typed by hand.
+table Note | cell: Str        | is_well_quoted: Bool {
+  blank    | ""               | true
+  inches   | "a crack of 2\"" | true
+  long     | "\"old, bent, rusty,\ntorn, dirty, loose\"" | true
+  escaped  | "\"\"\"\""       | true
+  ditto    | "\""             | false
+  unclosed | "\"bent, too"    | false
+}
+
+test "whatever the notes say, every row is read or the sheet is refused" {
+  notes = List.filled_by(4, _ => each(Note.all))
+  layout = each("NOTE,PART,,,,", "PART,,NOTE,,,", "PART;;;;;NOTE") + each("\n", "\r\n", "\r")
+  var sheet = layout.replace("PART", "part").replace("NOTE", "notes"), read = List<Text>()
+  for at, note in notes {
+    sheet += layout.replace("PART", "{at}").replace("NOTE", note.cell)
+  }
+
+  for_each_row(sheet, ["part"], row => read.push(row.word("part"))) catch _ {
+    expect notes.any(note => not note.is_well_quoted)
+    return
+  }
+
+  expect read == ["0", "1", "2", "3"]
+}
+
 test "a file that isn't a sheet is refused" {
   expect places("part,side\nwheel,left\n") == ["1 condition"]
   expect places("") == ["1 part", "1 condition"]
