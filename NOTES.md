@@ -23,6 +23,7 @@ Sheets:
 - Fittings are compared without regard to case, hyphens or extra spaces. "?", "unknown" and "n/a" count as blank. Codes, tags and labels ignore case.
 - A part that has no row is missing. If nothing says what its slot takes, the other side's row does. Failing that, the chair is `incomplete`: it can't be repaired, and may be stripped.
 - Wheels and casters go on either side. Brakes, footrests and armrests are left or right, and have no size.
+- A cell may have several lines, unless they look like rows that a ditto mark or an unclosed quote has run together. Then the sheet is refused.
 - A sheet that's sent again changes nothing. `replace` replaces the whole of each chair that's on the sheet.
 - A part from a chair is labeled as in JAN.A1.LEFT_WHEEL. The label of a part that has been used can't be put on the shelf again, but that of a spare that was deleted can.
 

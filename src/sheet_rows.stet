@@ -14,6 +14,7 @@ pub data BadSheet { problems: List<Problem> }
 const max_problems = 100
 const max_columns = 100
 const max_name_chars = 60
+const line_breaks = ascii_set("\r\n")
 
 pub fn bad_sheet(take problems: List<Problem>) -> BadSheet {
   problems.truncate(max_problems)
@@ -35,6 +36,7 @@ pub fn for_each_row(bytes: [u8], needed_columns: [Str], read_row: fn(Row) fails 
   var problems = List<Problem>()
   {
     var reader = csv.named_reader(text, separator, max_columns)
+    if hides_rows(reader.names, separator) { problems.push(open_quote(1)) }
     reader.rename_columns(name => measure.plain(name))
     for column in needed_columns {
       if not reader.names.has(column) {
@@ -44,14 +46,33 @@ pub fn for_each_row(bytes: [u8], needed_columns: [Str], read_row: fn(Row) fails 
 
     has_header = problems.is_empty()
     while has_header and problems.size < max_problems and reader.next() {
-      if reader.row.all(cell => cell.is_blank()) { continue }
-      read_row(Row { reader }) catch problem { problems.push(problem) }
+      if hides_rows(reader.row, separator) {
+        problems.push(open_quote(reader.row_number))
+      } else if not reader.row.all(cell => cell.is_blank()) {
+        read_row(Row { reader }) catch problem { problems.push(problem) }
+      }
     }
   } catch e {
     problems.push(Problem { row: e.line, column: none, message: "{e.kind.message()}" })
   }
 
   if not problems.is_empty() { fail bad_sheet(problems) }
+}
+
+// A quote that starts a cell, such as a ditto mark, runs on to the next one, even in a later row.
+// The cell's first line then has the rest of one row, and its last line has the start of another.
+fn hides_rows(cells: [Text], separator: csv.Separator) -> Bool {
+  for column, cell in cells {
+    lines = cell.split_in(line_breaks).map(line => line.bytes.count(byte => byte == separator))
+    if lines.size < 2 { continue }
+    if lines[0] >= cells.size - 1 - column and lines[lines.size - 1] >= column { return true }
+  }
+
+  false
+}
+
+fn open_quote(row: Int) -> Problem {
+  Problem { row, column: none, message: "has a quote or a ditto mark that runs on to a later row" }
 }
 
 pub fn Row.number(self) -> Int { @reader.row_number }

@@ -63,7 +63,7 @@ test "every bad row is reported, up to a hundred" {
 table Note | cell: Str        | is_well_quoted: Bool {
   blank    | ""               | true
   inches   | "a crack of 2\"" | true
-  long     | "\"old, bent, rusty,\ntorn, dirty, loose\"" | true
+  long     | "\"old, bent, rusty,\ntorn, very crooked\"" | true
   escaped  | "\"\"\"\""       | true
   ditto    | "\""             | false
   unclosed | "\"bent, too"    | false
@@ -87,6 +87,7 @@ test "whatever the notes say, every row is read or the sheet is refused" {
 
 test "a file that isn't a sheet is refused" {
   expect places("part,side\nwheel,left\n") == ["1 condition"]
+  expect places("part,condition,\"notes\nseat,missing,\"\n") == ["1 -"]
   expect places("") == ["1 part", "1 condition"]
   expect places([0xff, 0xfe]) == ["0 -"]
 }
