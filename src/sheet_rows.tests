@@ -34,6 +34,11 @@ test "a row is read however the spreadsheet saved it" {
   expect entries(sheet) == [wheels]
 }
 
+test "commas in the notes don't change a sheet's separator" {
+  expect entries("part;condition;notes\n" + "seat;missing;\"old, torn\nand, wet\"\n".repeat(3)).size
+    == 3
+}
+
 test "a bad cell is reported by its row and column" {
   (row, column) = each(
     ("bell,,good,,clip,", "part"),
