@@ -30,8 +30,11 @@ pub fn for_each_row(bytes: [u8], needed_columns: [Str], read_row: fn(Row) fails 
     Problem { row: none, column: none, message: "isn't UTF-8 text, so save it as CSV UTF-8" },
   ])
 
+  // Only the header decides, since the rows may be full of commas that separate nothing.
+  first_line = sent.trim_prefix("\u{feff}").trim_start().split_in(line_breaks).first()
+  separator = csv.guess_separator(first_line else "")
+
   // An inch mark is a quote, which people don't escape.
-  separator = csv.guess_separator(sent)
   text = csv.repair(sent, separator, csv.Leniency { quotes: :allow_bare, allow_lone_cr: true })
   var problems = List<Problem>()
   {
