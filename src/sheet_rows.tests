@@ -64,6 +64,10 @@ test "every bad row is reported, up to a hundred" {
   expect places(header + "a,,,,,\n".repeat(500)).size == 100
 }
 
+test "a short row has the number that a spreadsheet shows" {
+  expect places("part,condition,notes\nseat,missing,\"old\nand torn\"\nseat\n") == ["3 -"]
+}
+
 // What may be in a column that's ignored. Some of these are only ever typed by hand.
 table Note | cell: Str        | is_well_quoted: Bool {
   blank    | ""               | true
