@@ -94,6 +94,21 @@ test "whatever the notes say, every row is read or the sheet is refused" {
   expect read == ["0", "1", "2", "3"]
 }
 
+test "every kind of problem counts rows in the same way" {
+  (heading, note) =
+    (each("notes", Note.long.cell), each(Note.all.filter(one => one.is_well_quoted)))
+  above = "part,condition,{heading},,,\n" + "seat,missing,{note.cell},,,\n\n".repeat(2)
+  bad = each(
+    "bell,good,,,,",
+    "seat",
+    "seat,missing,,,,,",
+    `seat,missing,"torn,,,`,
+    `seat,"miss"ing,,,,`,
+  )
+  [place] = places((above + bad).replace("\n", each("\n", "\r\n"))) else { panic("one is bad") }
+  expect place.cut(' ').0 == "6"
+}
+
 test "a file that isn't a sheet is refused" {
   expect places("part,side\nwheel,left\n") == ["1 condition"]
   expect places("part,condition,\"notes\nseat,missing,\"\n") == ["1 -"]
