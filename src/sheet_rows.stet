@@ -36,9 +36,10 @@ pub fn for_each_row(bytes: [u8], needed_columns: [Str], read_row: fn(Row) fails 
 
   // An inch mark is a quote, which people don't escape.
   text = csv.repair(sent, separator, csv.Leniency { quotes: :allow_bare, allow_lone_cr: true })
-  var problems = List<Problem>()
+  var problems = List<Problem>(), breaks_in_cells = 0
   {
     var reader = csv.named_reader(text, separator, max_columns)
+    breaks_in_cells += reader.names.sum(name => name.count("\n"))
     if hides_rows(reader.names, separator) { problems.push(open_quote(1)) }
     reader.rename_columns(name => measure.plain(name))
     for column in needed_columns {
@@ -49,6 +50,7 @@ pub fn for_each_row(bytes: [u8], needed_columns: [Str], read_row: fn(Row) fails 
 
     has_header = problems.is_empty()
     while has_header and problems.size < max_problems and reader.next() {
+      breaks_in_cells += reader.row.sum(cell => cell.count("\n"))
       if hides_rows(reader.row, separator) {
         problems.push(open_quote(reader.row_number))
       } else if not reader.row.all(cell => cell.is_blank()) {
@@ -56,7 +58,8 @@ pub fn for_each_row(bytes: [u8], needed_columns: [Str], read_row: fn(Row) fails 
       }
     }
   } catch e {
-    problems.push(Problem { row: e.line, column: none, message: "{e.kind.message()}" })
+    row = e.line - breaks_in_cells
+    problems.push(Problem { row, column: none, message: "{e.kind.message()}" })
   }
 
   if not problems.is_empty() { fail bad_sheet(problems) }
