@@ -77,6 +77,7 @@ test "spares are read with the same designs as parts on chairs" {
 test "a spare has to be usable, fully described and labeled once" {
   expect spare_problems("S1,brake,left,broken,,push,\n") == "2 condition"
   expect spare_problems("S1,brake,both,good,,push,\n") == "2 side"
+  expect spare_problems("S1,wheel,both,good,24 in,bolt,air\n") == "2 side"
   expect spare_problems("S1,seat,,good,,sling,\n") == "2 size"
   expect spare_problems("S1,seat,,good,18,sling,\ns1,seat,,good,16,sling,\n") == "3 label"
 }
