@@ -81,3 +81,14 @@ test "a spare has to be usable, fully described and labeled once" {
   expect spare_problems("S1,seat,,good,,sling,\n") == "2 size"
   expect spare_problems("S1,seat,,good,18,sling,\ns1,seat,,good,16,sling,\n") == "3 label"
 }
+
+test "a row is one spare if it's one part on a chair, and is refused if it's two" {
+  (slot, side) = (each(Slot.all), each("left", "right", "both"))
+  design = design_for(slot)
+  size = design.size.map(mm => "{mm} mm") else ""
+  cells = "{slot.kind},{side},good,{size},standard,{design.tire?.name else ""}\n"
+  match chair_from("A,safe,18,{cells}").parts {
+    [only] => expect read_spares("{spares_header}S1,{cells}") == [Part { ..only.part, label: "S1" }]
+    else => expect spare_problems("S1,{cells}") == "2 side"
+  }
+}
