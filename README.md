@@ -53,7 +53,7 @@ A sheet is CSV in UTF-8, like those in samples/. Other columns are ignored. If a
 |-|-|
 | `chair`, or a spare's `label` | Up to 24 Latin letters, digits and hyphens |
 | `frame`, `width`, `model` | `safe` or `unsafe`, the seat's width, and an optional name. Give them on any of a chair's rows |
-| `part`, `side` | `wheel`, `caster`, `brake`, `footrest` or `armrest`, with `left`, `right` or `both`; or `seat` or `backrest` |
+| `part`, `side` | `wheel`, `caster`, `brake`, `footrest` or `armrest`, with `left`, `right` or `both`; or `seat` or `backrest`. A pair of spares takes two rows |
 | `condition` | `good`, `worn`, `broken` or `missing` |
 | `size` | A wheel's or caster's diameter, or a seat's or backrest's width if it isn't the chair's. As in `45 cm`, `450 mm`, `17 3/4"` or `٤٥ سم` |
 | `fitting` | How it attaches, in the workshop's own words. A part only fits where the words are the same. For a missing part, give what the frame takes |

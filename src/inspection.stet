@@ -76,11 +76,7 @@ fn agree<T: Equal>(edit known: T?, take value: T, row: Row, column: Str) {
 
 fn Findings.add_part(edit self, row: Row) {
   entry = row.entry()
-  slots = entry.kind.slots().filter(slot => match slot.side {
-    some(side) => entry.sides.has(side)
-    none => true
-  })
-
+  slots = entry.slots()
   if slots.is_empty() { fail row.problem("side", "is needed for a {entry.kind}") }
   for slot in slots {
     if @entries.has(slot) { fail row.problem("part", "repeats this chair's {slot}") }
@@ -157,6 +153,10 @@ fn read_spare(row: Row) -> Part {
   condition = entry.wear() else fail row.problem("condition", "must be good or worn for a spare")
   if entry.kind.is_handed and entry.sides.size != 1 {
     fail row.problem("side", "must be left or right for a spare {entry.kind}")
+  }
+
+  if entry.slots().size > 1 {
+    fail row.problem("side", "can't be both, since each spare needs its own row and label")
   }
 
   if entry.kind.sizing is :seat_width and entry.size is none {

@@ -204,6 +204,14 @@ fn fitting_key(typed: Str) -> Text? {
   if key.is_empty() or key is "?" | "unknown" | "n/a" { none } else { key }
 }
 
+// The slots of a chair that the row names.
+pub fn Entry.slots(self) -> List<Slot> {
+  @kind.slots().filter(slot => match slot.side {
+    some(side) => @sides.has(side)
+    none => true
+  })
+}
+
 // Returns none if the part can't be used.
 pub fn Entry.wear(self) -> Wear? {
   match @condition {
