@@ -48,6 +48,7 @@ test "a bad cell is reported by its row and column" {
     ("brake,left,good,,push,air", "tire"),
     ("brake,left,good,,,", "fitting"),
     ("brake,left,good,,?,", "fitting"),
+    ("brake,left,good,,؟,", "fitting"),
     ("brake,left,good,,{"x".repeat(61)},", "fitting"),
     ("wheel,left,good,,bolt,air", "size"),
     ("wheel,left,good,24 cm,bolt,air", "size"),
