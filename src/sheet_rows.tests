@@ -123,3 +123,17 @@ test "no upload panics" (bytes: List<u8>, row: Text) {
 }
 
 expect fitting_key("1 1/2 in") != fitting_key("11/2 in")
+
+fn common_chars() -> List<Char> {
+  List.filled_by(0x1_0000, code => u32(code)).filter_map(code => Char.of(code))
+}
+
+test "punctuation doesn't make a fitting known, or unknown" {
+  for mark in common_chars().filter(char => unicode.category(char).label.starts_with("P")) {
+    for blank in ["{mark}", "{mark} {mark}", "Unknown{mark}", "N{mark}A{mark}"] {
+      expect fitting_key(blank) is none
+    }
+
+    for name in ["12{mark}", "{mark}bolt", "برغي{mark}"] { expect fitting_key(name) is not none }
+  }
+}
