@@ -201,7 +201,11 @@ fn fitting_key(typed: Str) -> Text? {
     key.add(word)
   }
 
-  if key.is_empty() or key is "?" | "unknown" | "n/a" { none } else { key }
+  if letters_and_digits(key) is "" | "unknown" | "na" { none } else { key }
+}
+
+fn letters_and_digits(text: Str) -> Text {
+  unicode.split_where(text, char => not (unicode.is_letter(char) or unicode.is_digit(char))).join("")
 }
 
 // The slots of a chair that the row names.
