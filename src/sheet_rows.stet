@@ -205,7 +205,9 @@ fn fitting_key(typed: Str) -> Text? {
 }
 
 fn letters_and_digits(text: Str) -> Text {
-  unicode.split_where(text, char => not (unicode.is_letter(char) or unicode.is_digit(char))).join("")
+  unicode
+    .split_where(text, char => not (unicode.is_letter(char) or unicode.is_digit(char)))
+    .join("")
 }
 
 // The slots of a chair that the row names.

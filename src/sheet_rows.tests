@@ -123,6 +123,7 @@ test "no upload panics" (bytes: List<u8>, row: Text) {
 }
 
 expect fitting_key("1 1/2 in") != fitting_key("11/2 in")
+expect fitting_key("\u{202a}swing\u{2013}away\u{202c}") == "swing away"
 
 fn common_chars() -> List<Char> {
   List.filled_by(0x1_0000, code => u32(code)).filter_map(code => Char.of(code))
