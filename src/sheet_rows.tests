@@ -138,3 +138,13 @@ test "punctuation doesn't make a fitting known, or unknown" {
     for name in ["12{mark}", "{mark}bolt", "برغي{mark}"] { expect fitting_key(name) is not none }
   }
 }
+
+test "no invisible character or kind of dash tells two fittings apart" {
+  for char in common_chars() {
+    if unicode.is_default_ignorable(char) {
+      expect fitting_key("{char}sw{char}ing {char} away{char}") == "swing away"
+    } else if unicode.category(char) is :dash_punctuation {
+      expect fitting_key("swing{char}away") == "swing away"
+    }
+  }
+}
