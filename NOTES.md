@@ -20,7 +20,7 @@
 ## Other rules
 Sheets:
 - A measurement may leave out its unit if only one of mm, cm and inches is believable. Widths are 200 to 770 mm, wheels 280 to 720, and casters 70 to 310.
-- Fittings are compared without regard to case, hyphens or extra spaces. One with no letter or digit counts as blank, as do "unknown" and "n/a" with any punctuation. Codes, tags and labels ignore case.
+- Fittings are compared without regard to case, extra spaces or invisible characters. A hyphen or a dash counts as a space, so "swing-away" is "swing away", but isn't "swingaway". One with no letter or digit counts as blank, as do "unknown" and "n/a" with any punctuation. Codes, tags and labels ignore case.
 - A part that has no row is missing. If nothing says what its slot takes, the other side's row does. Failing that, the chair is `incomplete`: it can't be repaired, and may be stripped.
 - Wheels and casters go on either side. Brakes, footrests and armrests are left or right, and have no size.
 - A cell may have several lines, unless they look like rows that a ditto mark or an unclosed quote has run together. Then the sheet is refused.

@@ -111,8 +111,8 @@ pub fn describe(size: Millimeters) -> Text {
   if (inches * 254 + 5) / 10 == size { "{size} mm ({inches} in)" } else { "{size} mm" }
 }
 
-// Returns the text trimmed and in lower case, with ASCII digits, fractions and spaces, and without
-// the invisible direction marks that come with Arabic text.
+// Returns the text trimmed and in lower case, with ASCII digits, fractions, hyphens and spaces,
+// and without invisible characters, such as the direction marks that come with Arabic text.
 pub fn plain(typed: Str) -> Text {
   var text = ""
   for char in unicode.name_key(typed).chars {
@@ -123,7 +123,8 @@ pub fn plain(typed: Str) -> Text {
       '¼' => text.add(" 1/4")
       '½' => text.add(" 1/2")
       '¾' => text.add(" 3/4")
-      '\u{200e}' | '\u{200f}' | '\u{61c}' => {}
+      _ if unicode.is_default_ignorable(char) => {}
+      _ if unicode.category(char) is :dash_punctuation => text.push('-')
       else => if char.is_space() { text.push(' ') } else { text.push_char(char) }
     }
   }
