@@ -1,3 +1,4 @@
+import ./choices { Choice, Placement }
 import ./inspection { ChairSheet }
 import ./planner { Workbench }
 import ./samples { chairs_header, rows, spare }
@@ -45,4 +46,19 @@ test "each line of the sheets is printed, under its own chair" {
     "seat | Fit from chair U | JAN.U.SEAT",
     "backrest | Keep | JAN.A.BACKREST",
   ]
+}
+
+// The build sheet of a complete chair, when its part from one slot is pinned to another.
+fn lines_with_pin(from: Slot, to: Slot) -> List<Text> {
+  pin = Choice.pin_part(Placement { part: parts.label_of("JAN", "A", from), chair: "A", slot: to })
+  bench = Workbench { chairs: [samples.chair("A")], spares: [spare("S1", from)], choices: [pin] }
+  lines_under(
+    "Build chair A",
+    page("JAN", 1, sheets.sheets_for(planner.propose(bench).plan)).text(),
+  )
+}
+
+test "a wheel that changes sides is moved" {
+  expect lines_with_pin(:left_wheel, :right_wheel)[2]
+    == "right wheel | Move from the other side | JAN.A.LEFT_WHEEL"
 }
