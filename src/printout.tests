@@ -62,3 +62,15 @@ test "a wheel that changes sides is moved" {
   expect lines_with_pin(:left_wheel, :right_wheel)[2]
     == "right wheel | Move from the other side | JAN.A.LEFT_WHEEL"
 }
+
+test "a build sheet says to keep or take off a part just if it's in that place" {
+  from = each(Slot.all)
+  to = if from.kind.is_handed { from } else { each(from.kind.slots()) }
+  lines = lines_with_pin(from, to)
+  in_place = samples.chair("A").parts.map(own => (own.slot.name.replace("_", " "), own.part.label))
+  for text in lines {
+    [place, action, label] = text.split_text(" | ").list() else { panic("a line has three cells") }
+    expect (action is "Keep" | "Take off, and put on the shelf")
+      == in_place.any(own => own.0 == place and own.1 == label)
+  }
+}
