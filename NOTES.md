@@ -32,6 +32,7 @@ Plans:
 - A chair keeps its own parts where they fit, even worn ones. It's given good parts before worn ones, and then the shelf's before a donor's.
 - Unsafe frames are stripped. A safe one is stripped only for parts that the shelf and the unsafe frames lack. The head mechanic can overrule either.
 - Pinning a part also pins its chair's repair and its donor's stripping. A rejected part goes in no chair of that shipment, but is still shelved if it comes off, so correct its sheet if it's broken.
+- A chair's own wheel or caster can be pinned to its other side. The one that it displaces goes to the shelf, unless that's pinned too.
 - A choice that could never be met is refused. One that clashes with another or lacks parts is shown as not met, and stops a commit until it's withdrawn.
 - If a plan meets every choice, and none of those is a `pin_repair`, then pinning any or all of its repairs leaves every choice met.
 - A plan reserves nothing, so another shipment's commit may change it.

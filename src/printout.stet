@@ -10,7 +10,7 @@ const style: Html = embed "printout_style.html"
 pub fn page(shipment: Str, number: Int, sheets: Sheets) -> Html {
   title = "Shipment {shipment}, order {number}"
   strips = sheets.stripping_sheets.map(sheet => stripping_section(title, sheet))
-  builds = sheets.build_sheets.map(sheet => build_section(title, sheet))
+  builds = sheets.build_sheets.map(sheet => build_section(title, shipment, sheet))
   "<!doctype html><meta charset='utf-8'><title>{title}</title>{style}{strips}{builds}"
 }
 
@@ -34,12 +34,13 @@ fn stripping_section(title: Str, sheet: StrippingSheet) -> Html {
     """
 }
 
-fn build_section(title: Str, sheet: BuildSheet) -> Html {
+fn build_section(title: Str, shipment: Str, sheet: BuildSheet) -> Html {
   removals = sheet.discard.map(slot => discard_line(slot))
     + sheet.shelve.map(own => line(own.slot, own.part, "Take off, and put on the shelf"))
   fittings = sheet.parts.map(pick => {
     line(pick.slot, pick.part, match pick.source {
-      :own => "Keep"
+      :own if pick.part.label == parts.label_of(shipment, sheet.chair, pick.slot) => "Keep"
+      :own => "Move from the other side"
       :shelf => "Fit from the shelf"
       :donor(tag) => "Fit from chair {tag}"
     })
