@@ -80,6 +80,33 @@ test "a chair that's repaired keeps even the odd wheel that it won't use" {
     == 1
 }
 
+fn with_air(take sample: Chair, slots: [Slot]) -> Chair {
+  var changed = sample
+  for slot in slots {
+    changed = with_design(changed, slot, design => design.tire = :air)
+  }
+
+  changed
+}
+
+fn spares_with_tires(wanted: [(Slot, Tire)]) -> List<Part> {
+  List.filled_by(wanted.size, at => {
+    var part = spare("S{at}", wanted[at].0)
+    part.design.tire = wanted[at].1
+    part
+  })
+}
+
+test "the tires of a chair's wheels are chosen apart from those of its casters" {
+  chairs = [
+    with_air(chair("A", [:right_caster]), Kind.wheel.slots()),
+    with_air(chair("B", Kind.wheel.slots()), [:right_caster]),
+  ]
+  wanted =
+    List.filled(2, (Slot.left_wheel, Tire.solid)) + List.filled(3, (Slot.left_caster, Tire.air))
+  expect repaired(Workbench { chairs, spares: spares_with_tires(wanted) }) == ["A", "B"]
+}
+
 test "a chair isn't planned until all its mounts are known" {
   var unknown = chair("A", [:seat])
   unknown.mounts.retain(mount => mount.slot != :seat)
