@@ -295,6 +295,35 @@ test "on 500 sample shipments of six chairs, the plan is the best there is" {
   }
 }
 
+// Chairs with any wheels and casters, and a shelf with just what would repair them all.
+fn repairable_bench(edit rng: random.Rng, chair_count: Size) -> Workbench {
+  var chairs = List<Chair>(), wanted = List<(Slot, Tire)>()
+  rolling = Kind.wheel.slots() + Kind.caster.slots()
+  for at in 0..chair_count {
+    lacks = rolling.filter(_ => rng.below(5) < 2)
+    sample = with_air(chair("C{at}", lacks), rolling.filter(_ => rng.below(2) == 0))
+    for kind in [Kind.wheel, Kind.caster] {
+      tire = Tire.all[rng.below(2)]
+      for slot in kind.slots() {
+        if sample.part_in(slot)?.design.tire != tire { wanted.push((slot, tire)) }
+      }
+    }
+
+    chairs.push(sample)
+  }
+
+  Workbench { chairs, spares: spares_with_tires(wanted) }
+}
+
+test "on 1,000 small shipments that the shelf has the parts for, every chair is repaired" {
+  set_time_limit(120s)
+  var rng = random.new(3)
+  for _ in 0..1_000 {
+    bench = repairable_bench(edit rng, 2 + rng.below(4))
+    expect repaired(bench).size == bench.chairs.size
+  }
+}
+
 fn random_choice(edit rng: random.Rng, bench: Workbench) -> Choice {
   tag = "C{rng.below(bench.chairs.size)}"
   slot = varied[rng.below(varied.size)]
