@@ -56,6 +56,9 @@ const max_rounds = 8
 // On sample shipments, twenty times as many steps repaired under 0.5% more chairs.
 const wander_steps = 500
 
+// A pair of wheels may be in two sizes, with two kinds of tire.
+const max_ways = 4
+
 fn Candidate.least_work(self) -> Int {
   @options.sum(options => options.ways.first()?.borrows.size else 0)
 }
@@ -66,6 +69,8 @@ type Priority = pinned | needed | other
 // Earlier fields matter more.
 data Score is Ordered { pinned: Int = 0, needed: Int = 0, repairs: Int = 0, work_saved: Int = 0 }
 
+const no_skips: List<Int> = Kind.all.map(_ => 0)
+
 type Search {
   candidates: [Candidate],
   order: List<Int>,
@@ -73,7 +78,8 @@ type Search {
   unmet: Map<Millimeters, Int>,  // This goes below 0 once a width has more repairs than it needs.
   chosen: List<List<Way>?>,
   score: Score = Score {},
-  takes_hardest_way: Bool = false,  // `wander` sets this at times, so that other tires get a try.
+  // How many ways to pass over for each kind. `wander` sets these, so that other tires get a try.
+  skips: List<Int> = no_skips,
 }
 
 // Adds every chair of this priority or a higher one that there are parts for, and returns them.
@@ -127,7 +133,7 @@ fn Search.wander(edit self, lowest: Priority) {
     rng.shuffle(edit repairs)
     removed = repairs.first_items(1 + rng.below(3)).map(at => (at, @remove(at)))
     rng.shuffle(edit @order)
-    @takes_hardest_way = rng.below(2) == 0
+    for edit skip in @skips { skip = rng.below(max_ways) }
     added = @fill(lowest)
     if @score >= Score { ..before, work_saved: Int.min_value() } { continue }
     for at in added { _ = @remove(at) }
@@ -135,7 +141,7 @@ fn Search.wander(edit self, lowest: Priority) {
   }
 
   @order = easiest_first
-  @takes_hardest_way = false
+  @skips = no_skips
 }
 
 fn Search.priority(self, at: Int) -> Priority {
@@ -158,7 +164,7 @@ fn Search.try_to_add(edit self, at: Int, lowest: Priority) -> Bool {
 
   ways: List<Way> = @candidates[at].options.map(options => {
     possible = options.ways.filter(way => @can_supply(way))
-    possible[if @takes_hardest_way { possible.size - 1 } else { 0 }]
+    possible[@skips[Int(options.kind)] % possible.size]
   })
 
   @add(at, ways)
