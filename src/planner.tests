@@ -2,6 +2,7 @@ import random
 import ./choices { OfChair, OfPart, Placement }
 import ./containers { container, most_needed, most_repairs }
 import ./samples { chair, spare }
+import ./sheets
 
 fn repaired(bench: Workbench) -> List<Text> {
   propose(bench).plan.builds.map(build => build.chair.tag)
@@ -386,6 +387,12 @@ test "on 100 sample containers of 150 chairs, the plan is at or near the limit" 
   // README.md gives these numbers.
   expect shortfalls.all(shortfall => 0 <= shortfall <= 2)
   expect shortfalls.count(shortfall => shortfall == 0) >= 88 and shortfalls.sum() <= 13
+}
+
+test "a chair keeps a matching pair of its own" {
+  for sheet in sheets.sheets_for(propose(container(46)).plan).build_sheets {
+    expect Kind.all.all(kind => sheet.shelve.count(own => own.slot.kind == kind) < 2)
+  }
 }
 
 // The same container, with every repair in its plan pinned.
