@@ -395,6 +395,23 @@ test "a chair keeps a matching pair of its own" {
   }
 }
 
+test "a wheel only comes off its chair if nothing is left that matches it" {
+  set_time_limit(5m)
+  for seed in 0..100 {
+    bench = container(u32(seed))
+    paperwork = sheets.sheets_for(propose(bench).plan)
+    shelf = bench.spares.filter(part => not paperwork.spares_used.has(part))
+    salvaged =
+      paperwork.stripping_sheets.flat_map(sheet => sheet.parts).filter(line => line.to is :shelf)
+    left = Set.of(shelf.map(part => part.design) + salvaged.map(line => line.part.design))
+    for sheet in paperwork.build_sheets {
+      // One of two odd wheels has to come off, whatever is left.
+      kept = sheet.parts.filter(pick => pick.source is :own).map(pick => pick.slot.kind)
+      expect sheet.shelve.all(own => kept.has(own.slot.kind) or not left.has(own.part.design))
+    }
+  }
+}
+
 // The same container, with every repair in its plan pinned.
 fn with_repairs_pinned(bench: Workbench) -> Workbench {
   Workbench {
