@@ -47,6 +47,7 @@ pub fn choose(
     if trial.score > search.score { search = trial }
   }
 
+  while search.tidy() {}
   List.filled_by(candidates.size, at => search.outcome(at))
 }
 
@@ -142,6 +143,25 @@ fn Search.wander(edit self, lowest: Priority) {
 
   @order = easiest_first
   @skips = no_skips
+}
+
+// Gives each repair the easiest ways that there are now parts for, and returns whether that gained
+// anything.
+fn Search.tidy(edit self) -> Bool {
+  before = @score
+  for at, candidate in @candidates {
+    if @chosen[at] is none { continue }
+    var ways = @remove(at)
+    for kind, options in candidate.options {
+      easiest = options.ways.first_where(way => @can_supply(way)) else panic("its own way is free")
+      if easiest.borrows.size < ways[kind].borrows.size { ways[kind] = easiest }
+    }
+
+    @add(at, ways)
+  }
+
+  _ = @fill(:other)
+  @score > before
 }
 
 fn Search.priority(self, at: Int) -> Priority {
