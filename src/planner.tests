@@ -108,6 +108,31 @@ test "the tires of a chair's wheels are chosen apart from those of its casters" 
   expect repaired(Workbench { chairs, spares: spares_with_tires(wanted) }) == ["A", "B"]
 }
 
+test "a safe frame isn't stripped for its wheels if the shelf has a pair with other tires" {
+  chairs = [
+    chair("A", Kind.wheel.slots()),
+    with_air(chair("B", [:seat], width: 406), Kind.wheel.slots()),
+  ]
+  spares = [spare("S1", :left_wheel), spare("S2", :left_wheel)]
+  expect stripped(Workbench { chairs, spares }).is_empty()
+}
+
+fn with_only(tag: Str, slots: [Slot]) -> Chair {
+  chair(tag, Slot.all.filter(slot => not slots.has(slot)), width: 406)
+}
+
+test "a safe frame isn't stripped for what the other donors have" {
+  left = [Slot.left_brake, Slot.left_footrest, Slot.left_armrest]
+  right = [Slot.right_brake, Slot.right_footrest, Slot.right_armrest]
+  chairs = [
+    chair("A", left[..] + right[..]),
+    with_only("B", left[..2] + right[..2]),
+    with_only("C", left),
+    with_only("D", right),
+  ]
+  expect stripped(Workbench { chairs }) == ["C", "D"]
+}
+
 test "a chair isn't planned until all its mounts are known" {
   var unknown = chair("A", [:seat])
   unknown.mounts.retain(mount => mount.slot != :seat)
