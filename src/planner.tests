@@ -312,6 +312,36 @@ test "the model agrees that a plan is possible, and can't add a repair to it" (
   }
 }
 
+// The tires that would let a chair keep the most of its own wheels.
+fn easiest_tires(sample: Chair) -> List<Tire> {
+  wheels = sample.parts.filter(own => own.slot.kind is :wheel)
+  Tire.all.filter(tire => 2 * wheels.count(own => own.part.design.tire == tire) >= wheels.size)
+}
+
+test "the model can't make the same repairs without one of the safe donors" (seed: u32) {
+  set_time_limit(120s)
+  var rng = random.new(seed)
+  bench = random_bench(edit rng, 2 + rng.below(40))
+  (tires, donors) = (planned_tires(bench), stripped(bench))
+  for spared in bench.chairs.filter(sample => sample.frame is :safe and donors.has(sample.tag)) {
+    var without = copy bench
+    for at, edit sample in without.chairs {
+      gives_parts = donors.has(sample.tag) and sample.tag != spared.tag
+      if tires[at] is none and not gives_parts { sample.parts.clear() }
+    }
+
+    expect not is_possible(without, tires)
+    for at, sample in bench.chairs {
+      if tires[at] is none { continue }
+      for tire in easiest_tires(sample).filter(easy => easy != tires[at]) {
+        var changed = copy tires
+        changed[at] = tire
+        expect not is_possible(without, changed)
+      }
+    }
+  }
+}
+
 test "on 500 sample shipments of six chairs, the plan is the best there is" {
   set_time_limit(120s)
   var rng = random.new(1)
