@@ -30,7 +30,7 @@ Sheets:
 Plans:
 - A plan aims first for the pinned repairs, then for needed widths up to the number needed, then for the most repairs, and then for the fewest parts moved.
 - A chair keeps its own parts where they fit, even worn ones. It's given good parts before worn ones, and then the shelf's before a donor's.
-- Unsafe frames are stripped. A safe one is stripped only for parts that the shelf and the unsafe frames lack. The head mechanic can overrule either.
+- Unsafe frames are stripped. A safe one is stripped only for parts that the shelf and the other donors lack. A repair takes other tires if that saves a frame and moves no more parts, but a frame may be stripped to match a chair's one good wheel. The head mechanic can overrule either.
 - Pinning a part also pins its chair's repair and its donor's stripping. A rejected part goes in no chair of that shipment, but is still shelved if it comes off, so correct its sheet if it's broken.
 - A chair's own wheel or caster can be pinned to its other side. The one that it displaces goes to the shelf, unless that's pinned too.
 - A choice that could never be met is refused. One that clashes with another or lacks parts is shown as not met, and stops a commit until it's withdrawn.

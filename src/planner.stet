@@ -4,7 +4,7 @@ import ./choices { Choice, Constraints }
 import ./measure { Millimeters }
 import ./parts { Chair, Design, Kind, Part, Slot, Tire }
 import ./plan { Build, Pick, Plan, Source }
-import ./search { Candidate, DesignId, Options, Way }
+import ./search { Candidate, DesignId, Donor, Options, Way }
 
 // All that a plan depends on. The same workbench always gets the same plan.
 pub data Workbench {
@@ -57,8 +57,17 @@ fn propose_once(bench: Workbench) -> Proposal {
   }
 
   candidates = hopeful.map(at => stock.candidate(bench.chairs[at], rules))
+  (to_strip, undecided) = sort_donors(bench.chairs, rules)
+  donors = undecided.map(at => {
+    offer = rules.offer(bench.chairs[at]).map(part => stock.id_of(part))
+    Donor { candidate: hopeful.find(at), offer }
+  })
+
+  decision = search.choose(candidates, stock.supply, bench.needs, donors)
+  needed = decision.stripped.map(position => undecided[position])
+  strips = (to_strip + needed).sorted().map(at => bench.chairs[at])
   var repairs = Map<Int, List<Way>>()
-  for position, outcome in search.choose(candidates, stock.supply, bench.needs) {
+  for position, outcome in decision.outcomes {
     at = hopeful[position]
     match outcome {
       :repair(ways) => repairs[at] = ways
@@ -69,7 +78,23 @@ fn propose_once(bench: Workbench) -> Proposal {
   }
 
   obstacles.sort_by(obstacle => obstacle.chair[..])
-  Proposal { plan: assemble(bench, rules, stock, repairs), obstacles }
+  Proposal { plan: assemble(bench, rules, stock, repairs, strips), obstacles }
+}
+
+// Returns the positions of the chairs that are sure to be stripped, and of those that may be. An
+// unsafe frame is stripped unless the mechanic says otherwise.
+fn sort_donors(chairs: [Chair], rules: Constraints) -> (List<Int>, List<Int>) {
+  var to_strip = List<Int>(), undecided = List<Int>()
+  for at, chair in chairs {
+    if not rules.may_strip(chair.tag) { continue }
+    if chair.frame is :unsafe or rules.must_strip.has(chair.tag) {
+      to_strip.push(at)
+    } else {
+      undecided.push(at)
+    }
+  }
+
+  (to_strip, undecided)
 }
 
 // Returns what rules out a repair whatever parts there are.
@@ -160,15 +185,14 @@ fn Stock.way(self, chair: Chair, layout: Layout, rules: Constraints) -> Way? {
 // A part that has been freed for the repairs.
 data Loose { part: Part, source: Source }
 
-// Chooses the donors, and gives each repair particular parts. `repairs` is keyed by position in
-// `bench.chairs`.
+// Gives each repair particular parts. `repairs` is keyed by position in `bench.chairs`.
 fn assemble(
   bench: Workbench,
   rules: Constraints,
   stock: Stock,
   repairs: Map<Int, List<Way>>,
+  take strips: List<Chair>,
 ) -> Plan {
-  strips = choose_donors(bench, rules, stock, repairs).map(at => bench.chairs[at])
   var bins = List.filled_by(stock.supply.size, _ => List<Loose>())
   for part in bench.spares {
     if rules.allows(part) { bins[stock.id_of(part)].push(Loose { part, source: :shelf }) }
@@ -207,59 +231,4 @@ fn assemble(
   }
 
   Plan.of(builds, strips) else panic("the planner's plan breaks a rule")
-}
-
-// Unless the mechanic says otherwise, an unsafe frame is stripped. A safe one might be repaired
-// another day, so it's only stripped for what the shelf lacks, and those that supply the most go
-// first.
-fn choose_donors(
-  bench: Workbench,
-  rules: Constraints,
-  stock: Stock,
-  repairs: Map<Int, List<Way>>,
-) -> List<Int> {
-  var lacking = List.filled(stock.supply.size, 0)
-  for _, ways in repairs {
-    for way in ways {
-      for (_, design) in way.borrows { lacking[design] += 1 }
-    }
-  }
-
-  for spare in bench.spares {
-    if rules.allows(spare) { lacking[stock.id_of(spare)] -= 1 }
-  }
-
-  var donors = List<Int>(), others = List<(Int, List<DesignId>)>()
-  for at, chair in bench.chairs {
-    if repairs.has(at) or not rules.may_strip(chair.tag) { continue }
-    offer = rules.offer(chair).map(part => stock.id_of(part))
-    if chair.frame is :unsafe or rules.must_strip.has(chair.tag) {
-      donors.push(at)
-      for design in offer { lacking[design] -= 1 }
-    } else {
-      others.push((at, offer))
-    }
-  }
-
-  // Of two that supply as much, the one with fewer parts is further from being repaired.
-  while others.find_min_by(((_, offer)) => (-supplied(offer, lacking), offer.size)) is some(best) {
-    (at, offer) = others.remove(best)
-    if supplied(offer, lacking) == 0 { break }
-    donors.push(at)
-    for design in offer { lacking[design] -= 1 }
-  }
-
-  donors.sorted()
-}
-
-// Counts the parts in a donor's offer that are lacking.
-fn supplied(offer: [DesignId], lacking: [Int]) -> Int {
-  var count = 0
-  for at, design in offer {
-    if lacking[design] > 0 and lacking[design] > offer[..at].count(each => each == design) {
-      count += 1
-    }
-  }
-
-  count
 }

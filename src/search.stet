@@ -3,6 +3,8 @@
 // Finding the best choice is a knapsack problem. This takes the easiest repairs first, and then
 // tries giving some up for whatever their parts would allow. It finds a good answer, and not always
 // the best.
+part donors
+
 import random
 import ./measure { Millimeters }
 import ./parts { Kind, Slot }
@@ -22,13 +24,17 @@ pub data Candidate { width: Millimeters, is_pinned: Bool = false, options: List<
 
 pub type Outcome = repair(List<Way>) | short_of(List<Kind>)
 
-// Returns an outcome for each candidate. `supply` counts the parts of each design, wherever they
-// are, and `needs` counts the chairs that are wanted in each width.
+// An outcome for each candidate, and the positions of the donors to strip.
+pub data Decision { outcomes: List<Outcome>, stripped: List<Int> }
+
+// `supply` counts the parts of each design, wherever they are, and `needs` counts the chairs that
+// are wanted in each width.
 pub fn choose(
   candidates: [Candidate],
   supply: [Int],
   needs: Map<Millimeters, Int>,
-) -> List<Outcome> {
+  donors: [Donor] = [],
+) -> Decision {
   var search = Search {
     candidates,
     order: List.filled_by(candidates.size, at => at).sorted_by(at => candidates[at].least_work()),
@@ -47,8 +53,11 @@ pub fn choose(
     if trial.score > search.score { search = trial }
   }
 
+  // Each of these can free parts for the other.
   while search.tidy() {}
-  List.filled_by(candidates.size, at => search.outcome(at))
+  var stripped = search.choose_donors(donors)
+  while search.tidy() { stripped = search.choose_donors(donors) }
+  Decision { outcomes: List.filled_by(candidates.size, at => search.outcome(at)), stripped }
 }
 
 // A round takes time in the square of the number of chairs, and few rounds gain anything.

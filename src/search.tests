@@ -9,7 +9,7 @@ fn repaired(
   supply: [Int],
   needs: [(Millimeters, Int)] = [],
 ) -> List<Bool> {
-  choose(candidates, supply, Map.of_pairs(needs)).map(outcome => outcome is :repair(_))
+  choose(candidates, supply, Map.of_pairs(needs)).outcomes.map(outcome => outcome is :repair(_))
 }
 
 test "of two chairs that want one part, the one that's less work gets it" {
@@ -35,5 +35,5 @@ test "a chair changes its tires if that lets another be repaired" {
 }
 
 test "a chair that's left out says what it's short of" {
-  expect choose([candidate([0, 0])], [1], Map()) == [:short_of([:seat])]
+  expect choose([candidate([0, 0])], [1], Map()).outcomes == [:short_of([:seat])]
 }
