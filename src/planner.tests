@@ -482,3 +482,23 @@ test "the mechanic can pin all the repairs that were proposed" (seed: u32) {
   set_time_limit(5m)
   expect not met(with_repairs_pinned(container(seed))).has(false)
 }
+
+// Every pin that a plan already meets.
+fn pins_from(proposed: Plan) -> List<Choice> {
+  var pins = proposed.strips.map(donor => Choice.pin_strip(OfChair { chair: donor.tag }))
+  for build in proposed.builds {
+    tag = build.chair.tag
+    pins.push(:pin_repair(OfChair { chair: tag }))
+    for pick in build.picks {
+      pins.push(:pin_part(Placement { part: pick.part.label, chair: tag, slot: pick.slot }))
+    }
+  }
+
+  pins
+}
+
+test "the mechanic can pin all the repairs and strippings that were proposed" {
+  bench = container(69)
+  choices = pins_from(propose(bench).plan).filter(pin => pin is not :pin_part(_))
+  expect not met(Workbench { ..bench, choices }).has(false)
+}
