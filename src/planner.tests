@@ -502,3 +502,14 @@ test "the mechanic can pin all the repairs and strippings that were proposed" {
   choices = pins_from(propose(bench).plan).filter(pin => pin is not :pin_part(_))
   expect not met(Workbench { ..bench, choices }).has(false)
 }
+
+test "pinning any of what was proposed leaves the sheets as they were" (seed: u32) {
+  set_time_limit(5m)
+  var rng = random.new(seed), bench = container(seed)
+  for _ in 0..4 { bench.choices.push(random_choice(edit rng, bench)) }
+  bench.choices.retain(choice => not choice.is_pin())
+  proposed = propose(bench).plan
+  one_in = 1 << rng.below(10)
+  bench.choices.append(pins_from(proposed).filter(_ => rng.below(one_in) == 0))
+  expect sheets.sheets_for(propose(bench).plan).version() == sheets.sheets_for(proposed).version()
+}
