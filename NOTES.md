@@ -34,7 +34,7 @@ Plans:
 - Pinning a part also pins its chair's repair and its donor's stripping. A rejected part goes in no chair of that shipment, but is still shelved if it comes off, so correct its sheet if it's broken.
 - A chair's own wheel or caster can be pinned to its other side. The one that it displaces goes to the shelf, unless that's pinned too.
 - A choice that could never be met is refused. One that clashes with another or lacks parts is shown as not met, and stops a commit until it's withdrawn.
-- If a plan meets every choice, and none of those is a `pin_repair`, then pinning any or all of its repairs leaves every choice met.
+- A plan that has no pins stays the same when any of what it proposes is pinned. One that meets every choice, and has no `pin_repair`, stays the same when any of its repairs are pinned. Any other pin may rearrange the plan.
 - A plan reserves nothing, so another shipment's commit may change it.
 - A commit lowers the needs by the chairs that it repairs. The chairs that it leaves alone wait for a later plan in the same shipment, where earlier rejections still apply.
 

@@ -23,7 +23,8 @@ fn Search.choose_donors(edit self, donors: [Donor]) -> List<Int> {
     for design in donors[at].offer { left[design] += 1 }
   }
 
-  // Later donors may have all that an earlier one was chosen for. The most complete are spared first.
+  // Later donors may have all that an earlier one was chosen for. The most complete are spared
+  // first.
   stripped.sort_by(at => -donors[at].offer.size)
   stripped.retain(at => not @try_to_spare(donors[at], edit left))
   stripped
@@ -41,8 +42,8 @@ fn Donor.supplies(self, left: [Int]) -> Int {
   count
 }
 
-// Takes the donor's parts out of `left`, and returns true, if the repairs can do without them for no
-// more work. Otherwise it changes nothing.
+// Takes the donor's parts out of `left`, and returns true, if the repairs can do without them for
+// no more work. Otherwise it changes nothing.
 fn Search.try_to_spare(edit self, donor: Donor, edit left: List<Int>) -> Bool {
   var without = copy left, changes = List<(Int, Int, Way)>()
   for design in donor.offer { without[design] -= 1 }
@@ -51,6 +52,7 @@ fn Search.try_to_spare(edit self, donor: Donor, edit left: List<Int>) -> Bool {
     other = @candidates[at].options[kind].ways.first_where(each => {
       each.borrows.size <= way.borrows.size and each.can_borrow_from(without)
     }) else continue
+
     for (_, design) in way.borrows { without[design] += 1 }
     for (_, design) in other.borrows { without[design] -= 1 }
     changes.push((at, kind, other))

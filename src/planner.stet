@@ -21,15 +21,21 @@ pub data Obstacle is Json { chair: Text, reason: Reason, kinds: List<Kind> = [] 
 
 pub data Proposal { plan: Plan, obstacles: List<Obstacle> }
 
+// Pins change the search's course, so it can miss a plan that it would find without them. The
+// mechanic may have taken them from that very plan, so this tries it first.
 pub fn propose(bench: Workbench) -> Proposal {
-  proposal = propose_once(bench)
-  others = bench.choices.filter(choice => choice is not :pin_repair(_))
-  if others.size == bench.choices.size or proposal.meets(bench.choices) { return proposal }
+  var tries: List<List<Choice>> = [
+    bench.choices.filter(choice => not choice.is_pin()),
+    bench.choices.filter(choice => choice is not :pin_repair(_)),
+  ]
+  tries.dedup()
+  for fewer in tries {
+    if fewer.size == bench.choices.size { break }
+    proposal = propose_once(Workbench { ..bench, choices: fewer })
+    if proposal.meets(bench.choices) { return proposal }
+  }
 
-  // Pinned repairs change the search's order, so it can miss a plan that it would find without
-  // them. The mechanic may have pinned them from that very plan.
-  unpinned = propose_once(Workbench { ..bench, choices: others })
-  if unpinned.meets(bench.choices) { unpinned } else { proposal }
+  propose_once(bench)
 }
 
 fn Proposal.meets(self, choices: [Choice]) -> Bool {

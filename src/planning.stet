@@ -11,7 +11,7 @@ import ./shipments
 import ./state { database }
 
 pub fn add_routes(edit router: http.Router<Text>) {
-  // The largest shipments take about half a second to plan, or twice that if a choice isn't met.
+  // The largest shipments take about half a second to plan, or three times that with pins.
   // With a time limit, the CPU limit is on each stretch of work, and not on their total. `slow`
   // won't do: a plan that's done just inside the total is then stopped as its reply is written.
   router.with(

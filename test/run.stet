@@ -72,7 +72,7 @@ fn spares_sheet(from: Int, to: Int) -> Text {
   sheet
 }
 
-// This is the slowest kind of plan, since it's searched for twice.
+// This is the slowest kind of plan, since it's searched for three times.
 fn plan_with_an_unmet_pin(api: web.Client) {
   var sheet = "chair,frame,width,part,side,condition,size,fitting\n"
   for part in ["wheel,both,missing,24 in", "caster,both,missing,8 in"] {
@@ -84,11 +84,18 @@ fn plan_with_an_unmet_pin(api: web.Client) {
   }
 
   post_sheet(api, "/shipments/jan/chairs?replace=true", sheet)
-  pin = web.Request { method: "POST", body: :json(`{"type":"pin_repair","chair":"C0"}`) }
-  id = call(api, "/shipments/jan/choices", pin).at("id").text()
+  pins = [`{"type":"pin_repair","chair":"C0"}`, `{"type":"pin_strip","chair":"C1"}`]
+  ids: List<Text> = pins.map(pin => {
+    call(api, "/shipments/jan/choices", web.Request { method: "POST", body: :json(pin) })
+      .at("id")
+      .text()
+  })
+
   plan = call(api, "/shipments/jan/plan")
   if plan.at("choices").item(0).at("is_met").bool() { panic("no part fits that chair") }
-  _ = api.request("/shipments/jan/choices/{id}", web.Request { method: "DELETE" })
+  for id in ids {
+    _ = api.request("/shipments/jan/choices/{id}", web.Request { method: "DELETE" })
+  }
 }
 
 // A plan that took just about the server's 250 ms of CPU time once got 500, though quicker and
