@@ -31,19 +31,19 @@ pub fn propose(bench: Workbench) -> Proposal {
   tries.dedup()
   for fewer in tries {
     if fewer.size == bench.choices.size { break }
-    proposal = propose_once(Workbench { ..bench, choices: fewer })
+    proposal = propose_once(bench, fewer)
     if proposal.meets(bench.choices) { return proposal }
   }
 
-  propose_once(bench)
+  propose_once(bench, bench.choices)
 }
 
 fn Proposal.meets(self, choices: [Choice]) -> Bool {
   choices.all(choice => choice.is_met_by(@plan))
 }
 
-fn propose_once(bench: Workbench) -> Proposal {
-  rules = Constraints.of(bench.choices, bench.chairs, bench.spares)
+fn propose_once(bench: Workbench, to_follow: [Choice]) -> Proposal {
+  rules = Constraints.of(to_follow, bench.chairs, bench.spares)
   var stock = Stock {}
   for spare in bench.spares {
     if rules.allows(spare) { stock.add(spare) }
