@@ -94,12 +94,15 @@ That the plan's chairs are still waiting and unchanged, its spares are on the sh
 - No two parts have the same label, whether they're on a waiting chair, on the shelf or in a finished chair.
 - Across all orders, no part goes into two chairs, no repaired chair is stripped, and no unsafe frame has a build sheet.
 
-**Proved of sizes** (src/measure.stet). A size in whole millimeters that's within 1.6% of a whole number of inches, up to 31, becomes that size. One that's within 1.6% of none isn't changed.
+**Proved of sizes** (src/measure.stet). A size in whole millimeters that's within 1.6% of a whole number of inches, up to 31, becomes that size. One that's within 1.6% of none isn't changed. No measurement is read without that rounding.
+
+**Proved of an upload** (src/shipments.stet). If a sheet is accepted, every frame that was read from it as unsafe is recorded as unsafe.
 
 **Checked on every change, and tested.** The limits on shipments, chairs, choices and spares.
 
 **Only tested.**
-- Reading sheets and units, apart from the labels and the rounding above.
+- Reading sheets and units, and saving them, apart from the labels, the rounding and the unsafe frames above.
+- Which kind of part each slot takes. The claims and the code use the same table.
 - That the replies and the printed page show the right sheets, and that the commit route passes on the version that was sent. A version is 96 bits of the sheets' SHA-256, and is assumed to differ when they do.
 - That the search always proposes a plan that passes the check, and follows the pins and rejections where it can.
 - Races, crashes and disk failures.

@@ -29,7 +29,7 @@ table unit_named(name: Str) -> Unit? {
 // Reads a measurement such as `45 cm`, `17 1/2"` or `٤٥ سم`. The unit may be left out if only one
 // would put the size in the range.
 pub fn read(typed: Str, range: Range) -> Millimeters {
-  claim if succeeds { range.low <= result <= range.high }
+  claim if succeeds { range.low <= result <= range.high and is_standard(result) }
 
   text = plain(typed)
   number_end = text.bytes.find_where(byte => not is_in_number(byte)) else text.size
@@ -68,7 +68,7 @@ fn read_amount(text: Str) -> Amount? {
 }
 
 fn size_in(amount: Amount, unit: Unit, range: Range) -> Millimeters? {
-  claim if result is some(size) { range.low <= size <= range.high }
+  claim if result is some(size) { range.low <= size <= range.high and is_standard(size) }
 
   measured = try Millimeters.of((try amount.mul_div(unit.tenths, 10, :down)).to_int(:half_up))
   size = standard(measured)
@@ -93,6 +93,13 @@ fn standard(measured: Millimeters) -> Int {
 
   tenths = nearest_inch(measured) * 254
   if (measured * 10 - tenths).abs() * 1_000 <= tenths * 16 { (tenths + 5) / 10 } else { measured }
+}
+
+// Whether a size is the one that's recorded for a whole number of inches, if it's near one.
+spec fn is_standard(size: Int) -> Bool {
+  every inches in 1..=31 {
+    if is_near(size, inches) { is_written_as(inches, size) }
+  }
 }
 
 // Whether a size in millimeters is from 98.4% to 101.6% of this many inches.

@@ -107,6 +107,15 @@ fn upload(
 }
 
 fn save_chairs(edit state: State, sheet: ChairSheet, may_replace: Bool) -> Response {
+  // A sheet is never accepted without its unsafe frames being recorded as unsafe.
+  claim if result.status != 409 {
+    every chair in sheet.chairs {
+      if chair.frame is :unsafe {
+        state.chairs.row((sheet.shipment, chair.tag))?.frame is some(:unsafe)
+      }
+    }
+  }
+
   shipment = sheet.shipment
   chairs = sheet.chairs
   var added = 0, replaced = List<Text>(), cleared = List<Text>(), committed = List<Text>()
