@@ -7,6 +7,10 @@
 - **Can "unsafe" be taken back?** I chose no, not even by the head mechanic, so that an old or mistaken sheet can never clear it. After a slip of the pen, replace that chair with one that has no parts, and inspect it again under a new tag.
 - **Are the parts of an unsafe frame fit to use?** I chose yes. Each part has its own condition on the sheet.
 - **Can a commit be undone?** I chose no. If a crack is found during a committed build, the service can't record it, or return that chair's parts to the shelf, except as spares with new labels.
+- **Should "unsafe" count on a sheet that's refused?** It doesn't. If a sheet has a bad row, or corrects a chair without `replace`, nothing is saved, and the frame can be planned and committed until the sheet is sent again. The alternative is to record that one word at once.
+- **Does rejecting a part mean that it's unfit?** It doesn't. If it comes off, it's shelved, and another shipment's plan may use it. The alternative is to discard it, or to reject it for the whole workshop.
+- **Are volunteers trusted not to fill the service up?** They are. One can open all 1,000 shipments, and none can be removed. One sheet can fill the shelf, which then refuses any commit that adds to it until spares are removed, one at a time. The alternatives are that only the head mechanic opens shipments, and that an upload can be undone.
+- **Should a frame of a needed width be kept for later?** It isn't. Needs decide which chairs are repaired, and not which of the rest are stripped.
 
 ## Rules that must always hold
 1. No part goes into two chairs, in one plan or across plans.
@@ -25,7 +29,7 @@ Sheets:
 - Wheels and casters go on either side. Brakes, footrests and armrests are left or right, and have no size.
 - A cell may have several lines, unless they look like rows that a ditto mark or an unclosed quote has run together. Then the sheet is refused.
 - A sheet that's sent again changes nothing. `replace` replaces the whole of each chair that's on the sheet.
-- A part from a chair is labeled as in JAN.A1.LEFT_WHEEL. The label of a part that has been used can't be put on the shelf again, but that of a spare that was deleted can.
+- A part from a chair is labeled as in JAN.A1.LEFT_WHEEL. The label of a part that has been used can't be put on the shelf again, but that of an uploaded spare that was deleted can, even by sending its old sheet again. A deleted part from a chair needs a new label.
 
 Plans:
 - A plan aims first for the pinned repairs, then for needed widths up to the number needed, then for the most repairs, and then for the fewest parts moved.
@@ -35,6 +39,7 @@ Plans:
 - A chair's own wheel or caster can be pinned to its other side. The one that it displaces goes to the shelf, unless that's pinned too.
 - A choice that could never be met is refused. One that clashes with another or lacks parts is shown as not met, and stops a commit until it's withdrawn.
 - A plan that has no pins stays the same when any of what it proposes is pinned. One that meets every choice, and has no `pin_repair`, stays the same when any of its repairs are pinned. Any other pin may rearrange the plan.
+- A choice stays when its chair or part is corrected or removed, and applies to the next one that has that tag or label.
 - A plan reserves nothing, so another shipment's commit may change it.
 - A commit lowers the needs by the chairs that it repairs. The chairs that it leaves alone wait for a later plan in the same shipment, where earlier rejections still apply.
 

@@ -104,7 +104,8 @@ That the plan's chairs are still waiting and unchanged, its spares are on the sh
 - Reading sheets and units, and saving them, apart from the labels, the rounding and the unsafe frames above.
 - Which kind of part each slot takes. The claims and the code use the same table.
 - That the replies and the printed page show the right sheets, and that the commit route passes on the version that was sent. A version is 96 bits of the sheets' SHA-256, and is assumed to differ when they do.
-- That the search always proposes a plan that passes the check, and follows the pins and rejections where it can.
+- That the search always proposes a plan that passes the check, and follows the pins and rejections where it can. It may miss a way to meet some sets of pins, but not those that were taken from a plan that had none.
+- That no safe frame is stripped if the same repairs could do without it for no more work, and that no chair gets a new pair of wheels while a match for its own is left over.
 - Races, crashes and disk failures.
 - That the largest shipments are planned and committed within the server's limits on time (test/run.stet).
 - How good a plan is. It equals an exhaustive search on 500 sample shipments of six chairs. On 100 sample containers of 150 chairs, it's compared with a limit that no plan can beat (src/containers.tests). It meets as many needs as is possible in all of them, and also has the most repairs possible in at least 88. The rest miss at most two repairs each, and 13 in all. The samples are generated, and no test compares the number of parts moved with the fewest possible.
