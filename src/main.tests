@@ -4,6 +4,7 @@ import tasks
 import server/access_test { Customer }
 import server/request_search
 import server/scenarios { Reply, TestClient, anonymous, as_user, kill, start }
+import ./printed { PrintedSheet, sheets_on }
 import ./samples { chairs_header, rows, spares_header }
 
 const environment: List<Text> = ["MECHANIC_NAME=huda", "MECHANIC_PASSWORD=huda's password"]
@@ -334,6 +335,33 @@ test "an order prints as a sheet for each chair" with scenarios {
     expect printed.contains("<td>seat</td><td>Fit from chair U</td><td>JAN.U.SEAT</td>")
     expect printed.contains("good, 610 mm (24 in), solid tire, &lt;b&gt;")
     expect not printed.contains("<b>")
+  })
+}
+
+fn print_order(client: TestClient, number: Int = 1, shipment: Str = "jan") -> List<PrintedSheet> {
+  reply = client.get("/shipments/{shipment}/orders/{number}/print")
+  expect reply.status() == 200
+  sheets_on(reply.body)
+}
+
+test "each order shows and prints its own sheets" with scenarios {
+  with_server(() => {
+    huda = open_shipment()
+    for tag in ["A", "C"] {
+      _ = upload(huda, rows(tag))
+      expect commit(huda).status() == 201
+    }
+
+    for (number, tag) in [(1, "A"), (2, "C")] {
+      order = huda.get("/shipments/jan/orders/{number}")
+      expect order.int_at("number") == number
+      expect order.int_at("build_sheets.size") == 1 and order.int_at("stripping_sheets.size") == 0
+      expect order.text_at("build_sheets.0.chair") == tag
+      expect print_order(huda, number).map(sheet => sheet.heading) == ["Build chair {tag}"]
+    }
+
+    expect huda.get("/shipments/jan/orders/3").status() == 404
+    expect huda.get("/shipments/jan/orders/3/print").status() == 404
   })
 }
 

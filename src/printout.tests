@@ -1,15 +1,13 @@
 import ./choices { Choice, Placement }
 import ./inspection { ChairSheet }
 import ./planner { Workbench }
+import ./printed { sheets_on }
 import ./samples { chairs_header, rows, spare }
 
-// The place, the instruction and the label on each line of the sheet that has this heading.
-fn lines_under(heading: Str, printed: Str) -> List<Text> {
-  section =
-    (printed.cut_text(heading).1 else panic("there's such a sheet")).cut_text("</section>").0
-  section.split_text("<tr><td>☐</td><td>")
-    .list()[1..]
-    .map(row => row.split_text("</td><td>").list()[..3].join(" | "))
+fn lines_under(heading: Str, html: Str) -> List<Text> {
+  found = sheets_on(html).filter(sheet => sheet.heading == heading)
+  [sheet] = found else { panic("there's one such sheet") }
+  sheet.lines
 }
 
 test "each line of the sheets is printed, under its own chair" {
