@@ -4,6 +4,7 @@ import tasks
 import server/access_test { Customer }
 import server/request_search
 import server/scenarios { Reply, TestClient, anonymous, as_user, kill, start }
+import ./parts { Slot }
 import ./printed { PrintedSheet, sheets_on }
 import ./samples { chairs_header, rows, spares_header }
 
@@ -243,6 +244,8 @@ fn approval(client: TestClient, shipment: Str = "jan") -> Text {
 
 fn commit(client: TestClient) -> Reply { client.post("/shipments/jan/orders", approval(client)) }
 
+const sheet_fields: List<Text> = ["build_sheets", "stripping_sheets", "spares_used", "spares_added"]
+
 test "a commit saves the sheets, and updates the shelf and the needs" with scenarios {
   with_server(() => {
     (huda, sami) = (open_shipment(), volunteer("sami"))
@@ -256,9 +259,7 @@ test "a commit saves the sheets, and updates the shelf and the needs" with scena
     kill()
     start([])
     order = sami.get("/shipments/jan/orders/1")
-    for field in ["build_sheets", "stripping_sheets", "spares_used", "spares_added"] {
-      expect order.json_at(field) == seen.json_at(field)
-    }
+    for field in sheet_fields { expect order.json_at(field) == seen.json_at(field) }
 
     // A had nine parts, and B took one of them.
     spares = sami.get("/spares")
@@ -362,6 +363,129 @@ test "each order shows and prints its own sheets" with scenarios {
 
     expect huda.get("/shipments/jan/orders/3").status() == 404
     expect huda.get("/shipments/jan/orders/3/print").status() == 404
+  })
+}
+
+// ## A crack that's found later
+
+fn mark_unsafe(client: TestClient, tag: Str, shipment: Str = "jan") -> Reply {
+  client.post("/shipments/{shipment}/chairs/{tag}/unsafe", "")
+}
+
+fn with_broken(tag: Str, slot: Slot) -> Text { rows(tag, [slot]).replace("missing", "broken") }
+
+// Commits a plan that builds C, builds A with B's seat, and strips B.
+fn commit_two_builds(huda: TestClient) -> Reply {
+  _ = upload(huda, with_broken("A", :seat) + rows("B", frame: "unsafe") + rows("C"))
+  _ = huda.put("/needs", `{"needs":[{"width":"18 in","chairs":3}]}`)
+  commit(huda)
+}
+
+test "a crack that's found after a commit stops that build, for good" with scenarios {
+  with_server(() => {
+    (huda, sami) = (open_shipment(), volunteer("sami"))
+    committed = commit_two_builds(huda)
+    [strip_b, build_a, build_c] = print_order(sami) else { panic("there are three sheets") }
+    expect build_a.lines.has("seat | Fit from chair B | JAN.B.SEAT")
+    shelf = sami.get("/spares")
+    expect shelf.int_at("total") == 11 and sami.get("/needs").int_at("needs.0.chairs") == 1
+
+    stopped_a = PrintedSheet {
+      heading: "Build chair A",
+      warning: "This frame is unsafe. Do not build it.",
+      lines: ["seat | Take off, and discard | "],
+    }
+
+    var set_aside = copy strip_b
+    set_aside.lines[10] = "seat | Set aside: chair A is stopped | JAN.B.SEAT"
+    for step in ["post", "repeat", "restart"] {
+      if step == "restart" {
+        kill()
+        start([])
+      } else {
+        reply = mark_unsafe(sami, "a")
+        expect reply.status() == 200
+        expect reply.body == sami.get("/shipments/jan/chairs").json_at("chairs.0")
+      }
+
+      chairs = sami.get("/shipments/jan/chairs")
+      expect chairs.text_at("chairs.0.frame") == "unsafe"
+      expect chairs.text_at("chairs.0.fate") == "stopped"
+      expect chairs.int_at("chairs.0.parts.size") == 11
+
+      order = sami.get("/shipments/jan/orders/1")
+      expect committed.json_at("stopped") == "[]" and order.json_at("stopped") == `["A"]`
+      for field in sheet_fields { expect order.json_at(field) == committed.json_at(field) }
+      expect print_order(sami) == [set_aside, stopped_a, build_c]
+      expect sami.get("/spares").body == shelf.body
+      expect sami.get("/needs").int_at("needs.0.chairs") == 1
+    }
+  })
+}
+
+test "a stopped chair's parts stay out of later plans, and its record is final" with scenarios {
+  with_server(() => {
+    huda = open_shipment()
+    _ = commit_two_builds(huda)
+    expect mark_unsafe(huda, "a").status() == 200
+    _ = huda.post("/shipments", `{"code":"feb"}`)
+    _ = upload(huda, with_broken("D", :seat) + with_broken("E", :backrest), "/shipments/feb/chairs")
+    for choice in [`{"type":"reject_strip","chair":"D"}`, `{"type":"reject_strip","chair":"E"}`] {
+      expect huda.post("/shipments/feb/choices", choice).status() == 201
+    }
+
+    feb = plan(huda, "feb")
+    expect feb.int_at("build_sheets.size") == 1 and feb.text_at("build_sheets.0.chair") == "E"
+    expect feb.text_at("build_sheets.0.parts.11.part.label") == "JAN.B.BACKREST"
+    expect feb.json_at("not_repaired")
+      == `[{"chair":"D","reason":"short_of_parts","kinds":["seat"]}]`
+
+    expect plan(huda).int_at("stripping_sheets.size") == 0
+    for sheet in [with_broken("A", :seat), rows("A", frame: "unsafe")] {
+      expect upload(huda, sheet, replacing).text_at("error") == "committed"
+    }
+
+    expect huda.delete("/shipments/jan/chairs/a").text_at("error") == "committed"
+  })
+}
+
+test "a waiting chair that's marked unsafe is planned like any unsafe frame" with scenarios {
+  with_server(() => {
+    huda = open_shipment()
+    _ = upload(huda, rows("A"))
+    id = choose(huda, `{"type":"pin_repair","chair":"A"}`).text_at("id")
+    expect mark_unsafe(anonymous(), "a").status() == 401
+    expect mark_unsafe(huda, "z").status() == 404 and mark_unsafe(huda, "a.b").status() == 404
+    expect mark_unsafe(huda, "a", "feb").status() == 404
+
+    reply = mark_unsafe(huda, "a")
+    expect reply.status() == 200 and reply.text_at("frame") == "unsafe"
+    expect reply.int_at("parts.size") == 12 and not reply.contains("fate")
+    expect plan(huda).json_at("choices.0.is_met") == "false"
+
+    expect huda.delete("/shipments/jan/choices/{id}").status() == 204
+    expect plan(huda).int_at("build_sheets.size") == 0
+    expect plan(huda).text_at("stripping_sheets.0.chair") == "A"
+    expect plan(huda).int_at("spares_added.size") == 12
+  })
+}
+
+test "a stripped chair that's marked unsafe gains the warning, and still gives its parts"
+    with scenarios {
+  with_server(() => {
+    huda = open_shipment()
+    _ = upload(huda, with_broken("A", :seat) + rows("B"))
+    _ = choose(huda, `{"type":"pin_strip","chair":"B"}`)
+    committed = commit(huda)
+    [strip_b, build_a] = print_order(huda) else { panic("there are two sheets") }
+    expect strip_b.warning is none and strip_b.lines.has("seat | Give to chair A | JAN.B.SEAT")
+
+    reply = mark_unsafe(huda, "b")
+    expect reply.status() == 200 and reply.text_at("fate") == "stripped"
+    warned = PrintedSheet { ..strip_b, warning: "This frame is unsafe. Never rebuild it." }
+    expect print_order(huda) == [warned, build_a]
+    order = huda.get("/shipments/jan/orders/1")
+    expect order.json_at("stopped") == "[]" and order.body == committed.body
   })
 }
 
