@@ -1,5 +1,6 @@
 // These tests run the real server on a simulated network, disk and clock.
 import json
+import random
 import tasks
 import server/access_test { Customer }
 import server/request_search
@@ -486,6 +487,119 @@ test "a stripped chair that's marked unsafe gains the warning, and still gives i
     expect print_order(huda) == [warned, build_a]
     order = huda.get("/shipments/jan/orders/1")
     expect order.json_at("stopped") == "[]" and order.body == committed.body
+  })
+}
+
+// An order, as it was shown and printed when it was committed.
+data Committed { shipment: Text, number: Int, shown: Reply, printed: List<PrintedSheet> }
+
+// What a sheet has to say once the frames with these tags are unsafe.
+fn amended(sheet: PrintedSheet, unsafe_tags: [Text]) -> PrintedSheet {
+  var now = copy sheet
+  for tag in unsafe_tags {
+    if sheet.heading == "Strip chair {tag}" {
+      now.warning = "This frame is unsafe. Never rebuild it."
+    }
+
+    if sheet.heading == "Build chair {tag}" {
+      now.warning = "This frame is unsafe. Do not build it."
+      now.lines.retain(line => line.contains("| Take off"))
+    }
+
+    for edit line in now.lines {
+      line = line.replace("| Give to chair {tag} |", "| Set aside: chair {tag} is stopped |")
+    }
+  }
+
+  now
+}
+
+fn expect_up_to_date(client: TestClient, order: Committed, unsafe_tags: [Text]) {
+  printed = print_order(client, order.number, order.shipment)
+  expect printed == order.printed.map(sheet => amended(sheet, unsafe_tags))
+
+  shown = client.get("/shipments/{order.shipment}/orders/{order.number}")
+  for field in sheet_fields { expect shown.json_at(field) == order.shown.json_at(field) }
+  stopped = unsafe_tags.filter(tag => printed.any(sheet => sheet.heading == "Build chair {tag}"))
+  expect shown.json_at("stopped") == json.encode(stopped.sorted())
+
+  // However a sheet words it, an unsafe frame only has parts taken off, and is sent none.
+  for tag in unsafe_tags {
+    for sheet in printed {
+      is_own = sheet.heading == "Build chair {tag}"
+      expect sheet.lines.all(line => line.contains("| Take off") or not is_own)
+      expect sheet.lines.all(line => not line.contains("to chair {tag}"))
+    }
+  }
+}
+
+// It may lack a seat or a backrest, or have an odd wheel that has to come off.
+fn any_chair(edit rng: random.Rng, tag: Str) -> Text {
+  match rng.below(5) {
+    0 => with_broken(tag, :seat)
+    1 => with_broken(tag, :backrest)
+    2 => rows(tag).replace("left,good,24 in,standard,solid", "left,good,24 in,standard,air")
+    else => rows(tag)
+  }
+}
+
+// Marks up to two of the shipment's chairs as unsafe, whatever has become of them.
+fn find_cracks(
+  edit rng: random.Rng,
+  client: TestClient,
+  shipment: Str,
+  chair_count: Int,
+  edit unsafe_tags: List<Text>,
+) {
+  stock = (client.get("/spares").body, client.get("/needs").body)
+  for _ in 0..rng.below(3) {
+    tag = "C{rng.below(chair_count)}"
+    expect mark_unsafe(client, tag, shipment).status() == 200
+    unsafe_tags.push_unique(tag)
+  }
+
+  expect (client.get("/spares").body, client.get("/needs").body) == stock
+}
+
+test "whenever a frame is found unsafe, nothing says to build it, and no part is used twice" (
+  seed: u32,
+) with scenarios {
+  set_time_limit(5m)
+  with_server(() => {
+    var rng = random.new(seed), unsafe_tags = Map<Text, List<Text>>()
+    var orders = List<Committed>(), fitted = Set<Text>()
+    (huda, sami) = (open_shipment(), volunteer("sami"))
+    _ = huda.post("/shipments", `{"code":"feb"}`)
+    _ = huda.put("/needs", `{"needs":[{"width":"18 in","chairs":20}]}`)
+
+    // The two shipments use the same tags.
+    for (shipment, arrived) in [("jan", 0), ("feb", 0), ("jan", 3), ("feb", 3)] {
+      sheet = [0, 1, 2].map(at => any_chair(edit rng, "C{arrived + at}")).join("")
+      expect upload(sami, sheet, "/shipments/{shipment}/chairs").status() == 200
+      edit tags = unsafe_tags.get_or_insert(shipment, [])
+      find_cracks(edit rng, sami, shipment, arrived + 3, edit tags)
+
+      shown = huda.post("/shipments/{shipment}/orders", approval(huda, shipment))
+      if shown.status() == 201 {
+        for at in 0..shown.int_at("build_sheets.size") {
+          expect not tags.has(shown.text_at("build_sheets.{at}.chair"))
+          for slot in 0..12 {
+            expect fitted.add(shown.text_at("build_sheets.{at}.parts.{slot}.part.label"))
+          }
+        }
+
+        number = shown.int_at("number")
+        printed = print_order(sami, number, shipment)
+        orders.push(Committed { shipment, number, shown, printed })
+      } else {
+        expect shown.text_at("error") == "empty_plan"
+      }
+
+      find_cracks(edit rng, sami, shipment, arrived + 3, edit tags)
+      for order in orders {
+        expect_up_to_date(sami, order, unsafe_tags.get(order.shipment) else [])
+      }
+    }
   })
 }
 
