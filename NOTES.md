@@ -6,17 +6,16 @@
 - **When are two sizes the same?** A measurement is taken to the nearest millimeter. One within 1.6% of a whole number of inches then counts as that size, so 45 cm, 46 cm and 18 in are one width, and 600 mm is a 24 inch wheel. Others, such as 42 cm, have to agree to the millimeter. Would the mechanic accept more, or less?
 - **Can "unsafe" be taken back?** I chose no, not even by the head mechanic, so that an old or mistaken sheet can never clear it. After a slip of the pen, replace that chair with one that has no parts, and inspect it again under a new tag.
 - **Are the parts of an unsafe frame fit to use?** I chose yes. Each part has its own condition on the sheet.
-- **Can a commit be undone?** I chose no. If a crack is found during a committed build, the service can't record it, or return that chair's parts to the shelf, except as spares with new labels.
 - **Should "unsafe" count on a sheet that's refused?** It doesn't. If a sheet has a bad row, or corrects a chair without `replace`, nothing is saved, and the frame can be planned and committed until the sheet is sent again. The alternative is to record that one word at once.
 - **Does rejecting a part mean that it's unfit?** It doesn't. If it comes off, it's shelved, and another shipment's plan may use it. The alternative is to discard it, or to reject it for the whole workshop.
 - **Are volunteers trusted not to fill the service up?** They are. One can open all 1,000 shipments, and none can be removed. One sheet can fill the shelf, which then refuses any commit that adds to it until spares are removed, one at a time. The alternatives are that only the head mechanic opens shipments, and that an upload can be undone.
 - **Should a frame of a needed width be kept for later?** It isn't. Needs decide which chairs are repaired, and not which of the rest are stripped.
 
 ## Rules that must always hold
-1. No part goes into two chairs, in one plan or across plans.
+1. No part goes into two chairs, in one plan or across plans, even after a build is stopped.
 2. A chair chosen for repair is never stripped.
 3. Every planned chair has all its required parts in compatible sizes, with matching wheels on both sides.
-4. A frame marked unsafe is never rebuilt.
+4. A frame marked unsafe is never rebuilt. Once it's recorded so, no new plan repairs it, and no page printed afterwards says to fit a part to it.
 5. Only the head mechanic decides, and what's committed is the plan that they saw, with all their pins and rejections.
 6. The shelf stays true: a commit removes the spares that it uses, and adds every usable part that it takes off and doesn't use.
 7. No two parts in the workshop have the same label.
@@ -42,5 +41,9 @@ Plans:
 - A choice stays when its chair or part is corrected or removed, and applies to the next one that has that tag or label.
 - A plan reserves nothing, so another shipment's commit may change it.
 - A commit lowers the needs by the chairs that it repairs. The chairs that it leaves alone wait for a later plan in the same shipment, where earlier rejections still apply.
+
+After a commit:
+- A commit isn't undone. The only change that a committed chair or order allows is that a frame is marked unsafe, by its route and not by a sheet.
+- A stopped chair stays stopped, and is never stripped. Its twelve planned parts stay off the shelf and out of every plan. The shelf and the needs don't change.
 
 Limits: 1,000 shipments, 1,000 chairs and 2,000 choices in each, 50,000 spares, 4 MiB in a sheet, and 60 characters in a fitting or a model. At most 100 of a sheet's problems are reported.

@@ -29,10 +29,11 @@ That creates the head mechanic's account the first time. It listens on `HOST` an
 | `POST /login`, `/logout`, `/password` | `{name, password}` gets a bearer token, and `{password, new_password}` changes the password |
 | `GET`, `POST /shipments` | Lists them, or opens one with `{code, description}` |
 | `GET`, `POST /shipments/:code/chairs` | Lists the chairs, or takes an inspection sheet. Add `?replace=true` to correct chairs that are already there |
+| `POST /shipments/:code/chairs/:tag/unsafe` | Records that frame as unsafe, even after a commit, and answers with the chair. It takes no body |
 | `GET`, `POST /spares` | Lists the shelf (`?limit=`, and `?from=` the last page's `next`), or takes a spares sheet |
 | `GET /needs` | The chairs that are still needed, by width |
 | `GET /shipments/:code/plan` | The plan as it stands, its `version`, and why each other chair isn't repaired |
-| `GET /shipments/:code/orders/:number` | A committed plan. Add `/print` for a page with a sheet for each chair |
+| `GET /shipments/:code/orders/:number` | A committed plan, and which of its builds are `stopped`. Add `/print` for a page with a sheet for each chair |
 
 | Only the head mechanic | |
 |-|-|
@@ -44,6 +45,13 @@ That creates the head mechanic's account the first time. It listens on `HOST` an
 | `DELETE /shipments/:code/chairs/:tag`, `DELETE /spares/:label` | Removes a wrong entry |
 
 Sizes in replies are in millimeters. An error has `error` and `message`. `GET /healthz` needs no login.
+
+## A crack that's found later
+
+A waiting chair that's marked unsafe is planned like any unsafe frame. If its repair was committed, its fate becomes `stopped`. The order's JSON keeps its sheets as they were committed, so check `stopped` before you work from it, or print the order again:
+- A stopped chair's sheet says "This frame is unsafe. Do not build it.", and keeps only its "Take off" lines.
+- A stripping line that gave it a part reads "Set aside: chair A is stopped".
+- A stripped chair that's marked unsafe gains the usual warning.
 
 ## Sheets
 
@@ -86,15 +94,17 @@ That the plan's chairs are still waiting and unchanged, its spares are on the sh
 
 **Proved for every route** (src/state.stet). These are also checked on every change.
 - A frame that's recorded as unsafe stays so, and is never recorded as repaired.
-- Committed orders, their chairs and the record of where each part went never change.
+- Committed orders and the record of where each part went never change. Nor do their chairs, except that a frame can be marked unsafe. That stops its repair for good, and nothing else stops one.
 - A part that's in a chair isn't also on the shelf, and a new order's spares leave and join the shelf as it says.
 - Only the head mechanic commits, changes the choices or the needs, or removes a chair or a spare.
 
 **Proved of all the data, starting from an empty store** (src/labels.stet, src/history.stet). Nothing checks these of data that an earlier version saved.
 - No two parts have the same label, whether they're on a waiting chair, on the shelf or in a finished chair.
-- Across all orders, no part goes into two chairs, no repaired chair is stripped, and no unsafe frame has a build sheet.
+- Across all orders, no part goes into two chairs, no repaired chair is stripped, and a chair with a build sheet is stopped if, and only if, its frame is unsafe.
 
 **Proved of sizes** (src/measure.stet). A size in whole millimeters that's within 1.6% of a whole number of inches, up to 31, becomes that size. One that's within 1.6% of none isn't changed. No measurement is read without that rounding.
+
+**Proved of marking a frame unsafe** (src/state.stet). The frame is recorded as unsafe, and a committed repair as stopped. Nothing else changes.
 
 **Proved of an upload** (src/shipments.stet). If a sheet is accepted, every frame that was read from it as unsafe is recorded as unsafe.
 
@@ -104,6 +114,7 @@ That the plan's chairs are still waiting and unchanged, its spares are on the sh
 - Reading sheets and units, and saving them, apart from the labels, the rounding and the unsafe frames above.
 - Which kind of part each slot takes. The claims and the code use the same table.
 - That the replies and the printed page show the right sheets, and that the commit route passes on the version that was sent. A version is 96 bits of the sheets' SHA-256, and is assumed to differ when they do.
+- That a printed page never says to fit a part to a frame that's been found unsafe, and that an order's `stopped` lists the right chairs.
 - That the search always proposes a plan that passes the check, and follows the pins and rejections where it can. It may miss a way to meet some sets of pins, but not those that were taken from a plan that had none.
 - That no safe frame is stripped if the same repairs could do without it for no more work, and that no chair gets a new pair of wheels while a match for its own is left over.
 - Races, crashes and disk failures.

@@ -10,17 +10,20 @@ spec fn State.agrees_with_orders(self) -> Bool {
 
 spec fn State.agrees_with(self, shipment: Str, paperwork: Sheets) -> Bool {
   every sheet in paperwork.build_sheets {
-    @fates.row((shipment, sheet.chair)) is some(:repaired)
-      and @chairs.row((shipment, sheet.chair))?.frame is some(:safe)
-      and every pick in sheet.parts {
-        @homes.row(pick.part.label) is some(home)
-          and home.shipment == shipment
-          and home.chair == sheet.chair
-      }
+    @is_safe_or_stopped((shipment, sheet.chair)) and every pick in sheet.parts {
+      @homes.row(pick.part.label) is some(home)
+        and home.shipment == shipment
+        and home.chair == sheet.chair
+    }
   }
     and every sheet in paperwork.stripping_sheets {
       @fates.row((shipment, sheet.chair)) is some(:stripped)
     }
+}
+
+spec fn State.is_safe_or_stopped(self, key: (Text, Text)) -> Bool {
+  (@fates.row(key), @chairs.row(key)?.frame) is (some(:repaired), some(:safe))
+    | (some(:stopped), some(:unsafe))
 }
 
 pub proof fn a_new_state_agrees_with_orders() { claim State {}.agrees_with_orders() }
@@ -30,7 +33,7 @@ pub proof fn orders_never_clash(state: State, a: (Text, Int), b: (Text, Int), bu
   require state.agrees_with_orders()
   require state.orders.row(a) is some(first) and first.sheets.build_sheets.has(build)
 
-  // No part goes into two chairs.
+  // No part goes into two chairs, even if one of them is stopped.
   claim if state.orders.row(b) is some(second) {
     every other in second.sheets.build_sheets {
       (a.0 == b.0 and other.chair == build.chair) or every ours in build.parts {
@@ -44,6 +47,7 @@ pub proof fn orders_never_clash(state: State, a: (Text, Int), b: (Text, Int), bu
     every stripping in second.sheets.stripping_sheets { stripping.chair != build.chair }
   }
 
-  // A frame that's marked unsafe has no build sheet.
-  claim state.chairs.row((a.0, build.chair))?.frame is some(:safe)
+  // A chair that has a build sheet is stopped if, and only if, its frame is marked unsafe.
+  claim state.chairs.row((a.0, build.chair)) is some(chair)
+    and (chair.frame is :unsafe) == (state.fates.row((a.0, build.chair)) is some(:stopped))
 }

@@ -640,6 +640,26 @@ test "when a frame is found unsafe as it's committed, only one of those is accep
   })
 }
 
+test "when a crack is posted as its chair is committed, the repair is refused or stopped"
+    with scenarios {
+  with_server(() => {
+    (huda, sami) = (open_shipment(), volunteer("sami"))
+    _ = upload(sami, rows("A"))
+    seen = approval(huda)
+    statuses = simulate(only: [], () => tasks.map_index(2, at => {
+      if at == 0 { return huda.post("/shipments/jan/orders", seen).status() }
+      mark_unsafe(sami, "a").status()
+    }))
+
+    order = sami.get("/shipments/jan/orders/1")
+    if statuses == [201, 200] {
+      expect order.json_at("stopped") == `["A"]` and print_order(sami)[0].lines.is_empty()
+    } else {
+      expect statuses == [409, 200] and order.status() == 404
+    }
+  })
+}
+
 test "when a repair is rejected as it's committed, only one of those is accepted" with scenarios {
   with_server(() => {
     huda = open_shipment()
@@ -689,6 +709,7 @@ fn set_up_workshop(name: Str) -> Customer {
     rows("C", [:seat]) + rows("D") + rows("U", frame: "unsafe"),
     "{shipment}/chairs",
   )
+  _ = mark_unsafe(helper, "B", name)
   _ = shelve(helper, spare_seat(name))
   _ = huda.put("/needs", `{"needs":[{"width":"18 in","chairs":2}]}`)
   _ = huda.post("{shipment}/choices", `{"type":"pin_repair","chair":"C"}`)

@@ -21,10 +21,19 @@ pub fn add_routes(edit router: http.Router<Text>) {
   router.read("GET /shipments/:code/orders/:number/print", print)
 }
 
-data OrderView is Json { number: Int, committed: Moment, sheets: format.Flat<Sheets> }
+// The sheets are as they were committed. `stopped` has the tags of those that mustn't be built.
+data OrderView is Json {
+  number: Int,
+  committed: Moment,
+  stopped: List<Text>,
+  sheets: format.Flat<Sheets>,
+}
 
-fn view(number: Int, order: Order) -> OrderView {
-  OrderView { number, committed: order.committed, sheets: format.Flat(order.sheets) }
+fn view(state: State, shipment: Str, number: Int) -> OrderView {
+  order = find(state, shipment, number)
+  builds = order.sheets.build_sheets.map(sheet => sheet.chair)
+  stopped = builds.filter(tag => state.fates.get((shipment, tag)) == :stopped).sorted()
+  OrderView { number, committed: order.committed, stopped, sheets: format.Flat(order.sheets) }
 }
 
 // `version` is that of the plan that the mechanic has looked at.
@@ -51,7 +60,7 @@ fn commit(mechanic: Staff<Text>, request: Request, code: Str, seen: Seen) -> Res
     }
 
     number = state.commit(shipment, approved, tx.now)
-    Created(view(number, find(state, shipment, number))).respond()
+    Created(view(state, shipment, number)).respond()
   })
 }
 
@@ -64,13 +73,17 @@ fn find(state: State, shipment: Str, number: Int) -> Order {
 }
 
 fn show(_: SignedIn<Text>, request: Request, code: Str, number: Int) -> OrderView {
-  database.read(request, state => view(number, find(state, shipments.find(state, code), number)))
+  database.read(request, state => view(state, shipments.find(state, code), number))
 }
 
 fn print(_: SignedIn<Text>, request: Request, code: Str, number: Int) -> Response {
   html = database.read(request, state => {
     shipment = shipments.find(state, code)
-    printout.page(shipment, number, find(state, shipment, number).sheets)
+    paperwork = find(state, shipment, number).sheets
+    tags = paperwork.build_sheets.map(sheet => sheet.chair)
+      + paperwork.stripping_sheets.map(sheet => sheet.chair)
+    unsafe_tags = Set.of(tags.filter(tag => state.is_unsafe(shipment, tag)))
+    printout.page(shipment, number, paperwork, unsafe_tags)
   })
 
   page.html(200, html)

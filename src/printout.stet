@@ -6,16 +6,20 @@ import ./sheets { BuildSheet, Sheets, StrippingSheet }
 
 const style: Html = embed "printout_style.html"
 
-// The stripping sheets come first, since the builds need their parts.
-pub fn page(shipment: Str, number: Int, sheets: Sheets) -> Html {
+// The stripping sheets come first, since the builds need their parts. `unsafe_tags` are the frames
+// that are unsafe now, some of which may have been found since the sheets were committed.
+pub fn page(shipment: Str, number: Int, sheets: Sheets, unsafe_tags: Set<Text>) -> Html {
   title = "Shipment {shipment}, order {number}"
-  strips = sheets.stripping_sheets.map(sheet => stripping_section(title, sheet))
-  builds = sheets.build_sheets.map(sheet => build_section(title, shipment, sheet))
+  strips = sheets.stripping_sheets.map(sheet => stripping_section(title, sheet, unsafe_tags))
+  builds = sheets.build_sheets.map(sheet => {
+    build_section(title, shipment, sheet, is_stopped: unsafe_tags.has(sheet.chair))
+  })
+
   "<!doctype html><meta charset='utf-8'><title>{title}</title>{style}{strips}{builds}"
 }
 
-fn stripping_section(title: Str, sheet: StrippingSheet) -> Html {
-  warning: Html = if sheet.frame is :unsafe {
+fn stripping_section(title: Str, sheet: StrippingSheet, unsafe_tags: Set<Text>) -> Html {
+  warning: Html = if sheet.frame is :unsafe or unsafe_tags.has(sheet.chair) {
     "<p class='warning'>This frame is unsafe. Never rebuild it.</p>"
   } else {
     ""
@@ -24,6 +28,7 @@ fn stripping_section(title: Str, sheet: StrippingSheet) -> Html {
   lines = sheet.parts.map(removal => {
     line(removal.slot, removal.part, match removal.to {
       :shelf => "Put on the shelf"
+      :chair(tag) if unsafe_tags.has(tag) => "Set aside: chair {tag} is stopped"
       :chair(tag) => "Give to chair {tag}"
     })
   })
@@ -34,7 +39,13 @@ fn stripping_section(title: Str, sheet: StrippingSheet) -> Html {
     """
 }
 
-fn build_section(title: Str, shipment: Str, sheet: BuildSheet) -> Html {
+fn build_section(title: Str, shipment: Str, sheet: BuildSheet, is_stopped: Bool) -> Html {
+  warning: Html = if is_stopped {
+    "<p class='warning'>This frame is unsafe. Do not build it.</p>"
+  } else {
+    ""
+  }
+
   removals = sheet.discard.map(slot => discard_line(slot))
     + sheet.shelve.map(own => line(own.slot, own.part, "Take off, and put on the shelf"))
   fittings = sheet.parts.map(pick => {
@@ -48,8 +59,8 @@ fn build_section(title: Str, shipment: Str, sheet: BuildSheet) -> Html {
 
   """
     <section><h1>Build chair {sheet.chair}</h1>
-    <p>{title}<br>Width {measure.describe(sheet.width)}<br><bdi>{sheet.model}</bdi></p>
-    {checklist(removals + fittings)}</section>
+    <p>{title}<br>Width {measure.describe(sheet.width)}<br><bdi>{sheet.model}</bdi></p>{warning}
+    {checklist(if is_stopped { removals } else { removals + fittings })}</section>
     """
 }
 

@@ -14,6 +14,7 @@ pub fn add_routes(edit router: http.Router<Text>) {
   router.read("GET /shipments", list)
   router.read("GET /shipments/:code/chairs", list_chairs)
   router.write("DELETE /shipments/:code/chairs/:tag", remove_chair)
+  router.write("POST /shipments/:code/chairs/:tag/unsafe", mark_unsafe)
   router.with(uploads.options, group => group.write("POST /shipments/:code/chairs", upload))
 }
 
@@ -72,15 +73,24 @@ fn list(_: SignedIn<Text>, request: Request) -> ShipmentList {
 data ChairView is Json { chair: format.Flat<Chair>, fate: Fate?, unknown_slots: List<Slot> }
 data ChairList is Json { chairs: List<ChairView> }
 
+fn chair_view(state: State, shipment: Str, chair: Chair) -> ChairView {
+  fate = state.fates.get((shipment, chair.tag))
+  ChairView { chair: format.Flat(chair), fate, unknown_slots: chair.unknown_slots() }
+}
+
 fn list_chairs(_: SignedIn<Text>, request: Request, code: Str) -> ChairList {
   database.read(request, state => {
     shipment = find(state, code)
-    chairs = state.chairs.all().under(shipment).values().map(chair => {
-      fate = state.fates.get((shipment, chair.tag))
-      ChairView { chair: format.Flat(chair), fate, unknown_slots: chair.unknown_slots() }
-    })
+    chairs = state.chairs.all().under(shipment).values()
+    ChairList { chairs: chairs.map(chair => chair_view(state, shipment, chair)) }
+  })
+}
 
-    ChairList { chairs }
+fn mark_unsafe(caller: SignedIn<Text>, request: Request, code: Str, tag: Str) -> Response {
+  database.write(request, caller, (state, _) => {
+    shipment = find(state, code)
+    chair = error.found(state.mark_unsafe((shipment, error.found(parts.read_code(tag)))))
+    http.json_of(200, chair_view(state, shipment, chair))
   })
 }
 

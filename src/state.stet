@@ -21,7 +21,8 @@ pub type ChairCount = Int where 1 <= it <= 1_000_000
 
 pub data Shipment { description: Description, opened: Moment }
 
-pub type Fate = repaired | stripped
+// A repair is `stopped` if its frame is found unsafe after the commit.
+pub type Fate = repaired | stripped | stopped
 
 // The chair that a part went into.
 pub data Home { shipment: Text, chair: Text }
@@ -62,15 +63,33 @@ pub State is saved_state.Stored {
     is_safe = fates.all_changes(before.fates, (key, _, fate) => {
       fate != :repaired or chairs.get(key)?.frame == :safe
     })
+      and chairs.all_changes(before.chairs, (key, _, chair) => {
+        fates.get(key) != :repaired or chair?.frame == :safe
+      })
 
     kept_is_safe = tx.keeps_rule("only a safe frame is repaired", is_safe)
     proved require kept_is_safe
 
-    // So a part has one home, and a chair that was repaired isn't stripped or found unsafe later.
+    has_cause = fates.all_changes(before.fates, (key, old_fate, fate) => {
+      fate != :stopped or (old_fate == :repaired and chairs.get(key)?.frame == :unsafe)
+    })
+
+    kept_has_cause = tx.keeps_rule("only the repair of an unsafe frame is stopped", has_cause)
+    proved require kept_has_cause
+
+    // So a part has one home, and a chair that was repaired isn't stripped later. The one change
+    // that's allowed is that a frame is found unsafe, which stops its repair.
     is_final = homes.all_old_rows(before.homes, _ => false)
-      and fates.all_old_rows(before.fates, _ => false)
+      and fates.all_changes(
+        before.fates,
+        (_, old_fate, fate) => old_fate is none or fate == :stopped,
+      )
       and orders.all_old_rows(before.orders, _ => false)
-      and chairs.all_changes(before.chairs, (key, _, _) => not before.fates.has(key))
+      and chairs.all_changes(before.chairs, (key, old_chair, chair) => {
+        not before.fates.has(key)
+          or (old_chair is some(was) and chair == Chair { ..was, frame: :unsafe })
+      })
+
     kept_is_final = tx.keeps_rule("what's committed is final", is_final)
     proved require kept_is_final
 
@@ -91,12 +110,12 @@ pub State is saved_state.Stored {
     kept_follows_orders = tx.keeps_rule("the shelf changes as a new order says", follows_orders)
     proved require kept_follows_orders
 
-    // A volunteer can add shipments, chairs and spares, and correct an inspection.
+    // A volunteer can add shipments, chairs and spares, correct an inspection, and stop a repair.
     only_records = chairs.all_changes(before.chairs, (_, _, chair) => chair is not none)
       and spares.all_old_rows(before.spares, _ => false)
       and needs.all_changes(before.needs, (_, _, _) => false)
       and choices.all_changes(before.choices, (_, _, _) => false)
-      and fates.all_changes(before.fates, (_, _, _) => false)
+      and fates.all_changes(before.fates, (_, _, fate) => fate == :stopped)
       and homes.all_changes(before.homes, (_, _, _) => false)
       and orders.all_changes(before.orders, (_, _, _) => false)
     is_permitted = only_records or tx.role >= mechanic_role
@@ -138,6 +157,37 @@ pub State is saved_state.Stored {
 
 pub fn State.waiting_chair(self, shipment: Str, tag: Str) -> Chair? {
   if @fates.has((shipment, tag)) { none } else { @chairs.get((shipment, tag)) }
+}
+
+pub fn State.is_unsafe(self, shipment: Str, tag: Str) -> Bool {
+  @chairs.get((shipment, tag))?.frame == :unsafe
+}
+
+// Records a frame as unsafe, whatever has become of its chair, and returns the chair as it now is.
+// A stopped repair's parts may be anywhere in the workshop by now, so they stay recorded as used.
+pub fn State.mark_unsafe(edit self, key: (Text, Text)) -> Chair? {
+  claim result == @chairs.row(key)
+  claim if (old @chairs).row(key) is some(was) {
+    result == Chair { ..was, frame: :unsafe }
+  } else {
+    result is none
+  }
+
+  claim if result is not none and (old @fates).row(key) is some(:repaired) {
+    @fates.row(key) is some(:stopped)
+  } else {
+    @fates.row(key) == (old @fates).row(key)
+  }
+
+  // No other chair changes, and nor do the shelf, the needs or the orders.
+  claim @chairs.differs_only_at(old @chairs, key) and @fates.differs_only_at(old @fates, key)
+  claim identical(self, State { ..old self, chairs: @chairs, fates: @fates })
+
+  var chair = try @chairs.get(key)
+  chair.frame = :unsafe
+  @chairs.put(key, chair)
+  if @fates.get(key) == :repaired { @fates.put(key, :stopped) }
+  chair
 }
 
 pub fn State.workbench(self, shipment: Str) -> Workbench {

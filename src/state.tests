@@ -78,9 +78,38 @@ test "only the head mechanic decides" {
   expect is_allowed(role, state => state.orders.put(("JAN", 2), empty_order())) == may
 }
 
+fn unsafe(sample: Chair) -> Chair { Chair { ..sample, frame: :unsafe } }
+
 test "only a safe frame is repaired" {
+  expect not is_allowed(state => state.chairs.put(("JAN", "R"), unsafe(chair("R"))))
   expect is_allowed(state => state.fates.put(("JAN", "A"), :repaired))
   expect not is_allowed(state => state.fates.put(("JAN", "U"), :repaired))
+}
+
+test "only the repair of an unsafe frame is stopped, and anyone may do that" {
+  role = each(0, mechanic_role)
+  expect is_allowed(role, state => _ = state.mark_unsafe(("JAN", "R")))
+  expect not is_allowed(role, state => state.fates.put(("JAN", each("R", "U")), :stopped))
+}
+
+test "a stop changes nothing else that's committed, and is final" {
+  expect not is_allowed(state => {
+    state.chairs.put(("JAN", "R"), unsafe(chair("R", [:seat])))
+    state.fates.put(("JAN", "R"), :stopped)
+  })
+
+  var before = sample_state(), tx = saved_state.fake_tx("huda", Moment.epoch(), mechanic_role)
+  _ = before.mark_unsafe(("JAN", "R"))
+  var after = copy before
+  fate: Fate? = each(none, some(:repaired), some(:stripped))
+  if fate is some(other) {
+    after.fates.put(("JAN", "R"), other)
+  } else {
+    after.fates.remove(("JAN", "R"))
+  }
+
+  saved_state.run_rules(before, after, edit tx)
+  expect tx.broken_rule is not none
 }
 
 const home = Home { shipment: "JAN", chair: "A" }
