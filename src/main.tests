@@ -132,6 +132,21 @@ test "nobody can clear a frame that was marked unsafe" with scenarios {
   })
 }
 
+test "a refused sheet says that nothing was saved, and which unsafe frames weren't" with scenarios {
+  with_server(() => {
+    huda = open_shipment()
+    _ = upload(huda, rows("A") + rows("B", frame: "unsafe"))
+    before = huda.get("/shipments/jan/chairs")
+    unsafe_rows = ["E", "A", "B"].map(tag => rows(tag, frame: "unsafe")).join("")
+    reply = upload(huda, unsafe_rows + rows("D"))
+    expect reply.status() == 409 and reply.text_at("error") == "already_inspected"
+    expect reply.json_at("codes") == `["A"]`
+    expect reply.text_at("message").starts_with("Nothing was saved.")
+    expect reply.json_at("unsafe_not_saved") == `["A","E"]`
+    expect huda.get("/shipments/jan/chairs").body == before.body
+  })
+}
+
 fn shelve(client: TestClient, sheet: Str) -> Reply {
   client.post("/spares", spares_header + sheet, :text)
 }
@@ -154,6 +169,17 @@ test "each spare is on the shelf once, however often its sheet is sent" with sce
     expect sami.delete("/spares/s1").status() == 403
     expect huda.delete("/spares/s1").status() == 204
     expect huda.delete("/spares/s1").status() == 404
+  })
+}
+
+test "a refused sheet of spares says that nothing was saved" with scenarios {
+  with_server(() => {
+    huda = log_in("huda")
+    _ = shelve(huda, spare_seat("S1"))
+    reply = shelve(huda, spare_seat("S0") + "S1,brake,left,good,,push,\n")
+    expect reply.status() == 409 and reply.text_at("error") == "taken"
+    expect reply.text_at("message").starts_with("Nothing was saved.")
+    expect not reply.contains("unsafe") and huda.get("/spares").int_at("total") == 1
   })
 }
 
