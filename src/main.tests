@@ -629,6 +629,61 @@ test "whenever a frame is found unsafe, nothing says to build it, and no part is
   })
 }
 
+// ## Any sheet, over any chairs
+
+data Inspected { is_unsafe: Bool, lacks_seat: Bool }
+
+fn Inspected.rows_for(self, tag: Str) -> Text {
+  lacks: List<Slot> = if @lacks_seat { [:seat] } else { [] }
+  rows(tag, lacks, frame: if @is_unsafe { "unsafe" } else { "safe" })
+}
+
+// Up to four chairs, whose tags aren't in order.
+type AnySheet = [Inspected?; 4]
+const any_tags: List<Text> = ["D", "A2", "B", "A10"]
+
+fn sheet_of(chairs: AnySheet) -> Text {
+  var text = "Z,safe,16,,,,,,\n"  // A sheet can't be empty.
+  for at, chair in chairs { text.add((chair else continue).rows_for(any_tags[at])) }
+  text
+}
+
+test "a frame that a sheet marks unsafe is recorded so, or the reply says that it wasn't" (
+  first: AnySheet,
+  is_committed: Bool,
+  second: AnySheet,
+  may_replace: Bool,
+) with scenarios {
+  set_time_limit(5m)
+  with_server(() => {
+    huda = open_shipment()
+    expect upload(huda, sheet_of(first)).status() == 200
+    if is_committed { _ = commit(huda) }
+    before = huda.get("/shipments/jan/chairs")
+    reply = upload(huda, sheet_of(second), "/shipments/jan/chairs?replace={may_replace}")
+
+    after = huda.get("/shipments/jan/chairs")
+    var lost = List<Text>()
+    for at, chair in second {
+      is_recorded = after.body.contains(`"tag":"` + any_tags[at] + `","model":"","frame":"unsafe"`)
+      if chair?.is_unsafe == true and not is_recorded { lost.push(any_tags[at]) }
+    }
+
+    if reply.status() == 200 {
+      expect lost.is_empty()
+      return
+    }
+
+    message = reply.text_at("message")
+    expect reply.status() == 409 and after.body == before.body
+    expect message.starts_with("Nothing was saved.")
+    expect reply.json_at("unsafe_not_saved") == json.encode(lost.sorted())
+    for advice in ["mend the sheet", "POST /shipments/:code/chairs/:tag/unsafe"] {
+      expect message.contains(advice) == not lost.is_empty()
+    }
+  })
+}
+
 // ## Races and failures
 
 test "when two shipments are committed at once, only one gets the last spare" with scenarios {
