@@ -6,7 +6,6 @@
 - **When are two sizes the same?** A measurement is taken to the nearest millimeter. One within 1.6% of a whole number of inches then counts as that size, so 45 cm, 46 cm and 18 in are one width, and 600 mm is a 24 inch wheel. Others, such as 42 cm, have to agree to the millimeter. Would the mechanic accept more, or less?
 - **Can "unsafe" be taken back?** I chose no, not even by the head mechanic, so that an old or mistaken sheet can never clear it. After a slip of the pen, replace that chair with one that has no parts, and inspect it again under a new tag.
 - **Are the parts of an unsafe frame fit to use?** I chose yes. Each part has its own condition on the sheet.
-- **Should "unsafe" count on a sheet that's refused?** It doesn't. If a sheet has a bad row, or corrects a chair without `replace`, nothing is saved, and the frame can be planned and committed until the sheet is sent again. The alternative is to record that one word at once.
 - **Does rejecting a part mean that it's unfit?** It doesn't. If it comes off, it's shelved, and another shipment's plan may use it. The alternative is to discard it, or to reject it for the whole workshop.
 - **Are volunteers trusted not to fill the service up?** They are. One can open all 1,000 shipments, and none can be removed. One sheet can fill the shelf, which then refuses any commit that adds to it until spares are removed, one at a time. The alternatives are that only the head mechanic opens shipments, and that an upload can be undone.
 - **Should a frame of a needed width be kept for later?** It isn't. Needs decide which chairs are repaired, and not which of the rest are stripped.
@@ -27,7 +26,8 @@ Sheets:
 - A part that has no row is missing. If nothing says what its slot takes, the other side's row does. Failing that, the chair is `incomplete`: it can't be repaired, and may be stripped.
 - Wheels and casters go on either side. Brakes, footrests and armrests are left or right, and have no size.
 - A cell may have several lines, unless they look like rows that a ditto mark or an unclosed quote has run together. Then the sheet is refused.
-- A sheet that's sent again changes nothing. `replace` replaces the whole of each chair that's on the sheet.
+- A refused sheet saves nothing, not even "unsafe". That frame can be planned and committed until the sheet is accepted, or it's marked by its own route.
+- A sheet that's sent again changes nothing, though it's refused if it calls a frame safe that has been marked unsafe since. `replace` replaces the whole of each chair that's on the sheet.
 - A part from a chair is labeled as in JAN.A1.LEFT_WHEEL. The label of a part that has been used can't be put on the shelf again, but that of an uploaded spare that was deleted can, even by sending its old sheet again. A deleted part from a chair needs a new label.
 
 Plans:

@@ -57,6 +57,8 @@ A waiting chair that's marked unsafe is planned like any unsafe frame. If its re
 
 A sheet is CSV in UTF-8, like those in samples/. Other columns are ignored. If any row is bad, nothing is saved, and the reply gives the rows and columns at fault.
 
+A sheet that clashes with what's recorded gets 409 `already_inspected`, `committed`, `unsafe_frame` or, for spares, `taken`. Its message begins "Nothing was saved.", and `codes` has the tags or labels. The first three also have `unsafe_not_saved`: the sorted tags that the sheet marks unsafe, and that aren't recorded so. Mend the sheet, or use the `unsafe` route for a chair that's already there.
+
 | Column | |
 |-|-|
 | `chair`, or a spare's `label` | Up to 24 Latin letters, digits and hyphens |
@@ -112,6 +114,7 @@ That the plan's chairs are still waiting and unchanged, its spares are on the sh
 
 **Only tested.**
 - Reading sheets and units, and saving them, apart from the labels, the rounding and the unsafe frames above.
+- That a refused sheet saves nothing, and names the unsafe frames that it didn't record.
 - Which kind of part each slot takes. The claims and the code use the same table.
 - That the replies and the printed page show the right sheets, and that the commit route passes on the version that was sent. A version is 96 bits of the sheets' SHA-256, and is assumed to differ when they do.
 - That a printed page never says to fit a part to a frame that's been found unsafe, and that an order's `stopped` lists the right chairs.

@@ -128,6 +128,13 @@ fn save_chairs(edit state: State, sheet: ChairSheet, may_replace: Bool) -> Respo
 
   shipment = sheet.shipment
   chairs = sheet.chairs
+
+  // This has to come before the edits, since a refusal discards them.
+  newly_unsafe = chairs
+    .filter(chair => chair.frame is :unsafe and not state.is_unsafe(shipment, chair.tag))
+    .map(chair => chair.tag)
+    .sorted()
+
   var added = 0, replaced = List<Text>(), cleared = List<Text>(), committed = List<Text>()
   for chair in chairs {
     key: (Text, Text) = (shipment, chair.tag)
@@ -145,16 +152,18 @@ fn save_chairs(edit state: State, sheet: ChairSheet, may_replace: Bool) -> Respo
 
   // A 409 discards the edits above.
   if not committed.is_empty() {
-    return uploads.refuse_codes("committed", "These chairs are in a committed plan.", committed)
+    reason = "These chairs are in a committed plan."
+    return uploads.refuse_codes("committed", reason, committed, newly_unsafe)
   }
 
   if not cleared.is_empty() {
-    return uploads.refuse_codes("unsafe_frame", "A frame that was marked unsafe stays so.", cleared)
+    reason = "A frame that was marked unsafe stays so."
+    return uploads.refuse_codes("unsafe_frame", reason, cleared, newly_unsafe)
   }
 
   if not replaced.is_empty() and not may_replace {
-    message = "These chairs were inspected differently before. Add ?replace=true to correct them."
-    return uploads.refuse_codes("already_inspected", message, replaced)
+    reason = "These chairs were inspected differently before. Add ?replace=true to correct them."
+    return uploads.refuse_codes("already_inspected", reason, replaced, newly_unsafe)
   }
 
   incomplete = chairs.filter(chair => chair.frame is :safe and not chair.unknown_slots().is_empty())

@@ -26,9 +26,26 @@ pub fn refuse_sheet(sheet: BadSheet) -> Response {
   }))
 }
 
-data ConflictReply is Json { error: Text, message: Text, codes: List<Text> }
+data ConflictReply is Json {
+  error: Text,
+  message: Text,
+  codes: List<Text>,
+  unsafe_not_saved: List<Text>?,
+}
 
-// `codes` are the tags or labels that can't be saved.
-pub fn refuse_codes(error: Str, message: Str, take codes: List<Text>) -> Response {
-  http.json(409, json.encode(ConflictReply { error, message, codes }))
+// `codes` are the tags or labels that can't be saved. `unsafe_not_saved` is for a sheet of chairs,
+// and has the tags that it marks unsafe and that aren't recorded so.
+pub fn refuse_codes(
+  error: Str,
+  reason: Str,
+  take codes: List<Text>,
+  take unsafe_not_saved: List<Text>? = none,
+) -> Response {
+  var message = "Nothing was saved. {reason}"
+  if unsafe_not_saved is some(tags) and not tags.is_empty() {
+    message.add(" The frames in unsafe_not_saved aren't recorded as unsafe, so mend the sheet and")
+    message.add(" send it again, or use POST /shipments/:code/chairs/:tag/unsafe for each.")
+  }
+
+  http.json(409, json.encode(ConflictReply { error, message, codes, unsafe_not_saved }))
 }
