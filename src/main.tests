@@ -221,8 +221,8 @@ test "the plan follows the shelf and the workshop's needs" with scenarios {
   })
 }
 
-fn choose(client: TestClient, choice: Str) -> Reply {
-  client.post("/shipments/jan/choices", choice)
+fn choose(client: TestClient, choice: Str, shipment: Str = "jan") -> Reply {
+  client.post("/shipments/{shipment}/choices", choice)
 }
 
 // Left alone, the plan repairs B with a brake from A.
@@ -269,7 +269,9 @@ fn approval(client: TestClient, shipment: Str = "jan") -> Text {
   json.object().put("version", plan(client, shipment).text_at("version")).finish()
 }
 
-fn commit(client: TestClient) -> Reply { client.post("/shipments/jan/orders", approval(client)) }
+fn commit(client: TestClient, shipment: Str = "jan") -> Reply {
+  client.post("/shipments/{shipment}/orders", approval(client, shipment))
+}
 
 const sheet_fields: List<Text> = ["build_sheets", "stripping_sheets", "spares_used", "spares_added"]
 
@@ -458,7 +460,7 @@ test "a stopped chair's parts stay out of later plans, and its record is final" 
     _ = huda.post("/shipments", `{"code":"feb"}`)
     _ = upload(huda, with_broken("D", :seat) + with_broken("E", :backrest), "/shipments/feb/chairs")
     for choice in [`{"type":"reject_strip","chair":"D"}`, `{"type":"reject_strip","chair":"E"}`] {
-      expect huda.post("/shipments/feb/choices", choice).status() == 201
+      expect choose(huda, choice, "feb").status() == 201
     }
 
     feb = plan(huda, "feb")
@@ -605,7 +607,7 @@ test "whenever a frame is found unsafe, nothing says to build it, and no part is
       edit tags = unsafe_tags.get_or_insert(shipment, [])
       find_cracks(edit rng, sami, shipment, arrived + 3, edit tags)
 
-      shown = huda.post("/shipments/{shipment}/orders", approval(huda, shipment))
+      shown = commit(huda, shipment)
       if shown.status() == 201 {
         for at in 0..shown.int_at("build_sheets.size") {
           expect not tags.has(shown.text_at("build_sheets.{at}.chair"))
@@ -681,6 +683,64 @@ test "a frame that a sheet marks unsafe is recorded so, or the reply says that i
     for advice in ["mend the sheet", "POST /shipments/:code/chairs/:tag/unsafe"] {
       expect message.contains(advice) == not lost.is_empty()
     }
+  })
+}
+
+// ## A rejected part
+
+test "a rejected part is shelved, and no shipment uses it until that's withdrawn" with scenarios {
+  with_server(() => {
+    huda = open_shipment()
+    _ = upload(huda, rows("B", frame: "unsafe"))
+    id = choose(huda, `{"type":"reject_part","part":"JAN.B.SEAT"}`).text_at("id")
+    expect commit(huda).status() == 201
+    _ = huda.post("/shipments", `{"code":"feb"}`)
+    _ = upload(huda, with_broken("A", :seat), "/shipments/feb/chairs")
+
+    kill()
+    start([])
+    expect plan(huda, "feb").json_at("not_repaired")
+      == `[{"chair":"A","reason":"short_of_parts","kinds":["seat"]}]`
+    spares = huda.get("/spares")
+    expect spares.int_at("total") == 12
+    for at in 0..12 {
+      is_seat = spares.text_at("spares.{at}.label") == "JAN.B.SEAT"
+      expect spares.json_at("spares.{at}.rejected_in") == if is_seat { `["JAN"]` } else { "[]" }
+    }
+
+    pin = `{"type":"pin_part","part":"JAN.B.SEAT","chair":"A","slot":"seat"}`
+    expect choose(huda, pin, "feb").status() == 201
+    expect plan(huda, "feb").json_at("choices.0.is_met") == "false"
+    refused = commit(huda, "feb")
+    expect refused.status() == 409 and refused.text_at("error") == "unmet_choices"
+
+    expect huda.delete("/shipments/jan/choices/{id}").status() == 204
+    expect plan(huda, "feb").text_at("build_sheets.0.parts.10.part.label") == "JAN.B.SEAT"
+    expect plan(huda, "feb").json_at("choices.0.is_met") == "true"
+    expect commit(huda, "feb").status() == 201
+  })
+}
+
+test "a part stays rejected until each shipment that rejects it has withdrawn that" with scenarios {
+  with_server(() => {
+    huda = open_shipment()
+    _ = upload(huda, with_broken("A", :seat))
+    _ = shelve(huda, spare_seat("S1"))
+    codes: List<Text> = ["M2", "M-1", "M"]
+    ids = codes.map(code => {
+      _ = huda.post("/shipments", json.object().put("code", code).finish())
+      choose(huda, `{"type":"reject_part","part":"s1"}`, code).text_at("id")
+    })
+
+    for at, code in codes {
+      expect plan(huda).int_at("build_sheets.size") == 0
+      expect huda.get("/spares").json_at("spares.0.rejected_in")
+        == json.encode(codes[at..].sorted())
+      expect huda.delete("/shipments/jan/choices/{ids[at]}").status() == 404
+      expect huda.delete("/shipments/{code}/choices/{ids[at]}").status() == 204
+    }
+
+    expect plan(huda).text_at("spares_used.0.label") == "S1"
   })
 }
 
