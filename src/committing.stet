@@ -54,7 +54,7 @@ pub fn State.commit(edit self, shipment: Str, approved: Approval, now: Moment) -
 type Chairs = store.Table<(Text, Text), Chair>
 type Shelf = store.Table<Text, Part>
 type Needs = store.Table<Millimeters, ChairCount>
-type Choices = store.Table<(Text, Text), Choice>
+type Choices = store.Table<(Text, Text), Choice, store.InMemory, ChoiceIndexes>
 type Fates = store.Table<(Text, Text), Fate>
 type Homes = store.Table<Text, Home>
 

@@ -29,12 +29,23 @@ pub data Home { shipment: Text, chair: Text }
 
 pub data Order { committed: Moment, sheets: Sheets }
 
+// Finds the choices that reject a part, by its label.
+pub data ChoiceIndexes { rejected_part: store.Index<Text> }
+
+pub ChoiceIndexes is store.Indexes<(Text, Text), Choice> {
+  fn add_keys(edit self, _key: (Text, Text), choice: Choice) {
+    if choice is :reject_part(it) { @rejected_part.add(it.part) }
+  }
+}
+
 pub type State {
   pub shipments: store.Table<Text, Shipment> = store.Table(),       // by code
   pub chairs: store.Table<(Text, Text), Chair> = store.Table(),     // by shipment and tag
   pub spares: store.Table<Text, Part> = store.Table(),              // by label
   pub needs: store.Table<Millimeters, ChairCount> = store.Table(),  // chairs still wanted, by width
-  pub choices: store.Table<(Text, Text), Choice> = store.Table(),   // by shipment and id
+
+  // by shipment and id
+  pub choices: store.Table<(Text, Text), Choice, store.InMemory, ChoiceIndexes> = store.Table(),
 
   // Only a commit adds to these. A chair that has no fate yet is waiting for a plan.
   pub readonly fates: store.Table<(Text, Text), Fate> = store.Table(),   // by shipment and tag
@@ -122,6 +133,11 @@ pub State is saved_state.Stored {
     kept_is_permitted = tx.keeps_rule("only the head mechanic decides", is_permitted)
     proved require kept_is_permitted
 
+    tx.guard_rule(
+      "a part that any shipment rejects goes in no chair",
+      homes.all_changes(before.homes, (label, _, _) => not before.is_rejected(label)),
+    )
+
     // A request may go over these limits, and then gets 409 and the message.
     tx.guard_rule(
       "a shipment has at most 1,000 chairs",
@@ -190,7 +206,28 @@ pub fn State.mark_unsafe(edit self, key: (Text, Text)) -> Chair? {
   chair
 }
 
+// Returns whether any shipment rejects the part that has this label.
+fn State.is_rejected(self, label: Str) -> Bool {
+  claim result == has_rejection(@choices, label)
+
+  @choices.count_by(it => it.rejected_part, label) > 0
+}
+
+spec fn has_rejection(choices: Choices, label: Str) -> Bool {
+  any key: (Text, Text) {
+    choices.row(key) is some(:reject_part(it)) and it.part == label
+  }
+}
+
 pub fn State.workbench(self, shipment: Str) -> Workbench {
+  // A plan is offered every spare but those that some shipment rejects.
+  claim every spare in result.spares { not has_rejection(@choices, spare.label) }
+  claim every label: Text {
+    if @spares.row(label) is some(spare) and not has_rejection(@choices, spare.label) {
+      result.spares.has(spare)
+    }
+  }
+
   claim every id: Text {
     if @choices.row((shipment, id)) is some(choice) { result.choices.has(choice) }
   }

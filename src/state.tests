@@ -23,9 +23,12 @@ fn sample_state() -> State {
   state
 }
 
-// Returns whether the rules allow this edit of the sample State.
-fn is_allowed(role: Int = mechanic_role, make_edit: fn(edit State)) -> Bool {
-  before = sample_state()
+// Returns whether the rules allow this edit of `before`.
+fn is_allowed(
+  role: Int = mechanic_role,
+  before: State = sample_state(),
+  make_edit: fn(edit State),
+) -> Bool {
   var after = copy before, tx = saved_state.fake_tx("huda", Moment.epoch(), role)
   make_edit(edit after)
   saved_state.run_rules(before, after, edit tx)
@@ -98,18 +101,11 @@ test "a stop changes nothing else that's committed, and is final" {
     state.fates.put(("JAN", "R"), :stopped)
   })
 
-  var before = sample_state(), tx = saved_state.fake_tx("huda", Moment.epoch(), mechanic_role)
-  _ = before.mark_unsafe(("JAN", "R"))
-  var after = copy before
-  fate: Fate? = each(none, some(:repaired), some(:stripped))
-  if fate is some(other) {
-    after.fates.put(("JAN", "R"), other)
-  } else {
-    after.fates.remove(("JAN", "R"))
-  }
-
-  saved_state.run_rules(before, after, edit tx)
-  expect tx.broken_rule is not none
+  var stopped = sample_state()
+  key: (Text, Text) = ("JAN", "R")
+  _ = stopped.mark_unsafe(key)
+  expect not is_allowed(before: stopped, state => state.fates.put(key, each(:repaired, :stripped)))
+  expect not is_allowed(before: stopped, state => state.fates.remove(key))
 }
 
 const home = Home { shipment: "JAN", chair: "A" }
@@ -125,6 +121,13 @@ test "what's committed is final" {
 test "a part that's in a chair isn't on the shelf" {
   expect not is_allowed(state => state.spares.put("JAN.R.SEAT", spare("JAN.R.SEAT", :seat)))
   expect not is_allowed(state => state.homes.put("S1", home))
+}
+
+test "a part that any shipment rejects goes in no chair" {
+  rejected = each("S2", "S3")
+  var before = sample_state()
+  before.choices.put((each("JAN", "FEB"), "1"), :reject_part(OfPart { part: rejected }))
+  expect is_allowed(before: before, state => state.homes.put("S2", home)) == (rejected != "S2")
 }
 
 test "the shelf changes as a new order says" {
@@ -186,6 +189,35 @@ test "over many plans, each part that came in is in exactly one place" (steps: L
     }
 
     expect all_labels(state) == received.sorted()
+  }
+}
+
+// ## No rejected part is used
+
+// These are about seats alone, so that the steps often concern the same part.
+type SeatStep = donor_arrives | seatless_chair_arrives | reject(u8) | withdraw(u8) | commit
+
+test "no commit uses a part while any shipment rejects it" (steps: List<(Bool, SeatStep)>) {
+  var state = State {}, rejections = List<((Text, Text), Text)>()
+  state.spares.insert("S1", spare("S1", :seat))
+  for at, (is_jan, step) in steps + [(true, :commit), (false, :commit)] {
+    shipment: Text = if is_jan { "JAN" } else { "FEB" }
+    match step {
+      :donor_arrives => state.chairs.insert((shipment, "C{at}"), unsafe(chair("C{at}")))
+      :seatless_chair_arrives => state.chairs.insert((shipment, "C{at}"), chair("C{at}", [:seat]))
+      :reject(nth) => {
+        waiting = state.workbench(shipment).chairs.flat_map(it => it.parts.map(own => own.part))
+        seats = (state.spares.all().values() + waiting).filter(part => part.design.kind is :seat)
+        if seats.is_empty() { continue }
+        label = seats[nth % seats.size].label
+        state.choices.insert((shipment, "{at}"), :reject_part(OfPart { part: label }))
+        rejections.push(((shipment, "{at}"), label))
+      }
+      :withdraw(nth) => if nth < rejections.size { state.choices.remove(rejections.remove(nth).0) }
+      :commit => state.commit_plan_for(state.workbench(shipment), shipment)
+    }
+
+    expect rejections.all(((_, label)) => not state.homes.has(label))
   }
 }
 
