@@ -6,7 +6,6 @@
 - **When are two sizes the same?** A measurement is taken to the nearest millimeter. One within 1.6% of a whole number of inches then counts as that size, so 45 cm, 46 cm and 18 in are one width, and 600 mm is a 24 inch wheel. Others, such as 42 cm, have to agree to the millimeter. Would the mechanic accept more, or less?
 - **Can "unsafe" be taken back?** I chose no, not even by the head mechanic, so that an old or mistaken sheet can never clear it. After a slip of the pen, replace that chair with one that has no parts, and inspect it again under a new tag.
 - **Are the parts of an unsafe frame fit to use?** I chose yes. Each part has its own condition on the sheet.
-- **Does rejecting a part mean that it's unfit?** It doesn't. If it comes off, it's shelved, and another shipment's plan may use it. The alternative is to discard it, or to reject it for the whole workshop.
 - **Are volunteers trusted not to fill the service up?** They are. One can open all 1,000 shipments, and none can be removed. One sheet can fill the shelf, which then refuses any commit that adds to it until spares are removed, one at a time. The alternatives are that only the head mechanic opens shipments, and that an upload can be undone.
 - **Should a frame of a needed width be kept for later?** It isn't. Needs decide which chairs are repaired, and not which of the rest are stripped.
 
@@ -18,6 +17,7 @@
 5. Only the head mechanic decides, and what's committed is the plan that they saw, with all their pins and rejections.
 6. The shelf stays true: a commit removes the spares that it uses, and adds every usable part that it takes off and doesn't use.
 7. No two parts in the workshop have the same label.
+8. While a part is rejected in any shipment, no commit puts it in a chair.
 
 ## Other rules
 Sheets:
@@ -34,12 +34,13 @@ Plans:
 - A plan aims first for the pinned repairs, then for needed widths up to the number needed, then for the most repairs, and then for the fewest parts moved.
 - A chair keeps its own parts where they fit, even worn ones. It's given good parts before worn ones, and then the shelf's before a donor's.
 - Unsafe frames are stripped. A safe one is stripped only for parts that the shelf and the other donors lack. A repair takes other tires if that saves a frame and moves no more parts, but a frame may be stripped to match a chair's one good wheel. The head mechanic can overrule either.
-- Pinning a part also pins its chair's repair and its donor's stripping. A rejected part goes in no chair of that shipment, but is still shelved if it comes off, so correct its sheet if it's broken.
+- Pinning a part also pins its chair's repair and its donor's stripping.
+- A part's rejection holds in every shipment, until it's withdrawn where it was made. The part is still shelved if it comes off, so correct its sheet if it's broken. A pin of it is accepted, and shown as not met.
 - A chair's own wheel or caster can be pinned to its other side. The one that it displaces goes to the shelf, unless that's pinned too.
 - A choice that could never be met is refused. One that clashes with another or lacks parts is shown as not met, and stops a commit until it's withdrawn.
 - A plan that has no pins stays the same when any of what it proposes is pinned. One that meets every choice, and has no `pin_repair`, stays the same when any of its repairs are pinned. Any other pin may rearrange the plan.
 - A choice stays when its chair or part is corrected or removed, and applies to the next one that has that tag or label.
-- A plan reserves nothing, so another shipment's commit may change it.
+- A plan reserves nothing, so another shipment's commit or rejection may change it.
 - A commit lowers the needs by the chairs that it repairs. The chairs that it leaves alone wait for a later plan in the same shipment, where earlier rejections still apply.
 
 After a commit:

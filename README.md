@@ -30,7 +30,7 @@ That creates the head mechanic's account the first time. It listens on `HOST` an
 | `GET`, `POST /shipments` | Lists them, or opens one with `{code, description}` |
 | `GET`, `POST /shipments/:code/chairs` | Lists the chairs, or takes an inspection sheet. Add `?replace=true` to correct chairs that are already there |
 | `POST /shipments/:code/chairs/:tag/unsafe` | Records that frame as unsafe, even after a commit, and answers with the chair. It takes no body |
-| `GET`, `POST /spares` | Lists the shelf (`?limit=`, and `?from=` the last page's `next`), or takes a spares sheet |
+| `GET`, `POST /spares` | Lists the shelf (`?limit=`, and `?from=` the last page's `next`), or takes a spares sheet. A spare's `rejected_in` has the shipments that reject it, and no plan uses it until that's empty |
 | `GET /needs` | The chairs that are still needed, by width |
 | `GET /shipments/:code/plan` | The plan as it stands, its `version`, and why each other chair isn't repaired |
 | `GET /shipments/:code/orders/:number` | A committed plan, and which of its builds are `stopped`. Add `/print` for a page with a sheet for each chair |
@@ -87,7 +87,7 @@ The proofs start from the chairs and parts as they're recorded, and take the sto
 - A pin or a rejection counts as met if, and only if, the sheets follow it.
 
 **Proved of a commit** (src/approval.stet, src/committing.stet).
-- It needs an approval, which is given just if the sheets have the version that's asked for and follow every choice. No route can commit sheets that go against a pin or a rejection that's stored at that moment.
+- It needs an approval, which is given just if the sheets have the version that's asked for and follow every choice. No route can commit sheets that go against a pin or a rejection that's stored for their shipment at that moment.
 - The new order has those very sheets. Each chair in it is recorded as repaired or stripped, as the plan says, and no other is.
 - The shelf loses the spares that are used, gains the parts that are left over, and doesn't otherwise change.
 - Each used part is recorded as being in its chair, the needs go down by the repairs, and the shipment's pins are removed while its rejections stay.
@@ -110,11 +110,14 @@ That the plan's chairs are still waiting and unchanged, its spares are on the sh
 
 **Proved of an upload** (src/shipments.stet). If a sheet is accepted, every frame that was read from it as unsafe is recorded as unsafe.
 
-**Checked on every change, and tested.** The limits on shipments, chairs, choices and spares.
+**Proved of rejected spares** (src/state.stet). A plan is offered every spare on the shelf, except just those that some shipment rejects. That the search uses no others is only tested.
+
+**Checked on every change, and tested.** No part goes into a chair while any shipment rejects it. The limits on shipments, chairs, choices and spares.
 
 **Only tested.**
 - Reading sheets and units, and saving them, apart from the labels, the rounding and the unsafe frames above.
 - That a refused sheet saves nothing, and names the unsafe frames that it didn't record.
+- A spare's `rejected_in`.
 - Which kind of part each slot takes. The claims and the code use the same table.
 - That the replies and the printed page show the right sheets, and that the commit route passes on the version that was sent. A version is 96 bits of the sheets' SHA-256, and is assumed to differ when they do.
 - That a printed page never says to fit a part to a frame that's been found unsafe, and that an order's `stopped` lists the right chairs.

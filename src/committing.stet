@@ -201,7 +201,7 @@ fn State.lower_needs(edit self, plan: Plan) {
   }
 }
 
-// The pins have been carried out. The rejections still apply to the chairs that wait.
+// The pins have been carried out. The rejections still apply to later plans.
 spec fn are_choices_after(shipment: Str, before: Choices, after: Choices) -> Bool {
   every key: (Text, Text) {
     if key.0 != shipment

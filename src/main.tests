@@ -815,6 +815,23 @@ test "when a repair is rejected as it's committed, only one of those is accepted
   })
 }
 
+test "when a spare is rejected as another shipment commits it, only one of those is accepted"
+    with scenarios {
+  with_server(() => {
+    huda = open_shipment()
+    _ = huda.post("/shipments", `{"code":"feb"}`)
+    _ = upload(huda, rows("A", [:seat]))
+    _ = shelve(huda, spare_seat("S1"))
+    seen = approval(huda)
+    statuses = simulate(only: [], () => tasks.map_index(2, at => {
+      if at == 0 { return huda.post("/shipments/jan/orders", seen).status() }
+      choose(huda, `{"type":"reject_part","part":"S1"}`, "feb").status()
+    }))
+
+    expect statuses == [201, 400] or statuses == [409, 201]
+  })
+}
+
 test "whatever fails, a commit is saved whole or not at all, and only once" with scenarios {
   set_time_limit(120s)
   with_server(() => {

@@ -213,6 +213,11 @@ fn State.is_rejected(self, label: Str) -> Bool {
   @choices.count_by(it => it.rejected_part, label) > 0
 }
 
+// The sorted codes of the shipments that reject it.
+pub fn State.rejected_in(self, label: Str) -> List<Text> {
+  @choices.all_with_key(it => it.rejected_part, label).keys().map(((shipment, _)) => shipment)
+}
+
 spec fn has_rejection(choices: Choices, label: Str) -> Bool {
   any key: (Text, Text) {
     choices.row(key) is some(:reject_part(it)) and it.part == label
@@ -220,7 +225,8 @@ spec fn has_rejection(choices: Choices, label: Str) -> Bool {
 }
 
 pub fn State.workbench(self, shipment: Str) -> Workbench {
-  // A plan is offered every spare but those that some shipment rejects.
+  // A plan is offered every spare but those that some shipment rejects. A part that's still on a
+  // chair can only be rejected in its own shipment, whose choices the plan follows.
   claim every spare in result.spares { not has_rejection(@choices, spare.label) }
   claim every label: Text {
     if @spares.row(label) is some(spare) and not has_rejection(@choices, spare.label) {
@@ -237,7 +243,7 @@ pub fn State.workbench(self, shipment: Str) -> Workbench {
       .under(shipment)
       .values()
       .filter(chair => not @fates.has((shipment, chair.tag))),
-    spares: @spares.all().values(),
+    spares: @spares.all().values().filter(spare => not @is_rejected(spare.label)),
     needs: Map.of(@needs.all().to_list(), ((width, chairs)) => (width, Int(chairs))),
     choices: @choices.all().under(shipment).values(),
   }

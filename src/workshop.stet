@@ -1,6 +1,7 @@
 // The routes for what the workshop has and wants: its shelf of spares, and the widths that it
 // needs.
 import error
+import format
 import json { Json }
 import server/http { Request, Response, SignedIn, Staff }
 import server/verbs { Verbs }
@@ -22,12 +23,17 @@ pub fn add_routes(edit router: http.Router<Text>) {
 type PageSize = Int where 1 <= it <= 1_000
 data Wanted is http.Query { from: Text = "", limit: PageSize = 200 }
 
-data SpareList { total: Int, spares: List<Part>, next: Text? }
+data SpareView is Json { part: format.Flat<Part>, rejected_in: List<Text> }
+
+data SpareList { total: Int, spares: List<SpareView>, next: Text? }
 SpareList is Json { writes_null = true }
 
 fn list_spares(_: SignedIn<Text>, request: Request, wanted: Wanted) -> SpareList {
   database.read(request, state => {
-    page = state.spares.all().page<Part>(wanted.from, wanted.limit, (_, part) => part)
+    page = state.spares.all().page<SpareView>(wanted.from, wanted.limit, (label, part) => {
+      SpareView { part: format.Flat(part), rejected_in: state.rejected_in(label) }
+    })
+
     SpareList { total: state.spares.size(), spares: page.items, next: page.next }
   })
 }
