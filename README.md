@@ -30,7 +30,7 @@ That creates the head mechanic's account the first time. It listens on `HOST` an
 | `GET`, `POST /shipments` | Lists them, or opens one with `{code, description}` |
 | `GET`, `POST /shipments/:code/chairs` | Lists the chairs, or takes an inspection sheet. Add `?replace=true` to correct chairs that are already there |
 | `POST /shipments/:code/chairs/:tag/unsafe` | Records that frame as unsafe, even after a commit, and answers with the chair. It takes no body |
-| `GET`, `POST /spares` | Lists the shelf (`?limit=`, and `?from=` the last page's `next`), or takes a spares sheet. A spare's `rejected_in` has the shipments that reject it, and no plan uses it until that's empty |
+| `GET`, `POST /spares` | Lists the shelf (`?limit=`, and `?from=` the last page's `next`; a very large page ends early), or takes a spares sheet. A spare's `rejected_in` has the shipments that reject it, and no plan uses it until that's empty |
 | `GET /needs` | The chairs that are still needed, by width |
 | `GET /shipments/:code/plan` | The plan as it stands, its `version`, and why each other chair isn't repaired |
 | `GET /shipments/:code/orders/:number` | A committed plan, and which of its builds are `stopped`. Add `/print` for a page with a sheet for each chair |
@@ -124,5 +124,5 @@ That the plan's chairs are still waiting and unchanged, its spares are on the sh
 - That the search always proposes a plan that passes the check, and follows the pins and rejections where it can. It may miss a way to meet some sets of pins, but not those that were taken from a plan that had none.
 - That no safe frame is stripped if the same repairs could do without it for no more work, and that no chair gets a new pair of wheels while a match for its own is left over.
 - Races, crashes and disk failures.
-- That the largest shipments are planned and committed within the server's limits on time (test/run.stet).
+- That the largest shipments are planned, committed and stopped within the server's limits on time (test/run.stet).
 - How good a plan is. It equals an exhaustive search on 500 sample shipments of six chairs. On 100 sample containers of 150 chairs, it's compared with a limit that no plan can beat (src/containers.tests). It meets as many needs as is possible in all of them, and also has the most repairs possible in at least 88. The rest miss at most two repairs each, and 13 in all. The samples are generated, and no test compares the number of parts moved with the fewest possible.

@@ -120,6 +120,20 @@ fn plan_around_the_cpu_limit(api: web.Client) {
   }
 }
 
+fn stop_every_build(api: web.Client, order: json.Doc) {
+  for sheet in order.at("build_sheets").items() {
+    tag = sheet.at("chair").text()
+    _ = call(api, "/shipments/jan/chairs/{tag}/unsafe", web.Request { method: "POST" })
+  }
+
+  builds = order.at("build_sheets").items().count()
+  stopped = call(api, "/shipments/jan/orders/1").at("stopped").items().count()
+  printed = api.get("/shipments/jan/orders/1/print").body
+  if stopped != builds or printed.contains("Fit from") or printed.contains("Give to") {
+    panic("a build wasn't stopped")
+  }
+}
+
 fn main() {
   url = settings.url("URL") else panic("URL isn't set")
   var api = web.Client { site: web.site(url), timeout: 60s }, server = start()
@@ -157,6 +171,13 @@ fn main() {
   }
 
   _ = api.get("/shipments/jan/orders/1/print")
+  stop_every_build(api, order)
+
+  // JAN's rejections keep their spares out of FEB's plan too.
+  for spare in call(api, "/shipments/feb/plan").at("spares_used").items() {
+    number = spare.at("label").text().trim_prefix("S").to_int() else continue
+    if number < 2_000 { panic("a rejected spare is used") }
+  }
 
   total = call(api, "/spares").at("total").int()
   moved = order.at("spares_added").items().count() - order.at("spares_used").items().count()
