@@ -1,13 +1,8 @@
 # Notes
 
 ## Open questions for the owner
-- **Which parts does a chair require?** The brief doesn't list them. I chose twelve: two each of rear wheels, casters, brakes, footrests and armrests, a seat and a backrest. A chair that was designed without armrests can't be planned.
-- **When do two wheels match?** I chose the same diameter and the same kind of tire, for casters as well as rear wheels. A chair that arrives with two sizes of wheel may get a pair in either size.
-- **When are two sizes the same?** A measurement is taken to the nearest millimeter. One within 1.6% of a whole number of inches then counts as that size, so 45 cm, 46 cm and 18 in are one width, and 600 mm is a 24 inch wheel. Others, such as 42 cm, have to agree to the millimeter. Would the mechanic accept more, or less?
-- **Can "unsafe" be taken back?** I chose no, not even by the head mechanic, so that an old or mistaken sheet can never clear it. After a slip of the pen, replace that chair with one that has no parts, and inspect it again under a new tag.
-- **Are the parts of an unsafe frame fit to use?** I chose yes. Each part has its own condition on the sheet.
-- **Are volunteers trusted not to fill the service up?** They are. One can open all 1,000 shipments, and none can be removed. One sheet can fill the shelf, which then refuses any commit that adds to it until spares are removed, one at a time. The alternatives are that only the head mechanic opens shipments, and that an upload can be undone.
-- **Should a frame of a needed width be kept for later?** It isn't. Needs decide which chairs are repaired, and not which of the rest are stripped.
+- **Should other refusals of a sheet name its unsafe frames?** They don't. A sheet with a bad row gets 422 and "Nothing was saved.", with no `unsafe_not_saved`. One that would go over 1,000 chairs or 50,000 spares gets a 409 that only gives the limit.
+- **Should a stopped chair's sheet keep the heading "Build chair A"?** It does, with the warning below it.
 
 ## Rules that must always hold
 1. No part goes into two chairs, in one plan or across plans, even after a build is stopped.
@@ -20,6 +15,13 @@
 8. While a part is rejected in any shipment, no commit puts it in a chair.
 
 ## Other rules
+Chairs:
+- A chair requires twelve parts: two each of rear wheels, casters, brakes, footrests and armrests, a seat and a backrest. One that was designed without armrests can't be planned.
+- Two wheels match if they have the same diameter and the same kind of tire, and so do two casters. A chair that arrives with two sizes of wheel may get a pair in either size.
+- A measurement is taken to the nearest millimeter. One within 1.6% of a whole number of inches then counts as that size, so 45 cm, 46 cm, 17.7 in and 18 in are one width, and 600 mm is a 24 inch wheel. Others, such as 42 cm, have to agree to the millimeter.
+- "Unsafe" is final, even for the head mechanic. After a slip on a chair that's waiting, replace it with one that has no parts, and inspect it again under a new tag.
+- An unsafe frame's parts may be used. Each has its own condition on the sheet.
+
 Sheets:
 - A measurement may leave out its unit if only one of mm, cm and inches is believable. Widths are 200 to 770 mm, wheels 280 to 720, and casters 70 to 310.
 - Fittings are compared without regard to case, extra spaces or invisible characters. A hyphen or a dash counts as a space, so "swing-away" is "swing away", but isn't "swingaway". One with no letter or digit counts as blank, as do "unknown" and "n/a" with any punctuation. Codes, tags and labels ignore case.
@@ -32,6 +34,7 @@ Sheets:
 
 Plans:
 - A plan aims first for the pinned repairs, then for needed widths up to the number needed, then for the most repairs, and then for the fewest parts moved.
+- Needs decide which chairs are repaired, and not which of the rest are stripped.
 - A chair keeps its own parts where they fit, even worn ones. It's given good parts before worn ones, and then the shelf's before a donor's.
 - Unsafe frames are stripped. A safe one is stripped only for parts that the shelf and the other donors lack. A repair takes other tires if that saves a frame and moves no more parts, but a frame may be stripped to match a chair's one good wheel. The head mechanic can overrule either.
 - Pinning a part also pins its chair's repair and its donor's stripping.
@@ -45,6 +48,8 @@ Plans:
 
 After a commit:
 - A commit isn't undone. The only change that a committed chair or order allows is that a frame is marked unsafe, by its route and not by a sheet.
-- A stopped chair stays stopped, and is never stripped. Its twelve planned parts stay off the shelf and out of every plan. The shelf and the needs don't change.
+- A stopped chair stays stopped, and is never stripped. Its twelve planned parts stay off the shelf and out of every plan, and their labels can't be used again. The shelf and the needs don't change.
 
 Limits: 1,000 shipments, 1,000 chairs and 2,000 choices in each, 50,000 spares, 4 MiB in a sheet, and 60 characters in a fitting or a model. At most 100 of a sheet's problems are reported.
+
+Volunteers are trusted not to fill the service up. One can open all 1,000 shipments, and none can be removed. One sheet can fill the shelf, which then refuses any commit that adds to it until spares are removed, one at a time.
