@@ -106,13 +106,15 @@ That the plan's chairs are still waiting and unchanged, its spares are on the sh
 
 **Proved of sizes** (src/measure.stet). A size in whole millimeters that's within 1.6% of a whole number of inches, up to 31, becomes that size. One that's within 1.6% of none isn't changed. No measurement is read without that rounding.
 
-**Proved of marking a frame unsafe** (src/state.stet). The frame is recorded as unsafe, and a committed repair as stopped. Nothing else changes.
+**Proved of marking a frame unsafe** (src/state.stet). The frame is recorded as unsafe, and a committed repair as stopped. Nothing else changes. That the route marks the chair that's named in its path is only tested.
 
 **Proved of an upload** (src/shipments.stet). If a sheet is accepted, every frame that was read from it as unsafe is recorded as unsafe.
 
 **Proved of rejected spares** (src/state.stet). A plan is offered every spare on the shelf, except just those that some shipment rejects. That the search uses no others is only tested.
 
-**Checked on every change, and tested.** No part goes into a chair while any shipment rejects it. The limits on shipments, chairs, choices and spares.
+**Checked on every change, and tested.**
+- That no commit puts a part in a chair while any shipment rejects it.
+- The limits on shipments, chairs, choices and spares.
 
 **Only tested.**
 - Reading sheets and units, and saving them, apart from the labels, the rounding and the unsafe frames above.

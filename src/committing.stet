@@ -23,6 +23,13 @@ pub fn State.commit(edit self, shipment: Str, approved: Approval, now: Moment) -
   claim are_needs_after(approved.plan.builds, old @needs, @needs)
   claim are_choices_after(shipment, old @choices, @choices)
 
+  // The shelf changes as the order says.
+  claim every part in approved.sheets.spares_used {
+    (old @spares).row(part.label) == some(part) and @spares.row(part.label) is none
+  }
+
+  claim every part in approved.sheets.spares_added { @spares.row(part.label) == some(part) }
+
   // It puts no part both in a chair and on the shelf.
   claim every label: Text {
     if @spares.row(label) is not none and @homes.row(label) is not none {
