@@ -1,18 +1,20 @@
 # Notes
 
 ## Open questions for the owner
-- **Should other refusals of a sheet name its unsafe frames?** They don't. A sheet with a bad row gets 422 and "Nothing was saved.", with no `unsafe_not_saved`. One that would go over 1,000 chairs or 50,000 spares gets a 409 that only gives the limit.
-- **Should a stopped chair's sheet keep the heading "Build chair A"?** It does, with the warning below it.
+- **Should the head mechanic be able to take a sound part out of a build?** Only a failure empties a slot. So if a wheel fails and the shelf only has a pair with other tires, the good wheel has to be reported as failed too, and is lost.
+- **How should a build sheet's "Take off, and put on the shelf" line read once that part has been used and has failed?** The ticket only names stripping lines. It reads "Take off, and discard", with the label, so that no page sends a failed part to the shelf.
 
 ## Rules that must always hold
-1. No part goes into two chairs, in one plan or across plans, even after a build is stopped.
+1. No part goes into two chairs, whether by a commit or as a replacement, even after a build is stopped.
 2. A chair chosen for repair is never stripped.
 3. Every planned chair has all its required parts in compatible sizes, with matching wheels on both sides.
 4. A frame marked unsafe is never rebuilt. Once it's recorded so, no new plan repairs it, and no page printed afterwards says to fit a part to it.
 5. Only the head mechanic decides, and what's committed is the plan that they saw, with all their pins and rejections.
-6. The shelf stays true: a commit removes the spares that it uses, and adds every usable part that it takes off and doesn't use.
+6. The shelf stays true: a commit removes the spares that it uses, and adds every usable part that it takes off and doesn't use. A replacement removes its spare.
 7. No two parts in the workshop have the same label.
-8. While a part is rejected in any shipment, no commit puts it in a chair.
+8. While a part is rejected in any shipment, no commit or replacement puts it in a chair.
+9. A chair shows `finished` only if the head mechanic has signed off the very parts that it has now: all twelve, none failed, compatible, with matching wheels and casters, on a safe frame.
+10. A failed part is never on the shelf, in a plan or in a build again.
 
 ## Other rules
 Chairs:
@@ -28,7 +30,7 @@ Sheets:
 - A part that has no row is missing. If nothing says what its slot takes, the other side's row does. Failing that, the chair is `incomplete`: it can't be repaired, and may be stripped.
 - Wheels and casters go on either side. Brakes, footrests and armrests are left or right, and have no size.
 - A cell may have several lines, unless they look like rows that a ditto mark or an unclosed quote has run together. Then the sheet is refused.
-- A refused sheet saves nothing, not even "unsafe". That frame can be planned and committed until the sheet is accepted, or it's marked by its own route.
+- A refused sheet saves nothing, not even "unsafe". That frame can be planned and committed until the sheet is accepted, or it's marked by its own route. A 422, or a 409 for going over a limit, doesn't name the sheet's unsafe frames.
 - A sheet that's sent again changes nothing, though it's refused if it calls a frame safe that has been marked unsafe since. `replace` replaces the whole of each chair that's on the sheet.
 - A part from a chair is labeled as in JAN.A1.LEFT_WHEEL. The label of a part that has been used can't be put on the shelf again, but that of an uploaded spare that was deleted can, even by sending its old sheet again. A deleted part from a chair needs a new label.
 
@@ -43,12 +45,20 @@ Plans:
 - A choice that could never be met is refused. One that clashes with another or lacks parts is shown as not met, and stops a commit until it's withdrawn.
 - A plan that has no pins stays the same when any of what it proposes is pinned. One that meets every choice, and has no `pin_repair`, stays the same when any of its repairs are pinned. Any other pin may rearrange the plan.
 - A choice stays when its chair or part is corrected or removed, and applies to the next one that has that tag or label.
-- A plan reserves nothing, so another shipment's commit or rejection may change it.
+- A plan reserves nothing, so a replacement, or another shipment's commit or rejection, may change it. A pin of a spare that has gone that way is shown as not met.
 - A commit lowers the needs by the chairs that it repairs. The chairs that it leaves alone wait for a later plan in the same shipment, where earlier rejections still apply.
 
 After a commit:
-- A commit isn't undone. The only change that a committed chair or order allows is that a frame is marked unsafe, by its route and not by a sheet.
-- A stopped chair stays stopped, and is never stripped. Its twelve planned parts stay off the shelf and out of every plan, and their labels can't be used again. The shelf and the needs don't change.
+- A commit isn't undone. An order's sheets never change in its JSON. The only change to a committed chair's inspection is that its frame is marked unsafe, by its route and not by a sheet.
+- A stopped chair stays stopped, and is never stripped. Its parts, whether planned or replacements, stay off the shelf and out of every plan, and their labels can't be used again. The shelf and the needs don't change. Its printed sheet is headed "Do not build chair A".
+
+At the bench:
+- Anyone may report that a part in a build has failed. That empties its slot and removes any sign-off. It can't be undone, and the label can't be used again.
+- Only the head mechanic fills an empty slot from the shelf, or signs a chair off. A replacement has to fit as it would in a plan, and a wheel or caster has to match the one that's now on the other side.
+- Repeating a failure, a replacement or a sign-off changes nothing, so a chair that's been signed off since stays so. A stopped build refuses all three, even a repeat.
+- None of them changes the needs, or a chair's inspection or fate.
+- An empty slot's spares aren't reserved, so several slots may list the same one.
+- A printed order shows each build as it now stands. A failed part's stripping line reads "Failed: discard", even if the part went by way of the shelf to another order or shipment.
 
 Limits: 1,000 shipments, 1,000 chairs and 2,000 choices in each, 50,000 spares, 4 MiB in a sheet, and 60 characters in a fitting or a model. At most 100 of a sheet's problems are reported.
 
