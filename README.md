@@ -49,7 +49,7 @@ Sizes in replies are in millimeters. An error has `error` and `message`. `GET /h
 ## A crack that's found later
 
 A waiting chair that's marked unsafe is planned like any unsafe frame. If its repair was committed, its fate becomes `stopped`. The order's JSON keeps its sheets as they were committed, so check `stopped` before you work from it, or print the order again:
-- A stopped chair's sheet says "This frame is unsafe. Do not build it.", and keeps only its "Take off" lines.
+- A stopped chair's sheet is headed "Do not build chair A", says "This frame is unsafe. Do not build it.", and keeps only its "Take off" lines.
 - A stripping line that gave it a part reads "Set aside: chair A is stopped".
 - A stripped chair that's marked unsafe gains the usual warning.
 

@@ -420,7 +420,7 @@ test "a crack that's found after a commit stops that build, for good" with scena
     expect shelf.int_at("total") == 11 and sami.get("/needs").int_at("needs.0.chairs") == 1
 
     stopped_a = PrintedSheet {
-      heading: "Build chair A",
+      heading: "Do not build chair A",
       warning: "This frame is unsafe. Do not build it.",
       lines: ["seat | Take off, and discard | "],
     }
@@ -530,6 +530,7 @@ fn amended(sheet: PrintedSheet, unsafe_tags: [Text]) -> PrintedSheet {
     }
 
     if sheet.heading == "Build chair {tag}" {
+      now.heading = "Do not build chair {tag}"
       now.warning = "This frame is unsafe. Do not build it."
       now.lines.retain(line => line.contains("| Take off"))
     }
@@ -548,13 +549,13 @@ fn expect_up_to_date(client: TestClient, order: Committed, unsafe_tags: [Text]) 
 
   shown = client.get("/shipments/{order.shipment}/orders/{order.number}")
   for field in sheet_fields { expect shown.json_at(field) == order.shown.json_at(field) }
-  stopped = unsafe_tags.filter(tag => printed.any(sheet => sheet.heading == "Build chair {tag}"))
+  stopped = unsafe_tags.filter(tag => printed.any(sheet => sheet.is_build_of(tag)))
   expect shown.json_at("stopped") == json.encode(stopped.sorted())
 
   // However a sheet words it, an unsafe frame only has parts taken off, and is sent none.
   for tag in unsafe_tags {
     for sheet in printed {
-      is_own = sheet.heading == "Build chair {tag}"
+      is_own = sheet.is_build_of(tag)
       expect sheet.lines.all(line => line.contains("| Take off") or not is_own)
       expect sheet.lines.all(line => not line.contains("to chair {tag}"))
     }

@@ -3,6 +3,10 @@
 // Each line has its place, its instruction and its label, as in "seat | Keep | JAN.A.SEAT".
 pub data PrintedSheet { heading: Text, warning: Text?, lines: List<Text> }
 
+pub fn PrintedSheet.is_build_of(self, tag: Str) -> Bool {
+  @heading == "Build chair {tag}" or @heading == "Do not build chair {tag}"
+}
+
 pub fn sheets_on(page: Str) -> List<PrintedSheet> {
   page.split_text("<section><h1>").list()[1..].map(section => {
     PrintedSheet {

@@ -40,6 +40,7 @@ fn stripping_section(title: Str, sheet: StrippingSheet, unsafe_tags: Set<Text>) 
 }
 
 fn build_section(title: Str, shipment: Str, sheet: BuildSheet, is_stopped: Bool) -> Html {
+  verb = if is_stopped { "Do not build" } else { "Build" }
   warning: Html = if is_stopped {
     "<p class='warning'>This frame is unsafe. Do not build it.</p>"
   } else {
@@ -58,7 +59,7 @@ fn build_section(title: Str, shipment: Str, sheet: BuildSheet, is_stopped: Bool)
   })
 
   """
-    <section><h1>Build chair {sheet.chair}</h1>
+    <section><h1>{verb} chair {sheet.chair}</h1>
     <p>{title}<br>Width {measure.describe(sheet.width)}<br><bdi>{sheet.model}</bdi></p>{warning}
     {checklist(if is_stopped { removals } else { removals + fittings })}</section>
     """
