@@ -745,6 +745,44 @@ test "a part stays rejected until each shipment that rejects it has withdrawn th
   })
 }
 
+// ## At the bench
+
+fn list_builds(client: TestClient, shipment: Str = "jan") -> Reply {
+  client.get("/shipments/{shipment}/builds")
+}
+
+test "the builds are the repairs of every order in the shipment, sorted by tag" with scenarios {
+  with_server(() => {
+    (huda, sami) = (open_shipment(), volunteer("sami"))
+    _ = huda.post("/shipments", `{"code":"feb"}`)
+    first = commit_two_builds(huda)
+    _ = upload(huda, rows("A2"))
+    expect commit(huda).status() == 201
+    _ = upload(huda, rows("W"))
+    _ = mark_unsafe(sami, "c")
+
+    listed = list_builds(sami)
+    expect listed.int_at("builds.size") == 3
+    expected = [("A", 1, "building"), ("A2", 2, "building"), ("C", 1, "stopped")]
+    for at, (tag, number, status) in expected {
+      expect listed.text_at("builds.{at}.chair") == tag
+      expect listed.int_at("builds.{at}.order") == number
+      expect listed.text_at("builds.{at}.status") == status
+      expect listed.int_at("builds.{at}.parts.size") == 12
+    }
+
+    for at in 0..12 {
+      for field in ["slot", "part"] {
+        expect listed.json_at("builds.0.parts.{at}.{field}")
+          == first.json_at("build_sheets.0.parts.{at}.{field}")
+      }
+    }
+
+    expect list_builds(sami, "feb").body == `{"builds":[]}`
+    expect list_builds(sami, "mar").status() == 404 and list_builds(anonymous()).status() == 401
+  })
+}
+
 // ## Races and failures
 
 test "when two shipments are committed at once, only one gets the last spare" with scenarios {
