@@ -1,29 +1,42 @@
 // The routes for builds. A build is a committed repair, as it now stands at the bench.
+import error
 import json { Json }
-import server/http { Request, SignedIn }
+import server/http { Request, Response, SignedIn }
 import server/verbs { Verbs }
-import ./parts { Attached }
+import ./assembly { Status }
+import ./parts { Attached, Slot }
 import ./sheets { BuildSheet }
 import ./shipments
-import ./state { database, State }
+import ./state { database, Refusal, State }
 
 pub fn add_routes(edit router: http.Router<Text>) {
   router.read("GET /shipments/:code/builds", list)
+  router.write("POST /shipments/:code/chairs/:tag/failures", report_failure)
 }
 
-type Status = stopped | building
+data EmptySlot is Json { slot: Slot }
 
-data BuildView is Json { chair: Text, order: Int, status: Status, parts: List<Attached> }
+data BuildView is Json {
+  chair: Text,
+  order: Int,
+  status: Status,
+  parts: List<Attached>,
+  failed: List<Text>,
+  empty: List<EmptySlot>,
+}
 
 data BuildList is Json { builds: List<BuildView> }
 
 fn view(state: State, shipment: Str, order: Int, sheet: BuildSheet) -> BuildView {
   is_stopped = state.fates.get((shipment, sheet.chair)) == :stopped
+  now = state.assembly_of(shipment, sheet)
   BuildView {
     chair: sheet.chair,
     order,
-    status: if is_stopped { :stopped } else { :building },
-    parts: sheet.parts.map(pick => Attached { slot: pick.slot, part: pick.part }),
+    status: now.status(is_stopped),
+    parts: Slot.all.filter_map(slot => Attached { slot, part: (try now.pick_in(slot)).part }),
+    failed: state.failures_in(shipment, sheet.chair).map(failure => failure.part.label),
+    empty: now.empty_slots().map(slot => EmptySlot { slot }),
   }
 }
 
@@ -36,5 +49,42 @@ fn list(_: SignedIn<Text>, request: Request, code: Str) -> BuildList {
 
     builds.sort_by(build => build.chair[..])
     BuildList { builds }
+  })
+}
+
+// Does something to the build that a path names, and answers with that build.
+fn act(
+  edit state: State,
+  code: Str,
+  tag: Str,
+  action: fn(edit State, (Text, Text)) fails Refusal,
+) -> Response {
+  key = (shipments.find(state, code), error.found(parts.read_code(tag)))
+  if not state.chairs.has(key) { fail error.not_found("There's no such chair.") }
+  action(edit state, key) catch refusal { fail conflict_for(refusal) }
+  (order, sheet) = state.build_sheet(key)
+  http.json_of(200, view(state, key.0, order, sheet))
+}
+
+fn conflict_for(refusal: Refusal) -> error.Error {
+  match refusal {
+    :not_a_build => error.conflict("That chair isn't committed for repair.", code: "not_a_build")
+    :stopped => error.conflict("That frame is unsafe, so its build is stopped.", code: "stopped")
+    :not_in_build => error.conflict("That part isn't in this build.", code: "not_in_build")
+  }
+}
+
+data FailedPart is Json { part: Text }
+
+fn report_failure(
+  caller: SignedIn<Text>,
+  request: Request,
+  code: Str,
+  tag: Str,
+  sent: FailedPart,
+) -> Response {
+  label = parts.read_label(sent.part)
+  database.write(request, caller, (state, _) => {
+    act(edit state, code, tag, (edited, key) => edited.report_failure(key, label))
   })
 }

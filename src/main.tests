@@ -783,6 +783,99 @@ test "the builds are the repairs of every order in the shipment, sorted by tag" 
   })
 }
 
+fn report(client: TestClient, label: Str, tag: Str = "a", shipment: Str = "jan") -> Reply {
+  body = json.object().put("part", label).finish()
+  client.post("/shipments/{shipment}/chairs/{tag}/failures", body)
+}
+
+fn is_refused(reply: Reply, error: Str) -> Bool {
+  reply.status() == 409 and reply.text_at("error") == error
+}
+
+fn shelf_size(client: TestClient) -> Int { client.get("/spares").int_at("total") }
+
+// Commits a plan that builds A with B's seat, and then shelves three more seats.
+fn commit_one_build(huda: TestClient) -> Reply {
+  _ = upload(huda, (with_broken("A", :seat) + rows("B", frame: "unsafe")).replace("solid", "air"))
+  _ = huda.put("/needs", `{"needs":[{"width":"18 in","chairs":3}]}`)
+  committed = commit(huda)
+  narrow = spare_seat("S3").replace("18 in", "16 in")
+  _ = shelve(huda, spare_seat("S1").replace("good", "worn") + spare_seat("S2") + narrow)
+  committed
+}
+
+// The same, and then a volunteer reports that B's seat has failed. Returns huda and the volunteer.
+fn with_a_failed_seat() -> (TestClient, TestClient) {
+  (huda, sami) = (open_shipment(), volunteer("sami"))
+  _ = commit_one_build(huda)
+  expect report(sami, "jan.b.seat").status() == 200
+  (huda, sami)
+}
+
+test "a failure empties its slot, and changes nothing else" with scenarios {
+  with_server(() => {
+    (huda, sami) = (open_shipment(), volunteer("sami"))
+    committed = commit_one_build(huda)
+    (chairs, needs) = (sami.get("/shipments/jan/chairs"), sami.get("/needs"))
+    before = list_builds(sami)
+    expect shelf_size(sami) == 14 and before.int_at("builds.size") == 1
+    expect before.text_at("builds.0.chair") == "A" and before.int_at("builds.0.order") == 1
+    expect before.text_at("builds.0.status") == "building"
+    expect before.int_at("builds.0.parts.size") == 12
+    expect before.text_at("builds.0.parts.10.part.label") == "JAN.B.SEAT"
+    expect before.json_at("builds.0.failed") == "[]" and before.json_at("builds.0.empty") == "[]"
+
+    build = report(sami, "jan.b.seat")
+    expect build.status() == 200 and build.body == list_builds(sami).json_at("builds.0")
+    expect build.text_at("status") == "short_of_parts" and build.int_at("parts.size") == 11
+    expect build.json_at("failed") == `["JAN.B.SEAT"]`
+    expect build.int_at("empty.size") == 1 and build.text_at("empty.0.slot") == "seat"
+    expect report(sami, "JAN.B.SEAT").body == build.body
+
+    expect sami.get("/shipments/jan/orders/1").body == committed.body and shelf_size(sami) == 14
+    expect sami.get("/shipments/jan/chairs").body == chairs.body
+    expect sami.get("/needs").body == needs.body
+  })
+}
+
+test "a part can only fail in the build that has it" with scenarios {
+  with_server(() => {
+    (huda, sami) = with_a_failed_seat()
+    _ = upload(huda, rows("C"))
+    _ = commit(huda)
+    before = list_builds(sami)
+    for label in ["JAN.B.BACKREST", "JAN.C.SEAT", "JAN.A.SEAT", "S1", "", "x".repeat(20_000)] {
+      expect is_refused(report(sami, label), "not_in_build")
+    }
+
+    expect is_refused(report(sami, "JAN.B.SEAT", "c"), "not_in_build")
+    expect list_builds(sami).body == before.body
+  })
+}
+
+// Each thing that can be done to a build.
+fn every_action(huda: TestClient, tag: Str, shipment: Str = "jan") -> List<Reply> {
+  [report(huda, "JAN.B.SEAT", tag, shipment)]
+}
+
+test "only a build that isn't stopped can be worked on" with scenarios {
+  with_server(() => {
+    (huda, sami) = with_a_failed_seat()
+    _ = upload(huda, rows("W"))
+    for tag in ["b", "w"] {
+      expect every_action(huda, tag).all(reply => is_refused(reply, "not_a_build"))
+    }
+
+    for (tag, shipment) in [("z", "jan"), ("a.b", "jan"), ("a", "feb")] {
+      expect every_action(huda, tag, shipment).all(reply => reply.status() == 404)
+    }
+
+    _ = mark_unsafe(sami, "a")
+    expect every_action(huda, "a").all(reply => is_refused(reply, "stopped"))
+    expect list_builds(sami).text_at("builds.0.status") == "stopped"
+  })
+}
+
 // ## Races and failures
 
 test "when two shipments are committed at once, only one gets the last spare" with scenarios {
@@ -906,6 +999,7 @@ fn set_up_workshop(name: Str) -> Customer {
     rows("C", [:seat]) + rows("D") + rows("U", frame: "unsafe"),
     "{shipment}/chairs",
   )
+  _ = report(helper, "{name}.B.SEAT", "B", name)
   _ = mark_unsafe(helper, "B", name)
   _ = shelve(helper, spare_seat(name))
   _ = huda.put("/needs", `{"needs":[{"width":"18 in","chairs":2}]}`)

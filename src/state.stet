@@ -1,10 +1,11 @@
 // The stored data, and the rules that every change to it has to pass. There's one workshop, and
 // everyone who is signed in may see all of it.
-part committing, history, labels
+part building, committing, history, labels
 
 import server/saved_state { Tx }
 import server/store
 import ./approval { Approval }
+import ./assembly { Assembly }
 import ./choices { Choice }
 import ./measure { Millimeters }
 import ./parts { Chair, Part, Slot }
@@ -26,6 +27,18 @@ pub type Fate = repaired | stripped | stopped
 
 // The chair that a part went into.
 pub data Home { shipment: Text, chair: Text }
+
+// A part that failed at the bench, and where it was.
+pub data Failure { home: Home, slot: Slot, part: Part }
+
+// Finds a build's failures, by its shipment and tag.
+pub data FailureIndexes { build: store.Index<(Text, Text)> }
+
+pub FailureIndexes is store.Indexes<Text, Failure> {
+  fn add_keys(edit self, _label: Text, failure: Failure) {
+    @build.add((failure.home.shipment, failure.home.chair))
+  }
+}
 
 pub data Order { committed: Moment, sheets: Sheets }
 
@@ -51,6 +64,12 @@ pub type State {
   pub readonly fates: store.Table<(Text, Text), Fate> = store.Table(),   // by shipment and tag
   pub readonly homes: store.Table<Text, Home> = store.Table(),           // by the part's label
   pub readonly orders: store.Table<(Text, Int), Order> = store.Table(),  // by shipment and number
+
+  // by shipment and tag. A build that has no row here is as it was committed.
+  pub readonly assemblies: store.Table<(Text, Text), Assembly> = store.Table(),
+
+  // by the part's label
+  pub readonly failures: store.Table<Text, Failure, store.InMemory, FailureIndexes> = store.Table(),
 }
 
 pub State is store.Tables
@@ -62,7 +81,18 @@ pub State is saved_state.Stored {
 
   fn rules(before: State, after: State, edit tx: Tx) {
     // A new table won't compile until it's listed here.
-    State { shipments, chairs, spares, needs, choices, fates, homes, orders } = after
+    State {
+      shipments,
+      chairs,
+      spares,
+      needs,
+      choices,
+      fates,
+      homes,
+      orders,
+      assemblies,
+      failures,
+    } = after
 
     stays_unsafe = chairs.all_changes(before.chairs, (_, old_chair, new_chair) => {
       old_chair?.frame != :unsafe or new_chair?.frame == :unsafe
@@ -121,7 +151,15 @@ pub State is saved_state.Stored {
     kept_follows_orders = tx.keeps_rule("the shelf changes as a new order says", follows_orders)
     proved require kept_follows_orders
 
-    // A volunteer can add shipments, chairs and spares, correct an inspection, and stop a repair.
+    is_under_way = assemblies.all_changes(before.assemblies, (key, _, now) => {
+      now is not none and fates.get(key) == :repaired
+    })
+
+    kept_under_way = tx.keeps_rule("only a repair that isn't stopped is worked on", is_under_way)
+    proved require kept_under_way
+
+    // A volunteer can add shipments, chairs and spares, correct an inspection, stop a repair, and
+    // report a failure.
     only_records = chairs.all_changes(before.chairs, (_, _, chair) => chair is not none)
       and spares.all_old_rows(before.spares, _ => false)
       and needs.all_changes(before.needs, (_, _, _) => false)
@@ -136,6 +174,27 @@ pub State is saved_state.Stored {
     tx.guard_rule(
       "a part that any shipment rejects goes in no chair",
       homes.all_changes(before.homes, (label, _, _) => not before.is_rejected(label)),
+    )
+
+    tx.guard_rule(
+      "a build only has parts that are recorded as its own, and haven't failed",
+      assemblies.all_changes(before.assemblies, (key, _, now) => {
+        (now else return true).picks.all(pick => {
+          homes.get(pick.part.label) == Home { shipment: key.0, chair: key.1 }
+            and not failures.has(pick.part.label)
+        })
+      }),
+    )
+
+    tx.guard_rule(
+      "a failed part leaves its build, for good",
+      failures.all_changes(before.failures, (label, old_failure, failure) => {
+        home = (failure else return false).home
+        old_failure is none
+          and homes.get(label) == home
+          and assemblies.get((home.shipment, home.chair)) is some(now)
+          and not now.has(label)
+      }),
     )
 
     // A request may go over these limits, and then gets 409 and the message.

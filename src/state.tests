@@ -3,6 +3,7 @@
 import random
 import ./choices { OfChair, OfPart, Placement }
 import ./inspection { ChairSheet }
+import ./plan { Pick }
 import ./samples { chair, spare }
 
 fn State.commit_plan_for(edit self, bench: Workbench, shipment: Str = "JAN") {
@@ -144,6 +145,50 @@ test "the shelf changes as a new order says" {
   })
 
   expect allowed == (used.label == "S1" and removes and shelves)
+}
+
+const repaired: (Text, Text) = ("JAN", "R")
+
+// The sample State, after R's seat has failed.
+fn short_of_a_seat() -> State {
+  var state = sample_state()
+  state.report_failure(repaired, "JAN.R.SEAT") catch _ { panic("R has that part") }
+  state
+}
+
+test "only a repair that isn't stopped is worked on" {
+  emptied = Assembly { picks: [] }
+  expect is_allowed(state => state.assemblies.put(repaired, emptied))
+  expect not is_allowed(state => state.assemblies.put(("JAN", "A"), emptied))
+  expect not is_allowed(before: short_of_a_seat(), state => state.assemblies.remove(repaired))
+
+  var stopped = sample_state()
+  _ = stopped.mark_unsafe(repaired)
+  expect not is_allowed(before: stopped, state => state.assemblies.put(repaired, emptied))
+}
+
+test "a build only has parts that are recorded as its own, and haven't failed" {
+  label = each("JAN.R.BACKREST", "JAN.R.SEAT", "S1", "S2")
+  var before = short_of_a_seat()
+  before.homes.put("S2", home)
+  only_part = Assembly { picks: [Pick { slot: :seat, part: spare(label, :seat), source: :shelf }] }
+  expect is_allowed(before: before, state => state.assemblies.put(repaired, only_part))
+    == (label == "JAN.R.BACKREST")
+}
+
+test "a failed part leaves its build, for good" {
+  expect is_allowed(0, state => state.report_failure(repaired, "JAN.R.SEAT") catch _ {
+    panic("R has it")
+  })
+
+  before = short_of_a_seat()
+  failure = before.failures.get("JAN.R.SEAT") else panic("it has failed")
+  expect not is_allowed(state => state.failures.put("JAN.R.SEAT", failure))
+  expect not is_allowed(
+    before: before,
+    state => state.failures.put(each("JAN.R.BACKREST", "S1"), failure),
+  )
+  expect not is_allowed(before: before, state => state.failures.remove("JAN.R.SEAT"))
 }
 
 // ## No part is lost or doubled
