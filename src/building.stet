@@ -1,7 +1,14 @@
 // What the work at the bench does to the stored data. A build's key is its shipment and its tag.
 part of state
 
-pub type Refusal = not_a_build | stopped | not_in_build
+pub type Refusal =
+  | not_a_build
+  | stopped
+  | not_in_build
+  | slot_filled
+  | not_on_shelf
+  | rejected
+  | does_not_fit
 
 // The build sheet of a chair that's repaired or stopped, and the number of its order.
 pub fn State.build_sheet(self, key: (Text, Text)) -> (Int, BuildSheet) {
@@ -15,6 +22,10 @@ pub fn State.build_sheet(self, key: (Text, Text)) -> (Int, BuildSheet) {
   }
 
   panic("a chair that's committed for repair has a build sheet")
+}
+
+pub fn State.chair_of(self, key: (Text, Text)) -> Chair {
+  @chairs.get(key) else panic("a committed chair stays on record")
 }
 
 pub fn State.assembly_of(self, shipment: Str, sheet: BuildSheet) -> Assembly {
@@ -43,4 +54,19 @@ pub fn State.report_failure(edit self, key: (Text, Text), label: Str) {
   failed = picks.first_where(pick => pick.part.label == label) else fail Refusal.not_in_build
   @failures.insert(label, Failure { home, slot: failed.slot, part: failed.part })
   @assemblies.put(key, Assembly { picks: picks.filter(pick => pick.part.label != label) })
+}
+
+pub fn State.fit_spare(edit self, key: (Text, Text), slot: Slot, label: Str) {
+  now = @assembly_to_change(key)
+  if now.pick_in(slot) is some(fitted) {
+    if fitted.part.label == label { return }
+    fail Refusal.slot_filled
+  }
+
+  part = @spares.get(label) else fail Refusal.not_on_shelf
+  if @is_rejected(label) { fail Refusal.rejected }
+  if not now.takes(@chair_of(key), slot, part.design) { fail Refusal.does_not_fit }
+  @spares.remove(label)
+  @homes.insert(label, Home { shipment: key.0, chair: key.1 })
+  @assemblies.put(key, Assembly { picks: now.picks + [Pick { slot, part, source: :shelf }] })
 }

@@ -1,7 +1,7 @@
 // The routes for builds. A build is a committed repair, as it now stands at the bench.
 import error
 import json { Json }
-import server/http { Request, Response, SignedIn }
+import server/http { Request, Response, SignedIn, Staff }
 import server/verbs { Verbs }
 import ./assembly { Status }
 import ./parts { Attached, Slot }
@@ -12,6 +12,7 @@ import ./state { database, Refusal, State }
 pub fn add_routes(edit router: http.Router<Text>) {
   router.read("GET /shipments/:code/builds", list)
   router.write("POST /shipments/:code/chairs/:tag/failures", report_failure)
+  router.write("POST /shipments/:code/chairs/:tag/replacements", fit_spare)
 }
 
 data EmptySlot is Json { slot: Slot }
@@ -71,6 +72,10 @@ fn conflict_for(refusal: Refusal) -> error.Error {
     :not_a_build => error.conflict("That chair isn't committed for repair.", code: "not_a_build")
     :stopped => error.conflict("That frame is unsafe, so its build is stopped.", code: "stopped")
     :not_in_build => error.conflict("That part isn't in this build.", code: "not_in_build")
+    :slot_filled => error.conflict("That slot has another part in it.", code: "slot_filled")
+    :not_on_shelf => error.conflict("That part isn't on the shelf.", code: "not_on_shelf")
+    :rejected => error.conflict("A shipment rejects that part.", code: "rejected")
+    :does_not_fit => error.conflict("That part doesn't fit there.", code: "does_not_fit")
   }
 }
 
@@ -86,5 +91,20 @@ fn report_failure(
   label = parts.read_label(sent.part)
   database.write(request, caller, (state, _) => {
     act(edit state, code, tag, (edited, key) => edited.report_failure(key, label))
+  })
+}
+
+data Replacement is Json { slot: Slot, part: Text }
+
+fn fit_spare(
+  mechanic: Staff<Text>,
+  request: Request,
+  code: Str,
+  tag: Str,
+  sent: Replacement,
+) -> Response {
+  label = parts.read_label(sent.part)
+  database.write(request, mechanic, (state, _) => {
+    act(edit state, code, tag, (edited, key) => edited.fit_spare(key, sent.slot, label))
   })
 }

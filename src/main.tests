@@ -853,9 +853,92 @@ test "a part can only fail in the build that has it" with scenarios {
   })
 }
 
+fn fit(client: TestClient, slot: Str, label: Str, tag: Str = "a", shipment: Str = "jan") -> Reply {
+  body = json.object().put("slot", slot).put("part", label).finish()
+  client.post("/shipments/{shipment}/chairs/{tag}/replacements", body)
+}
+
+test "the head mechanic moves a spare that fits to an empty slot" with scenarios {
+  with_server(() => {
+    (huda, sami) = with_a_failed_seat()
+    (before, order) = (list_builds(sami), sami.get("/shipments/jan/orders/1"))
+    expect is_refused(fit(huda, "seat", "S3"), "does_not_fit")
+    expect is_refused(fit(huda, "seat", "JAN.B.BACKREST"), "does_not_fit")
+    for label in ["JAN.B.SEAT", "JAN.A.BACKREST", "x".repeat(20_000)] {
+      expect is_refused(fit(huda, "seat", label), "not_on_shelf")
+    }
+
+    expect fit(sami, "seat", "S2").status() == 403 and fit(huda, "roof", "S2").status() == 400
+    expect list_builds(sami).body == before.body and shelf_size(sami) == 14
+
+    build = fit(huda, "seat", "s2")
+    expect build.status() == 200 and build.text_at("status") == "building"
+    expect build.text_at("parts.10.slot") == "seat" and build.text_at("parts.10.part.label") == "S2"
+    expect fit(huda, "seat", "S2").body == build.body
+    expect report(huda, "JAN.B.SEAT").body == build.body
+    expect fit(huda, "backrest", "JAN.A.BACKREST").body == build.body
+    for label in ["S1", "S9"] { expect is_refused(fit(huda, "seat", label), "slot_filled") }
+    expect list_builds(sami).json_at("builds.0") == build.body and shelf_size(sami) == 13
+    expect is_refused(shelve(sami, spare_seat("S2")), "taken")
+    expect sami.get("/shipments/jan/orders/1").body == order.body
+  })
+}
+
+test "a replacement may take a spare that a plan wants, but not one that's rejected"
+    with scenarios {
+  with_server(() => {
+    (huda, _) = with_a_failed_seat()
+    _ = huda.post("/shipments", `{"code":"feb"}`)
+    _ = upload(huda, with_broken("D", :seat), "/shipments/feb/chairs")
+    for label in ["S2", "S3"] {
+      _ = choose(huda, json.object().put("type", "reject_part").put("part", label).finish(), "feb")
+      expect is_refused(fit(huda, "seat", label), "rejected")
+    }
+
+    is_pinned = each(false, true)
+    if is_pinned {
+      _ = choose(huda, `{"type":"pin_part","part":"S1","chair":"D","slot":"seat"}`, "feb")
+    }
+
+    expect plan(huda, "feb").text_at("build_sheets.0.parts.10.part.label") == "S1"
+    seen = approval(huda, "feb")
+    expect fit(huda, "seat", "S1").status() == 200
+    expect is_refused(huda.post("/shipments/feb/orders", seen), "plan_changed")
+    expect plan(huda, "feb").json_at("not_repaired")
+      == `[{"chair":"D","reason":"short_of_parts","kinds":["seat"]}]`
+    if is_pinned { expect is_refused(commit(huda, "feb"), "unmet_choices") }
+  })
+}
+
+test "a wheel has to match the one that's now on the other side" with scenarios {
+  with_server(() => {
+    huda = open_shipment()
+    _ = upload(huda, rows("A").replace("solid", "air"))
+    _ = commit(huda)
+    wheels = """
+      W1,wheel,,good,24 in,standard,solid
+      W2,wheel,,good,24 in,standard,solid
+      W3,wheel,,worn,24 in,standard,air
+      W4,wheel,,good,22 in,standard,air
+      """
+    expect shelve(huda, wheels).int_at("added") == 4
+
+    _ = report(huda, "JAN.A.LEFT_WHEEL")
+    expect is_refused(fit(huda, "left_wheel", "W1"), "does_not_fit")
+
+    _ = report(huda, "JAN.A.RIGHT_WHEEL")
+    expect is_refused(fit(huda, "left_wheel", "W4"), "does_not_fit")
+
+    _ = fit(huda, "left_wheel", "W1")
+    expect is_refused(fit(huda, "right_wheel", "W3"), "does_not_fit")
+    expect is_refused(fit(huda, "right_wheel", "W1"), "not_on_shelf")
+    expect fit(huda, "right_wheel", "W2").text_at("status") == "building"
+  })
+}
+
 // Each thing that can be done to a build.
 fn every_action(huda: TestClient, tag: Str, shipment: Str = "jan") -> List<Reply> {
-  [report(huda, "JAN.B.SEAT", tag, shipment)]
+  [report(huda, "JAN.B.SEAT", tag, shipment), fit(huda, "seat", "S1", tag, shipment)]
 }
 
 test "only a build that isn't stopped can be worked on" with scenarios {
@@ -991,7 +1074,7 @@ fn set_up_workshop(name: Str) -> Customer {
   (huda, helper, leaver) = (log_in("huda"), volunteer(name), volunteer("{name}-leaver"))
   shipment = "/shipments/{name}"
   _ = helper.post("/shipments", json.object().put("code", name).put("description", name).finish())
-  _ = upload(helper, two_chairs(), "{shipment}/chairs")
+  _ = upload(helper, two_chairs() + rows("E"), "{shipment}/chairs")
   _ = upload(helper, rows("B", [:right_brake]), "{shipment}/chairs?replace=true")
   _ = huda.post("{shipment}/orders", approval(huda, name))
   _ = upload(
@@ -999,9 +1082,10 @@ fn set_up_workshop(name: Str) -> Customer {
     rows("C", [:seat]) + rows("D") + rows("U", frame: "unsafe"),
     "{shipment}/chairs",
   )
-  _ = report(helper, "{name}.B.SEAT", "B", name)
   _ = mark_unsafe(helper, "B", name)
-  _ = shelve(helper, spare_seat(name))
+  _ = shelve(helper, spare_seat(name) + spare_seat("{name}-2"))
+  _ = report(helper, "{name.upper_ascii()}.E.SEAT", "E", name)
+  _ = fit(huda, "seat", "{name.upper_ascii()}-2", "E", name)
   _ = huda.put("/needs", `{"needs":[{"width":"18 in","chairs":2}]}`)
   _ = huda.post("{shipment}/choices", `{"type":"pin_repair","chair":"C"}`)
 
@@ -1015,6 +1099,7 @@ fn set_up_workshop(name: Str) -> Customer {
       (helper, "PUT DELETE /*"),
       (helper, "POST /shipments/:code/choices"),
       (helper, "POST /shipments/:code/orders"),
+      (helper, "POST /shipments/:code/chairs/:tag/replacements"),
     ],
   }
 }

@@ -9,7 +9,7 @@ import ./assembly { Assembly }
 import ./choices { Choice }
 import ./measure { Millimeters }
 import ./parts { Chair, Part, Slot }
-import ./plan { Build, Plan }
+import ./plan { Build, Pick, Plan }
 import ./planner { Workbench }
 import ./sheets { BuildSheet, Sheets }
 
@@ -60,7 +60,8 @@ pub type State {
   // by shipment and id
   pub choices: store.Table<(Text, Text), Choice, store.InMemory, ChoiceIndexes> = store.Table(),
 
-  // Only a commit adds to these. A chair that has no fate yet is waiting for a plan.
+  // Only a commit adds to these, or a replacement to `homes`. A chair that has no fate yet is
+  // waiting for a plan.
   pub readonly fates: store.Table<(Text, Text), Fate> = store.Table(),   // by shipment and tag
   pub readonly homes: store.Table<Text, Home> = store.Table(),           // by the part's label
   pub readonly orders: store.Table<(Text, Int), Order> = store.Table(),  // by shipment and number

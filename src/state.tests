@@ -3,7 +3,6 @@
 import random
 import ./choices { OfChair, OfPart, Placement }
 import ./inspection { ChairSheet }
-import ./plan { Pick }
 import ./samples { chair, spare }
 
 fn State.commit_plan_for(edit self, bench: Workbench, shipment: Str = "JAN") {
