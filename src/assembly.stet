@@ -1,5 +1,5 @@
 // The parts that a committed chair has now. They start as its build sheet says.
-import ./parts { Chair, Design, Slot }
+import ./parts { Chair, Design, Slot, Tire }
 import ./plan { Pick }
 
 // `picks` has one for each filled slot, in any order.
@@ -19,6 +19,20 @@ pub fn Assembly.takes(self, chair: Chair, slot: Slot, design: Design) -> Bool {
     is_pair = other.slot.kind == slot.kind and slot.kind.sizing is :diameter
     not is_pair or design.matches(other.part.design)
   })
+}
+
+// Every design that this empty slot takes: smaller first, and then air before solid.
+pub fn Assembly.designs_for(self, chair: Chair, slot: Slot) -> List<Design> {
+  kind = slot.kind
+  mounts = chair.mounts.filter(mount => mount.slot.kind == kind)
+  own = mounts.first_where(mount => mount.slot == slot) else panic("a build has every mount")
+  var sizes = mounts.map(mount => mount.size).sorted_by(size => size else 0)
+  sizes.dedup()
+  tires: List<Tire?> = if kind.sizing is :diameter { [:air, :solid] } else { [none] }
+  side = if kind.is_handed { slot.side } else { none }
+  sizes
+    .flat_map(size => tires.map(tire => Design { kind, side, size, fitting: own.fitting, tire }))
+    .filter(design => @takes(chair, slot, design))
 }
 
 pub type Status = stopped | short_of_parts | building

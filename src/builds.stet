@@ -4,9 +4,10 @@ import json { Json }
 import server/http { Request, Response, SignedIn, Staff }
 import server/verbs { Verbs }
 import ./assembly { Status }
-import ./parts { Attached, Slot }
+import ./parts { Attached, Design, Slot }
 import ./sheets { BuildSheet }
 import ./shipments
+import ./shortlist { Shortlist }
 import ./state { database, Refusal, State }
 
 pub fn add_routes(edit router: http.Router<Text>) {
@@ -15,7 +16,7 @@ pub fn add_routes(edit router: http.Router<Text>) {
   router.write("POST /shipments/:code/chairs/:tag/replacements", fit_spare)
 }
 
-data EmptySlot is Json { slot: Slot }
+data EmptySlot is Json { slot: Slot, takes: List<Design>, spares: List<Text> }
 
 data BuildView is Json {
   chair: Text,
@@ -28,8 +29,10 @@ data BuildView is Json {
 
 data BuildList is Json { builds: List<BuildView> }
 
+// This leaves the spares for `add_spares`.
 fn view(state: State, shipment: Str, order: Int, sheet: BuildSheet) -> BuildView {
   is_stopped = state.fates.get((shipment, sheet.chair)) == :stopped
+  chair = state.chair_of((shipment, sheet.chair))
   now = state.assembly_of(shipment, sheet)
   BuildView {
     chair: sheet.chair,
@@ -37,7 +40,19 @@ fn view(state: State, shipment: Str, order: Int, sheet: BuildSheet) -> BuildView
     status: now.status(is_stopped),
     parts: Slot.all.filter_map(slot => Attached { slot, part: (try now.pick_in(slot)).part }),
     failed: state.failures_in(shipment, sheet.chair).map(failure => failure.part.label),
-    empty: now.empty_slots().map(slot => EmptySlot { slot }),
+    empty: now.empty_slots().map(slot => {
+      takes: List<Design> = if is_stopped { [] } else { now.designs_for(chair, slot) }
+      EmptySlot { slot, takes, spares: [] }
+    }),
+  }
+}
+
+// The shelf is large, so it's searched once for all of the builds.
+fn add_spares(state: State, edit builds: [BuildView]) {
+  wanted = builds.flat_map(build => build.empty.flat_map(gap => gap.takes))
+  best = Shortlist.of(state, Set.of(wanted))
+  for edit build in builds {
+    for edit gap in build.empty { gap.spares = best.labels_for(gap.takes) }
   }
 }
 
@@ -49,6 +64,7 @@ fn list(_: SignedIn<Text>, request: Request, code: Str) -> BuildList {
     })
 
     builds.sort_by(build => build.chair[..])
+    add_spares(state, edit builds)
     BuildList { builds }
   })
 }
@@ -64,7 +80,9 @@ fn act(
   if not state.chairs.has(key) { fail error.not_found("There's no such chair.") }
   action(edit state, key) catch refusal { fail conflict_for(refusal) }
   (order, sheet) = state.build_sheet(key)
-  http.json_of(200, view(state, key.0, order, sheet))
+  var builds = [view(state, key.0, order, sheet)]
+  add_spares(state, edit builds)
+  http.json_of(200, builds[0])
 }
 
 fn conflict_for(refusal: Refusal) -> error.Error {

@@ -830,6 +830,8 @@ test "a failure empties its slot, and changes nothing else" with scenarios {
     expect build.text_at("status") == "short_of_parts" and build.int_at("parts.size") == 11
     expect build.json_at("failed") == `["JAN.B.SEAT"]`
     expect build.int_at("empty.size") == 1 and build.text_at("empty.0.slot") == "seat"
+    expect build.json_at("empty.0.takes") == `[{"kind":"seat","size":457,"fitting":"standard"}]`
+    expect build.json_at("empty.0.spares") == `["S2","S1"]`
     expect report(sami, "JAN.B.SEAT").body == build.body
 
     expect sami.get("/shipments/jan/orders/1").body == committed.body and shelf_size(sami) == 14
@@ -895,6 +897,7 @@ test "a replacement may take a spare that a plan wants, but not one that's rejec
       expect is_refused(fit(huda, "seat", label), "rejected")
     }
 
+    expect list_builds(huda).json_at("builds.0.empty.0.spares") == `["S1"]`
     is_pinned = each(false, true)
     if is_pinned {
       _ = choose(huda, `{"type":"pin_part","part":"S1","chair":"D","slot":"seat"}`, "feb")
@@ -907,6 +910,19 @@ test "a replacement may take a spare that a plan wants, but not one that's rejec
     expect plan(huda, "feb").json_at("not_repaired")
       == `[{"chair":"D","reason":"short_of_parts","kinds":["seat"]}]`
     if is_pinned { expect is_refused(commit(huda, "feb"), "unmet_choices") }
+  })
+}
+
+// Each empty slot's wheels and spares, as in "610 air, 610 solid: W1 W2".
+fn wheels_wanted(build: Reply) -> List<Text> {
+  List.filled_by(build.int_at("empty.size"), at => {
+    takes = List.filled_by(build.int_at("empty.{at}.takes.size"), nth => {
+      design = json.parse(build.json_at("empty.{at}.takes.{nth}"))
+      "{design.at("size").int()} {design.at("tire").text()}"
+    })
+
+    spares = json.decode<List<Text>>(build.json_at("empty.{at}.spares"))
+    "{takes.join(", ")}: {spares.join(" ")}"
   })
 }
 
@@ -923,16 +939,47 @@ test "a wheel has to match the one that's now on the other side" with scenarios 
       """
     expect shelve(huda, wheels).int_at("added") == 4
 
-    _ = report(huda, "JAN.A.LEFT_WHEEL")
+    expect wheels_wanted(report(huda, "JAN.A.LEFT_WHEEL")) == ["610 air: W3"]
     expect is_refused(fit(huda, "left_wheel", "W1"), "does_not_fit")
 
-    _ = report(huda, "JAN.A.RIGHT_WHEEL")
+    either: Text = "610 air, 610 solid: W1 W2 W3"
+    expect wheels_wanted(report(huda, "JAN.A.RIGHT_WHEEL")) == [either, either]
     expect is_refused(fit(huda, "left_wheel", "W4"), "does_not_fit")
 
-    _ = fit(huda, "left_wheel", "W1")
+    expect wheels_wanted(fit(huda, "left_wheel", "W1")) == ["610 solid: W2"]
     expect is_refused(fit(huda, "right_wheel", "W3"), "does_not_fit")
     expect is_refused(fit(huda, "right_wheel", "W1"), "not_on_shelf")
     expect fit(huda, "right_wheel", "W2").text_at("status") == "building"
+  })
+}
+
+test "a frame that came with odd wheels takes either size, and is offered the five best spares"
+    with scenarios {
+  with_server(() => {
+    huda = open_shipment()
+    _ = upload(huda, rows("A").replace("wheel,right,good,24 in", "wheel,right,missing,22 in"))
+    _ = shelve(huda, "W0,wheel,,good,24 in,standard,solid\n")
+    _ = commit(huda)
+    _ = shelve(huda, """
+      A1,wheel,,worn,22 in,standard,air
+      W1,wheel,,good,24 in,standard,solid
+      W2,wheel,,good,22 in,standard,air
+      W3,wheel,,good,24 in,other,air
+      W4,wheel,,worn,24 in,standard,solid
+      """)
+    _ = report(huda, "W0")
+    takes = "559 air, 559 solid, 610 air, 610 solid"
+    expect wheels_wanted(report(huda, "JAN.A.LEFT_WHEEL"))[1] == "{takes}: W1 W2 A1 W4"
+
+    for number in 10..17 {
+      _ = shelve(huda, "W{number},wheel,,good,24 in,standard,air\n")
+    }
+
+    for label in ["W10", "W11", "W12", "W13"] {
+      _ = choose(huda, json.object().put("type", "reject_part").put("part", label).finish())
+    }
+
+    expect wheels_wanted(report(huda, "W0"))[0] == "{takes}: W1 W14 W15 W16 W2"
   })
 }
 
@@ -956,6 +1003,7 @@ test "only a build that isn't stopped can be worked on" with scenarios {
     _ = mark_unsafe(sami, "a")
     expect every_action(huda, "a").all(reply => is_refused(reply, "stopped"))
     expect list_builds(sami).text_at("builds.0.status") == "stopped"
+    expect list_builds(sami).json_at("builds.0.empty") == `[{"slot":"seat","takes":[],"spares":[]}]`
   })
 }
 

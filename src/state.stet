@@ -267,7 +267,7 @@ pub fn State.mark_unsafe(edit self, key: (Text, Text)) -> Chair? {
 }
 
 // Returns whether any shipment rejects the part that has this label.
-fn State.is_rejected(self, label: Str) -> Bool {
+pub fn State.is_rejected(self, label: Str) -> Bool {
   claim result == has_rejection(@choices, label)
 
   @choices.count_by(it => it.rejected_part, label) > 0
