@@ -2,8 +2,9 @@
 import ./parts { Chair, Design, Slot, Tire }
 import ./plan { Pick }
 
-// `picks` has one for each filled slot, in any order.
-pub data Assembly { picks: List<Pick> }
+// `picks` has one for each filled slot, in any order. A sign-off is for just these parts, so make
+// a new Assembly whenever they change.
+pub data Assembly { picks: List<Pick>, is_signed_off: Bool = false }
 
 pub fn Assembly.pick_in(self, slot: Slot) -> read Pick? {
   @picks.first_where(pick => pick.slot == slot)
@@ -35,9 +36,10 @@ pub fn Assembly.designs_for(self, chair: Chair, slot: Slot) -> List<Design> {
     .filter(design => @takes(chair, slot, design))
 }
 
-pub type Status = stopped | short_of_parts | building
+pub type Status = stopped | short_of_parts | finished | building
 
 pub fn Assembly.status(self, is_stopped: Bool) -> Status {
   if is_stopped { return :stopped }
-  if @empty_slots().is_empty() { :building } else { :short_of_parts }
+  if not @empty_slots().is_empty() { return :short_of_parts }
+  if @is_signed_off { :finished } else { :building }
 }

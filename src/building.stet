@@ -9,6 +9,7 @@ pub type Refusal =
   | not_on_shelf
   | rejected
   | does_not_fit
+  | short_of_parts
 
 // The build sheet of a chair that's repaired or stopped, and the number of its order.
 pub fn State.build_sheet(self, key: (Text, Text)) -> (Int, BuildSheet) {
@@ -69,4 +70,11 @@ pub fn State.fit_spare(edit self, key: (Text, Text), slot: Slot, label: Str) {
   @spares.remove(label)
   @homes.insert(label, Home { shipment: key.0, chair: key.1 })
   @assemblies.put(key, Assembly { picks: now.picks + [Pick { slot, part, source: :shelf }] })
+}
+
+pub fn State.sign_off(edit self, key: (Text, Text)) {
+  now = @assembly_to_change(key)
+  if not now.empty_slots().is_empty() { fail Refusal.short_of_parts }
+  if Build.of(@chair_of(key), now.picks) is none { panic("a build's parts don't go together") }
+  @assemblies.put(key, Assembly { ..now, is_signed_off: true })
 }

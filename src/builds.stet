@@ -14,6 +14,7 @@ pub fn add_routes(edit router: http.Router<Text>) {
   router.read("GET /shipments/:code/builds", list)
   router.write("POST /shipments/:code/chairs/:tag/failures", report_failure)
   router.write("POST /shipments/:code/chairs/:tag/replacements", fit_spare)
+  router.write("POST /shipments/:code/chairs/:tag/finish", sign_off)
 }
 
 data EmptySlot is Json { slot: Slot, takes: List<Design>, spares: List<Text> }
@@ -94,6 +95,7 @@ fn conflict_for(refusal: Refusal) -> error.Error {
     :not_on_shelf => error.conflict("That part isn't on the shelf.", code: "not_on_shelf")
     :rejected => error.conflict("A shipment rejects that part.", code: "rejected")
     :does_not_fit => error.conflict("That part doesn't fit there.", code: "does_not_fit")
+    :short_of_parts => error.conflict("That chair has an empty slot.", code: "short_of_parts")
   }
 }
 
@@ -124,5 +126,11 @@ fn fit_spare(
   label = parts.read_label(sent.part)
   database.write(request, mechanic, (state, _) => {
     act(edit state, code, tag, (edited, key) => edited.fit_spare(key, sent.slot, label))
+  })
+}
+
+fn sign_off(mechanic: Staff<Text>, request: Request, code: Str, tag: Str) -> Response {
+  database.write(request, mechanic, (state, _) => {
+    act(edit state, code, tag, (edited, key) => edited.sign_off(key))
   })
 }

@@ -983,9 +983,70 @@ test "a frame that came with odd wheels takes either size, and is offered the fi
   })
 }
 
+fn finish(client: TestClient, tag: Str = "a", shipment: Str = "jan") -> Reply {
+  client.post("/shipments/{shipment}/chairs/{tag}/finish", "")
+}
+
+// Goes on from `with_a_failed_seat`, until A has the seat S2 and is signed off.
+fn with_a_finished_chair() -> (TestClient, TestClient) {
+  (huda, sami) = with_a_failed_seat()
+  expect is_refused(finish(huda), "short_of_parts")
+  expect fit(huda, "seat", "S2").text_at("status") == "building"
+  expect finish(sami).status() == 403
+  signed = finish(huda)
+  expect signed.status() == 200 and signed.text_at("status") == "finished"
+  (huda, sami)
+}
+
+test "a sign-off outlasts a restart, and a repeat of any action" with scenarios {
+  with_server(() => {
+    (huda, sami) = with_a_finished_chair()
+    kill()
+    start([])
+    build = list_builds(sami).json_at("builds.0")
+    expect list_builds(sami).text_at("builds.0.status") == "finished"
+    expect finish(huda).body == build and fit(huda, "seat", "S2").body == build
+    expect report(sami, "JAN.B.SEAT").body == build
+    expect sami.get("/shipments/jan/chairs").text_at("chairs.0.fate") == "repaired"
+    expect sami.get("/needs").int_at("needs.0.chairs") == 2
+  })
+}
+
+test "a failure takes a sign-off away, until it's given again" with scenarios {
+  with_server(() => {
+    (huda, sami) = with_a_finished_chair()
+    build = report(sami, "S2")
+    expect build.text_at("status") == "short_of_parts"
+    expect build.json_at("failed") == `["JAN.B.SEAT","S2"]`
+    expect build.json_at("empty.0.spares") == `["S1"]`
+    expect is_refused(shelve(sami, spare_seat("S2")), "taken")
+    expect is_refused(fit(huda, "seat", "S2"), "not_on_shelf")
+
+    expect fit(huda, "seat", "S1").text_at("status") == "building"
+    expect finish(huda).text_at("status") == "finished" and shelf_size(sami) == 12
+  })
+}
+
+test "a finished chair that's marked unsafe is stopped" with scenarios {
+  with_server(() => {
+    (huda, sami) = with_a_finished_chair()
+    expect mark_unsafe(sami, "a").status() == 200
+    expect list_builds(sami).text_at("builds.0.status") == "stopped"
+    for reply in [report(huda, "S2"), fit(huda, "seat", "S1"), finish(huda)] {
+      expect is_refused(reply, "stopped")
+    }
+
+    expect shelf_size(sami) == 13 and not sami.get("/spares").contains("S2")
+  })
+}
+
 // Each thing that can be done to a build.
 fn every_action(huda: TestClient, tag: Str, shipment: Str = "jan") -> List<Reply> {
-  [report(huda, "JAN.B.SEAT", tag, shipment), fit(huda, "seat", "S1", tag, shipment)]
+  [
+    report(huda, "JAN.B.SEAT", tag, shipment),
+    fit(huda, "seat", "S1", tag, shipment),
+    finish(huda, tag, shipment),
+  ]
 }
 
 test "only a build that isn't stopped can be worked on" with scenarios {
@@ -1134,6 +1195,7 @@ fn set_up_workshop(name: Str) -> Customer {
   _ = shelve(helper, spare_seat(name) + spare_seat("{name}-2"))
   _ = report(helper, "{name.upper_ascii()}.E.SEAT", "E", name)
   _ = fit(huda, "seat", "{name.upper_ascii()}-2", "E", name)
+  _ = finish(huda, "E", name)
   _ = huda.put("/needs", `{"needs":[{"width":"18 in","chairs":2}]}`)
   _ = huda.post("{shipment}/choices", `{"type":"pin_repair","chair":"C"}`)
 
@@ -1148,6 +1210,7 @@ fn set_up_workshop(name: Str) -> Customer {
       (helper, "POST /shipments/:code/choices"),
       (helper, "POST /shipments/:code/orders"),
       (helper, "POST /shipments/:code/chairs/:tag/replacements"),
+      (helper, "POST /shipments/:code/chairs/:tag/finish"),
     ],
   }
 }

@@ -159,6 +159,15 @@ pub State is saved_state.Stored {
     kept_under_way = tx.keeps_rule("only a repair that isn't stopped is worked on", is_under_way)
     proved require kept_under_way
 
+    is_sound = assemblies.all_changes(before.assemblies, (key, _, now) => {
+      it = now else return true
+      not it.is_signed_off
+        or (chairs.get(key) is some(chair) and Build.of(chair, it.picks) is not none)
+    })
+
+    kept_is_sound = tx.keeps_rule("only a sound and complete chair is signed off", is_sound)
+    proved require kept_is_sound
+
     // A volunteer can add shipments, chairs and spares, correct an inspection, stop a repair, and
     // report a failure.
     only_records = chairs.all_changes(before.chairs, (_, _, chair) => chair is not none)
@@ -168,6 +177,7 @@ pub State is saved_state.Stored {
       and fates.all_changes(before.fates, (_, _, fate) => fate == :stopped)
       and homes.all_changes(before.homes, (_, _, _) => false)
       and orders.all_changes(before.orders, (_, _, _) => false)
+      and assemblies.all_changes(before.assemblies, (_, _, now) => now?.is_signed_off == false)
     is_permitted = only_records or tx.role >= mechanic_role
     kept_is_permitted = tx.keeps_rule("only the head mechanic decides", is_permitted)
     proved require kept_is_permitted

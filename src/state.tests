@@ -190,6 +190,22 @@ test "a failed part leaves its build, for good" {
   expect not is_allowed(before: before, state => state.failures.remove("JAN.R.SEAT"))
 }
 
+test "only the head mechanic signs a chair off, and only if it's sound and complete" {
+  role = each(0, mechanic_role)
+  flaw = each("none", "no seat", "odd wheel", "narrow seat")
+  var picks = sample_state().build_sheet(repaired).1.parts
+  match flaw {
+    "no seat" => picks.retain(pick => pick.slot != :seat)
+    "odd wheel" => picks[0].part.design.tire = :air
+    "narrow seat" => picks[10].part.design.size = 406
+    else => {}
+  }
+
+  signed = Assembly { picks, is_signed_off: true }
+  expect is_allowed(role, state => state.assemblies.put(repaired, signed))
+    == (role == mechanic_role and flaw == "none")
+}
+
 // ## No part is lost or doubled
 
 data Arrival { lacks: List<Slot>, is_unsafe: Bool, has_odd_wheel: Bool, is_narrow: Bool }
