@@ -1068,6 +1068,59 @@ test "only a build that isn't stopped can be worked on" with scenarios {
   })
 }
 
+test "a printed order shows each build as it now stands" with scenarios {
+  with_server(() => {
+    (huda, sami) = (open_shipment(), volunteer("sami"))
+    _ = commit_one_build(huda)
+    var expected = print_order(sami)
+    failed: Text = "seat | Failed: discard | JAN.B.SEAT"
+
+    _ = report(sami, "jan.b.seat")
+    expected[0].lines[10] = failed
+    expected[1].lines.insert(1, failed)
+    expected[1].lines[12] = "seat | Waiting for a part | "
+    expect print_order(sami) == expected
+
+    _ = fit(huda, "seat", "S2")
+    expected[1].lines[12] = "seat | Fit from the shelf | S2"
+    expect print_order(sami) == expected
+    expect finish(huda).status() == 200 and print_order(sami) == expected
+
+    _ = mark_unsafe(sami, "a")
+    expected[1] = PrintedSheet {
+      heading: "Do not build chair A",
+      warning: "This frame is unsafe. Do not build it.",
+      lines: ["seat | Take off, and discard | "],
+    }
+
+    expect print_order(sami) == expected
+  })
+}
+
+test "no page sends a part to the shelf once it has failed in another shipment" with scenarios {
+  with_server(() => {
+    huda = open_shipment()
+    odd = rows("A").replace("left,good,24 in,standard,solid", "left,good,24 in,standard,air")
+    _ = upload(huda, odd + rows("B", frame: "unsafe"))
+    _ = commit(huda)
+    var expected = print_order(huda)
+    expect expected[0].lines[10] == "seat | Put on the shelf | JAN.B.SEAT"
+    expect expected[1].lines[0] == "left wheel | Take off, and put on the shelf | JAN.A.LEFT_WHEEL"
+
+    _ = huda.post("/shipments", `{"code":"feb"}`)
+    sheet = rows("A", [:seat, :left_wheel]).replace("solid", "air")
+    _ = upload(huda, sheet, "/shipments/feb/chairs")
+    _ = commit(huda, "feb")
+    for label in ["JAN.B.SEAT", "JAN.A.LEFT_WHEEL"] {
+      expect report(huda, label, "a", "feb").status() == 200
+    }
+
+    expected[0].lines[10] = "seat | Failed: discard | JAN.B.SEAT"
+    expected[1].lines[0] = "left wheel | Take off, and discard | JAN.A.LEFT_WHEEL"
+    expect print_order(huda) == expected
+  })
+}
+
 // ## Races and failures
 
 test "when two shipments are committed at once, only one gets the last spare" with scenarios {

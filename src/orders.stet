@@ -79,11 +79,7 @@ fn show(_: SignedIn<Text>, request: Request, code: Str, number: Int) -> OrderVie
 fn print(_: SignedIn<Text>, request: Request, code: Str, number: Int) -> Response {
   html = database.read(request, state => {
     shipment = shipments.find(state, code)
-    paperwork = find(state, shipment, number).sheets
-    tags = paperwork.build_sheets.map(sheet => sheet.chair)
-      + paperwork.stripping_sheets.map(sheet => sheet.chair)
-    unsafe_tags = Set.of(tags.filter(tag => state.is_unsafe(shipment, tag)))
-    printout.page(shipment, number, paperwork, unsafe_tags)
+    printout.page(state, shipment, number, find(state, shipment, number).sheets)
   })
 
   page.html(200, html)

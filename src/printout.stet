@@ -3,22 +3,32 @@ import markup
 import ./measure
 import ./parts { Part, Slot }
 import ./sheets { BuildSheet, Sheets, StrippingSheet }
+import ./state { State }
 
 const style: Html = embed "printout_style.html"
+const failed_action: Str = "Failed: discard"
 
-// The stripping sheets come first, since the builds need their parts. `unsafe_tags` are the frames
-// that are unsafe now, some of which may have been found since the sheets were committed.
-pub fn page(shipment: Str, number: Int, sheets: Sheets, unsafe_tags: Set<Text>) -> Html {
+// The stripping sheets come first, since the builds need their parts. `state` says what has
+// happened since the sheets were committed.
+pub fn page(state: State, shipment: Str, number: Int, sheets: Sheets) -> Html {
   title = "Shipment {shipment}, order {number}"
-  strips = sheets.stripping_sheets.map(sheet => stripping_section(title, sheet, unsafe_tags))
+  tags = sheets.build_sheets.map(sheet => sheet.chair)
+    + sheets.stripping_sheets.map(sheet => sheet.chair)
+  unsafe_tags = Set.of(tags.filter(tag => state.is_unsafe(shipment, tag)))
+  strips = sheets.stripping_sheets.map(sheet => stripping_section(state, title, sheet, unsafe_tags))
   builds = sheets.build_sheets.map(sheet => {
-    build_section(title, shipment, sheet, is_stopped: unsafe_tags.has(sheet.chair))
+    build_section(state, title, shipment, sheet, is_stopped: unsafe_tags.has(sheet.chair))
   })
 
   "<!doctype html><meta charset='utf-8'><title>{title}</title>{style}{strips}{builds}"
 }
 
-fn stripping_section(title: Str, sheet: StrippingSheet, unsafe_tags: Set<Text>) -> Html {
+fn stripping_section(
+  state: State,
+  title: Str,
+  sheet: StrippingSheet,
+  unsafe_tags: Set<Text>,
+) -> Html {
   warning: Html = if sheet.frame is :unsafe or unsafe_tags.has(sheet.chair) {
     "<p class='warning'>This frame is unsafe. Never rebuild it.</p>"
   } else {
@@ -27,6 +37,7 @@ fn stripping_section(title: Str, sheet: StrippingSheet, unsafe_tags: Set<Text>) 
 
   lines = sheet.parts.map(removal => {
     line(removal.slot, removal.part, match removal.to {
+      _ if state.failures.has(removal.part.label) => failed_action
       :shelf => "Put on the shelf"
       :chair(tag) if unsafe_tags.has(tag) => "Set aside: chair {tag} is stopped"
       :chair(tag) => "Give to chair {tag}"
@@ -39,7 +50,13 @@ fn stripping_section(title: Str, sheet: StrippingSheet, unsafe_tags: Set<Text>) 
     """
 }
 
-fn build_section(title: Str, shipment: Str, sheet: BuildSheet, is_stopped: Bool) -> Html {
+fn build_section(
+  state: State,
+  title: Str,
+  shipment: Str,
+  sheet: BuildSheet,
+  is_stopped: Bool,
+) -> Html {
   verb = if is_stopped { "Do not build" } else { "Build" }
   warning: Html = if is_stopped {
     "<p class='warning'>This frame is unsafe. Do not build it.</p>"
@@ -47,11 +64,19 @@ fn build_section(title: Str, shipment: Str, sheet: BuildSheet, is_stopped: Bool)
     ""
   }
 
-  removals = sheet.discard.map(slot => discard_line(slot))
-    + sheet.shelve.map(own => line(own.slot, own.part, "Take off, and put on the shelf"))
-  fittings = sheet.parts.map(pick => {
-    line(pick.slot, pick.part, match pick.source {
-      :own if pick.part.label == parts.label_of(shipment, sheet.chair, pick.slot) => "Keep"
+  removals = sheet.discard.map(slot => discard_line(slot)) + sheet.shelve.map(own => {
+    has_failed = state.failures.has(own.part.label)
+    action = if has_failed { "Take off, and discard" } else { "Take off, and put on the shelf" }
+    line(own.slot, own.part, action)
+  })
+
+  failures = state.failures_in(shipment, sheet.chair)
+    .map(failure => line(failure.slot, failure.part, failed_action))
+  now = state.assembly_of(shipment, sheet)
+  fittings = Slot.all.map(slot => {
+    pick = now.pick_in(slot) else return row(slot, "Waiting for a part", "", "")
+    line(slot, pick.part, match pick.source {
+      :own if pick.part.label == parts.label_of(shipment, sheet.chair, slot) => "Keep"
       :own => "Move from the other side"
       :shelf => "Fit from the shelf"
       :donor(tag) => "Fit from chair {tag}"
@@ -61,7 +86,7 @@ fn build_section(title: Str, shipment: Str, sheet: BuildSheet, is_stopped: Bool)
   """
     <section><h1>{verb} chair {sheet.chair}</h1>
     <p>{title}<br>Width {measure.describe(sheet.width)}<br><bdi>{sheet.model}</bdi></p>{warning}
-    {checklist(if is_stopped { removals } else { removals + fittings })}</section>
+    {checklist(if is_stopped { removals } else { removals + failures + fittings })}</section>
     """
 }
 

@@ -21,7 +21,8 @@ test "each line of the sheets is printed, under its own chair" {
     spares: [spare("S1", :left_wheel)],
   }
 
-  printed = page("JAN", 1, sheets.sheets_for(planner.propose(bench).plan), Set()).text()
+  printed =
+    page(state.empty_state(), "JAN", 1, sheets.sheets_for(planner.propose(bench).plan)).text()
   expect lines_under("Strip chair U", printed) == [
     "left brake | Take off, and discard | ",
     "seat | Give to chair A | JAN.U.SEAT",
@@ -52,7 +53,7 @@ fn lines_with_pin(from: Slot, to: Slot) -> List<Text> {
   bench = Workbench { chairs: [samples.chair("A")], spares: [spare("S1", from)], choices: [pin] }
   lines_under(
     "Build chair A",
-    page("JAN", 1, sheets.sheets_for(planner.propose(bench).plan), Set()).text(),
+    page(state.empty_state(), "JAN", 1, sheets.sheets_for(planner.propose(bench).plan)).text(),
   )
 }
 

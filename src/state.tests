@@ -12,6 +12,8 @@ fn State.commit_plan_for(edit self, bench: Workbench, shipment: Str = "JAN") {
   _ = @commit(shipment, approved, Moment.epoch())
 }
 
+pub fn empty_state() -> State { State {} }
+
 // A State with the safe chair A, the unsafe chair U and the spare S1. Chair R has been repaired.
 fn sample_state() -> State {
   var state = State {}
