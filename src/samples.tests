@@ -1,4 +1,5 @@
 // Chairs and parts for the other tests.
+import random
 import ./measure { Millimeters }
 import ./parts { Attached, Chair, Design, Mount, Part, Slot }
 
@@ -59,4 +60,32 @@ pub fn rows(tag: Str, lacks: [Slot] = [], width: Str = "18 in", frame: Str = "sa
   }
 
   text
+}
+
+// Returns `usual` four times in five.
+fn mostly(edit rng: random.Rng, usual: Str, other: Str) -> Text {
+  if rng.below(5) == 0 { other } else { usual }
+}
+
+// The two sides of this chair may differ in size, tire and fitting, and its seat may not fit it.
+pub fn odd_rows(edit rng: random.Rng, tag: Str) -> Text {
+  frame = "{tag},{mostly(edit rng, "safe", "unsafe")},{mostly(edit rng, "18 in", "16 in")}"
+  var sheet = "{frame},,,,,,\n"
+  for slot in Slot.all {
+    if rng.below(30) == 0 { continue }
+    condition =
+      mostly(edit rng, mostly(edit rng, "good", "worn"), mostly(edit rng, "missing", "broken"))
+    size: Text = match slot.kind {
+      :wheel => mostly(edit rng, "24 in", "22 in")
+      :caster => mostly(edit rng, "8 in", "6 in")
+      :seat | :backrest => mostly(edit rng, "", "16 in")
+      :brake | :footrest | :armrest => ""
+    }
+
+    tire: Text = if slot.kind is :wheel | :caster { mostly(edit rng, "solid", "air") } else { "" }
+    fitting = mostly(edit rng, "standard", "other")
+    sheet.add("{frame},{slot.kind},{slot.side?.name else ""},{condition},{size},{fitting},{tire}\n")
+  }
+
+  sheet
 }

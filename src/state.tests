@@ -287,32 +287,8 @@ test "no commit uses a part while any shipment rejects it" (steps: List<(Bool, S
 // The proofs allow the planner or a commit to panic in place of breaking a rule, so this tries them
 // on the oddest chairs that a sheet can describe.
 
-// Returns `usual` four times in five.
-fn mostly(edit rng: random.Rng, usual: Str, other: Str) -> Text {
-  if rng.below(5) == 0 { other } else { usual }
-}
-
-// The two sides of this chair may differ in size, tire and fitting, and its seat may not fit it.
 fn odd_chair(edit rng: random.Rng, shipment: Str, tag: Str) -> Chair {
-  frame = "{tag},{mostly(edit rng, "safe", "unsafe")},{mostly(edit rng, "18 in", "16 in")}"
-  var sheet = "{samples.chairs_header}{frame},,,,,,\n"
-  for slot in Slot.all {
-    if rng.below(30) == 0 { continue }
-    condition =
-      mostly(edit rng, mostly(edit rng, "good", "worn"), mostly(edit rng, "missing", "broken"))
-    size: Text = match slot.kind {
-      :wheel => mostly(edit rng, "24 in", "22 in")
-      :caster => mostly(edit rng, "8 in", "6 in")
-      :seat | :backrest => mostly(edit rng, "", "16 in")
-      :brake | :footrest | :armrest => ""
-    }
-
-    tire: Text = if slot.kind is :wheel | :caster { mostly(edit rng, "solid", "air") } else { "" }
-    fitting = mostly(edit rng, "standard", "other")
-    sheet.add("{frame},{slot.kind},{slot.side?.name else ""},{condition},{size},{fitting},{tire}\n")
-  }
-
-  ChairSheet.read(shipment, sheet).chairs[0]
+  ChairSheet.read(shipment, samples.chairs_header + samples.odd_rows(edit rng, tag)).chairs[0]
 }
 
 fn any_choice(edit rng: random.Rng, bench: Workbench) -> Choice? {
