@@ -1368,6 +1368,68 @@ test "whatever fails, a commit is saved whole or not at all, and only once" with
   })
 }
 
+test "when two builds and a commit want the last spare at once, only one gets it" with scenarios {
+  with_server(() => {
+    (huda, _) = with_a_failed_seat()
+    _ = upload(huda, rows("C"))
+    _ = commit(huda)
+    _ = report(huda, "JAN.C.SEAT", "c")
+    _ = huda.delete("/spares/S1")
+    _ = upload(huda, rows("D", [:seat]))
+    seen = approval(huda)
+    replies = simulate(only: [], () => tasks.map_index(3, at => {
+      if at == 2 { return huda.post("/shipments/jan/orders", seen) }
+      fit(huda, "seat", "S2", ["a", "c"][at])
+    }))
+
+    lost = ["not_on_shelf", "not_on_shelf", "plan_changed"]
+    expect [0, 1, 2].count(at => is_refused(replies[at], lost[at])) == 2
+    expect list_builds(huda).body.count(`"label":"S2"`) == 1 and shelf_size(huda) == 12
+  })
+}
+
+test "when a part fails as its chair is signed off, the chair isn't left finished" with scenarios {
+  with_server(() => {
+    (huda, sami) = with_a_failed_seat()
+    _ = fit(huda, "seat", "S2")
+    replies = simulate(only: [], () => tasks.map_index(2, at => {
+      if at == 0 { finish(huda) } else { report(sami, "S2") }
+    }))
+
+    expect is_refused(replies[0], "short_of_parts") or replies[0].text_at("status") == "finished"
+    expect list_builds(sami).text_at("builds.0.status") == "short_of_parts"
+    expect fit(huda, "seat", "S1").text_at("status") == "building"
+  })
+}
+
+test "when a crack is posted as a spare is fitted, it's in the stopped build or on the shelf"
+    with scenarios {
+  with_server(() => {
+    (huda, sami) = with_a_failed_seat()
+    replies = simulate(only: [], () => tasks.map_index(2, at => {
+      if at == 0 { fit(huda, "seat", "S2") } else { mark_unsafe(sami, "a") }
+    }))
+
+    is_fitted = not is_refused(replies[0], "stopped")
+    expect list_builds(sami).text_at("builds.0.status") == "stopped"
+    expect list_builds(sami).contains("S2") == is_fitted
+    expect shelf_size(sami) == if is_fitted { 13 } else { 14 }
+  })
+}
+
+test "whatever fails, a replacement is saved whole or not at all, and only once" with scenarios {
+  set_time_limit(120s)
+  with_server(() => {
+    (huda, _) = with_a_failed_seat()
+    reply = simulate(() => fit(huda, "seat", "S2"))
+
+    is_saved = list_builds(huda).text_at("builds.0.status") == "building"
+    if reply.end is :status(200) { expect is_saved }
+    expect shelf_size(huda) == if is_saved { 13 } else { 14 }
+    expect fit(huda, "seat", "S2").text_at("status") == "building" and shelf_size(huda) == 13
+  })
+}
+
 // ## Every route
 
 // Takes a shipment through every step, and leaves it with more to plan.
