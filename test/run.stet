@@ -120,6 +120,40 @@ fn plan_around_the_cpu_limit(api: web.Client) {
   }
 }
 
+// Has every left brake fail, since the shelf is full of those. Then replaces them, and signs off.
+fn replace_every_left_brake(api: web.Client, order: json.Doc) {
+  for sheet in order.at("build_sheets").items() {
+    label = sheet.at("parts").item(4).at("part").at("label").text()
+    failed = json.object().put("part", label).finish()
+    _ = api.post("/shipments/jan/chairs/{sheet.at("chair").text()}/failures", :json(failed))
+  }
+
+  builds = order.at("build_sheets").items().count()
+  printed = api.get("/shipments/jan/orders/1/print").body.utf8_lossy()
+  if printed.count("Waiting for a part") != builds { panic("a failure isn't printed") }
+
+  var finished = 0
+  for build in call(api, "/shipments/jan/builds").at("builds").items() {
+    tag = build.at("chair").text()
+    gap = build.at("empty").item(0)
+    if gap.at("spares").items().count() != 5 { panic("a slot is offered too few spares") }
+
+    // The builds are offered the same spares, so each gets a new one.
+    fitting = gap.at("takes").item(0).at("fitting").text()
+    post_sheet(
+      api,
+      "/spares",
+      "label,part,side,condition,fitting\nN-{tag},brake,left,good,{fitting}",
+    )
+    spare = json.object().put("slot", "left_brake").put("part", "N-{tag}").finish()
+    _ = api.post("/shipments/jan/chairs/{tag}/replacements", :json(spare))
+    signed = call(api, "/shipments/jan/chairs/{tag}/finish", web.Request { method: "POST" })
+    if signed.at("status").text() == "finished" { finished += 1 }
+  }
+
+  if finished != builds { panic("a build wasn't finished") }
+}
+
 fn stop_every_build(api: web.Client, order: json.Doc) {
   for sheet in order.at("build_sheets").items() {
     tag = sheet.at("chair").text()
@@ -171,6 +205,7 @@ fn main() {
   }
 
   _ = api.get("/shipments/jan/orders/1/print")
+  replace_every_left_brake(api, order)
   stop_every_build(api, order)
 
   // JAN's rejections keep their spares out of FEB's plan too.
