@@ -16,10 +16,21 @@ pub fn Assembly.empty_slots(self) -> List<Slot> { Slot.all.filter(slot => @pick_
 
 // Returns whether a part of this design can go in this empty slot of the chair.
 pub fn Assembly.takes(self, chair: Chair, slot: Slot, design: Design) -> Bool {
+  claim result == @has_room_for(chair, slot, design)
+
   chair.takes(slot, design) and @picks.all(other => {
     is_pair = other.slot.kind == slot.kind and slot.kind.sizing is :diameter
     not is_pair or design.matches(other.part.design)
   })
+}
+
+// It fits as it would in a plan, and a wheel or a caster matches the one on the other side.
+pub spec fn Assembly.has_room_for(self, chair: Chair, slot: Slot, design: Design) -> Bool {
+  plan.is_compatible(chair, slot, design) and every other in @picks {
+    if other.slot.kind == slot.kind and slot.kind is :wheel | :caster {
+      design.size == other.part.design.size and design.tire == other.part.design.tire
+    }
+  }
 }
 
 // Every design that this empty slot takes: smaller first, and then air before solid.

@@ -13,6 +13,9 @@ pub type Refusal =
 
 // The build sheet of a chair that's repaired or stopped, and the number of its order.
 pub fn State.build_sheet(self, key: (Text, Text)) -> (Int, BuildSheet) {
+  claim result.1.chair == key.1
+  claim @orders.row((key.0, result.0)) is some(order) and order.sheets.build_sheets.has(result.1)
+
   for order_key in @orders.all().under(key.0).keys() {
     // An order may have a thousand sheets, which `get` would copy.
     found = @orders.read(order_key, order => {
@@ -33,6 +36,19 @@ pub fn State.assembly_of(self, shipment: Str, sheet: BuildSheet) -> Assembly {
   @assemblies.get((shipment, sheet.chair)) else Assembly { picks: sheet.parts }
 }
 
+pub fn State.status_of(self, shipment: Str, sheet: BuildSheet) -> Status {
+  spec key = (shipment, sheet.chair)
+  claim if result is :finished and @agrees_with_bench() {
+    @assemblies.row(key) is some(now)
+      and now.is_signed_off
+      and @chairs.row(key) is some(chair)
+      and plan.is_sound(chair, now.picks)
+      and every pick in now.picks { @failures.row(pick.part.label) is none }
+  }
+
+  @assembly_of(shipment, sheet).status(is_stopped: @fates.get((shipment, sheet.chair)) == :stopped)
+}
+
 // The parts that have failed in this build, sorted by label.
 pub fn State.failures_in(self, shipment: Str, tag: Str) -> List<Failure> {
   @failures.all_with_key(it => it.build, (shipment, tag)).values()
@@ -40,6 +56,11 @@ pub fn State.failures_in(self, shipment: Str, tag: Str) -> List<Failure> {
 
 // Fails unless this is a build that can be worked on.
 fn State.assembly_to_change(self, key: (Text, Text)) -> Assembly {
+  claim succeeds == (@fates.row(key) is some(:repaired))
+  claim if succeeds and @assemblies.row(key) is some(now) { result == now }
+  claim if succeeds and @assemblies.row(key) is none { not result.is_signed_off }
+  claim if succeeds and @agrees_with_orders() and @agrees_with_bench() { @owns(key, result.picks) }
+
   match @fates.get(key) {
     none | some(:stripped) => fail Refusal.not_a_build
     some(:stopped) => fail Refusal.stopped
@@ -49,6 +70,25 @@ fn State.assembly_to_change(self, key: (Text, Text)) -> Assembly {
 
 // The part keeps its home, so its label can't be used again.
 pub fn State.report_failure(edit self, key: (Text, Text), label: Str) {
+  claim if fails or (old @failures).row(label) is not none { identical(self, old self) }
+  claim if succeeds {
+    @failures.row(label) is some(failure)
+      and failure.home.shipment == key.0
+      and failure.home.chair == key.1
+  }
+
+  // The build loses that part and its sign-off, and nothing else changes.
+  claim if succeeds and (old @failures).row(label) is none {
+    before = (old self).assembly_of(key.0, (old self).build_sheet(key).1)
+    @assemblies.row(key) is some(now)
+      and not now.is_signed_off
+      and now.picks == before.picks.filter(pick => pick.part.label != label)
+  }
+
+  claim @assemblies.differs_only_at(old @assemblies, key)
+    and @failures.differs_only_at(old @failures, label)
+  claim identical(self, State { ..old self, assemblies: @assemblies, failures: @failures })
+
   picks = @assembly_to_change(key).picks
   home = Home { shipment: key.0, chair: key.1 }
   if @failures.get(label)?.home == home { return }
@@ -58,6 +98,29 @@ pub fn State.report_failure(edit self, key: (Text, Text), label: Str) {
 }
 
 pub fn State.fit_spare(edit self, key: (Text, Text), slot: Slot, label: Str) {
+  claim if fails { identical(self, old self) }
+  claim if succeeds and not identical(self, old self) {
+    before = (old self).assembly_of(key.0, (old self).build_sheet(key).1)
+    (old @spares).row(label) is some(part)
+      and not has_rejection(@choices, label)
+      and before.pick_in(slot) is none
+      and @chairs.row(key) is some(chair)
+      and before.has_room_for(chair, slot, part.design)
+      and @assemblies.row(key) is some(now)
+      and not now.is_signed_off
+      and now.picks == before.picks + [Pick { slot, part, source: :shelf }]
+      and @spares.row(label) is none
+  }
+
+  claim @assemblies.differs_only_at(old @assemblies, key)
+    and @spares.differs_only_at(old @spares, label)
+  claim identical(self, State {
+    ..old self,
+    assemblies: @assemblies,
+    spares: @spares,
+    homes: @homes,
+  })
+
   now = @assembly_to_change(key)
   if now.pick_in(slot) is some(fitted) {
     if fitted.part.label == label { return }
@@ -73,6 +136,15 @@ pub fn State.fit_spare(edit self, key: (Text, Text), slot: Slot, label: Str) {
 }
 
 pub fn State.sign_off(edit self, key: (Text, Text)) {
+  claim if fails { identical(self, old self) }
+  claim if succeeds {
+    before = (old self).assembly_of(key.0, (old self).build_sheet(key).1)
+    @assemblies.row(key) is some(now) and now.is_signed_off and now.picks == before.picks
+  }
+
+  claim @assemblies.differs_only_at(old @assemblies, key)
+  claim identical(self, State { ..old self, assemblies: @assemblies })
+
   now = @assembly_to_change(key)
   if not now.empty_slots().is_empty() { fail Refusal.short_of_parts }
   if Build.of(@chair_of(key), now.picks) is none { panic("a build's parts don't go together") }

@@ -32,17 +32,17 @@ data BuildList is Json { builds: List<BuildView> }
 
 // This leaves the spares for `add_spares`.
 fn view(state: State, shipment: Str, order: Int, sheet: BuildSheet) -> BuildView {
-  is_stopped = state.fates.get((shipment, sheet.chair)) == :stopped
+  status = state.status_of(shipment, sheet)
   chair = state.chair_of((shipment, sheet.chair))
   now = state.assembly_of(shipment, sheet)
   BuildView {
     chair: sheet.chair,
     order,
-    status: now.status(is_stopped),
+    status,
     parts: Slot.all.filter_map(slot => Attached { slot, part: (try now.pick_in(slot)).part }),
     failed: state.failures_in(shipment, sheet.chair).map(failure => failure.part.label),
     empty: now.empty_slots().map(slot => {
-      takes: List<Design> = if is_stopped { [] } else { now.designs_for(chair, slot) }
+      takes: List<Design> = if status is :stopped { [] } else { now.designs_for(chair, slot) }
       EmptySlot { slot, takes, spares: [] }
     }),
   }

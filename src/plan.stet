@@ -11,7 +11,7 @@ pub data Pick { slot: Slot, part: Part, source: Source }
 pub type Build { pub readonly chair: Chair, pub readonly picks: List<Pick> }
   claim is_sound(@chair, @picks)
 
-spec fn is_sound(chair: Chair, picks: [Pick]) -> Bool {
+pub spec fn is_sound(chair: Chair, picks: [Pick]) -> Bool {
   // A frame marked unsafe is never rebuilt.
   chair.frame is not :unsafe
     // It has all its required parts, in compatible sizes.
@@ -26,7 +26,7 @@ spec fn is_sound(chair: Chair, picks: [Pick]) -> Bool {
 }
 
 // This says again what `Chair.takes` decides, so that one slip can't change both.
-spec fn is_compatible(chair: Chair, slot: Slot, design: Design) -> Bool {
+pub spec fn is_compatible(chair: Chair, slot: Slot, design: Design) -> Bool {
   design.kind == slot.kind
     and any mount in chair.mounts { mount.slot == slot and mount.fitting == design.fitting }
     and match slot {

@@ -1,11 +1,11 @@
 // The stored data, and the rules that every change to it has to pass. There's one workshop, and
 // everyone who is signed in may see all of it.
-part building, committing, history, labels
+part building, committing, history, labels, replaced
 
 import server/saved_state { Tx }
 import server/store
 import ./approval { Approval }
-import ./assembly { Assembly }
+import ./assembly { Assembly, Status }
 import ./choices { Choice }
 import ./measure { Millimeters }
 import ./parts { Chair, Part, Slot }
@@ -159,13 +159,15 @@ pub State is saved_state.Stored {
     kept_under_way = tx.keeps_rule("only a repair that isn't stopped is worked on", is_under_way)
     proved require kept_under_way
 
-    is_sound = assemblies.all_changes(before.assemblies, (key, _, now) => {
+    is_sound = assemblies.all_changes(before.assemblies, (key, was, now) => {
       it = now else return true
-      not it.is_signed_off
-        or (chairs.get(key) is some(chair) and Build.of(chair, it.picks) is not none)
+      if not it.is_signed_off { return true }
+      (was is none or was?.picks == it.picks)
+        and chairs.get(key) is some(chair)
+        and Build.of(chair, it.picks) is not none
     })
 
-    kept_is_sound = tx.keeps_rule("only a sound and complete chair is signed off", is_sound)
+    kept_is_sound = tx.keeps_rule("a sign-off is for sound parts that were already there", is_sound)
     proved require kept_is_sound
 
     // A volunteer can add shipments, chairs and spares, correct an inspection, stop a repair, and
@@ -237,6 +239,7 @@ pub State is saved_state.Stored {
     if not tx.skips_proof {
       proved require if before.is_labeled() { after.is_labeled() }
       proved require if before.agrees_with_orders() { after.agrees_with_orders() }
+      proved require if before.is_valid() { after.agrees_with_bench() }
     }
   }
 }

@@ -208,6 +208,16 @@ test "only the head mechanic signs a chair off, and only if it's sound and compl
     == (role == mechanic_role and flaw == "none")
 }
 
+test "a sign-off doesn't carry over to other parts" {
+  var before = sample_state(), picks = before.build_sheet(repaired).1.parts
+  before.assemblies.put(repaired, Assembly { picks, is_signed_off: true })
+  before.homes.put("S2", Home { shipment: "JAN", chair: "R" })
+  picks[10].part.label = "S2"
+  now = Assembly { picks, is_signed_off: each(false, true) }
+  expect is_allowed(before: before, state => state.assemblies.put(repaired, now))
+    == not now.is_signed_off
+}
+
 // ## No part is lost or doubled
 
 data Arrival { lacks: List<Slot>, is_unsafe: Bool, has_odd_wheel: Bool, is_narrow: Bool }
