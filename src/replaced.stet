@@ -71,6 +71,4 @@ pub proof fn a_failed_part_is_gone(
   claim if state.has_sheet(order, sheet) {
     every pick in state.assembly_of(order.0, sheet).picks { pick.part.label != label }
   }
-
-  if place is not :fitted(_) { no_two_parts_share_a_label(state, :fitted(label), place) }
 }
