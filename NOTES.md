@@ -1,8 +1,7 @@
 # Notes
 
 ## Open questions for the owner
-- **Should the head mechanic be able to take a sound part out of a build?** Only a failure empties a slot. So if a wheel fails and the shelf only has a pair with other tires, the good wheel has to be reported as failed too, and is lost.
-- **How should a build sheet's "Take off, and put on the shelf" line read once that part has been used and has failed?** The ticket only names stripping lines. It reads "Take off, and discard", with the label, so that no page sends a failed part to the shelf.
+- **Should a failure be withdrawn while a shipment rejects that part?** The ticket doesn't say. It's refused with `rejected`, as a replacement is, until the rejection is withdrawn. Only a part that was committed before rejections held in every shipment can be in that position.
 
 ## Rules that must always hold
 1. No part goes into two chairs, whether by a commit or as a replacement, even after a build is stopped.
@@ -12,9 +11,10 @@
 5. Only the head mechanic decides, and what's committed is the plan that they saw, with all their pins and rejections.
 6. The shelf stays true: a commit removes the spares that it uses, and adds every usable part that it takes off and doesn't use. A replacement removes its spare.
 7. No two parts in the workshop have the same label.
-8. While a part is rejected in any shipment, no commit or replacement puts it in a chair.
+8. While a part is rejected in any shipment, no commit, replacement or withdrawn failure puts it in a chair.
 9. A chair shows `finished` only if the head mechanic has signed off the very parts that it has now: all twelve, none failed, compatible, with matching wheels and casters, on a safe frame.
-10. A failed part is never on the shelf, in a plan or in a build again.
+10. A failed part stays off the shelf, and out of every plan and build, unless the head mechanic withdraws its failure.
+11. Withdrawing a failure changes no other build, and never the shelf, the needs or an order's JSON.
 
 ## Other rules
 Chairs:
@@ -53,12 +53,15 @@ After a commit:
 - A stopped chair stays stopped, and is never stripped. Its parts, whether planned or replacements, stay off the shelf and out of every plan, and their labels can't be used again. The shelf and the needs don't change. Its printed sheet is headed "Do not build chair A".
 
 At the bench:
-- Anyone may report that a part in a build has failed. That empties its slot and removes any sign-off. It can't be undone, and the label can't be used again.
+- Anyone may report that a part in a build has failed. That empties its slot and removes any sign-off. No other part can be given its label.
+- Only a failure empties a slot. To change a chair to the other kind of tire, its good wheel has to be reported too.
+- Only the head mechanic withdraws a failure, in the build where it was reported. The part goes back to the slot that it left, and can be reported again. An earlier sign-off doesn't come back.
+- A part stays failed if another has its slot, or if it's a wheel or caster that doesn't match the one that's now on the other side. The second gets `does_not_fit`, as a replacement would.
 - Only the head mechanic fills an empty slot from the shelf, or signs a chair off. A replacement has to fit as it would in a plan, and a wheel or caster has to match the one that's now on the other side.
-- Repeating a failure, a replacement or a sign-off changes nothing, so a chair that's been signed off since stays so. A stopped build refuses all three, even a repeat.
+- Repeating a failure, a replacement or a sign-off changes nothing, so a chair that's been signed off since stays so. Nor does a withdrawal change anything if its part is in the build. A stopped build refuses all four, even a repeat.
 - None of them changes the needs, or a chair's inspection or fate.
 - An empty slot's spares aren't reserved, so several slots may list the same one.
-- A printed order shows each build as it now stands. A failed part's stripping line reads "Failed: discard", even if the part went by way of the shelf to another order or shipment.
+- A printed order shows each build as it now stands. A failed part's stripping line reads "Failed: discard", even if the part went by way of the shelf to another order or shipment. A build sheet that shelved it reads "Take off, and discard". Once the failure is withdrawn, the part's lines read as they did before the report.
 
 Limits: 1,000 shipments, 1,000 chairs and 2,000 choices in each, 50,000 spares, 4 MiB in a sheet, and 60 characters in a fitting or a model. At most 100 of a sheet's problems are reported.
 
