@@ -180,6 +180,7 @@ pub State is saved_state.Stored {
       and homes.all_changes(before.homes, (_, _, _) => false)
       and orders.all_changes(before.orders, (_, _, _) => false)
       and assemblies.all_changes(before.assemblies, (_, _, now) => now?.is_signed_off == false)
+      and failures.all_old_rows(before.failures, _ => false)
     is_permitted = only_records or tx.role >= mechanic_role
     kept_is_permitted = tx.keeps_rule("only the head mechanic decides", is_permitted)
     proved require kept_is_permitted
@@ -200,13 +201,21 @@ pub State is saved_state.Stored {
     )
 
     tx.guard_rule(
-      "a failed part leaves its build, for good",
+      "a failed part leaves its build, and its failure isn't altered",
       failures.all_changes(before.failures, (label, old_failure, failure) => {
-        home = (failure else return false).home
+        home = (failure else return true).home
         old_failure is none
           and homes.get(label) == home
           and assemblies.get((home.shipment, home.chair)) is some(now)
           and not now.has(label)
+      }),
+    )
+
+    tx.guard_rule(
+      "a withdrawn failure's part is back in the slot that it left",
+      failures.all_old_rows(before.failures, failure => {
+        assemblies.get((failure.home.shipment, failure.home.chair)) is some(now)
+          and now.pick_in(failure.slot)?.part == failure.part
       }),
     )
 

@@ -177,7 +177,7 @@ test "a build only has parts that are recorded as its own, and haven't failed" {
     == (label == "JAN.R.BACKREST")
 }
 
-test "a failed part leaves its build, for good" {
+test "a failed part leaves its build, and its failure isn't altered or just dropped" {
   expect is_allowed(0, state => state.report_failure(repaired, "JAN.R.SEAT") catch _ {
     panic("R has it")
   })
@@ -190,6 +190,27 @@ test "a failed part leaves its build, for good" {
     state => state.failures.put(each("JAN.R.BACKREST", "S1"), failure),
   )
   expect not is_allowed(before: before, state => state.failures.remove("JAN.R.SEAT"))
+  moved = Failure { ..failure, slot: :backrest }
+  expect not is_allowed(before: before, state => state.failures.put("JAN.R.SEAT", moved))
+}
+
+test "only the head mechanic withdraws a failure, and its part goes back to the slot that it left" {
+  role = each(0, mechanic_role)
+  flaw = each("none", "no seat", "other slot", "worn seat", "signed off")
+  var picks = sample_state().build_sheet(repaired).1.parts
+  match flaw {
+    "no seat" => picks.retain(pick => pick.slot != :seat)
+    "other slot" => picks[10].slot = :backrest
+    "worn seat" => picks[10].part.condition = :worn
+    else => {}
+  }
+
+  allowed = is_allowed(role, short_of_a_seat(), state => {
+    state.failures.remove("JAN.R.SEAT")
+    state.assemblies.put(repaired, Assembly { picks, is_signed_off: flaw == "signed off" })
+  })
+
+  expect allowed == (role == mechanic_role and flaw == "none")
 }
 
 test "only the head mechanic signs a chair off, and only if it's sound and complete" {
