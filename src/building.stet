@@ -97,6 +97,27 @@ pub fn State.report_failure(edit self, key: (Text, Text), label: Str) {
   @assemblies.put(key, Assembly { picks: picks.filter(pick => pick.part.label != label) })
 }
 
+// Puts a part that was reported by mistake back in the slot that it left.
+pub fn State.withdraw_failure(edit self, key: (Text, Text), label: Str) {
+  now = @assembly_to_change(key)
+  if now.has(label) { return }
+  Failure { home, slot, part } = @failures.get(label) else fail Refusal.not_in_build
+  if (home.shipment, home.chair) != key { fail Refusal.not_in_build }
+  if now.pick_in(slot) is not none { fail Refusal.slot_filled }
+
+  // An early version let one shipment commit a part that another had rejected.
+  if @is_rejected(label) { fail Refusal.rejected }
+
+  // The wheel or caster on the other side may have been replaced since the report.
+  if not now.takes(@chair_of(key), slot, part.design) { fail Refusal.does_not_fit }
+
+  // A part that isn't on the build sheet was a replacement.
+  sheet = @build_sheet(key).1
+  source = sheet.parts.first_where(pick => pick.part.label == label)?.source else :shelf
+  @failures.remove(label)
+  @assemblies.put(key, Assembly { picks: now.picks + [Pick { slot, part, source }] })
+}
+
 pub fn State.fit_spare(edit self, key: (Text, Text), slot: Slot, label: Str) {
   claim if fails { identical(self, old self) }
   claim if succeeds and not identical(self, old self) {

@@ -13,6 +13,7 @@ import ./state { database, Refusal, State }
 pub fn add_routes(edit router: http.Router<Text>) {
   router.read("GET /shipments/:code/builds", list)
   router.write("POST /shipments/:code/chairs/:tag/failures", report_failure)
+  router.write("DELETE /shipments/:code/chairs/:tag/failures/:label", withdraw_failure)
   router.write("POST /shipments/:code/chairs/:tag/replacements", fit_spare)
   router.write("POST /shipments/:code/chairs/:tag/finish", sign_off)
 }
@@ -111,6 +112,19 @@ fn report_failure(
   label = parts.read_label(sent.part)
   database.write(request, caller, (state, _) => {
     act(edit state, code, tag, (edited, key) => edited.report_failure(key, label))
+  })
+}
+
+fn withdraw_failure(
+  mechanic: Staff<Text>,
+  request: Request,
+  code: Str,
+  tag: Str,
+  label: Str,
+) -> Response {
+  failed = parts.read_label(label)
+  database.write(request, mechanic, (state, _) => {
+    act(edit state, code, tag, (edited, key) => edited.withdraw_failure(key, failed))
   })
 }
 

@@ -1047,6 +1047,8 @@ fn every_action(huda: TestClient, tag: Str, shipment: Str = "jan") -> List<Reply
     report(huda, "JAN.B.SEAT", tag, shipment),
     fit(huda, "seat", "S1", tag, shipment),
     finish(huda, tag, shipment),
+    withdraw(huda, "JAN.B.SEAT", tag, shipment),
+    withdraw(huda, "JAN.A.BACKREST", tag, shipment),
   ]
 }
 
@@ -1119,6 +1121,152 @@ test "no page sends a part to the shelf once it has failed in another shipment" 
     expected[0].lines[10] = "seat | Failed: discard | JAN.B.SEAT"
     expected[1].lines[0] = "left wheel | Take off, and discard | JAN.A.LEFT_WHEEL"
     expect print_order(huda) == expected
+  })
+}
+
+// ## A failure that was reported by mistake
+
+fn withdraw(client: TestClient, label: Str, tag: Str = "a", shipment: Str = "jan") -> Reply {
+  client.delete("/shipments/{shipment}/chairs/{tag}/failures/{label}")
+}
+
+// All that can be read about JAN's first order, the shelf and the needs.
+fn records(client: TestClient) -> List<Text> {
+  of_jan = ["chairs", "builds", "orders/1", "orders/1/print"].map(end => "/shipments/jan/{end}")
+  (of_jan + ["/spares", "/needs"]).map(path => client.get(path).body)
+}
+
+// Commits a plan that builds A with B's seat, and shelves the seat S1. B's seat is then reported,
+// and that's withdrawn. Returns huda and a volunteer.
+fn with_a_withdrawn_failure() -> (TestClient, TestClient) {
+  (huda, sami) = (open_shipment(), volunteer("sami"))
+  _ = upload(huda, with_broken("A", :seat) + rows("B", frame: "unsafe"))
+  _ = huda.put("/needs", `{"needs":[{"width":"18 in","chairs":3}]}`)
+  _ = commit(huda)
+  _ = shelve(huda, spare_seat("S1"))
+  before = records(sami)
+  expect report(sami, "JAN.B.SEAT").status() == 200
+  expect withdraw(sami, "JAN.B.SEAT").status() == 403
+  build = withdraw(huda, "jan.b.seat")
+  expect build.status() == 200 and build.body == list_builds(sami).json_at("builds.0")
+  expect records(sami) == before
+  (huda, sami)
+}
+
+test "a withdrawal leaves everything as it was before the report, even after a restart"
+    with scenarios {
+  with_server(() => {
+    (_, sami) = with_a_withdrawn_failure()
+    listed = list_builds(sami)
+    expect listed.text_at("builds.0.status") == "building"
+    expect listed.int_at("builds.0.parts.size") == 12
+    expect listed.json_at("builds.0.failed") == "[]" and listed.json_at("builds.0.empty") == "[]"
+    [strip_b, build_a] = print_order(sami) else { panic("there are two sheets") }
+    expect build_a.lines.has("seat | Fit from chair B | JAN.B.SEAT")
+    expect strip_b.lines.has("seat | Give to chair A | JAN.B.SEAT")
+    expect shelf_size(sami) == 12 and sami.get("/needs").int_at("needs.0.chairs") == 2
+
+    before = records(sami)
+    kill()
+    start([])
+    expect records(sami) == before
+  })
+}
+
+test "a repeated withdrawal keeps a sign-off, but a new one doesn't bring it back" with scenarios {
+  with_server(() => {
+    (huda, _) = with_a_withdrawn_failure()
+    signed = finish(huda)
+    again = withdraw(huda, "JAN.B.SEAT")
+    expect again.status() == 200 and again.text_at("status") == "finished"
+    expect withdraw(huda, "JAN.A.BACKREST").body == signed.body
+
+    _ = report(huda, "JAN.A.LEFT_BRAKE")
+    expect withdraw(huda, "JAN.A.LEFT_BRAKE").text_at("status") == "building"
+    expect print_order(huda)[1].lines.has("left brake | Keep | JAN.A.LEFT_BRAKE")
+    expect finish(huda).text_at("status") == "finished"
+  })
+}
+
+test "a withdrawal leaves other failures alone, and its part can be reported again" with scenarios {
+  with_server(() => {
+    (huda, _) = with_a_withdrawn_failure()
+    _ = report(huda, "JAN.A.LEFT_BRAKE")
+    _ = report(huda, "JAN.A.RIGHT_BRAKE")
+    build = withdraw(huda, "JAN.A.LEFT_BRAKE")
+    expect build.text_at("status") == "short_of_parts" and build.int_at("parts.size") == 11
+    expect build.json_at("failed") == `["JAN.A.RIGHT_BRAKE"]`
+    expect build.int_at("empty.size") == 1 and build.text_at("empty.0.slot") == "right_brake"
+    expect build.json_at("empty.0.spares") == `["JAN.B.RIGHT_BRAKE"]`
+
+    again = report(huda, "JAN.A.LEFT_BRAKE")
+    expect again.int_at("parts.size") == 10
+    expect again.json_at("failed") == `["JAN.A.LEFT_BRAKE","JAN.A.RIGHT_BRAKE"]`
+  })
+}
+
+test "a part only goes back if its slot is empty, whichever part left it last" with scenarios {
+  with_server(() => {
+    (huda, _) = with_a_withdrawn_failure()
+    _ = report(huda, "JAN.B.SEAT")
+    _ = fit(huda, "seat", "S1")
+    expect finish(huda).status() == 200
+    before = records(huda)
+    expect is_refused(withdraw(huda, "JAN.B.SEAT"), "slot_filled") and records(huda) == before
+
+    _ = report(huda, "S1")
+    with_spare = withdraw(huda, "S1")
+    expect with_spare.text_at("status") == "building"
+    expect with_spare.json_at("failed") == `["JAN.B.SEAT"]`
+    expect print_order(huda)[1].lines.has("seat | Fit from the shelf | S1")
+
+    _ = report(huda, "S1")
+    as_planned = withdraw(huda, "JAN.B.SEAT")
+    expect as_planned.text_at("status") == "building" and as_planned.json_at("failed") == `["S1"]`
+    expect as_planned.text_at("parts.10.part.label") == "JAN.B.SEAT"
+    expect print_order(huda)[1].lines.has("seat | Fit from chair B | JAN.B.SEAT")
+    expect shelf_size(huda) == 11 and is_refused(shelve(huda, spare_seat("S1")), "taken")
+  })
+}
+
+test "a failure is withdrawn in its own build, and every shipment's pages follow" with scenarios {
+  with_server(() => {
+    (huda, _) = with_a_withdrawn_failure()
+    _ = huda.post("/shipments", `{"code":"feb"}`)
+    _ = upload(huda, with_broken("A", :backrest), "/shipments/feb/chairs")
+    expect commit(huda, "feb").status() == 201 and shelf_size(huda) == 11
+    expect report(huda, "JAN.B.BACKREST", "a", "feb").status() == 200
+    expect is_refused(withdraw(huda, "JAN.B.BACKREST"), "not_in_build")
+    expect print_order(huda)[0].lines.has("backrest | Failed: discard | JAN.B.BACKREST")
+
+    expect withdraw(huda, "JAN.B.BACKREST", "a", "feb").status() == 200
+    expect print_order(huda)[0].lines.has("backrest | Put on the shelf | JAN.B.BACKREST")
+    expect print_order(huda, 1, "feb")[0].lines
+      .has("backrest | Fit from the shelf | JAN.B.BACKREST")
+    expect shelf_size(huda) == 11
+  })
+}
+
+test "a refused withdrawal changes nothing" with scenarios {
+  with_server(() => {
+    (huda, _) = with_a_withdrawn_failure()
+    expect is_refused(withdraw(huda, "S1"), "not_in_build")
+    _ = upload(huda, rows("C"))
+    _ = commit(huda)
+    _ = report(huda, "JAN.C.SEAT", "c")
+    _ = report(huda, "JAN.B.SEAT")
+    before = records(huda)
+    for label in ["S1", "JAN.A.SEAT", "JAN.C.SEAT", "JAN.C.BACKREST", "%20", "x".repeat(2_000)] {
+      expect is_refused(withdraw(huda, label), "not_in_build")
+    }
+
+    expect is_refused(withdraw(huda, "JAN.B.SEAT", "b"), "not_a_build")
+    expect withdraw(huda, "JAN.B.SEAT", "z").status() == 404
+    expect records(huda) == before
+
+    _ = mark_unsafe(huda, "a")
+    expect is_refused(withdraw(huda, "JAN.B.SEAT"), "stopped")
+    expect print_order(huda)[0].lines.has("seat | Failed: discard | JAN.B.SEAT")
   })
 }
 
@@ -1449,6 +1597,8 @@ fn set_up_workshop(name: Str) -> Customer {
   _ = shelve(helper, spare_seat(name) + spare_seat("{name}-2"))
   _ = report(helper, "{name.upper_ascii()}.E.SEAT", "E", name)
   _ = fit(huda, "seat", "{name.upper_ascii()}-2", "E", name)
+  _ = report(helper, "{name.upper_ascii()}.E.BACKREST", "E", name)
+  _ = withdraw(huda, "{name.upper_ascii()}.E.BACKREST", "E", name)
   _ = finish(huda, "E", name)
   _ = huda.put("/needs", `{"needs":[{"width":"18 in","chairs":2}]}`)
   _ = huda.post("{shipment}/choices", `{"type":"pin_repair","chair":"C"}`)
