@@ -1270,6 +1270,63 @@ test "a refused withdrawal changes nothing" with scenarios {
   })
 }
 
+test "a wheel or caster only goes back if it matches the one that's now on the other side"
+    with scenarios {
+  with_server(() => {
+    (kind, size, smaller) = each(("wheel", "24 in", "22 in"), ("caster", "8 in", "6 in"))
+    huda = open_shipment()
+    _ = upload(huda, rows("A").replace("right,good,{size}", "right,missing,{smaller}"))
+    _ = shelve(huda, "SAME,{kind},,good,{size},standard,solid")
+    _ = commit(huda)
+    (odd_size, odd_tire) = each((size, "air"), (smaller, "solid"))
+    _ = shelve(huda, "ODD,{kind},,good,{odd_size},standard,{odd_tire}")
+    left = "jan.a.left_{kind}"
+    _ = report(huda, left)
+    _ = report(huda, "SAME")
+    expect fit(huda, "right_{kind}", "ODD").status() == 200
+
+    before = records(huda)
+    expect is_refused(withdraw(huda, left), "does_not_fit")
+    expect is_refused(withdraw(huda, "SAME"), "slot_filled")  // It doesn't change sides.
+    expect records(huda) == before
+
+    _ = report(huda, "ODD")
+    expect withdraw(huda, left).status() == 200 and withdraw(huda, "SAME").status() == 200
+    expect finish(huda).text_at("status") == "finished"
+  })
+}
+
+test "however a part reached its build, its lines read as before once its failure is withdrawn"
+    with scenarios {
+  with_server(() => {
+    huda = open_shipment()
+    _ = upload(huda, rows("A") + rows("B", [:right_wheel], frame: "unsafe"))
+    _ = choose(
+      huda,
+      `{"type":"pin_part","part":"JAN.A.LEFT_WHEEL","chair":"A","slot":"right_wheel"}`,
+    )
+    _ = commit(huda)
+
+    // The wheel that A gave up to the shelf comes back as a replacement, on its other side.
+    _ = report(huda, "JAN.B.LEFT_WHEEL")
+    expect fit(huda, "left_wheel", "JAN.A.RIGHT_WHEEL").status() == 200
+    expect print_order(huda)[1].lines[..4] == [
+      "right wheel | Take off, and put on the shelf | JAN.A.RIGHT_WHEEL",
+      "left wheel | Failed: discard | JAN.B.LEFT_WHEEL",
+      "left wheel | Fit from the shelf | JAN.A.RIGHT_WHEEL",
+      "right wheel | Move from the other side | JAN.A.LEFT_WHEEL",
+    ]
+
+    before = records(huda)
+    for label in ["JAN.A.LEFT_WHEEL", "JAN.A.RIGHT_WHEEL"] {
+      expect report(huda, label).status() == 200
+      kill()
+      start([])
+      expect withdraw(huda, label).status() == 200 and records(huda) == before
+    }
+  })
+}
+
 // ## Any work at the bench, on odd chairs
 
 fn read_shelf(client: TestClient) -> List<Spare> {

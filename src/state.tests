@@ -213,6 +213,18 @@ test "only the head mechanic withdraws a failure, and its part goes back to the 
   expect allowed == (role == mechanic_role and flaw == "none")
 }
 
+// No route can reject a part that's in a build, but an early version could commit a rejected one.
+test "a failure isn't withdrawn while any shipment rejects its part" {
+  var state = short_of_a_seat()
+  state.choices.put(("FEB", "1"), :reject_part(OfPart { part: "JAN.R.SEAT" }))
+  expect state.withdraw_failure(repaired, "JAN.R.SEAT") fails :rejected
+  expect state.failures.has("JAN.R.SEAT")
+
+  state.choices.remove(("FEB", "1"))
+  state.withdraw_failure(repaired, "JAN.R.SEAT")
+  expect not state.failures.has("JAN.R.SEAT")
+}
+
 test "only the head mechanic signs a chair off, and only if it's sound and complete" {
   role = each(0, mechanic_role)
   flaw = each("none", "no seat", "odd wheel", "narrow seat")
