@@ -1,4 +1,4 @@
-// A slow, plain model of a build, written from the ticket's words. It shares no logic with the
+// A slow, plain model of a build, written from the tickets' words. It shares no logic with the
 // program, which main.tests compares with it.
 import json { Json }
 import ./measure { Millimeters }
@@ -11,10 +11,12 @@ pub data ModelBuild {
   chair: Chair,
   order: Int,
   parts: Map<Slot, Part>,
-  failed: List<Text> = [],
+  failures: List<Fitted> = [],
   signed_parts: Map<Slot, Part>? = none,
   is_stopped: Bool = false,
 }
+
+pub fn ModelBuild.failed(self) -> List<Text> { @failures.map(it => it.part.label) }
 
 table opposite(slot: Slot) -> Slot? {
   :left_wheel   => :right_wheel
@@ -63,10 +65,25 @@ fn sample_designs(slot: Slot) -> List<Design> {
 // Each action returns "ok", or the error that it's refused with.
 pub fn ModelBuild.report(edit self, label: Str) -> Text {
   if @is_stopped { return "stopped" }
-  if @failed.has(label) { return "ok" }
+  if @failed().has(label) { return "ok" }
   if not @parts.any((_, part) => part.label == label) { return "not_in_build" }
+  for slot, part in @parts {
+    if part.label == label { @failures.push(Fitted { slot, part }) }
+  }
+
   @parts.retain((_, part) => part.label != label)
-  @failed.push(label)
+  "ok"
+}
+
+pub fn ModelBuild.withdraw(edit self, label: Str) -> Text {
+  if @is_stopped { return "stopped" }
+  if @parts.any((_, part) => part.label == label) { return "ok" }
+  at = @failed().find(label) else return "not_in_build"
+  slot = @failures[at].slot
+  if @parts.has(slot) { return "slot_filled" }
+  if not @fits(slot, @failures[at].part.design) { return "does_not_fit" }
+  @parts[slot] = @failures.remove(at).part
+  @signed_parts = none
   "ok"
 }
 
@@ -119,7 +136,7 @@ pub fn ModelBuild.json(self, shelf: [Spare]) -> Text {
     .put("order", @order)
     .put("status", @status())
     .put("parts", Slot.all.filter_map(slot => Fitted { slot, part: try @parts.get(slot) }))
-    .put("failed", @failed.sorted())
+    .put("failed", @failed().sorted())
     .put("empty", Slot.all.filter(slot => not @parts.has(slot)).map(slot => @gap(slot, shelf)))
     .finish()
 }

@@ -1389,17 +1389,25 @@ fn work_on(edit rng: random.Rng, huda: TestClient, edit build: ModelBuild, used:
     else panic("there are slots")
   on_shelf = shelf.filter(it => it.part.design.kind == slot.kind).map(it => it.part.label)
   label = rng.choice(if rng.below(5) == 0 { used } else { on_shelf }) else "NONE"
-  (reply, expected) = match rng.below(10) {
+  (reply, expected) = match rng.below(13) {
     0..=1 => {
       fitted = build.parts.get(rng.choice(busy_slots) else slot)?.label else label
       (report(huda, fitted, tag, shipment), build.report(fitted))
     }
     2 => {
-      other = rng.choice(build.failed + [label]) else label
+      other = rng.choice(build.failed() + [label]) else label
       (report(huda, other, tag, shipment), build.report(other))
     }
     3..=7 => (fit(huda, slot.name, label, tag, shipment), build.fit(slot, label, edit shelf))
-    else => (finish(huda, tag, shipment), build.finish())
+    8..=9 => (finish(huda, tag, shipment), build.finish())
+    10..=11 => {
+      failed = rng.choice(build.failed()) else label
+      (withdraw(huda, failed, tag, shipment), build.withdraw(failed))
+    }
+    else => {
+      other = rng.choice(used) else label
+      (withdraw(huda, other, tag, shipment), build.withdraw(other))
+    }
   }
 
   if expected == "ok" {
@@ -1413,7 +1421,7 @@ fn work_on(edit rng: random.Rng, huda: TestClient, edit build: ModelBuild, used:
 
 // No part is in two places, and a failed one is in none. No page says to do more than discard it.
 fn expect_parts_in_one_place(huda: TestClient, builds: [ModelBuild]) {
-  failed = builds.flat_map(build => build.failed)
+  failed = builds.flat_map(build => build.failed())
   labels = failed
     + read_shelf(huda).map(spare => spare.part.label)
     + builds.flat_map(build => build.parts.map((_, part) => part.label))
@@ -1443,10 +1451,10 @@ test "whatever is done at the bench, each build is as a plain model says" (seed:
       builds.append(commit_odd_chairs(edit rng, huda, shipment, round))
       if builds.is_empty() { continue }
 
-      used = builds.flat_map(build => build.failed + build.parts.map((_, part) => part.label))
+      used = builds.flat_map(build => build.failed() + build.parts.map((_, part) => part.label))
       for _ in 0..2 {
         edit build = builds[rng.below(builds.size)]
-        for _ in 0..10 { work_on(edit rng, huda, edit build, used) }
+        for _ in 0..13 { work_on(edit rng, huda, edit build, used) }
         if rng.below(5) == 0 {
           _ = mark_unsafe(huda, build.chair.tag, build.shipment)
           build.is_stopped = true
