@@ -1643,6 +1643,53 @@ test "whatever fails, a replacement is saved whole or not at all, and only once"
   })
 }
 
+test "when a failure is withdrawn as its slot is filled, only one of those is accepted"
+    with scenarios {
+  with_server(() => {
+    (huda, _) = with_a_failed_seat()
+    replies = simulate(only: [], () => tasks.map_index(2, at => {
+      if at == 0 { withdraw(huda, "JAN.B.SEAT") } else { fit(huda, "seat", "S2") }
+    }))
+
+    is_back = replies[0].status() == 200
+    (won, lost) = if is_back { (replies[0], replies[1]) } else { (replies[1], replies[0]) }
+    expect is_refused(lost, "slot_filled") and list_builds(huda).json_at("builds.0") == won.body
+    expect won.json_at("failed") == if is_back { "[]" } else { `["JAN.B.SEAT"]` }
+    expect shelf_size(huda) == if is_back { 14 } else { 13 }
+  })
+}
+
+test "when a crack is posted as a failure is withdrawn, the part is set aside or stays failed"
+    with scenarios {
+  with_server(() => {
+    (huda, sami) = with_a_failed_seat()
+    replies = simulate(only: [], () => tasks.map_index(2, at => {
+      if at == 0 { withdraw(huda, "JAN.B.SEAT") } else { mark_unsafe(sami, "a") }
+    }))
+
+    is_back = not is_refused(replies[0], "stopped")
+    action = if is_back { "Set aside: chair A is stopped" } else { "Failed: discard" }
+    expect print_order(sami)[0].lines.has("seat | {action} | JAN.B.SEAT")
+    expect list_builds(sami).text_at("builds.0.status") == "stopped" and shelf_size(sami) == 14
+  })
+}
+
+test "whatever fails, a withdrawal is saved whole or not at all" with scenarios {
+  set_time_limit(120s)
+  with_server(() => {
+    huda = open_shipment()
+    _ = commit_one_build(huda)
+    whole = records(huda)
+    _ = report(huda, "JAN.B.SEAT")
+    short = records(huda)
+    reply = simulate(() => withdraw(huda, "JAN.B.SEAT"))
+
+    after = records(huda)
+    expect after == whole or (after == short and reply.end is not :status(200))
+    expect withdraw(huda, "JAN.B.SEAT").status() == 200 and records(huda) == whole
+  })
+}
+
 // ## Every route
 
 // Takes a shipment through every step, and leaves it with more to plan.
