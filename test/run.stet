@@ -120,14 +120,29 @@ fn plan_around_the_cpu_limit(api: web.Client) {
   }
 }
 
-// Has every left brake fail, since the shelf is full of those. Then replaces them, and signs off.
-fn replace_every_left_brake(api: web.Client, order: json.Doc) {
+// The shelf is full of left brakes, so these slots have the most spares to choose from.
+fn report_every_left_brake(api: web.Client, order: json.Doc) {
   for sheet in order.at("build_sheets").items() {
     label = sheet.at("parts").item(4).at("part").at("label").text()
     failed = json.object().put("part", label).finish()
     _ = api.post("/shipments/jan/chairs/{sheet.at("chair").text()}/failures", :json(failed))
   }
+}
 
+fn report_and_withdraw_every_left_brake(api: web.Client, order: json.Doc) {
+  printed = api.get("/shipments/jan/orders/1/print").body
+  report_every_left_brake(api, order)
+  for build in call(api, "/shipments/jan/builds").at("builds").items() {
+    (tag, label) = (build.at("chair").text(), build.at("failed").item(0).text())
+    _ = call(api, "/shipments/jan/chairs/{tag}/failures/{label}", web.Request { method: "DELETE" })
+  }
+
+  if api.get("/shipments/jan/orders/1/print").body != printed { panic("the page has changed") }
+}
+
+// Has every left brake fail. Then replaces them, and signs off.
+fn replace_every_left_brake(api: web.Client, order: json.Doc) {
+  report_every_left_brake(api, order)
   builds = order.at("build_sheets").items().count()
   printed = api.get("/shipments/jan/orders/1/print").body.utf8_lossy()
   if printed.count("Waiting for a part") != builds { panic("a failure isn't printed") }
@@ -205,6 +220,7 @@ fn main() {
   }
 
   _ = api.get("/shipments/jan/orders/1/print")
+  report_and_withdraw_every_left_brake(api, order)
   replace_every_left_brake(api, order)
   stop_every_build(api, order)
 
