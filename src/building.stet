@@ -85,6 +85,14 @@ pub fn State.report_failure(edit self, key: (Text, Text), label: Str) {
       and now.picks == before.picks.filter(pick => pick.part.label != label)
   }
 
+  // The failure has the part and the slot that it left, which a withdrawal relies on.
+  claim if succeeds and (old @failures).row(label) is none {
+    before = (old self).assembly_of(key.0, (old self).build_sheet(key).1)
+    @failures.row(label) is some(failure)
+      and failure.part.label == label
+      and any pick in before.picks { pick.slot == failure.slot and pick.part == failure.part }
+  }
+
   claim @assemblies.differs_only_at(old @assemblies, key)
     and @failures.differs_only_at(old @failures, label)
   claim identical(self, State { ..old self, assemblies: @assemblies, failures: @failures })
@@ -99,6 +107,35 @@ pub fn State.report_failure(edit self, key: (Text, Text), label: Str) {
 
 // Puts a part that was reported by mistake back in the slot that it left.
 pub fn State.withdraw_failure(edit self, key: (Text, Text), label: Str) {
+  claim if fails { identical(self, old self) }
+  claim if (old @fates).row(key) is not some(:repaired) { fails }
+  claim if (old @fates).row(key) is some(:repaired) {
+    before = (old self).assembly_of(key.0, (old self).build_sheet(key).1)
+    if any pick in before.picks { pick.part.label == label } {
+      succeeds and identical(self, old self)
+    } else {
+      succeeds == (old self).can_go_back(key, before, label)
+    }
+  }
+
+  // The build gains just that part, in the slot that it left, and has no sign-off.
+  claim if succeeds {
+    before = (old self).assembly_of(key.0, (old self).build_sheet(key).1)
+    before.has(label)
+      or ((old @failures).row(label) is some(failure)
+        and @failures.row(label) is none
+        and @assemblies.row(key) is some(now)
+        and not now.is_signed_off
+        and now.picks.last() is some(back)
+        and now.picks == before.picks + [back]
+        and back.slot == failure.slot
+        and back.part == failure.part)
+  }
+
+  claim @assemblies.differs_only_at(old @assemblies, key)
+    and @failures.differs_only_at(old @failures, label)
+  claim identical(self, State { ..old self, assemblies: @assemblies, failures: @failures })
+
   now = @assembly_to_change(key)
   if now.has(label) { return }
   Failure { home, slot, part } = @failures.get(label) else fail Refusal.not_in_build
@@ -116,6 +153,17 @@ pub fn State.withdraw_failure(edit self, key: (Text, Text), label: Str) {
   source = sheet.parts.first_where(pick => pick.part.label == label)?.source else :shelf
   @failures.remove(label)
   @assemblies.put(key, Assembly { picks: now.picks + [Pick { slot, part, source }] })
+}
+
+// The part failed in this build, and would be accepted as a replacement in the slot that it left.
+spec fn State.can_go_back(self, key: (Text, Text), now: Assembly, label: Str) -> Bool {
+  @failures.row(label) is some(failure)
+    and failure.home.shipment == key.0
+    and failure.home.chair == key.1
+    and every pick in now.picks { pick.slot != failure.slot }
+    and not has_rejection(@choices, label)
+    and @chairs.row(key) is some(chair)
+    and now.has_room_for(chair, failure.slot, failure.part.design)
 }
 
 pub fn State.fit_spare(edit self, key: (Text, Text), slot: Slot, label: Str) {

@@ -19,7 +19,8 @@ spec fn State.agrees_with_bench(self) -> Bool {
   }
     and every label: Text {
       if @failures.row(label) is some(failure) {
-        @homes.row(label) == some(failure.home)
+        failure.part.label == label
+          and @homes.row(label) == some(failure.home)
           and @assemblies.row((failure.home.shipment, failure.home.chair)) is not none
       }
     }

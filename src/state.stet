@@ -211,13 +211,14 @@ pub State is saved_state.Stored {
       }),
     )
 
-    tx.guard_rule(
-      "a withdrawn failure's part is back in the slot that it left",
-      failures.all_old_rows(before.failures, failure => {
-        assemblies.get((failure.home.shipment, failure.home.chair)) is some(now)
-          and now.pick_in(failure.slot)?.part == failure.part
-      }),
-    )
+    is_back = failures.all_old_rows(before.failures, failure => {
+      assemblies.get((failure.home.shipment, failure.home.chair)) is some(now)
+        and now.pick_in(failure.slot)?.part == failure.part
+    })
+
+    kept_is_back =
+      tx.keeps_rule("a withdrawn failure's part is back in the slot that it left", is_back)
+    proved require kept_is_back
 
     // A request may go over these limits, and then gets 409 and the message.
     tx.guard_rule(
