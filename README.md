@@ -44,6 +44,7 @@ That creates the head mechanic's account the first time. It listens on `HOST` an
 | `POST /shipments/:code/choices` | `{type, chair}` for `pin_repair`, `reject_repair`, `pin_strip` or `reject_strip`; `{type, part, chair, slot}` for `pin_part`; `{type, part}` for `reject_part` |
 | `DELETE /shipments/:code/choices/:id` | Withdraws a choice |
 | `POST /shipments/:code/orders` | Commits the plan that has this `{version}` |
+| `DELETE /shipments/:code/chairs/:tag/failures/:label` | Withdraws a failure that was reported by mistake, and puts the part back in the slot that it left |
 | `POST /shipments/:code/chairs/:tag/replacements` | Moves a spare to an empty slot, given `{slot, part}` |
 | `POST /shipments/:code/chairs/:tag/finish` | Signs the chair off. It takes no body |
 | `DELETE /shipments/:code/chairs/:tag`, `DELETE /spares/:label` | Removes a wrong entry |
@@ -58,12 +59,13 @@ A build has its `chair`, its `order`, and:
 - `failed`: the sorted labels of its failed parts.
 - `empty`: `{slot, takes, spares}` for each empty slot. `takes` has every design that would fit, smaller first and then air before solid. `spares` has the first five that would be accepted, good before worn and then by label. Both are `[]` for a stopped build.
 
-The three actions answer with the build. Each gives 404 for an unknown chair, 409 `not_a_build` for a waiting or stripped one, and 409 `stopped`. Their other 409s, in order, are:
+The four actions answer with the build. Each gives 404 for an unknown chair, 409 `not_a_build` for a waiting or stripped one, and 409 `stopped`. Their other 409s, in order, are:
 - `failures`: `not_in_build`.
+- Withdrawing a failure: `not_in_build`, `slot_filled`, `rejected` and `does_not_fit`, which is for a wheel or caster that doesn't match the one that's now on the other side. If the part is in the build already, the answer is 200 and nothing changes.
 - `replacements`: `slot_filled`, `not_on_shelf`, `rejected` and `does_not_fit`.
 - `finish`: `short_of_parts`.
 
-An order's JSON stays as it was committed, but its printed page follows the builds. An empty slot reads "Waiting for a part", and a replacement "Fit from the shelf". A failed part has a line "Failed: discard" on its build's sheet, and on its donor's.
+An order's JSON stays as it was committed, but its printed page follows the builds. An empty slot reads "Waiting for a part", and a replacement "Fit from the shelf". A failed part has a line "Failed: discard" on its build's sheet, and on its donor's, until its failure is withdrawn.
 
 ## A crack that's found later
 
@@ -117,19 +119,21 @@ That the plan's chairs are still waiting and unchanged, its spares are on the sh
 - A frame that's recorded as unsafe stays so, and is never recorded as repaired.
 - Committed orders and the record of where each part went never change. Nor do their chairs, except that a frame can be marked unsafe. That stops its repair for good, and nothing else stops one.
 - A part that's in a chair isn't also on the shelf, and a new order's spares leave and join the shelf as it says.
-- Only the head mechanic commits, changes the choices or the needs, removes a chair or a spare, or signs a chair off.
+- Only the head mechanic commits, changes the choices or the needs, removes a chair or a spare, withdraws a failure, or signs a chair off.
+- A failure is only removed if that part goes back to the build and the slot that it left.
 - Only a repair that isn't stopped has its parts changed or is signed off, and a sign-off isn't carried over to other parts.
 
 **Proved of all the data, starting from an empty store** (src/labels.stet, src/history.stet, src/replaced.stet). Nothing checks these of data that an earlier version saved.
 - No two parts have the same label, whether they're on a waiting chair, on the shelf, in a build or failed.
 - Across all orders, no part goes into two chairs, no repaired chair is stripped, and a chair with a build sheet is stopped if, and only if, its frame is unsafe.
-- No two builds have the same part, whatever has been replaced.
-- A failed part isn't on the shelf, on a waiting chair or in any build. Plans are made from the first two.
+- No two builds have the same part, whatever has been replaced or put back.
+- Until its failure is withdrawn, a failed part isn't on the shelf, on a waiting chair or in any build. Plans are made from the first two.
 - A build's status is `finished` only if it's signed off, its frame is safe, and it has twelve parts that fit, with matching wheels and casters and none failed. The fit is checked at each sign-off, by the check that plans get.
 
 **Proved of the work at the bench** (src/building.stet, src/assembly.stet).
 - A refusal changes nothing, and no action changes the needs, the orders, a chair's inspection or fate, or another build.
-- A new failure is recorded, and takes just that part and the sign-off from its build. A repeat changes nothing.
+- A new failure is recorded with its part and slot, and takes just that part and the sign-off from its build. A repeat changes nothing.
+- A failure is withdrawn if, and only if, it's that build's, the build isn't stopped, the slot is empty, no shipment rejects the part, and it fits and matches the wheel or caster on the other side. The build gains just that part, and has no sign-off. The shelf and the other failures don't change. If the part is in the build already, nothing does.
 - If a replacement changes anything, it moves that spare from the shelf to that slot, and leaves the chair without a sign-off. The slot was empty, no shipment rejects the spare, and it fits as in a plan and matches the wheel or caster on the other side.
 - A sign-off doesn't change a build's parts.
 
@@ -143,7 +147,7 @@ That the plan's chairs are still waiting and unchanged, its spares are on the sh
 
 **Checked on every change, and tested.**
 - That no commit puts a part in a chair while any shipment rejects it.
-- That a failure is never taken back or altered.
+- That a failure on record is never altered.
 - The limits on shipments, chairs, choices and spares.
 
 **Only tested.**
@@ -152,11 +156,12 @@ That the plan's chairs are still waiting and unchanged, its spares are on the sh
 - A spare's `rejected_in`.
 - A build's reply, including `takes` and `spares`, which refusal an action gets, and that the routes act on the chair and the part that are named. Random work on odd chairs is compared with a plain model (src/bench_model.tests).
 - That a printed page shows failures and replacements, and never says to fit or shelve a failed part.
+- That a part's printed lines read as they did before, once its failure is withdrawn.
 - Which kind of part each slot takes. The claims and the code use the same table.
 - That the replies and the printed page show the right sheets, and that the commit route passes on the version that was sent. A version is 96 bits of the sheets' SHA-256, and is assumed to differ when they do.
 - That a printed page never says to fit a part to a frame that's been found unsafe, and that an order's `stopped` lists the right chairs.
 - That the search always proposes a plan that passes the check, and follows the pins and rejections where it can. It may miss a way to meet some sets of pins, but not those that were taken from a plan that had none.
 - That no safe frame is stripped if the same repairs could do without it for no more work, and that no chair gets a new pair of wheels while a match for its own is left over.
 - Races, crashes and disk failures.
-- That the largest shipments are planned, committed, given replacements, signed off and stopped within the server's limits on time (test/run.stet).
+- That the largest shipments are planned and committed, have failures withdrawn and parts replaced, and are signed off and stopped within the server's limits on time (test/run.stet).
 - How good a plan is. It equals an exhaustive search on 500 sample shipments of six chairs. On 100 sample containers of 150 chairs, it's compared with a limit that no plan can beat (src/containers.tests). It meets as many needs as is possible in all of them, and also has the most repairs possible in at least 88. The rest miss at most two repairs each, and 13 in all. The samples are generated, and no test compares the number of parts moved with the fewest possible.

@@ -1,5 +1,5 @@
-// The proof that the rules still hold as parts fail and are replaced. `State.rules` has every
-// change keep `agrees_with_bench` true.
+// The proof that the rules still hold as parts fail, and are replaced or put back. `State.rules`
+// has every change keep `agrees_with_bench` true.
 part of state
 
 spec fn State.is_valid(self) -> Bool {
