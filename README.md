@@ -92,28 +92,28 @@ A sheet that clashes with what's recorded gets 409 `already_inspected`, `committ
 
 ## What's proved, and what's tested
 
-The proofs start from the chairs and parts as they're recorded, and take the store and sign-in on trust. They allow a request to fail with 500 and save nothing, so that a valid one succeeds is only tested.
+The proofs start from the chairs and parts as they're recorded, and take the store and sign-in on trust. They're about the plans and the saved data, and not the replies or the printed page. Most would still hold if a valid request were refused, or failed with 500, so it's only tested that valid requests succeed.
 
 **Checked on every plan, by a check that's proved** (src/plan.stet). The search that proposes a plan isn't proved. The check is proved to accept a plan if, and only if, it keeps these rules:
 - No part goes into two chairs, and no two chairs to repair have a label in common.
 - A chair that's repaired isn't stripped, and gives no part to another. No chair is listed twice.
 - Each repaired chair has one part in each of its twelve slots, of the kind, side, fitting and size that were recorded for its frame. Its wheels match in size and tire, and so do its casters.
 - No unsafe frame is rebuilt.
-- A part is said to come from one of the plan's chairs just if it's on that chair.
+- A part that's on one of the plan's chairs is listed as coming from that chair. Any other is listed as coming from the shelf.
 
-**Proved of the sheets** (src/sheets.stet, src/choices.stet).
+**Proved of a plan's build sheets and stripping sheets** (src/sheets.stet, src/choices.stet).
 - They're for exactly the plan's chairs. A build sheet has the plan's parts, and shelves the chair's other usable ones.
 - A stripping sheet sends each usable part to the chair whose build sheet expects it, or to the shelf if no chair uses it.
-- `spares_used` is just what comes from the shelf, and `spares_added` is just what comes off a chair and isn't used.
+- `spares_used` is just what comes from the shelf, and `spares_added` is just the usable parts that come off a chair and aren't used.
 - A pin or a rejection counts as met if, and only if, the sheets follow it.
 
 **Proved of a commit** (src/approval.stet, src/committing.stet).
-- It needs an approval, which is given just if the sheets have the version that's asked for and follow every choice. No route can commit sheets that go against a pin or a rejection that's stored for their shipment at that moment.
+- A plan is approved for a commit if, and only if, its sheets have the version that's asked for and follow every choice. No route can commit sheets that go against a pin or a rejection that's stored for their shipment at that moment.
 - The new order has those very sheets. Each chair in it is recorded as repaired or stripped, as the plan says, and no other is.
 - The shelf loses the spares that are used, gains the parts that are left over, and doesn't otherwise change.
 - Each used part is recorded as being in its chair, the needs go down by the repairs, and the shipment's pins are removed while its rejections stay.
 
-That the plan's chairs are still waiting and unchanged, its spares are on the shelf, and none of its parts was used before is checked on every commit.
+Every commit also checks that the plan's chairs are still waiting and unchanged, that its spares are on the shelf, and that none of its parts was used before.
 
 **Proved for every route** (src/state.stet). These are also checked on every change.
 - A frame that's recorded as unsafe stays so, and is never recorded as repaired.
@@ -127,23 +127,24 @@ That the plan's chairs are still waiting and unchanged, its spares are on the sh
 - No two parts have the same label, whether they're on a waiting chair, on the shelf, in a build or failed.
 - Across all orders, no part goes into two chairs, no repaired chair is stripped, and a chair with a build sheet is stopped if, and only if, its frame is unsafe.
 - No two builds have the same part, whatever has been replaced or put back.
-- Until its failure is withdrawn, a failed part isn't on the shelf, on a waiting chair or in any build. Plans are made from the first two.
+- Until its failure is withdrawn, a failed part isn't on the shelf, on a waiting chair or in any build. That no proposed plan has one is only tested, though every commit checks it.
 - A build's status is `finished` only if it's signed off, its frame is safe, and it has twelve parts that fit, with matching wheels and casters and none failed. The fit is checked at each sign-off, by the check that plans get.
 
-**Proved of the work at the bench** (src/building.stet, src/assembly.stet).
+**Proved of the work at the bench** (src/building.stet, src/assembly.stet). These say how a build changes. That it starts with all the parts on its build sheet is only tested.
 - A refusal changes nothing, and no action changes the needs, the orders, a chair's inspection or fate, or another build.
 - A new failure is recorded with its part and slot, and takes just that part and the sign-off from its build. A repeat changes nothing.
-- A failure is withdrawn if, and only if, it's that build's, the build isn't stopped, the slot is empty, no shipment rejects the part, and it fits and matches the wheel or caster on the other side. The build gains just that part, and has no sign-off. The shelf and the other failures don't change. If the part is in the build already, nothing does.
-- If a replacement changes anything, it moves that spare from the shelf to that slot, and leaves the chair without a sign-off. The slot was empty, no shipment rejects the spare, and it fits as in a plan and matches the wheel or caster on the other side.
+- A failure is withdrawn if, and only if, the part failed in that build, the build isn't stopped, the slot is empty, no shipment rejects the part, and it still fits. A wheel or caster only fits if it matches the one on the other side.
+- A withdrawal puts just that part back, and leaves the chair without a sign-off. The shelf and the other failures don't change. If the part is in the build already, nothing changes.
+- All that a replacement can do is move that spare from the shelf to that slot, and leave the chair without a sign-off. It only does so if the slot is empty, no shipment rejects the spare, and it fits. That an accepted replacement does move the spare is only tested.
 - A sign-off doesn't change a build's parts.
 
-**Proved of sizes** (src/measure.stet). A size in whole millimeters that's within 1.6% of a whole number of inches, up to 31, becomes that size. One that's within 1.6% of none isn't changed. No measurement is read without that rounding.
+**Proved of sizes** (src/measure.stet). For sizes up to 31 inches, one that's within 1.6% of a whole number of inches becomes that size, and no other is changed. This starts from whole millimeters. No measurement is read without that rounding.
 
 **Proved of marking a frame unsafe** (src/state.stet). The frame is recorded as unsafe, and a committed repair as stopped. Nothing else changes. That the route marks the chair that's named in its path is only tested.
 
 **Proved of an upload** (src/shipments.stet). If a sheet is accepted, every frame that was read from it as unsafe is recorded as unsafe.
 
-**Proved of rejected spares** (src/state.stet). A plan is offered every spare on the shelf, except just those that some shipment rejects. That the search uses no others is only tested.
+**Proved of rejected spares** (src/state.stet). The search is given every spare on the shelf that no shipment rejects, and none that's rejected. That it keeps to those spares is only tested.
 
 **Checked on every change, and tested.**
 - That no commit puts a part in a chair while any shipment rejects it.
@@ -151,7 +152,7 @@ That the plan's chairs are still waiting and unchanged, its spares are on the sh
 - The limits on shipments, chairs, choices and spares.
 
 **Only tested.**
-- Reading sheets and units, and saving them, apart from the labels, the rounding and the unsafe frames above.
+- Reading uploaded sheets and units, and saving them, apart from the labels, the rounding and the unsafe frames above.
 - That a refused sheet saves nothing, and names the unsafe frames that it didn't record.
 - A spare's `rejected_in`.
 - A build's reply, including `takes` and `spares`, which refusal an action gets, and that the routes act on the chair and the part that are named. Random work on odd chairs is compared with a plain model (src/bench_model.tests).
@@ -161,7 +162,8 @@ That the plan's chairs are still waiting and unchanged, its spares are on the sh
 - That the replies and the printed page show the right sheets, and that the commit route passes on the version that was sent. A version is 96 bits of the sheets' SHA-256, and is assumed to differ when they do.
 - That a printed page never says to fit a part to a frame that's been found unsafe, and that an order's `stopped` lists the right chairs.
 - That the search always proposes a plan that passes the check, and follows the pins and rejections where it can. It may miss a way to meet some sets of pins, but not those that were taken from a plan that had none.
-- That no safe frame is stripped if the same repairs could do without it for no more work, and that no chair gets a new pair of wheels while a match for its own is left over.
+- That no safe frame is stripped if the same repairs could do without it for no more work, by changing at most one chair's tires. One may be stripped for nothing when two chairs would have to trade tires (REVIEWS.md).
+- That no chair gets a new pair of wheels while a match for its own is left over on the shelf or a stripped chair.
 - Races, crashes and disk failures.
 - That the largest shipments are planned and committed, have failures withdrawn and parts replaced, and are signed off and stopped within the server's limits on time (test/run.stet).
-- How good a plan is. It equals an exhaustive search on 500 sample shipments of six chairs. On 100 sample containers of 150 chairs, it's compared with a limit that no plan can beat (src/containers.tests). It meets as many needs as is possible in all of them, and also has the most repairs possible in at least 88. The rest miss at most two repairs each, and 13 in all. The samples are generated, and no test compares the number of parts moved with the fewest possible.
+- How good a plan is. On 500 sample shipments of six chairs, it meets as many needs and has as many repairs as an exhaustive search. On 100 sample containers of 150 chairs, it's compared with a limit that no plan can beat (src/containers.tests). It meets as many needs as is possible in all of them, and also has the most repairs possible in at least 88. The rest miss at most two repairs each, and 13 in all. The samples are generated, and no test compares the number of parts moved with the fewest possible.
