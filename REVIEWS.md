@@ -57,3 +57,58 @@ I saw each of these. They're gaps that README.md or NOTES.md names or allows, bu
 6. **Should `replace` warn when it drops parts?** A sheet of one row that only marked a complete chair unsafe also erased its twelve parts. The reply only said `replaced` 1.
 
 Also, a sheet with two columns named "notes" gets 422, though other columns are ignored. The reply says why, but not which columns.
+
+## 2027-01-08, second review, at 77f8f9a
+
+I looked where the review above didn't, and found two more bugs. Neither breaks a rule that must always hold, or loses data.
+
+### What I tried
+All of it was against the built server.
+- About 6,000 mixed actions in three shipments that share a shelf, with 422 commits and some restarts after a kill. After each one, every part was in exactly one place, and no rejected part had entered a build.
+- 900 random shipments of 3 to 25 chairs, with odd wheels and seats of the wrong width. Pinning what a plan proposed never changed it, in either case that NOTES.md promises.
+- Data saved by two earlier versions. All 284 failures that d2fb210 recorded could be withdrawn, and the printed order was then as before.
+- Every millimeter of each range of sizes, in all three units.
+- A data file that was cut short, damaged, missing or in use by another server. Each time, the server refused to start and said why. A linked folder worked, and an upload that was cut off saved nothing.
+- Changing passwords, Arabic and repeated account names, a commit repeated with an idempotency key, and paging the shelf across a deletion and a restart.
+- About 150 shipments of 1,000 chairs, with pins. The slowest commit took 3.3 s, and succeeded despite its route's 2 s CPU limit.
+
+I read the printed page only as text and HTML.
+
+### Bug 1: a chair gets worn wheels, though good ones that fit are on the shelf
+**Input.** JAN has only A, which is safe and 18 in wide. Its parts are good, but both wheels are missing. Their rows give 24 in, the fitting `x` and no tire. There are no needs or choices. The shelf has:
+
+    label,part,side,condition,size,fitting,tire
+    AIR1,wheel,,worn,24 in,x,air
+    AIR2,wheel,,worn,24 in,x,air
+    SOLID1,wheel,,good,24 in,x,solid
+    SOLID2,wheel,,good,24 in,x,solid
+
+**Right answer.** A gets SOLID1 and SOLID2. NOTES.md says that a chair is "given good parts before worn ones". Either pair fits and moves two parts, and no other chair wants them.
+
+**What it did.** A got AIR1 and AIR2, the commit was accepted, and the good pair stayed on the shelf. It also chose the worn pair when A's rows said `solid`, when that pair was on an unsafe donor, and for casters. When the good pair had the air tires, it chose the good pair.
+
+In 6 of 100 random shipments of 30 chairs, a new pair had a worn wheel or caster while the same plan shelved a good pair that fits.
+
+**The same rule is broken between donors.** The shelf is empty, and A, B and C are safe and 18 in wide. A is missing its seat. B and C are each missing both wheels, and both casters, which take a fitting that nothing has. They differ only in that B's seat is worn and C's is good. The plan should strip C. It strips B, and gives A the worn seat.
+
+### Bug 2: a 280 mm wheel is refused, because it "must be from 280 to 720 mm"
+This is minor, since such a wheel is rare.
+
+**Input.** Upload this as spares:
+
+    label,part,side,condition,size,fitting,tire
+    W1,wheel,,good,280 mm,x,air
+
+**Right answer.** 200. NOTES.md gives wheels as 280 to 720 mm, and so does the reply.
+
+**What it did.** 422, with "must be from 280 to 720 mm". It did the same for 281 to 283 mm, and for 28.0 cm. A bare `28` was saved as 711 mm, where it should need its unit, since 28 cm and 28 in are both in that range.
+
+### For the owner to decide
+I saw each of these. They follow from the rules as they're written, or no rule covers them, but they could hurt.
+1. **May a part that comes off a repaired chair be used in the same plan?** It can't be now, and that costs repairs and safe frames.
+   - Two safe, complete chairs each had one air wheel and one solid. Trading a wheel would repair both. The plan stripped one to repair the other, and pins for the trade weren't met.
+   - An 18 in chair came with a 16 in seat, and got a new one from the shelf. The same order shelved its old seat, and stripped a safe frame for nothing but a 16 in seat of the same design.
+   - In 150 of my 900 shipments, a safe frame was stripped though the same plan shelved a match for every part that it gave. They had many more odd parts than a real container would.
+2. **Should fittings that an early version saved be checked again?** At e5c3fbc, `؟` was saved as a fitting. Today it counts as blank on a sheet, but not in that data. After the upgrade, a plan moved a `؟` brake between two different chairs, and was committed. This only matters if the workshop has data that old.
+3. **Should a printed order say "Put on the shelf" for a part that's no longer a spare?** It did for a spare that the head mechanic had deleted, as they would if it broke, and still called it good. It also did for one that had become a replacement in a chair that was then stopped.
+4. **How is a head mechanic who leaves shut out?** Starting with a new `MECHANIC_NAME` adds a second one, and the first keeps that role. Removing the first gets 403 `outranked`, whichever of them asks, and a new `MECHANIC_PASSWORD` is ignored. So there's no way to do it without knowing their password.
