@@ -688,6 +688,53 @@ test "a frame that a sheet marks unsafe is recorded so, or the reply says that i
   })
 }
 
+// ## Sheets that are typed by hand
+
+const notes_header = "chair,frame,width,part,condition,notes,by\n"
+
+fn frames(client: TestClient) -> List<Text> {
+  listed = client.get("/shipments/jan/chairs")
+  List.filled_by(listed.int_at("chairs.size"), at => listed.text_at("chairs.{at}.frame"))
+}
+
+test "a note of two lines that lacks its closing quote doesn't hide a later row" with scenarios {
+  rest = each(
+    `B,unsafe,18 in,,,crack of 2",Ali`,
+    "B,unsafe,18 in,,,cracked,Ali\nC,safe,18 in,,,dent of 2\",Ali",
+  )
+
+  sheet = notes_header + "A,safe,18 in,,,\"rusty\nneeds paint,Ali\n{rest}\n"
+  separator = each(",", ";")
+  with_server(() => {
+    huda = open_shipment()
+    _ = upload(huda, rows("B"))
+    before = huda.get("/shipments/jan/chairs")
+    reply = huda.post(replacing, sheet.replace(",", separator), :text)
+    expect reply.status() == 422 and reply.int_at("problems.0.row") == 2
+    expect huda.get("/shipments/jan/chairs").body == before.body
+  })
+}
+
+test "a note of several lines is refused if it has as many commas as the header" with scenarios {
+  (note, status) = each(
+    ("old, bent, rusty\ntorn, dirty, loose, noisy", 200),
+    ("old, bent, rusty\ntorn, dirty, loose, noisy, wet", 422),
+    ("old, bent, rusty torn, dirty, loose, noisy, wet", 200),
+  )
+
+  sheet = notes_header + "A,safe,18 in,,,\"{note}\",Ali\nB,unsafe,18 in,,,crack of 2\",Ali\n"
+  with_server(() => {
+    huda = open_shipment()
+    reply = huda.post(replacing, sheet, :text)
+    expect reply.status() == status
+    if status == 200 {
+      expect frames(huda) == ["safe", "unsafe"]
+    } else {
+      expect reply.int_at("problems.0.row") == 2 and frames(huda).is_empty()
+    }
+  })
+}
+
 // ## A rejected part
 
 test "a rejected part is shelved, and no shipment uses it until that's withdrawn" with scenarios {
