@@ -15,6 +15,7 @@
 9. A chair shows `finished` only if the head mechanic has signed off the very parts that it has now: all twelve, none failed, compatible, with matching wheels and casters, on a safe frame.
 10. A failed part stays off the shelf, and out of every plan and build, unless the head mechanic withdraws its failure.
 11. Withdrawing a failure changes no other build, and never the shelf, the needs or an order's JSON.
+12. If each row of a sheet was typed with all the header's columns, no stray quote loses one: every row is read, or the sheet is refused.
 
 ## Other rules
 Chairs:
@@ -29,7 +30,6 @@ Sheets:
 - Fittings are compared without regard to case, extra spaces or invisible characters. A hyphen or a dash counts as a space, so "swing-away" is "swing away", but isn't "swingaway". One with no letter or digit counts as blank, as do "unknown" and "n/a" with any punctuation. Codes, tags and labels ignore case.
 - A part that has no row is missing. If nothing says what its slot takes, the other side's row does. Failing that, the chair is `incomplete`: it can't be repaired, and may be stripped.
 - Wheels and casters go on either side. Brakes, footrests and armrests are left or right, and have no size.
-- A cell may have several lines, unless they look like rows that a ditto mark or an unclosed quote has run together. Then the sheet is refused.
 - A refused sheet saves nothing, not even "unsafe". That frame can be planned and committed until the sheet is accepted, or it's marked by its own route. A 422, or a 409 for going over a limit, doesn't name the sheet's unsafe frames.
 - A sheet that's sent again changes nothing, though it's refused if it calls a frame safe that has been marked unsafe since. `replace` replaces the whole of each chair that's on the sheet.
 - A part from a chair is labeled as in JAN.A1.LEFT_WHEEL. The label of a part that has been used can't be put on the shelf again, but that of an uploaded spare that was deleted can, even by sending its old sheet again. A deleted part from a chair needs a new label.

@@ -78,6 +78,8 @@ A waiting chair that's marked unsafe is planned like any unsafe frame. If its re
 
 A sheet is CSV in UTF-8, like those in samples/. Other columns are ignored. If any row is bad, nothing is saved, and the reply gives the rows and columns at fault.
 
+A ditto mark or an unclosed quote can run rows together. So if a cell of several lines holds at least as many separators as stand between the header's columns, the sheet gets 422 for the row where that cell starts, even if it's a real note. Put such a note on one line. The rule only protects rows that were typed with all the header's columns: a stray quote can still hide a row if it, or the row before it, leaves some out.
+
 A sheet that clashes with what's recorded gets 409 `already_inspected`, `committed`, `unsafe_frame` or, for spares, `taken`. Its message begins "Nothing was saved.", and `codes` has the tags or labels. The first three also have `unsafe_not_saved`: the sorted tags that the sheet marks unsafe, and that aren't recorded so. Mend the sheet, or use the `unsafe` route for a chair that's already there.
 
 | Column | |

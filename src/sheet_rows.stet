@@ -66,15 +66,15 @@ pub fn for_each_row(bytes: [u8], needed_columns: [Str], read_row: fn(Row) fails 
 }
 
 // A quote that starts a cell, such as a ditto mark, runs on to the next one, even in a later row.
-// The cell's first line then has the rest of one row, and its last line has the start of another.
+// If that's in the same column, the cell holds a whole row's separators.
 fn hides_rows(cells: [Text], separator: csv.Separator) -> Bool {
-  for column, cell in cells {
-    lines = cell.split_in(line_breaks).map(line => line.bytes.count(byte => byte == separator))
-    if lines.size < 2 { continue }
-    if lines[0] >= cells.size - 1 - column and lines[lines.size - 1] >= column { return true }
-  }
+  cells.any(cell => has_lines(cell) and separators_in(cell, separator) >= cells.size - 1)
+}
 
-  false
+fn has_lines(cell: Str) -> Bool { cell.find_in(line_breaks) is not none }
+
+fn separators_in(text: Str, separator: csv.Separator) -> Int {
+  text.bytes.count(byte => byte == separator)
 }
 
 fn open_quote(row: Int) -> Problem {
