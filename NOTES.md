@@ -1,7 +1,7 @@
 # Notes
 
 ## Open questions for the owner
-- **Should a failure be withdrawn while a shipment rejects that part?** The ticket doesn't say. It's refused with `rejected`, as a replacement is, until the rejection is withdrawn. Only a part that was committed before rejections held in every shipment can be in that position.
+- **Is a second test for stray quotes acceptable?** The ticket asks for one rule, and also for rule 12 below. That one rule alone loses a row if two rows each end in three ditto marks. So a row is also refused if it has a whole row's separators on each side of a line break. That can refuse a real note of two lines, but only if another of its row's cells has separators too.
 
 ## Rules that must always hold
 1. No part goes into two chairs, whether by a commit or as a replacement, even after a build is stopped.
@@ -30,6 +30,7 @@ Sheets:
 - Fittings are compared without regard to case, extra spaces or invisible characters. A hyphen or a dash counts as a space, so "swing-away" is "swing away", but isn't "swingaway". One with no letter or digit counts as blank, as do "unknown" and "n/a" with any punctuation. Codes, tags and labels ignore case.
 - A part that has no row is missing. If nothing says what its slot takes, the other side's row does. Failing that, the chair is `incomplete`: it can't be repaired, and may be stripped.
 - Wheels and casters go on either side. Brakes, footrests and armrests are left or right, and have no size.
+- A heading may have several lines. But if it could be two rows that have run together, the sheet is refused unless one of its rows is on a single line.
 - A refused sheet saves nothing, not even "unsafe". That frame can be planned and committed until the sheet is accepted, or it's marked by its own route. A 422, or a 409 for going over a limit, doesn't name the sheet's unsafe frames.
 - A sheet that's sent again changes nothing, though it's refused if it calls a frame safe that has been marked unsafe since. `replace` replaces the whole of each chair that's on the sheet.
 - A part from a chair is labeled as in JAN.A1.LEFT_WHEEL. The label of a part that has been used can't be put on the shelf again, but that of an uploaded spare that was deleted can, even by sending its old sheet again. A deleted part from a chair needs a new label.
@@ -56,7 +57,7 @@ At the bench:
 - Anyone may report that a part in a build has failed. That empties its slot and removes any sign-off. No other part can be given its label.
 - Only a failure empties a slot. To change a chair to the other kind of tire, its good wheel has to be reported too.
 - Only the head mechanic withdraws a failure, in the build where it was reported. The part goes back to the slot that it left, and can be reported again. An earlier sign-off doesn't come back.
-- A part stays failed if another has its slot, or if it's a wheel or caster that doesn't match the one that's now on the other side. The second gets `does_not_fit`, as a replacement would.
+- A part stays failed while any shipment rejects it, if another has its slot, or if it's a wheel or caster that doesn't match the one that's now on the other side. The last gets `does_not_fit`, as a replacement would.
 - Only the head mechanic fills an empty slot from the shelf, or signs a chair off. A replacement has to fit as it would in a plan, and a wheel or caster has to match the one that's now on the other side.
 - Repeating a failure, a replacement or a sign-off changes nothing, so a chair that's been signed off since stays so. Nor does a withdrawal change anything if its part is in the build. A stopped build refuses all four, even a repeat.
 - None of them changes the needs, or a chair's inspection or fate.

@@ -78,7 +78,9 @@ A waiting chair that's marked unsafe is planned like any unsafe frame. If its re
 
 A sheet is CSV in UTF-8, like those in samples/. Other columns are ignored. If any row is bad, nothing is saved, and the reply gives the rows and columns at fault.
 
-A ditto mark or an unclosed quote can run rows together. So if a cell of several lines holds at least as many separators as stand between the header's columns, the sheet gets 422 for the row where that cell starts, even if it's a real note. Put such a note on one line. The rule only protects rows that were typed with all the header's columns: a stray quote can still hide a row if it, or the row before it, leaves some out.
+A ditto mark or an unclosed quote can run rows together. So if a cell of several lines holds at least as many separators as stand between the header's columns, the sheet gets 422 for the row where that cell starts, even if it's a real note. Put such a note on one line. Several stray quotes can share those separators among cells, so a row is also refused if it has that many on each side of a line break.
+
+This only protects rows that were typed with all the header's columns. A stray quote can still hide a row if it, or the row before it, leaves some out.
 
 A sheet that clashes with what's recorded gets 409 `already_inspected`, `committed`, `unsafe_frame` or, for spares, `taken`. Its message begins "Nothing was saved.", and `codes` has the tags or labels. The first three also have `unsafe_not_saved`: the sorted tags that the sheet marks unsafe, and that aren't recorded so. Mend the sheet, or use the `unsafe` route for a chair that's already there.
 
@@ -155,6 +157,7 @@ Every commit also checks that the plan's chairs are still waiting and unchanged,
 
 **Only tested.**
 - Reading uploaded sheets and units, and saving them, apart from the labels, the rounding and the unsafe frames above.
+- That no stray quote loses a row that has all the header's columns, on random sheets.
 - That a refused sheet saves nothing, and names the unsafe frames that it didn't record.
 - A spare's `rejected_in`.
 - A build's reply, including `takes` and `spares`, which refusal an action gets, and that the routes act on the chair and the part that are named. Random work on odd chairs is compared with a plain model (src/bench_model.tests).

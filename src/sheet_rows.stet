@@ -41,6 +41,9 @@ pub fn for_each_row(bytes: [u8], needed_columns: [Str], read_row: fn(Row) fails 
     var reader = csv.named_reader(text, separator, max_columns)
     breaks_in_cells += reader.names.sum(name => name.count("\n"))
     if hides_rows(reader.names, separator) { problems.push(open_quote(1)) }
+
+    // A header that runs on into a row may gain columns. A row on one line rules that out.
+    var is_header_in_doubt = could_be_two_rows(reader.names, separator, needed_columns.size)
     reader.rename_columns(name => measure.plain(name))
     for column in needed_columns {
       if not reader.names.has(column) {
@@ -51,12 +54,15 @@ pub fn for_each_row(bytes: [u8], needed_columns: [Str], read_row: fn(Row) fails 
     has_header = problems.is_empty()
     while has_header and problems.size < max_problems and reader.next() {
       breaks_in_cells += reader.row.sum(cell => cell.count("\n"))
+      if is_header_in_doubt and not reader.row.any(has_lines) { is_header_in_doubt = false }
       if hides_rows(reader.row, separator) {
         problems.push(open_quote(reader.row_number))
       } else if not reader.row.all(cell => cell.is_blank()) {
         read_row(Row { reader }) catch problem { problems.push(problem) }
       }
     }
+
+    if is_header_in_doubt and problems.is_empty() { problems.push(open_quote(1)) }
   } catch e {
     row = e.line - breaks_in_cells
     problems.push(Problem { row, column: none, message: "{e.kind.message()}" })
@@ -66,9 +72,25 @@ pub fn for_each_row(bytes: [u8], needed_columns: [Str], read_row: fn(Row) fails 
 }
 
 // A quote that starts a cell, such as a ditto mark, runs on to the next one, even in a later row.
-// If that's in the same column, the cell holds a whole row's separators.
+// If that's in the same column, the cell holds a whole row's separators. With more stray quotes,
+// several cells may share them.
 fn hides_rows(cells: [Text], separator: csv.Separator) -> Bool {
   cells.any(cell => has_lines(cell) and separators_in(cell, separator) >= cells.size - 1)
+    or could_be_two_rows(cells, separator, cells.size)
+}
+
+// Whether a line break in these cells has this many columns on each side, if quotes are ignored.
+fn could_be_two_rows(cells: [Text], separator: csv.Separator, columns: Int) -> Bool {
+  if not cells.any(has_lines) { return false }
+  typed = cells.join("{Char(separator)}")
+  total = separators_in(typed, separator)
+  var before = 0
+  for byte in typed.bytes {
+    if byte == separator { before += 1 }
+    if line_breaks.has(byte) and min(before, total - before) >= columns - 1 { return true }
+  }
+
+  false
 }
 
 fn has_lines(cell: Str) -> Bool { cell.find_in(line_breaks) is not none }

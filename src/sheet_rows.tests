@@ -136,7 +136,7 @@ fn typed_sheet(edit rng: random.Rng, row_count: Size) -> Text {
 }
 
 test "if each row has all the header's columns, no stray quote loses one" (seed: u32) {
-  var rng = random.new(seed)
+  var rng = random.new(seed), accepted = 0
   for _ in 0..1_000 {
     row_count = 1 + rng.below(4)
     sheet = typed_sheet(edit rng, row_count)
@@ -145,7 +145,19 @@ test "if each row has all the header's columns, no stray quote loses one" (seed:
     var read = List<Text>()
     for_each_row(sheet, ["part"], row => read.push(row.word("part"))) catch _ { continue }
     expect (sheet, read) == (sheet, List.filled_by(row_count, at => "{at + 1}"))
+    accepted += 1
   }
+
+  expect accepted > 200
+}
+
+test "three ditto marks in each of two rows don't hide the second" {
+  expect places("part,condition,notes,by,on\n" + "seat,missing,\",\",\"\n".repeat(2)) == ["2 -"]
+}
+
+test "a heading may have two lines, but its stray quote doesn't hide the only row" {
+  expect places("part,condition,notes,\"by\nseat,missing,crack of 2\",Ali\n") == ["1 -"]
+  expect entries("part,condition,\"notes\nif any\",by,on\nseat,missing,,,\n").size == 1
 }
 
 test "a cell of several lines is refused if, and only if, it has the header's separators" {
