@@ -735,6 +735,42 @@ test "a note of several lines is refused if it has as many commas as the header"
   })
 }
 
+fn with_brake_fitting(sheet: Str, fitting: Str) -> Text {
+  lines: List<Text> = sheet.lines().map(line => {
+    line.replace("standard", if line.contains(",brake,") { fitting } else { "standard" }) + "\n"
+  })
+
+  lines.join("")
+}
+
+test "a brake isn't moved because nobody knows either fitting" with scenarios {
+  unknown = each("غير معروف", "مجهول", "Not known.", "SAME", "ditto")
+  lacking = with_brake_fitting(rows("A", [:left_brake, :right_brake]), unknown)
+  donor = rows("B", frame: "unsafe")
+  with_server(() => {
+    huda = open_shipment()
+    refused = upload(huda, lacking + with_brake_fitting(donor, unknown))
+    expect refused.status() == 422 and frames(huda).is_empty()
+    expect refused.int_at("problems.0.row") == 18
+      and refused.text_at("problems.0.column") == "fitting"
+
+    expect upload(huda, lacking + donor).json_at("incomplete") == `["A"]`
+    expect plan(huda).json_at("not_repaired.0")
+      == `{"chair":"A","reason":"unknown_mounts","kinds":["brake"]}`
+    expect shelve(huda, "S1,brake,left,good,,{unknown},\n").status() == 422
+  })
+}
+
+test "any other words are a real fitting" with scenarios {
+  sheet = rows("A", [:left_brake, :right_brake]) + rows("B", frame: "unsafe")
+  with_server(() => {
+    huda = open_shipment()
+    expect upload(huda, with_brake_fitting(sheet, "same as Action 2")).status() == 200
+    expect plan(huda).text_at("build_sheets.0.parts.4.part.label") == "JAN.B.LEFT_BRAKE"
+    expect plan(huda).text_at("build_sheets.0.parts.5.part.label") == "JAN.B.RIGHT_BRAKE"
+  })
+}
+
 // ## A rejected part
 
 test "a rejected part is shelved, and no shipment uses it until that's withdrawn" with scenarios {
