@@ -40,6 +40,33 @@ test "a mount isn't known without both its size and its fitting" {
   expect chair_from(row).mounts.is_empty()
 }
 
+// README.md gives this list.
+const no_fitting: List<Text> = [
+  "unknown", "n/a", "not known", "same", "ditto", "غير معروف", "مجهول",
+]
+
+test "a word that names no fitting is read just as a blank is, on any part and either sheet" {
+  word = each(no_fitting)
+  typed = each("{word}", " {word.upper_ascii()}. ", "(\u{200f}{word.replace(" ", "-")}؟)")
+  (slot, condition) = (each(Slot.all), each("good", "worn", "broken", "missing"))
+  design = design_for(slot)
+  size = design.size.map(mm => "{mm} mm") else ""
+  blank =
+    "{slot.kind},{slot.side?.name else "left"},{condition},{size},,{design.tire?.name else ""}\n"
+  cells = blank.replace(",{size},,", ",{size},{typed},")
+  expect spare_problems("S1,{cells}") == spare_problems("S1,{blank}")
+  if condition is "good" | "worn" {
+    expect chair_problems("A,safe,18,{cells}") == "2 fitting"
+  } else {
+    expect chair_from("A,safe,18,{cells}").mounts.is_empty()
+  }
+}
+
+test "such a word is part of a real fitting if there's more" {
+  fitting = "{each(no_fitting)} {each("2", "bolt", "برغي")}"
+  expect chair_from("A,safe,18,seat,,good,,{fitting},\n").mounts.size == 1
+}
+
 test "a seat of the wrong width doesn't fit the chair that it came on" {
   chair = chair_from("A,safe,18,seat,,good,16 in,standard,\n")
   expect chair.part_in(:seat) is some(seat) and not chair.takes(:seat, seat.design)
