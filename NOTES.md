@@ -27,7 +27,8 @@ Chairs:
 
 Sheets:
 - A measurement may leave out its unit if only one of mm, cm and inches is believable. Widths are 200 to 770 mm, wheels 280 to 720, and casters 70 to 310.
-- Fittings are compared without regard to case, extra spaces or invisible characters. A hyphen or a dash counts as a space, so "swing-away" is "swing away", but isn't "swingaway". One with no letter or digit counts as blank, as do "unknown" and "n/a" with any punctuation. Codes, tags and labels ignore case.
+- Fittings are compared without regard to case, extra spaces or invisible characters. A hyphen or a dash counts as a space, so "swing-away" is "swing away", but isn't "swingaway". Codes, tags and labels ignore case.
+- Words such as "unknown" only count as blank on a sheet. A fitting that's already saved stays as it is, and still matches others with the same words.
 - A part that has no row is missing. If nothing says what its slot takes, the other side's row does. Failing that, the chair is `incomplete`: it can't be repaired, and may be stripped.
 - Wheels and casters go on either side. Brakes, footrests and armrests are left or right, and have no size.
 - A heading may have several lines. But if it could be two rows that have run together, the sheet is refused unless one of its rows is on a single line.

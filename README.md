@@ -94,6 +94,8 @@ A sheet that clashes with what's recorded gets 409 `already_inspected`, `committ
 | `fitting` | How it attaches, in the workshop's own words. A part only fits where the words are the same. For a missing part, give what the frame takes |
 | `tire` | `air` or `solid`, for a wheel or a caster |
 
+A fitting counts as blank if it has no letter or digit, or if it's `unknown`, `not known`, `n/a`, `same`, `ditto`, `غير معروف` or `مجهول`, whatever its case, spaces and punctuation. Any other words are taken as a real fitting, even `same as Action 2`.
+
 ## What's proved, and what's tested
 
 The proofs start from the chairs and parts as they're recorded, and take the store and sign-in on trust. They're about the plans and the saved data, and not the replies or the printed page. Most would still hold if a valid request were refused, or failed with 500, so it's only tested that valid requests succeed.

@@ -223,8 +223,13 @@ fn fitting_key(typed: Str) -> Text? {
     key.add(word)
   }
 
-  if letters_and_digits(key) is "" | "unknown" | "na" { none } else { key }
+  if blank_fittings.has(letters_and_digits(key)) { none } else { key }
 }
+
+// These don't say how a part attaches, so two parts that share one needn't be alike.
+const blank_fittings: List<Text> =
+  ["", "unknown", "n/a", "not known", "same", "ditto", "غير معروف", "مجهول"]
+    .map(words => letters_and_digits(words))
 
 fn letters_and_digits(text: Str) -> Text {
   unicode
