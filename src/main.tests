@@ -6,9 +6,10 @@ import server/access_test { Customer }
 import server/request_search
 import server/scenarios { Reply, TestClient, anonymous, as_user, kill, start }
 import ./bench_model { Fitted, ModelBuild, Spare }
-import ./parts { Chair, Part, Slot }
+import ./parts { Chair, Kind, Part, Slot }
 import ./printed { PrintedSheet, sheets_on }
 import ./samples { chairs_header, rows, spares_header }
+import ./sheets { Sheets }
 
 const environment: List<Text> = ["MECHANIC_NAME=huda", "MECHANIC_PASSWORD=huda's password"]
 
@@ -768,6 +769,52 @@ test "any other words are a real fitting" with scenarios {
     expect upload(huda, with_brake_fitting(sheet, "same as Action 2")).status() == 200
     expect plan(huda).text_at("build_sheets.0.parts.4.part.label") == "JAN.B.LEFT_BRAKE"
     expect plan(huda).text_at("build_sheets.0.parts.5.part.label") == "JAN.B.RIGHT_BRAKE"
+  })
+}
+
+// ## Donors and tires
+
+// A chair whose wheels have air tires. A missing part's row has no tire.
+fn air_rows(tag: Str, lacks: [Slot] = [], width: Str = "18 in") -> Text {
+  rows(tag, lacks, width)
+    .replace("good,24 in,standard,solid", "good,24 in,standard,air")
+    .replace("missing,24 in,standard,solid", "missing,24 in,standard,")
+    .replace("missing,8 in,standard,solid", "missing,8 in,standard,")
+}
+
+// The spare's tire is air if its label starts with AIR, and otherwise solid.
+fn rolling_spare(label: Str, condition: Str = "good", kind: Kind = :wheel) -> Text {
+  size: Text = if kind is :wheel { "24 in" } else { "8 in" }
+  tire: Text = if label.starts_with("AIR") { "air" } else { "solid" }
+  "{label},{kind},,{condition},{size},standard,{tire}\n"
+}
+
+// Each repair in JAN's plan with the parts that it's given, and then each chair that's stripped.
+fn outline(client: TestClient) -> List<Text> {
+  proposed = json.decode<Sheets>(plan(client).body)
+  repairs: List<Text> = proposed.build_sheets.map(sheet => {
+    given = sheet.parts.filter(pick => pick.source is not :own).map(pick => pick.part.label)
+    "{sheet.chair} gets {given.join(" ")}"
+  })
+
+  repairs + proposed.stripping_sheets.map(sheet => "strip {sheet.chair}")
+}
+
+test "a safe frame isn't stripped if two chairs can trade tires instead" with scenarios {
+  with_server(() => {
+    huda = open_shipment()
+    _ = upload(huda, air_rows("A", Kind.wheel.slots()) + air_rows("B", [:right_wheel, :seat]))
+    _ = upload(huda, air_rows("C", [:right_wheel, :backrest], width: "16 in"))
+    _ = shelve(huda, ["AIR", "SOLID1", "SOLID2"].map(label => rolling_spare(label)).join(""))
+    _ = shelve(huda, spare_seat("SEAT"))
+    expect outline(huda) == ["A gets SOLID1 SOLID2", "B gets AIR SEAT"]
+
+    id = choose(huda, `{"type":"pin_strip","chair":"C"}`).text_at("id")
+    expect outline(huda).map(line => line.cut_text(" gets").0) == ["A", "B", "strip C"]
+    _ = huda.delete("/shipments/jan/choices/{id}")
+
+    expect commit(huda).status() == 201 and shelf_size(huda) == 0
+    expect huda.get("/shipments/jan/chairs").text_at("chairs.2.fate") == "waiting"
   })
 }
 
