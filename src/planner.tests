@@ -3,6 +3,7 @@ import ./choices { OfChair, OfPart, Placement }
 import ./containers { container, most_needed, most_repairs }
 import ./samples { chair, spare }
 import ./sheets
+import ./tire_model { chosen_donors, fewest_moves, given_parts, loose_parts, tire_bench }
 
 fn repaired(bench: Workbench) -> List<Text> {
   propose(bench).plan.builds.map(build => build.chair.tag)
@@ -411,6 +412,41 @@ test "whatever the mechanic chooses, there's a plan, and it meets every rejectio
         expect choice.is_met_by(proposal.plan)
       }
     }
+  }
+}
+
+// ## Every choice of tires
+
+// Adds up to three choices, of those that the plan can meet.
+fn add_choices(edit rng: random.Rng, edit bench: Workbench) {
+  for _ in 0..rng.below(4) {
+    bench.choices.push(random_choice(edit rng, bench))
+    if met(bench).has(false) { _ = bench.choices.pop() }
+  }
+}
+
+// The safe frames that the plan strips, though its repairs could do without them for no more work.
+fn stripped_for_nothing(bench: Workbench) -> List<Text> {
+  proposed = propose(bench).plan
+  moves = given_parts(bench, proposed.builds).size
+  needless = chosen_donors(bench, proposed).filter(spared => {
+    loose = loose_parts(bench, proposed.strips.filter(donor => donor.tag != spared.tag))
+    fewest_moves(bench, proposed.builds, loose) is some(fewest) and fewest <= moves
+  })
+
+  needless.map(donor => donor.tag)
+}
+
+test "no safe frame is stripped that the repairs could do without, whatever their tires" (
+  seed: u32,
+) {
+  set_time_limit(120s)
+  var rng = random.new(seed)
+  for is_odd in [false, true] {
+    var bench = tire_bench(edit rng, 2 + rng.below(30), is_odd)
+    expect stripped_for_nothing(bench).is_empty()
+    add_choices(edit rng, edit bench)
+    expect stripped_for_nothing(bench).is_empty()
   }
 }
 

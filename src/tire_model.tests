@@ -1,0 +1,130 @@
+// Shipments in which the choice of tires matters, and a plain model that tries every such choice.
+// Nothing here uses the planner's code.
+import random
+import ./choices { Choice }
+import ./parts { Attached, Chair, Design, Kind, Mount, Part, Slot, Tire }
+import ./plan { Build, Plan }
+import ./planner { Workbench }
+import ./samples
+
+const rolling: List<Slot> = Kind.wheel.slots() + Kind.caster.slots()
+
+// A wheel or a caster has any tire. If `is_odd`, it may also have another size or fitting.
+fn any_design(edit rng: random.Rng, slot: Slot, is_odd: Bool) -> Design {
+  var design = samples.design_for(slot)
+  if not rolling.has(slot) { return design }
+  design.tire = Tire.all[rng.below(2)]
+  if is_odd and rng.below(4) == 0 { design.fitting = "other" }
+  if is_odd and rng.below(6) == 0 { design.size = if slot.kind is :wheel { 559 } else { 152 } }
+  design
+}
+
+// The chairs lack only wheels, casters and seats. About a third can only be donors.
+pub fn tire_bench(edit rng: random.Rng, chair_count: Size, is_odd: Bool) -> Workbench {
+  var bench = Workbench { chairs: [] }
+  for at in 0..chair_count {
+    var chair = Chair { ..samples.chair("C{at}", Slot.all), mounts: [] }
+    if rng.below(12) == 0 { chair.frame = :unsafe }
+    for slot in Slot.all {
+      if slot is :backrest and rng.below(3) == 0 { continue }
+      design = any_design(edit rng, slot, is_odd)
+      chair.mounts.push(Mount { slot, size: design.size, fitting: design.fitting })
+      if rolling.has(slot) and rng.below(2) == 0 { continue }
+      if slot is :seat and rng.below(8) == 0 { continue }
+      part = Part { label: parts.label_of("JAN", chair.tag, slot), design, condition: :good }
+      chair.parts.push(Attached { slot, part })
+    }
+
+    bench.chairs.push(chair)
+  }
+
+  for at in 0..rng.below(2 * chair_count + 1) {
+    design = any_design(edit rng, rolling[rng.below(rolling.size)], is_odd)
+    bench.spares.push(Part { label: "S{at}", design, condition: :good })
+  }
+
+  bench
+}
+
+// Whether the head mechanic has rejected this part, or pinned it somewhere.
+fn is_spoken_for(bench: Workbench, part: Part) -> Bool {
+  bench.choices.any(choice => match choice {
+    :reject_part(it) => it.part == part.label
+    :pin_part(it) => it.part == part.label
+    else => false
+  })
+}
+
+// The parts on the shelf and on these donors that any repair may have.
+pub fn loose_parts(bench: Workbench, donors: [Chair]) -> List<Part> {
+  all = bench.spares + donors.flat_map(donor => donor.parts.map(own => own.part))
+  all.filter(part => not is_spoken_for(bench, part))
+}
+
+// The safe frames that the plan strips, though no pin calls for it.
+pub fn chosen_donors(bench: Workbench, proposed: Plan) -> List<Chair> {
+  proposed.strips.filter(donor => donor.frame is :safe and not bench.choices.any(choice => {
+    match choice {
+      :pin_strip(it) => it.chair == donor.tag
+      :pin_part(it) => donor.parts.any(own => own.part.label == it.part)
+      else => false
+    }
+  }))
+}
+
+// The loose parts that the plan gives its repairs.
+pub fn given_parts(bench: Workbench, builds: [Build]) -> List<Part> {
+  picks = builds.flat_map(build => build.picks).filter(pick => pick.source is not :own)
+  picks.map(pick => pick.part).filter(part => not is_spoken_for(bench, part))
+}
+
+// For each tire that the pins allow, the loose parts of this kind that a build would need, in the
+// size that it has.
+pub fn needs_by_tire(bench: Workbench, build: Build, kind: Kind) -> List<List<Design>> {
+  tires: List<Tire?> = if kind is :wheel | :caster { [:air, :solid] } else { [none] }
+  tires.filter_map(tire => {
+    var needed = List<Design>()
+    for pick in build.picks.filter(each => each.slot.kind == kind) {
+      design = Design { ..pick.part.design, tire }
+      if is_spoken_for(bench, pick.part) {
+        if design != pick.part.design { return none }
+      } else if not (build.chair.part_in(pick.slot) is some(own)
+        and own.design == design
+        and not is_spoken_for(bench, own)) {
+        needed.push(design)
+      }
+    }
+
+    some(needed)
+  })
+}
+
+// The fewest loose parts that make these repairs in their sizes, or none if there aren't enough.
+pub fn fewest_moves(bench: Workbench, builds: [Build], loose: [Part]) -> Int? {
+  var moves = 0
+  for kind in Kind.all {
+    stock = loose.map(part => part.design).filter(design => design.kind == kind)
+    designs = Set.of(stock).keys()
+
+    // Every count of each design that could be left.
+    var outcomes = Set<List<Int>>()
+    outcomes.add(designs.map(design => stock.count(each => each == design)))
+    for build in builds {
+      var next = Set<List<Int>>()
+      for needed in needs_by_tire(bench, build, kind) {
+        if not needed.all(design => designs.has(design)) { continue }
+        taken = designs.map(design => needed.count(each => each == design))
+        for before in outcomes {
+          after = List.filled_by(designs.size, at => before[at] - taken[at])
+          if after.all(count => count >= 0) { next.add(after) }
+        }
+      }
+
+      outcomes = next
+    }
+
+    moves += stock.size - try outcomes.map(left => left.sum()).max()
+  }
+
+  moves
+}
