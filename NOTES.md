@@ -2,6 +2,7 @@
 
 ## Open questions for the owner
 - **Is a second test for stray quotes acceptable?** The ticket asks for one rule, and also for rule 12 below. That one rule alone loses a row if two rows each end in three ditto marks. So a row is also refused if it has a whole row's separators on each side of a line break. That can refuse a real note of two lines, but only if another of its row's cells has separators too.
+- **May rule 13 give way to speed, if many chairs have different fittings on their two sides?** For those, no search can be both quick and complete, and the ticket asks for both. The search gives up after a number of tries, and the frame is then stripped. That has been seen with 150 such chairs, and never with 30.
 
 ## Rules that must always hold
 1. No part goes into two chairs, whether by a commit or as a replacement, even after a build is stopped.
@@ -16,6 +17,7 @@
 10. A failed part stays off the shelf, and out of every plan and build, unless the head mechanic withdraws its failure.
 11. Withdrawing a failure changes no other build, and never the shelf, the needs or an order's JSON.
 12. If each row of a sheet was typed with all the header's columns, no stray quote loses one: every row is read, or the sheet is refused.
+13. No safe frame is stripped that the same repairs could do without, in the same sizes and moving no more parts, unless a pin calls for it.
 
 ## Other rules
 Chairs:
@@ -40,7 +42,7 @@ Plans:
 - A plan aims first for the pinned repairs, then for needed widths up to the number needed, then for the most repairs, and then for the fewest parts moved.
 - Needs decide which chairs are repaired, and not which of the rest are stripped.
 - A chair keeps its own parts where they fit, even worn ones. It's given good parts before worn ones, and then the shelf's before a donor's.
-- Unsafe frames are stripped. A safe one is stripped only for parts that the shelf and the other donors lack. A repair takes other tires if that saves a frame and moves no more parts, but a frame may be stripped to match a chair's one good wheel. The head mechanic can overrule either.
+- Unsafe frames are stripped. A safe one is stripped only for parts that the shelf and the other donors lack. Any number of repairs take other tires if that saves a frame and moves no more parts in all. But a frame may be stripped to match a chair's one good wheel, where that moves fewer parts. The head mechanic can overrule either.
 - Pinning a part also pins its chair's repair and its donor's stripping.
 - A part's rejection holds in every shipment, until it's withdrawn where it was made. The part is still shelved if it comes off, so correct its sheet if it's broken. A pin of it is accepted, and shown as not met.
 - A chair's own wheel or caster can be pinned to its other side. The one that it displaces goes to the shelf, unless that's pinned too.

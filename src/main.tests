@@ -814,7 +814,7 @@ test "a safe frame isn't stripped if two chairs can trade tires instead" with sc
     _ = huda.delete("/shipments/jan/choices/{id}")
 
     expect commit(huda).status() == 201 and shelf_size(huda) == 0
-    expect huda.get("/shipments/jan/chairs").text_at("chairs.2.fate") == "waiting"
+    expect not huda.get("/shipments/jan/chairs").json_at("chairs.2").contains("fate")
   })
 }
 

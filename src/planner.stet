@@ -167,7 +167,7 @@ fn layouts(chair: Chair, kind: Kind) -> List<Layout> {
 
 // Returns none if the layout calls for a design that isn't on offer, or goes against a pin.
 fn Stock.way(self, chair: Chair, layout: Layout, rules: Constraints) -> Way? {
-  var way = Way { uses: [], borrows: [] }
+  var way = Way { uses: [], borrows: [], size: layout[0].1.size }
   for (slot, design) in layout {
     var can_keep = false
     if chair.part_in(slot) is some(own) and rules.allows(own) {

@@ -118,6 +118,15 @@ test "a safe frame isn't stripped for its wheels if the shelf has a pair with ot
   expect stripped(Workbench { chairs, spares }).is_empty()
 }
 
+test "a safe frame is stripped to match a chair's one good wheel, which moves fewer parts" {
+  chairs = [
+    with_air(chair("A", [:right_wheel]), [:left_wheel]),
+    with_air(chair("B", [:right_wheel, :seat], width: 406), [:left_wheel]),
+  ]
+  spares = [spare("S1", :left_wheel), spare("S2", :left_wheel)]
+  expect borrowed(Workbench { chairs, spares }) == ["JAN.B.LEFT_WHEEL"]
+}
+
 fn with_only(tag: Str, slots: [Slot]) -> Chair {
   chair(tag, Slot.all.filter(slot => not slots.has(slot)), width: 406)
 }

@@ -3,7 +3,7 @@
 // Finding the best choice is a knapsack problem. This takes the easiest repairs first, and then
 // tries giving some up for whatever their parts would allow. It finds a good answer, and not always
 // the best.
-part donors
+part donors, pool
 
 import random
 import ./measure { Millimeters }
@@ -14,7 +14,8 @@ pub type DesignId = Size
 
 // One way to give a chair all its parts of one kind. `uses` has what it borrows, and also the parts
 // that the chair came with, since no other chair can have those once it's to be repaired.
-pub data Way { uses: List<DesignId>, borrows: List<(Slot, DesignId)> }
+// `size` is that of the parts that it ends up with.
+pub data Way { uses: List<DesignId>, borrows: List<(Slot, DesignId)>, size: Millimeters? = none }
 
 // The ways for one kind of part, with the least work first. No design is of two kinds, so the
 // choice for one kind doesn't affect another's.

@@ -37,3 +37,29 @@ test "a chair changes its tires if that lets another be repaired" {
 test "a chair that's left out says what it's short of" {
   expect choose([candidate([0, 0])], [1], Map()).outcomes == [:short_of([:seat])]
 }
+
+// A chair that needs one wheel, of any of these designs and sizes.
+fn needs_a_wheel(wheels: [(DesignId, Millimeters)]) -> Candidate {
+  ways: List<Way> = wheels.map(((design, size)) => {
+    Way { uses: [design], borrows: [(:left_wheel, design)], size }
+  })
+
+  Candidate { width: 457, options: [Options { kind: :wheel, ways }] }
+}
+
+// Whether all these chairs are repaired without the donor, if there's one part of each design.
+fn is_spared(take offer: List<DesignId>, chairs: [Candidate], designs: Size) -> Bool {
+  decision = choose(chairs, List.filled(designs, 1), Map(), [Donor { candidate: none, offer }])
+  decision.stripped.is_empty() and decision.outcomes.all(outcome => outcome is :repair(_))
+}
+
+test "a donor is spared though every one of 999 chairs has to take other tires" {
+  set_time_limit(120s)
+  expect is_spared([0], List.filled_by(999, at => needs_a_wheel([(at, 610), (at + 1, 610)])), 1_000)
+}
+
+test "a chair takes its other size to spare a donor, but not if other tires would do better" {
+  expect is_spared([0], [needs_a_wheel([(0, 610), (1, 559)])], 2)
+  either_size = needs_a_wheel([(0, 610), (3, 559), (1, 610)])
+  expect is_spared([0, 2], [either_size, needs_a_wheel([(2, 559), (3, 559)])], 4)
+}

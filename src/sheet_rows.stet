@@ -227,9 +227,9 @@ fn fitting_key(typed: Str) -> Text? {
 }
 
 // These don't say how a part attaches, so two parts that share one needn't be alike.
-const blank_fittings: List<Text> =
-  ["", "unknown", "n/a", "not known", "same", "ditto", "غير معروف", "مجهول"]
-    .map(words => letters_and_digits(words))
+const blank_fittings: List<Text> = [
+  "", "unknown", "n/a", "not known", "same", "ditto", "غير معروف", "مجهول",
+].map(words => letters_and_digits(words))
 
 fn letters_and_digits(text: Str) -> Text {
   unicode

@@ -1,7 +1,6 @@
 // Shipments in which the choice of tires matters, and a plain model that tries every such choice.
 // Nothing here uses the planner's code.
 import random
-import ./choices { Choice }
 import ./parts { Attached, Chair, Design, Kind, Mount, Part, Slot, Tire }
 import ./plan { Build, Plan }
 import ./planner { Workbench }
@@ -15,7 +14,10 @@ fn any_design(edit rng: random.Rng, slot: Slot, is_odd: Bool) -> Design {
   if not rolling.has(slot) { return design }
   design.tire = Tire.all[rng.below(2)]
   if is_odd and rng.below(4) == 0 { design.fitting = "other" }
-  if is_odd and rng.below(6) == 0 { design.size = if slot.kind is :wheel { 559 } else { 152 } }
+  if is_odd and rng.below(6) == 0 {
+    design.size = if slot.kind is :wheel { 559 } else { 152 }
+  }
+
   design
 }
 
@@ -63,13 +65,15 @@ pub fn loose_parts(bench: Workbench, donors: [Chair]) -> List<Part> {
 
 // The safe frames that the plan strips, though no pin calls for it.
 pub fn chosen_donors(bench: Workbench, proposed: Plan) -> List<Chair> {
-  proposed.strips.filter(donor => donor.frame is :safe and not bench.choices.any(choice => {
-    match choice {
-      :pin_strip(it) => it.chair == donor.tag
-      :pin_part(it) => donor.parts.any(own => own.part.label == it.part)
-      else => false
-    }
-  }))
+  proposed.strips.filter(
+    donor => donor.frame is :safe and not bench.choices.any(choice => {
+      match choice {
+        :pin_strip(it) => it.chair == donor.tag
+        :pin_part(it) => donor.parts.any(own => own.part.label == it.part)
+        else => false
+      }
+    })
+  )
 }
 
 // The loose parts that the plan gives its repairs.
@@ -89,8 +93,8 @@ pub fn needs_by_tire(bench: Workbench, build: Build, kind: Kind) -> List<List<De
       if is_spoken_for(bench, pick.part) {
         if design != pick.part.design { return none }
       } else if not (build.chair.part_in(pick.slot) is some(own)
-        and own.design == design
-        and not is_spoken_for(bench, own)) {
+          and own.design == design
+          and not is_spoken_for(bench, own)) {
         needed.push(design)
       }
     }
