@@ -818,6 +818,67 @@ test "a safe frame isn't stripped if two chairs can trade tires instead" with sc
   })
 }
 
+// A pair with air tires and a pair with solid ones, of which these are worn.
+fn two_pairs(worn: [Str], kind: Kind = :wheel) -> Text {
+  labels: List<Text> = ["AIR1", "AIR2", "SOLID1", "SOLID2"]
+  labels
+    .map(label => rolling_spare(label, if worn.has(label) { "worn" } else { "good" }, kind))
+    .join("")
+}
+
+test "a chair gets the pair with fewer worn parts, whatever its tires" with scenarios {
+  kind = each(Kind.wheel, Kind.caster)
+  worn: List<Str> = each("AIR1 AIR2", "AIR2", "AIR1 AIR2 SOLID2").words().list()
+  with_server(() => {
+    huda = open_shipment()
+    _ = upload(huda, air_rows("A", kind.slots()))
+    _ = shelve(huda, two_pairs(worn, kind))
+    expect outline(huda) == ["A gets SOLID1 SOLID2"]
+  })
+}
+
+test "no extra part is moved to avoid a worn one" with scenarios {
+  own: Text = each("good", "worn")
+  with_server(() => {
+    huda = open_shipment()
+    _ = upload(huda, air_rows("A", [:right_wheel]).replace("wheel,left,good", "wheel,left,{own}"))
+    _ = shelve(huda, two_pairs(["AIR1", "AIR2"]))
+    expect outline(huda) == ["A gets AIR1"]
+  })
+}
+
+// A lacks its seat. B and C can't be repaired, and differ only in which of their seats is worn.
+fn with_two_donors(worn: Str) -> TestClient {
+  huda = open_shipment()
+  _ = upload(huda, air_rows("A", [:seat]))
+  for tag in ["B", "C"] {
+    sheet =
+      air_rows(tag, Kind.wheel.slots() + Kind.caster.slots()).replace("8 in,standard", "8 in,zz")
+    _ = upload(huda, if tag == worn { sheet.replace("seat,,good", "seat,,worn") } else { sheet })
+  }
+
+  huda
+}
+
+test "of two donors that differ only in wear, the one with the good seat is stripped"
+    with scenarios {
+  (worn, good) = each(("B", "C"), ("C", "B"))
+  with_server(() => {
+    huda = with_two_donors(worn)
+    expect outline(huda) == ["A gets JAN.{good}.SEAT", "strip {good}"]
+    _ = choose(huda, json.object().put("type", "reject_strip").put("chair", good).finish())
+    expect outline(huda) == ["A gets JAN.{worn}.SEAT", "strip {worn}"]
+  })
+}
+
+test "no safe frame is stripped to avoid a worn spare" with scenarios {
+  with_server(() => {
+    huda = with_two_donors("B")
+    _ = shelve(huda, spare_seat("SEAT").replace("good", "worn"))
+    expect outline(huda) == ["A gets SEAT"]
+  })
+}
+
 // ## A rejected part
 
 test "a rejected part is shelved, and no shipment uses it until that's withdrawn" with scenarios {
