@@ -3,7 +3,10 @@ import ./choices { OfChair, OfPart, Placement }
 import ./containers { container, most_needed, most_repairs }
 import ./samples { chair, spare }
 import ./sheets
-import ./tire_model { chosen_donors, fewest_moves, given_parts, loose_parts, tire_bench }
+import ./tire_model {
+  add_twins, chosen_donors, could_be_less_worn, has_better_twin, with_wear, fewest_moves,
+  given_parts, loose_parts, tire_bench,
+}
 
 fn repaired(bench: Workbench) -> List<Text> {
   propose(bench).plan.builds.map(build => build.chair.tag)
@@ -456,6 +459,40 @@ test "no safe frame is stripped that the repairs could do without, whatever thei
     expect stripped_for_nothing(bench).is_empty()
     add_choices(edit rng, edit bench)
     expect stripped_for_nothing(bench).is_empty()
+  }
+}
+
+// A shipment with some chairs that are alike. All its parts are good.
+fn bench_with_twins(edit rng: random.Rng) -> Workbench {
+  var bench = tire_bench(edit rng, 2 + rng.below(20), is_odd: rng.below(2) == 0)
+  add_twins(edit rng, edit bench)
+  bench
+}
+
+test "no chair gets a worn part that it could avoid, with what's left or another donor" (
+  seed: u32,
+) {
+  set_time_limit(120s)
+  var rng = random.new(seed)
+  var bench = with_wear(edit rng, bench_with_twins(edit rng))
+  add_choices(edit rng, edit bench)
+  expect stripped_for_nothing(bench).is_empty()
+  proposed = propose(bench).plan
+  expect not proposed.builds.any(build => could_be_less_worn(bench, proposed, build))
+  expect not chosen_donors(bench, proposed).any(donor => has_better_twin(bench, proposed, donor))
+}
+
+test "avoiding a worn part never costs a repair, a move or a safe frame" (seed: u32) {
+  set_time_limit(120s)
+  var rng = random.new(seed)
+  all_good = bench_with_twins(edit rng)
+  bench = with_wear(edit rng, all_good)
+  expect Set.of(repaired(bench)).has_all(Set.of(repaired(all_good)))
+
+  // The parts that it frees may allow another repair, which has needs of its own.
+  if repaired(bench) == repaired(all_good) {
+    expect borrowed(bench).size <= borrowed(all_good).size
+    expect stripped(bench).size <= stripped(all_good).size
   }
 }
 

@@ -1,6 +1,7 @@
 // Shipments in which the choice of tires matters, and a plain model that tries every such choice.
 // Nothing here uses the planner's code.
 import random
+import ./measure { Millimeters }
 import ./parts { Attached, Chair, Design, Kind, Mount, Part, Slot, Tire }
 import ./plan { Build, Plan }
 import ./planner { Workbench }
@@ -48,6 +49,31 @@ pub fn tire_bench(edit rng: random.Rng, chair_count: Size, is_odd: Bool) -> Work
   bench
 }
 
+// Adds a copy of about a third of the chairs, under a new tag.
+pub fn add_twins(edit rng: random.Rng, edit bench: Workbench) {
+  for chair in bench.chairs.filter(_ => rng.below(3) == 0) {
+    var twin = Chair { ..chair, tag: "C{bench.chairs.size}" }
+    for edit own in twin.parts { own.part.label = parts.label_of("JAN", twin.tag, own.slot) }
+    bench.chairs.push(twin)
+  }
+}
+
+// The same workbench, with about a third of its parts worn.
+pub fn with_wear(edit rng: random.Rng, take bench: Workbench) -> Workbench {
+  var worn = bench
+  for edit spare in worn.spares {
+    if rng.below(3) == 0 { spare.condition = :worn }
+  }
+
+  for edit chair in worn.chairs {
+    for edit own in chair.parts {
+      if rng.below(3) == 0 { own.part.condition = :worn }
+    }
+  }
+
+  worn
+}
+
 // Whether the head mechanic has rejected this part, or pinned it somewhere.
 fn is_spoken_for(bench: Workbench, part: Part) -> Bool {
   bench.choices.any(choice => match choice {
@@ -82,14 +108,13 @@ pub fn given_parts(bench: Workbench, builds: [Build]) -> List<Part> {
   picks.map(pick => pick.part).filter(part => not is_spoken_for(bench, part))
 }
 
-// For each tire that the pins allow, the loose parts of this kind that a build would need, in the
-// size that it has.
-pub fn needs_by_tire(bench: Workbench, build: Build, kind: Kind) -> List<List<Design>> {
+// For each tire that the pins allow, the loose parts that a build would need of this kind and size.
+fn needs_by_tire(bench: Workbench, build: Build, kind: Kind, size: Millimeters?) -> List<List<Design>> {
   tires: List<Tire?> = if kind is :wheel | :caster { [:air, :solid] } else { [none] }
   tires.filter_map(tire => {
     var needed = List<Design>()
     for pick in build.picks.filter(each => each.slot.kind == kind) {
-      design = Design { ..pick.part.design, tire }
+      design = Design { ..pick.part.design, size, tire }
       if is_spoken_for(bench, pick.part) {
         if design != pick.part.design { return none }
       } else if not (build.chair.part_in(pick.slot) is some(own)
@@ -115,7 +140,8 @@ pub fn fewest_moves(bench: Workbench, builds: [Build], loose: [Part]) -> Int? {
     outcomes.add(designs.map(design => stock.count(each => each == design)))
     for build in builds {
       var next = Set<List<Int>>()
-      for needed in needs_by_tire(bench, build, kind) {
+      pick = build.picks.first_where(each => each.slot.kind == kind) else panic("it has them all")
+      for needed in needs_by_tire(bench, build, kind, pick.part.design.size) {
         if not needed.all(design => designs.has(design)) { continue }
         taken = designs.map(design => needed.count(each => each == design))
         for before in outcomes {
@@ -131,4 +157,56 @@ pub fn fewest_moves(bench: Workbench, builds: [Build], loose: [Part]) -> Int? {
   }
 
   moves
+}
+
+// The fewest worn parts with which these needs can be met, or none if they can't be.
+fn fewest_worn(needed: [Design], loose: [Part]) -> Int? {
+  var worn = 0
+  for design in Set.of(needed) {
+    (wanted, found) = (needed.count(each => each == design), loose.filter(part => part.design == design))
+    if found.size < wanted { return none }
+    worn += max(wanted - found.count(part => part.condition is :good), 0)
+  }
+
+  worn
+}
+
+fn count_worn(given: [Part]) -> Int { given.count(part => part.condition is :worn) }
+
+// Whether this build could get fewer worn parts from what the plan leaves, and move no more.
+pub fn could_be_less_worn(bench: Workbench, proposed: Plan, build: Build) -> Bool {
+  others = given_parts(bench, proposed.builds.filter(each => each.chair.tag != build.chair.tag))
+  left = loose_parts(bench, proposed.strips).filter(part => not others.has(part))
+  build.chair.mounts.any(mount => {
+    given = given_parts(bench, [build]).filter(part => part.design.kind == mount.slot.kind)
+    needs_by_tire(bench, build, mount.slot.kind, mount.size).any(needed => {
+      needed.size <= given.size
+        and fewest_worn(needed, left) is some(worn)
+        and worn < count_worn(given)
+    })
+  })
+}
+
+// Whether the repairs would get fewer worn parts from a waiting chair that differs from this donor
+// only in wear.
+pub fn has_better_twin(bench: Workbench, proposed: Plan, donor: Chair) -> Bool {
+  given = given_parts(bench, proposed.builds)
+  others = proposed.strips.filter(each => each.tag != donor.tag)
+  bench.chairs.any(twin => {
+    is_waiting(bench, proposed, twin)
+      and offered_by(bench, twin) == offered_by(bench, donor)
+      and fewest_worn(given.map(part => part.design), loose_parts(bench, others + [twin])) is some(worn)
+      and worn < count_worn(given)
+  })
+}
+
+fn offered_by(bench: Workbench, chair: Chair) -> List<Design> {
+  chair.parts.filter(own => not is_spoken_for(bench, own.part)).map(own => own.part.design)
+}
+
+// Whether the plan leaves this chair alone, though it may be stripped.
+fn is_waiting(bench: Workbench, proposed: Plan, chair: Chair) -> Bool {
+  not proposed.strips.has(chair)
+    and not proposed.builds.any(build => build.chair == chair)
+    and not bench.choices.any(choice => choice is :reject_strip(it) and it.chair == chair.tag)
 }
