@@ -41,7 +41,9 @@ Sheets:
 Plans:
 - A plan aims first for the pinned repairs, then for needed widths up to the number needed, then for the most repairs, and then for the fewest parts moved.
 - Needs decide which chairs are repaired, and not which of the rest are stripped.
-- A chair keeps its own parts where they fit, even worn ones. It's given good parts before worn ones, and then the shelf's before a donor's.
+- A chair keeps its own parts where they fit, even worn ones. It's given good parts before worn ones, whatever their tires, and then the shelf's before a donor's.
+- Of donors that offer the same parts apart from wear, those are stripped that put fewer worn parts in the repairs.
+- Avoiding a worn part never costs a repair, moves an extra part or strips an extra safe frame. Only the parts that a chair is given count, so one with odd wheels may keep the worn one.
 - Unsafe frames are stripped. A safe one is stripped only for parts that the shelf and the other donors lack. Any number of repairs take other tires if that saves a frame and moves no more parts in all. But a frame may be stripped to match a chair's one good wheel, where that moves fewer parts. The head mechanic can overrule either.
 - Pinning a part also pins its chair's repair and its donor's stripping.
 - A part's rejection holds in every shipment, until it's withdrawn where it was made. The part is still shelved if it comes off, so correct its sheet if it's broken. A pin of it is accepted, and shown as not met.

@@ -170,6 +170,7 @@ Every commit also checks that the plan's chairs are still waiting and unchanged,
 - That a printed page never says to fit a part to a frame that's been found unsafe, and that an order's `stopped` lists the right chairs.
 - That the search always proposes a plan that passes the check, and follows the pins and rejections where it can. It may miss a way to meet some sets of pins, but not those that were taken from a plan that had none.
 - That no safe frame is stripped if the same repairs could do without it, in the same sizes and moving no more parts. Random shipments of up to 31 chairs are compared with a model that tries every choice of tires (src/tire_model.tests). The search has a limit on its tries, so it can miss a way in a large shipment where many chairs have different fittings on their two sides.
+- That no chair gets a worn part that it could avoid with what's left, or with a donor that differs only in wear, and that avoiding one costs no repair, move or safe frame. These use the same random shipments.
 - That no chair gets a new pair of wheels while a match for its own is left over on the shelf or a stripped chair.
 - Races, crashes and disk failures.
 - That the largest shipments are planned and committed, have failures withdrawn and parts replaced, and are signed off and stopped within the server's limits on time (test/run.stet).

@@ -3,17 +3,13 @@
 part of search
 
 // A chair that may be stripped, and needn't be. `candidate` is its position, if it's one of those.
-pub data Donor { candidate: Int?, offer: List<DesignId> }
+// `offer` is in the order of its slots, and `worn` has those of its parts that are.
+pub data Donor { candidate: Int?, offer: List<DesignId>, worn: List<DesignId> = [] }
 
 // Returns the positions of the donors to strip. Repairs may get other tires, if that saves one.
 fn Search.choose_donors(edit self, donors: [Donor]) -> List<Int> {
-  // What would be left of each design if no more donors were stripped. It's below 0 if it's short.
-  var left = copy @free, whole = List<Int>(), stripped = List<Int>()
-  for at, donor in donors {
-    if donor.candidate is some(candidate) and @chosen[candidate] is not none { continue }
-    whole.push(at)
-    for design in donor.offer { left[design] -= 1 }
-  }
+  var whole = @not_repaired(donors), stripped = List<Int>()
+  var left = @left_without(donors, whole)
 
   // Of two that supply as much, the one with fewer parts is further from being repaired.
   while whole.find_min_by(at => (-donors[at].supplies(left), donors[at].offer.size)) is some(best) {
@@ -30,6 +26,23 @@ fn Search.choose_donors(edit self, donors: [Donor]) -> List<Int> {
   pool.spare(donors, edit stripped)
   @follow(pool)
   stripped
+}
+
+// The positions of the donors that aren't to be repaired.
+fn Search.not_repaired(self, donors: [Donor]) -> List<Int> {
+  List.filled_by(donors.size, at => at).filter(at => {
+    not (donors[at].candidate is some(candidate) and @chosen[candidate] is not none)
+  })
+}
+
+// What would be left of each design if these donors stayed whole. It's below 0 if it's short.
+fn Search.left_without(self, donors: [Donor], whole: [Int]) -> List<Int> {
+  var left = copy @free
+  for at in whole {
+    for design in donors[at].offer { left[design] -= 1 }
+  }
+
+  left
 }
 
 // Counts the parts in its offer that are short.

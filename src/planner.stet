@@ -65,11 +65,14 @@ fn propose_once(bench: Workbench, to_follow: [Choice]) -> Proposal {
   candidates = hopeful.map(at => stock.candidate(bench.chairs[at], rules))
   (to_strip, undecided) = sort_donors(bench.chairs, rules)
   donors = undecided.map(at => {
-    offer = rules.offer(bench.chairs[at]).map(part => stock.id_of(part))
-    Donor { candidate: hopeful.find(at), offer }
+    offered = rules.offer(bench.chairs[at])
+    offer = offered.map(part => stock.id_of(part))
+    Donor { candidate: hopeful.find(at), offer, worn: stock.worn_among(offered, rules) }
   })
 
-  decision = search.choose(candidates, stock.supply, bench.needs, donors)
+  worn = stock.worn_among(bench.spares, rules)
+    + to_strip.flat_map(at => stock.worn_among(rules.offer(bench.chairs[at]), rules))
+  decision = search.choose(candidates, stock.supply, bench.needs, donors, worn)
   needed = decision.stripped.map(position => undecided[position])
   strips = (to_strip + needed).sorted().map(at => bench.chairs[at])
   var repairs = Map<Int, List<Way>>()
@@ -134,6 +137,11 @@ fn Stock.add(edit self, part: Part) {
 
 fn Stock.id_of(self, part: Part) -> DesignId {
   @ids.get(part.design) else panic("every part on offer was counted")
+}
+
+// The design of each of these parts that's worn, and that the planner may use.
+fn Stock.worn_among(self, parts: [Part], rules: Constraints) -> List<DesignId> {
+  parts.filter(part => part.condition is :worn and rules.allows(part)).map(part => @id_of(part))
 }
 
 fn Stock.candidate(self, chair: Chair, rules: Constraints) -> Candidate {

@@ -130,6 +130,33 @@ test "a safe frame is stripped to match a chair's one good wheel, which moves fe
   expect borrowed(Workbench { chairs, spares }) == ["JAN.B.LEFT_WHEEL"]
 }
 
+fn worn_in(take sample: Chair, slots: [Slot]) -> Chair {
+  var changed = sample
+  for edit own in changed.parts {
+    if slots.has(own.slot) { own.part.condition = :worn }
+  }
+
+  changed
+}
+
+test "a donor is chosen for its good wheels, even if that takes other tires" {
+  wheels = Kind.wheel.slots()
+  chairs = [
+    chair("A", wheels + [Slot.left_brake]),
+    worn_in(chair("B", [:seat], width: 406), wheels),
+    chair("C", [:seat], width: 406),
+  ]
+  spares = spares_with_tires(List.filled(2, (Slot.left_wheel, Tire.air)))
+  bench = Workbench { chairs, spares: spares.map(part => Part { ..part, condition: :worn }) }
+  expect borrowed(bench) == ["JAN.C.LEFT_WHEEL", "JAN.C.RIGHT_WHEEL", "JAN.C.LEFT_BRAKE"]
+}
+
+test "a chair keeps its own worn parts, though there are good spares" {
+  spares = Slot.all.map(slot => spare("S{Int(slot)}", slot))
+  bench = Workbench { chairs: [worn_in(chair("A"), Slot.all)], spares }
+  expect repaired(bench) == ["A"] and borrowed(bench).is_empty()
+}
+
 fn with_only(tag: Str, slots: [Slot]) -> Chair {
   chair(tag, Slot.all.filter(slot => not slots.has(slot)), width: 406)
 }

@@ -118,6 +118,7 @@ fn Pool.lessen_moves(edit self) {
     before = @made.size
     for at in 0..@switches.size {
       if @switches[at].extra_moves() >= 0 { continue }
+      while @can_make(at) { @make([at]) }  // This one may change its size.
       while @can_add([], at) and @find([at], extra_moves: -1) is some(exchange) { @make(exchange) }
     }
 

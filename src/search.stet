@@ -3,7 +3,7 @@
 // Finding the best choice is a knapsack problem. This takes the easiest repairs first, and then
 // tries giving some up for whatever their parts would allow. It finds a good answer, and not always
 // the best.
-part donors, pool
+part donors, pool, wear
 
 import random
 import ./measure { Millimeters }
@@ -29,12 +29,14 @@ pub type Outcome = repair(List<Way>) | short_of(List<Kind>)
 pub data Decision { outcomes: List<Outcome>, stripped: List<Int> }
 
 // `supply` counts the parts of each design, wherever they are, and `needs` counts the chairs that
-// are wanted in each width.
+// are wanted in each width. `worn` has the worn parts on the shelf, and on the chairs that are sure
+// to be stripped.
 pub fn choose(
   candidates: [Candidate],
   supply: [Int],
   needs: Map<Millimeters, Int>,
   donors: [Donor] = [],
+  worn: [DesignId] = [],
 ) -> Decision {
   var search = Search {
     candidates,
@@ -56,9 +58,14 @@ pub fn choose(
 
   // Each of these can free parts for the other.
   while search.tidy() {}
-  var stripped = search.choose_donors(donors)
-  while search.tidy() { stripped = search.choose_donors(donors) }
-  Decision { outcomes: List.filled_by(candidates.size, at => search.outcome(at)), stripped }
+  loop {
+    var stripped = search.choose_donors(donors)
+    if search.tidy() { continue }
+    search.avoid_wear(worn, donors, edit stripped)
+    if search.tidy() { continue }
+    outcomes = List.filled_by(candidates.size, at => search.outcome(at))
+    return Decision { outcomes, stripped }
+  }
 }
 
 // A round takes time in the square of the number of chairs, and few rounds gain anything.

@@ -109,7 +109,12 @@ pub fn given_parts(bench: Workbench, builds: [Build]) -> List<Part> {
 }
 
 // For each tire that the pins allow, the loose parts that a build would need of this kind and size.
-fn needs_by_tire(bench: Workbench, build: Build, kind: Kind, size: Millimeters?) -> List<List<Design>> {
+fn needs_by_tire(
+  bench: Workbench,
+  build: Build,
+  kind: Kind,
+  size: Millimeters?,
+) -> List<List<Design>> {
   tires: List<Tire?> = if kind is :wheel | :caster { [:air, :solid] } else { [none] }
   tires.filter_map(tire => {
     var needed = List<Design>()
@@ -163,7 +168,8 @@ pub fn fewest_moves(bench: Workbench, builds: [Build], loose: [Part]) -> Int? {
 fn fewest_worn(needed: [Design], loose: [Part]) -> Int? {
   var worn = 0
   for design in Set.of(needed) {
-    (wanted, found) = (needed.count(each => each == design), loose.filter(part => part.design == design))
+    (wanted, found) =
+      (needed.count(each => each == design), loose.filter(part => part.design == design))
     if found.size < wanted { return none }
     worn += max(wanted - found.count(part => part.condition is :good), 0)
   }
@@ -195,7 +201,8 @@ pub fn has_better_twin(bench: Workbench, proposed: Plan, donor: Chair) -> Bool {
   bench.chairs.any(twin => {
     is_waiting(bench, proposed, twin)
       and offered_by(bench, twin) == offered_by(bench, donor)
-      and fewest_worn(given.map(part => part.design), loose_parts(bench, others + [twin])) is some(worn)
+      and fewest_worn(given.map(part => part.design), loose_parts(bench, others + [twin]))
+        is some(worn)
       and worn < count_worn(given)
   })
 }
