@@ -772,6 +772,46 @@ test "any other words are a real fitting" with scenarios {
   })
 }
 
+test "a wheel may be as small as 11 inches" with scenarios {
+  (typed, answer) = each(
+    ("280 mm", "279"),
+    ("283 mm", "279"),
+    ("28.0 cm", "279"),
+    ("11 in", "279"),
+    ("11", "279"),
+    ("284 mm", "284"),
+    ("28 in", "711"),
+    ("28", "needs its unit: mm, cm or in"),
+    ("274 mm", "must be from 279 to 720 mm"),
+  )
+
+  with_server(() => {
+    huda = log_in("huda")
+    reply = shelve(huda, "W1,wheel,,good,{typed},x,air\n")
+    if answer.to_int() is some(size) {
+      expect reply.status() == 200 and huda.get("/spares").int_at("spares.0.design.size") == size
+    } else {
+      expect reply.status() == 422 and reply.text_at("problems.0.message") == answer
+    }
+  })
+}
+
+test "a hyphen may stand between a whole number and its fraction" with scenarios {
+  width = each("17-1/2 in", `17-1/2"`, "17-½ in", "17 1/2 in")
+  with_server(() => {
+    huda = open_shipment()
+    expect upload(huda, "A,safe,{width},,,,,,\n").status() == 200
+    expect huda.get("/shipments/jan/chairs").int_at("chairs.0.width") == 445
+    needs = `{"needs":[{"width":"17-1/2 in","chairs":1}]}`
+    expect huda.put("/needs", needs).int_at("needs.0.width") == 445
+    _ = shelve(huda, "C1,caster,,good,7-1/2 in,x,solid\n")
+    expect huda.get("/spares").int_at("spares.0.design.size") == 191
+    for bad in ["17-18 in", "-1/2 in"] {
+      expect upload(huda, "B,safe,{bad},,,,,,\n").status() == 422
+    }
+  })
+}
+
 // ## Donors and tires
 
 // A chair whose wheels have air tires. A missing part's row has no tire.
