@@ -70,6 +70,24 @@ test "what isn't a measurement is refused" {
   expect read(typed, seat) fails :unreadable
 }
 
+fn outcome(typed: Str, range: Range) -> Text {
+  "{read(typed, range)}" catch e { "{e}" }
+}
+
+test "a hyphen between a whole number and a fraction reads as a space" {
+  whole = each("0", "7", "17", "45", "١٧")
+  rest = each("1/2", "3/4", "5/16", "3/2", "½", "¾") + each("", " in", `"`, " cm")
+  range = each(seat, caster)
+  expect outcome(whole + each("-", " - ", "\u{2013}") + rest, range)
+    == outcome("{whole} {rest}", range)
+}
+
+test "no other hyphen is read" {
+  typed =
+    each("17-18", "-1/2", "-17 1/2", "17--1/2", "17.5-1/2", "17-1-1/2", "17-1/-2", "17-.5", "17-")
+  expect read("{typed} in", seat) fails :unreadable
+}
+
 test "a size that was normalized reads back as itself" {
   for measured in 210..=750 {
     size = read("{measured} mm", seat)

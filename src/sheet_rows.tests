@@ -62,6 +62,17 @@ test "a bad cell is reported by its row and column" {
   expect places(header + "wheel,left,missing,,,\n" + row) == ["3 {column}"]
 }
 
+test "every size in a part's range is accepted, and needs its unit if two would put it there" {
+  range = size_range(each(Kind.all)) else return
+  for size in range.low..=range.high { expect measure.read("{size} mm", range) succeeds }
+  for number in 1..=range.high {
+    in_tenths = [number * 10, number * 100, number * 254]
+    if in_tenths.count(tenths => range.low * 10 <= tenths <= range.high * 10) > 1 {
+      expect measure.read("{number}", range) fails :needs_unit
+    }
+  }
+}
+
 test "every bad row is reported, up to a hundred" {
   expect places(header + "a,,,,,\n\nb,,,,,\n") == ["2 part", "4 part"]
   expect places(header + "a,,,,,\n".repeat(500)).size == 100
