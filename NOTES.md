@@ -28,7 +28,8 @@ Chairs:
 - An unsafe frame's parts may be used. Each has its own condition on the sheet.
 
 Sheets:
-- A measurement may leave out its unit if only one of mm, cm and inches is believable. Widths are 200 to 770 mm, wheels 280 to 720, and casters 70 to 310.
+- A measurement may leave out its unit if only one of mm, cm and inches is believable. Widths are 200 to 770 mm, wheels 279 to 720, and casters 70 to 310, once they're rounded as above. So a wheel of `28` needs its unit.
+- In any measurement, a hyphen between a whole number and a fraction reads as a space.
 - Fittings are compared without regard to case, extra spaces or invisible characters. A hyphen or a dash counts as a space, so "swing-away" is "swing away", but isn't "swingaway". Codes, tags and labels ignore case.
 - Words such as "unknown" only count as blank on a sheet. A fitting that's already saved stays as it is, and still matches others with the same words.
 - A part that has no row is missing. If nothing says what its slot takes, the other side's row does. Failing that, the chair is `incomplete`: it can't be repaired, and may be stripped.

@@ -90,7 +90,7 @@ A sheet that clashes with what's recorded gets 409 `already_inspected`, `committ
 | `frame`, `width`, `model` | `safe` or `unsafe`, the seat's width, and an optional name. Give them on any of a chair's rows |
 | `part`, `side` | `wheel`, `caster`, `brake`, `footrest` or `armrest`, with `left`, `right` or `both`; or `seat` or `backrest`. A pair of spares takes two rows |
 | `condition` | `good`, `worn`, `broken` or `missing` |
-| `size` | A wheel's or caster's diameter, or a seat's or backrest's width if it isn't the chair's. As in `45 cm`, `450 mm`, `17 3/4"` or `٤٥ سم` |
+| `size` | A wheel's or caster's diameter, or a seat's or backrest's width if it isn't the chair's. As in `45 cm`, `450 mm`, `17 3/4"`, `17-1/2 in` or `٤٥ سم` |
 | `fitting` | How it attaches, in the workshop's own words. A part only fits where the words are the same. For a missing part, give what the frame takes |
 | `tire` | `air` or `solid`, for a wheel or a caster |
 

@@ -31,7 +31,7 @@ table unit_named(name: Str) -> Unit? {
 pub fn read(typed: Str, range: Range) -> Millimeters {
   claim if succeeds { range.low <= result <= range.high and is_standard(result) }
 
-  text = plain(typed)
+  text = with_fraction_spaced(plain(typed))
   number_end = text.bytes.find_where(byte => not is_in_number(byte)) else text.size
   amount = read_amount(text[..number_end].trim()) else fail MeasureError.unreadable
   unit_name = text[number_end..].trim_suffix(".")
@@ -48,6 +48,12 @@ pub fn read(typed: Str, range: Range) -> Millimeters {
   }
 
   found else fail MeasureError.out_of_range
+}
+
+// Turns "17-1/2" into "17 1/2". Any other hyphen stays, and can't be read.
+fn with_fraction_spaced(text: Str) -> Text {
+  (whole, some(rest)) = text.cut('-') else return text
+  if whole.trim().to_u64() is not none and rest.has('/') { "{whole} {rest}" } else { text }
 }
 
 fn is_in_number(byte: u8) -> Bool { byte is '0'..='9' | '.' | ',' | '/' | ' ' }

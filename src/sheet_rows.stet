@@ -145,8 +145,9 @@ pub fn Row.size(self, column: Str, range: Range) -> Millimeters? {
 
 pub const width_range = Range { low: 200, high: 770 }
 
+// A range applies once a size has been rounded to its inches, so 280 mm needs 279 to be in it.
 table size_range(kind: Kind) -> Range? {
-  :wheel                          => Range { low: 280, high: 720 }
+  :wheel                          => Range { low: 279, high: 720 }
   :caster                         => Range { low: 70, high: 310 }
   :seat or :backrest              => width_range
   :brake or :footrest or :armrest => none
