@@ -2,7 +2,7 @@
 
 ## Open questions for the owner
 - **Is a second test for stray quotes acceptable?** The ticket asks for one rule, and also for rule 12 below. That one rule alone loses a row if two rows each end in three ditto marks. So a row is also refused if it has a whole row's separators on each side of a line break. That can refuse a real note of two lines, but only if another of its row's cells has separators too.
-- **May rule 13 give way to speed, if many chairs have different fittings on their two sides?** For those, no search can be both quick and complete, and the ticket asks for both. The search gives up after a number of tries, and the frame is then stripped. That has been seen with 150 such chairs, and never with 30.
+- **May rule 13 give way to speed, if many chairs have different fittings on their two sides?** For those, no search can be both quick and complete, and the ticket asks for both. The search gives up after a number of tries, and the frame is then stripped. That can happen with 150 such chairs. It has never missed a way in random shipments of up to 31.
 
 ## Rules that must always hold
 1. No part goes into two chairs, whether by a commit or as a replacement, even after a build is stopped.

@@ -36,7 +36,7 @@ fn post_sheet(api: web.Client, path: Url, sheet: Str) {
   _ = call(api, path, web.Request { method: "POST", body: :bytes("text/csv", sheet) })
 }
 
-// A quarter of the parts are missing, and each kind comes in four fittings.
+// A quarter of the parts are missing, some are worn, and each kind comes in four fittings.
 fn inspection_sheet(from: Int, to: Int, all_safe: Bool = false) -> Text {
   var rng = random.new(from + 1)
   var sheet = "chair,frame,width,part,side,condition,size,fitting,tire\n"
@@ -54,7 +54,7 @@ fn inspection_sheet(from: Int, to: Int, all_safe: Bool = false) -> Text {
 
       sides: List<Text> = if kind is "seat" | "backrest" { [""] } else { ["left", "right"] }
       for side in sides {
-        condition = if rng.below(4) == 0 { "missing" } else { "good" }
+        condition = ["missing", "worn", "good", "good"][rng.below(4)]
         sheet.add("{chair},{kind},{side},{condition},{details}\n")
       }
     }
@@ -96,6 +96,30 @@ fn plan_with_an_unmet_pin(api: web.Client) {
   for id in ids {
     _ = api.request("/shipments/jan/choices/{id}", web.Request { method: "DELETE" })
   }
+}
+
+// Each wheel and caster has any of 12 fittings, so there are the most ways to trade tires.
+fn plan_odd_fittings(api: web.Client) {
+  var rng = random.new(1), sheet = "chair,frame,width,part,side,condition,size,fitting,tire\n"
+  for number in 0..1_000 {
+    chair = "C{number},safe,18 in"
+    for kind in ["brake", "footrest", "armrest", "seat", "backrest"] {
+      sheet.add("{chair},{kind},both,good,,usual,\n")
+    }
+
+    for (kind, size) in [("wheel", "24 in"), ("caster", "8 in")] {
+      for side in ["left", "right"] {
+        condition = ["missing", "worn", "good"][rng.below(3)]
+        tire = ["air", "solid"][rng.below(2)]
+        sheet.add("{chair},{kind},{side},{condition},{size},odd {rng.below(12)},{tire}\n")
+      }
+    }
+  }
+
+  _ = api.post("/shipments", :json(`{"code":"mar"}`))
+  post_sheet(api, "/shipments/mar/chairs", sheet)
+  repairs = call(api, "/shipments/mar/plan").at("build_sheets").items().count()
+  if repairs < 500 { panic("the plan has too few repairs") }
 }
 
 // A plan that took just about the server's 250 ms of CPU time once got 500, though quicker and
@@ -200,6 +224,7 @@ fn main() {
   _ = call(api, "/needs", web.Request { method: "PUT", body: :json(needs) })
   plan_around_the_cpu_limit(api)
   plan_with_an_unmet_pin(api)
+  plan_odd_fittings(api)
   for number in 0..2_000 {
     choice = json.object().put("type", "reject_part").put("part", "S{number}").finish()
     _ = api.post("/shipments/jan/choices", :json(choice))
