@@ -1,4 +1,5 @@
-import ./samples { chairs_header, design_for, spares_header }
+import ./sample_rows { chairs_header, spares_header }
+import ./samples { design_for }
 import ./sheet_rows { BadSheet }
 
 fn chair_from(rows: Str) -> Chair { read_chairs("JAN", chairs_header + rows)[0] }
@@ -18,7 +19,7 @@ fn spare_problems(rows: Str) -> Text {
 }
 
 test "a sheet gives the chair that it describes" (lacks: List<Slot>) {
-  expect chair_from(samples.rows("a1", lacks, width: "45 cm")) == samples.chair("A1", lacks)
+  expect chair_from(sample_rows.rows("a1", lacks, width: "45 cm")) == samples.chair("A1", lacks)
 }
 
 test "a chair's rows may be scattered, and give its frame once" {

@@ -1,14 +1,15 @@
 // These tests run the real server on a simulated network, disk and clock.
-import json
+import json { Json }
 import random
 import tasks
 import server/access_test { Customer }
 import server/request_search
 import server/scenarios { Reply, TestClient, anonymous, as_user, kill, start }
 import ./bench_model { Fitted, ModelBuild, Spare }
-import ./parts { Chair, Kind, Part, Slot }
+import ./parts { Chair, Kind, Part, Slot, Tire }
 import ./printed { PrintedSheet, sheets_on }
-import ./samples { chairs_header, rows, spares_header }
+import ./sample_rows { chairs_header, odd_rows, rolling_spare, rows, spare_seat, spares_header }
+import ./samples { rolling, wheels }
 import ./sheets { Sheets }
 
 const environment: List<Text> = ["MECHANIC_NAME=huda", "MECHANIC_PASSWORD=huda's password"]
@@ -127,19 +128,19 @@ test "a chair is only overwritten on request" with scenarios {
 test "nobody can clear a frame that was marked unsafe" with scenarios {
   with_server(() => {
     huda = open_shipment()
-    _ = upload(huda, rows("A1", frame: "unsafe"))
+    _ = upload(huda, rows("A1", frame: :unsafe))
     expect upload(huda, rows("A1"), replacing).text_at("error") == "unsafe_frame"
     expect huda.delete("/shipments/jan/chairs/A1").text_at("error") == "unsafe_frame"
-    expect upload(huda, rows("A1", [:seat], frame: "unsafe"), replacing).status() == 200
+    expect upload(huda, rows("A1", [:seat], frame: :unsafe), replacing).status() == 200
   })
 }
 
 test "a refused sheet says that nothing was saved, and which unsafe frames weren't" with scenarios {
   with_server(() => {
     huda = open_shipment()
-    _ = upload(huda, rows("A") + rows("B", frame: "unsafe"))
+    _ = upload(huda, rows("A") + rows("B", frame: :unsafe))
     before = huda.get("/shipments/jan/chairs")
-    unsafe_rows = ["E", "A", "B"].map(tag => rows(tag, frame: "unsafe")).join("")
+    unsafe_rows = ["E", "A", "B"].map(tag => rows(tag, frame: :unsafe)).join("")
     reply = upload(huda, unsafe_rows + rows("D"))
     expect reply.status() == 409 and reply.text_at("error") == "already_inspected"
     expect reply.json_at("codes") == `["A"]`
@@ -152,8 +153,6 @@ test "a refused sheet says that nothing was saved, and which unsafe frames weren
 fn shelve(client: TestClient, sheet: Str) -> Reply {
   client.post("/spares", spares_header + sheet, :text)
 }
-
-fn spare_seat(label: Str) -> Text { "{label},seat,,good,18 in,standard,\n" }
 
 test "each spare is on the shelf once, however often its sheet is sent" with scenarios {
   with_server(() => {
@@ -185,17 +184,24 @@ test "a refused sheet of spares says that nothing was saved" with scenarios {
   })
 }
 
+data Need is Json { width: Text, chairs: Int }
+
+// Each need is a width, and a number of chairs.
+fn set_needs(client: TestClient, needs: [(Str, Int)]) -> Reply {
+  wanted = needs.map(((width, chairs)) => Need { width, chairs })
+  client.put("/needs", json.object().put("needs", wanted).finish())
+}
+
 test "the head mechanic says which widths are needed" with scenarios {
   with_server(() => {
     (huda, sami) = (log_in("huda"), volunteer("sami"))
-    needs = `{"needs":[{"width":"18 in","chairs":2},{"width":"40 cm","chairs":1}]}`
-    expect sami.put("/needs", needs).status() == 403
-    expect huda.put("/needs", needs).status() == 200
-    expect huda.put("/needs", needs.replace("40", "45")).text_at("field") == "needs[1].width"
-    expect huda.put("/needs", needs.replace("18 in", "wide")).status() == 400
+    expect set_needs(sami, [("18 in", 2), ("40 cm", 1)]).status() == 403
+    expect set_needs(huda, [("18 in", 2), ("40 cm", 1)]).status() == 200
+    expect set_needs(huda, [("18 in", 2), ("45 cm", 1)]).text_at("field") == "needs[1].width"
+    expect set_needs(huda, [("wide", 2), ("40 cm", 1)]).status() == 400
     expect sami.get("/needs").json_at("needs")
       == `[{"width":406,"chairs":1},{"width":457,"chairs":2}]`
-    expect huda.put("/needs", `{"needs":[]}`).int_at("needs.size") == 0
+    expect set_needs(huda, []).int_at("needs.size") == 0
   })
 }
 
@@ -216,7 +222,7 @@ test "the plan follows the shelf and the workshop's needs" with scenarios {
     expect plan(huda).json_at("not_repaired")
       == `[{"chair":"B","reason":"short_of_parts","kinds":["wheel"]}]`
 
-    _ = huda.put("/needs", `{"needs":[{"width":"16 in","chairs":3}]}`)
+    _ = set_needs(huda, [("16 in", 3)])
     expect plan(huda).json_at("build_sheets.0.parts.0.source") == `{"donor":"A"}`
     expect plan(huda).json_at("needs") == `[{"width":406,"needed":3,"planned":1}]`
     expect plan(huda, "feb").status() == 404
@@ -253,7 +259,7 @@ test "the head mechanic's choices change the plan until they're withdrawn" with 
 test "a choice that could never be met is refused" with scenarios {
   with_server(() => {
     huda = open_shipment()
-    _ = upload(huda, two_chairs() + rows("U", frame: "unsafe"))
+    _ = upload(huda, two_chairs() + rows("U", frame: :unsafe))
     expect choose(huda, `{"type":"pin_repair","chair":"U"}`).text_at("error") == "unsafe_frame"
     expect choose(huda, `{"type":"pin_strip","chair":"Z"}`).text_at("field") == "chair"
     expect choose(huda, `{"type":"reject_part","part":"JAN.A.SEAT"}`).text_at("field") == "part"
@@ -282,7 +288,7 @@ test "a commit saves the sheets, and updates the shelf and the needs" with scena
     (huda, sami) = (open_shipment(), volunteer("sami"))
     _ = upload(sami, rows("A", [:seat, :backrest, :left_wheel]) + rows("B", [:left_brake, :seat]))
     _ = shelve(sami, spare_seat("S1"))
-    _ = huda.put("/needs", `{"needs":[{"width":"18 in","chairs":3}]}`)
+    _ = set_needs(huda, [("18 in", 3)])
     seen = plan(huda)
     expect commit(sami).status() == 403
     expect commit(huda).int_at("number") == 1
@@ -323,7 +329,7 @@ test "a plan isn't committed if it has changed since it was seen" with scenarios
     huda = open_shipment()
     _ = upload(huda, two_chairs())
     seen = approval(huda)
-    _ = upload(huda, rows("B", [:left_brake], frame: "unsafe"), replacing)
+    _ = upload(huda, rows("B", [:left_brake], frame: :unsafe), replacing)
     expect huda.post("/shipments/jan/orders", seen).text_at("error") == "plan_changed"
     expect huda.get("/shipments/jan/orders/1").status() == 404
   })
@@ -357,8 +363,9 @@ test "chairs that wait can be planned later, and rejections still apply to them"
 test "an order prints as a sheet for each chair" with scenarios {
   with_server(() => {
     huda = open_shipment()
-    sheet = rows("A", [:seat]) + rows("U", frame: "unsafe")
-    _ = upload(huda, sheet.replace("standard", "<b>").replace("seat,,missing", "seat,,broken"))
+    fittings: List<(Kind, Str)> = Kind.all.map(kind => (kind, "<b>"))
+    donor = rows("U", frame: :unsafe, fittings: fittings)
+    _ = upload(huda, rows("A", broken: [:seat], fittings: fittings) + donor)
     _ = commit(huda)
     printed = huda.get("/shipments/jan/orders/1/print").body
     expect printed.count("<section>") == 2 and printed.count("Never rebuild it") == 1
@@ -403,12 +410,10 @@ fn mark_unsafe(client: TestClient, tag: Str, shipment: Str = "jan") -> Reply {
   client.post("/shipments/{shipment}/chairs/{tag}/unsafe", "")
 }
 
-fn with_broken(tag: Str, slot: Slot) -> Text { rows(tag, [slot]).replace("missing", "broken") }
-
 // Commits a plan that builds C, builds A with B's seat, and strips B.
 fn commit_two_builds(huda: TestClient) -> Reply {
-  _ = upload(huda, with_broken("A", :seat) + rows("B", frame: "unsafe") + rows("C"))
-  _ = huda.put("/needs", `{"needs":[{"width":"18 in","chairs":3}]}`)
+  _ = upload(huda, rows("A", broken: [:seat]) + rows("B", frame: :unsafe) + rows("C"))
+  _ = set_needs(huda, [("18 in", 3)])
   commit(huda)
 }
 
@@ -460,7 +465,11 @@ test "a stopped chair's parts stay out of later plans, and its record is final" 
     _ = commit_two_builds(huda)
     expect mark_unsafe(huda, "a").status() == 200
     _ = huda.post("/shipments", `{"code":"feb"}`)
-    _ = upload(huda, with_broken("D", :seat) + with_broken("E", :backrest), "/shipments/feb/chairs")
+    _ = upload(
+      huda,
+      rows("D", broken: [:seat]) + rows("E", broken: [:backrest]),
+      "/shipments/feb/chairs",
+    )
     for choice in [`{"type":"reject_strip","chair":"D"}`, `{"type":"reject_strip","chair":"E"}`] {
       expect choose(huda, choice, "feb").status() == 201
     }
@@ -472,7 +481,7 @@ test "a stopped chair's parts stay out of later plans, and its record is final" 
       == `[{"chair":"D","reason":"short_of_parts","kinds":["seat"]}]`
 
     expect plan(huda).int_at("stripping_sheets.size") == 0
-    for sheet in [with_broken("A", :seat), rows("A", frame: "unsafe")] {
+    for sheet in [rows("A", broken: [:seat]), rows("A", frame: :unsafe)] {
       expect upload(huda, sheet, replacing).text_at("error") == "committed"
     }
 
@@ -505,7 +514,7 @@ test "a stripped chair that's marked unsafe gains the warning, and still gives i
     with scenarios {
   with_server(() => {
     huda = open_shipment()
-    _ = upload(huda, with_broken("A", :seat) + rows("B"))
+    _ = upload(huda, rows("A", broken: [:seat]) + rows("B"))
     _ = choose(huda, `{"type":"pin_strip","chair":"B"}`)
     committed = commit(huda)
     [strip_b, build_a] = print_order(huda) else { panic("there are two sheets") }
@@ -567,9 +576,9 @@ fn expect_up_to_date(client: TestClient, order: Committed, unsafe_tags: [Text]) 
 // It may lack a seat or a backrest, or have an odd wheel that has to come off.
 fn any_chair(edit rng: random.Rng, tag: Str) -> Text {
   match rng.below(5) {
-    0 => with_broken(tag, :seat)
-    1 => with_broken(tag, :backrest)
-    2 => rows(tag).replace("left,good,24 in,standard,solid", "left,good,24 in,standard,air")
+    0 => rows(tag, broken: [:seat])
+    1 => rows(tag, broken: [:backrest])
+    2 => rows(tag, air: [:left_wheel])
     else => rows(tag)
   }
 }
@@ -601,7 +610,7 @@ test "whenever a frame is found unsafe, nothing says to build it, and no part is
     var orders = List<Committed>(), fitted = Set<Text>()
     (huda, sami) = (open_shipment(), volunteer("sami"))
     _ = huda.post("/shipments", `{"code":"feb"}`)
-    _ = huda.put("/needs", `{"needs":[{"width":"18 in","chairs":20}]}`)
+    _ = set_needs(huda, [("18 in", 20)])
 
     // The two shipments use the same tags.
     for (shipment, arrived) in [("jan", 0), ("feb", 0), ("jan", 3), ("feb", 3)] {
@@ -640,7 +649,7 @@ data Inspected { is_unsafe: Bool, lacks_seat: Bool }
 
 fn Inspected.rows_for(self, tag: Str) -> Text {
   lacks: List<Slot> = if @lacks_seat { [:seat] } else { [] }
-  rows(tag, lacks, frame: if @is_unsafe { "unsafe" } else { "safe" })
+  rows(tag, lacks, frame: if @is_unsafe { :unsafe } else { :safe })
 }
 
 // Up to four chairs, whose tags aren't in order.
@@ -736,26 +745,17 @@ test "a note of several lines is refused if it has as many commas as the header"
   })
 }
 
-fn with_brake_fitting(sheet: Str, fitting: Str) -> Text {
-  lines: List<Text> = sheet.lines().map(line => {
-    line.replace("standard", if line.contains(",brake,") { fitting } else { "standard" }) + "\n"
-  })
-
-  lines.join("")
-}
-
 test "a brake isn't moved because nobody knows either fitting" with scenarios {
   unknown = each("غير معروف", "مجهول", "Not known.", "SAME", "ditto")
-  lacking = with_brake_fitting(rows("A", [:left_brake, :right_brake]), unknown)
-  donor = rows("B", frame: "unsafe")
+  lacking = rows("A", [:left_brake, :right_brake], fittings: [(:brake, unknown)])
   with_server(() => {
     huda = open_shipment()
-    refused = upload(huda, lacking + with_brake_fitting(donor, unknown))
+    refused = upload(huda, lacking + rows("B", frame: :unsafe, fittings: [(:brake, unknown)]))
     expect refused.status() == 422 and frames(huda).is_empty()
     expect refused.int_at("problems.0.row") == 18
       and refused.text_at("problems.0.column") == "fitting"
 
-    expect upload(huda, lacking + donor).json_at("incomplete") == `["A"]`
+    expect upload(huda, lacking + rows("B", frame: :unsafe)).json_at("incomplete") == `["A"]`
     expect plan(huda).json_at("not_repaired.0")
       == `{"chair":"A","reason":"unknown_mounts","kinds":["brake"]}`
     expect shelve(huda, "S1,brake,left,good,,{unknown},\n").status() == 422
@@ -763,10 +763,12 @@ test "a brake isn't moved because nobody knows either fitting" with scenarios {
 }
 
 test "any other words are a real fitting" with scenarios {
-  sheet = rows("A", [:left_brake, :right_brake]) + rows("B", frame: "unsafe")
+  fittings: List<(Kind, Str)> = [(:brake, "same as Action 2")]
+  sheet = rows("A", [:left_brake, :right_brake], fittings: fittings)
+    + rows("B", frame: :unsafe, fittings: fittings)
   with_server(() => {
     huda = open_shipment()
-    expect upload(huda, with_brake_fitting(sheet, "same as Action 2")).status() == 200
+    expect upload(huda, sheet).status() == 200
     expect plan(huda).text_at("build_sheets.0.parts.4.part.label") == "JAN.B.LEFT_BRAKE"
     expect plan(huda).text_at("build_sheets.0.parts.5.part.label") == "JAN.B.RIGHT_BRAKE"
   })
@@ -802,8 +804,7 @@ test "a hyphen may stand between a whole number and its fraction" with scenarios
     huda = open_shipment()
     expect upload(huda, "A,safe,{width},,,,,,\n").status() == 200
     expect huda.get("/shipments/jan/chairs").int_at("chairs.0.width") == 445
-    needs = `{"needs":[{"width":"17-1/2 in","chairs":1}]}`
-    expect huda.put("/needs", needs).int_at("needs.0.width") == 445
+    expect set_needs(huda, [("17-1/2 in", 1)]).int_at("needs.0.width") == 445
     _ = shelve(huda, "C1,caster,,good,7-1/2 in,x,solid\n")
     expect huda.get("/spares").int_at("spares.0.design.size") == 191
     for bad in ["17-18 in", "-1/2 in"] {
@@ -813,21 +814,6 @@ test "a hyphen may stand between a whole number and its fraction" with scenarios
 }
 
 // ## Donors and tires
-
-// A chair whose wheels have air tires. A missing part's row has no tire.
-fn air_rows(tag: Str, lacks: [Slot] = [], width: Str = "18 in") -> Text {
-  rows(tag, lacks, width)
-    .replace("good,24 in,standard,solid", "good,24 in,standard,air")
-    .replace("missing,24 in,standard,solid", "missing,24 in,standard,")
-    .replace("missing,8 in,standard,solid", "missing,8 in,standard,")
-}
-
-// The spare's tire is air if its label starts with AIR, and otherwise solid.
-fn rolling_spare(label: Str, condition: Str = "good", kind: Kind = :wheel) -> Text {
-  size: Text = if kind is :wheel { "24 in" } else { "8 in" }
-  tire: Text = if label.starts_with("AIR") { "air" } else { "solid" }
-  "{label},{kind},,{condition},{size},standard,{tire}\n"
-}
 
 // Each repair in JAN's plan with the parts that it's given, and then each chair that's stripped.
 fn outline(client: TestClient) -> List<Text> {
@@ -843,9 +829,15 @@ fn outline(client: TestClient) -> List<Text> {
 test "a safe frame isn't stripped if two chairs can trade tires instead" with scenarios {
   with_server(() => {
     huda = open_shipment()
-    _ = upload(huda, air_rows("A", Kind.wheel.slots()) + air_rows("B", [:right_wheel, :seat]))
-    _ = upload(huda, air_rows("C", [:right_wheel, :backrest], width: "16 in"))
-    _ = shelve(huda, ["AIR", "SOLID1", "SOLID2"].map(label => rolling_spare(label)).join(""))
+    a = rows("A", wheels, blank_tires: wheels)
+    b = rows("B", [:right_wheel, :seat], air: [:left_wheel], blank_tires: [:right_wheel])
+    c = rows("C", [:right_wheel, :backrest], "16 in", air: [:left_wheel], blank_tires: [
+      :right_wheel,
+    ])
+    _ = upload(huda, a + b)
+    _ = upload(huda, c)
+    solid_pair = rolling_spare("SOLID1", :solid) + rolling_spare("SOLID2", :solid)
+    _ = shelve(huda, rolling_spare("AIR", :air) + solid_pair)
     _ = shelve(huda, spare_seat("SEAT"))
     expect outline(huda) == ["A gets SOLID1 SOLID2", "B gets AIR SEAT"]
 
@@ -860,9 +852,21 @@ test "a safe frame isn't stripped if two chairs can trade tires instead" with sc
 
 // A pair with air tires and a pair with solid ones, of which these are worn.
 fn two_pairs(worn: [Str], kind: Kind = :wheel) -> Text {
-  labels: List<Text> = ["AIR1", "AIR2", "SOLID1", "SOLID2"]
-  labels
-    .map(label => rolling_spare(label, if worn.has(label) { "worn" } else { "good" }, kind))
+  spares: List<(Str, Tire)> = [
+    ("AIR1", :air),
+    ("AIR2", :air),
+    ("SOLID1", :solid),
+    ("SOLID2", :solid),
+  ]
+  spares
+    .map(
+      ((label, tire)) => rolling_spare(
+        label,
+        tire,
+        if worn.has(label) { :worn } else { :good },
+        kind,
+      )
+    )
     .join("")
 }
 
@@ -871,30 +875,33 @@ test "a chair gets the pair with fewer worn parts, whatever its tires" with scen
   worn: List<Str> = each("AIR1 AIR2", "AIR2", "AIR1 AIR2 SOLID2").words().list()
   with_server(() => {
     huda = open_shipment()
-    _ = upload(huda, air_rows("A", kind.slots()))
+    lacks = kind.slots()
+    own_wheels = wheels.filter(slot => not lacks.has(slot))
+    _ = upload(huda, rows("A", lacks, air: own_wheels, blank_tires: lacks))
     _ = shelve(huda, two_pairs(worn, kind))
     expect outline(huda) == ["A gets SOLID1 SOLID2"]
   })
 }
 
 test "no extra part is moved to avoid a worn one" with scenarios {
-  own: Text = each("good", "worn")
+  worn: List<Slot> = each([], [:left_wheel])
+  sheet = rows("A", [:right_wheel], worn: worn, air: [:left_wheel], blank_tires: [:right_wheel])
   with_server(() => {
     huda = open_shipment()
-    _ = upload(huda, air_rows("A", [:right_wheel]).replace("wheel,left,good", "wheel,left,{own}"))
+    _ = upload(huda, sheet)
     _ = shelve(huda, two_pairs(["AIR1", "AIR2"]))
     expect outline(huda) == ["A gets AIR1"]
   })
 }
 
 // A lacks its seat. B and C can't be repaired, and differ only in which of their seats is worn.
-fn with_two_donors(worn: Str) -> TestClient {
+fn with_two_donors(with_worn_seat: Str) -> TestClient {
   huda = open_shipment()
-  _ = upload(huda, air_rows("A", [:seat]))
+  _ = upload(huda, rows("A", [:seat], air: wheels))
   for tag in ["B", "C"] {
-    sheet =
-      air_rows(tag, Kind.wheel.slots() + Kind.caster.slots()).replace("8 in,standard", "8 in,zz")
-    _ = upload(huda, if tag == worn { sheet.replace("seat,,good", "seat,,worn") } else { sheet })
+    worn: List<Slot> = if tag == with_worn_seat { [:seat] } else { [] }
+    donor = rows(tag, rolling, worn: worn, blank_tires: rolling, fittings: [(:caster, "zz")])
+    _ = upload(huda, donor)
   }
 
   huda
@@ -914,7 +921,7 @@ test "of two donors that differ only in wear, the one with the good seat is stri
 test "no safe frame is stripped to avoid a worn spare" with scenarios {
   with_server(() => {
     huda = with_two_donors("B")
-    _ = shelve(huda, spare_seat("SEAT").replace("good", "worn"))
+    _ = shelve(huda, spare_seat("SEAT", :worn))
     expect outline(huda) == ["A gets SEAT"]
   })
 }
@@ -924,11 +931,11 @@ test "no safe frame is stripped to avoid a worn spare" with scenarios {
 test "a rejected part is shelved, and no shipment uses it until that's withdrawn" with scenarios {
   with_server(() => {
     huda = open_shipment()
-    _ = upload(huda, rows("B", frame: "unsafe"))
+    _ = upload(huda, rows("B", frame: :unsafe))
     id = choose(huda, `{"type":"reject_part","part":"JAN.B.SEAT"}`).text_at("id")
     expect commit(huda).status() == 201
     _ = huda.post("/shipments", `{"code":"feb"}`)
-    _ = upload(huda, with_broken("A", :seat), "/shipments/feb/chairs")
+    _ = upload(huda, rows("A", broken: [:seat]), "/shipments/feb/chairs")
 
     kill()
     start([])
@@ -957,7 +964,7 @@ test "a rejected part is shelved, and no shipment uses it until that's withdrawn
 test "a part stays rejected until each shipment that rejects it has withdrawn that" with scenarios {
   with_server(() => {
     huda = open_shipment()
-    _ = upload(huda, with_broken("A", :seat))
+    _ = upload(huda, rows("A", broken: [:seat]))
     _ = shelve(huda, spare_seat("S1"))
     codes: List<Text> = ["M2", "M-1", "M"]
     ids = codes.map(code => {
@@ -1028,11 +1035,13 @@ fn shelf_size(client: TestClient) -> Int { client.get("/spares").int_at("total")
 
 // Commits a plan that builds A with B's seat, and then shelves three more seats.
 fn commit_one_build(huda: TestClient) -> Reply {
-  _ = upload(huda, (with_broken("A", :seat) + rows("B", frame: "unsafe")).replace("solid", "air"))
-  _ = huda.put("/needs", `{"needs":[{"width":"18 in","chairs":3}]}`)
+  _ = upload(
+    huda,
+    rows("A", broken: [:seat], air: rolling) + rows("B", frame: :unsafe, air: rolling),
+  )
+  _ = set_needs(huda, [("18 in", 3)])
   committed = commit(huda)
-  narrow = spare_seat("S3").replace("18 in", "16 in")
-  _ = shelve(huda, spare_seat("S1").replace("good", "worn") + spare_seat("S2") + narrow)
+  _ = shelve(huda, spare_seat("S1", :worn) + spare_seat("S2") + spare_seat("S3", width: "16 in"))
   committed
 }
 
@@ -1123,7 +1132,7 @@ test "a replacement may take a spare that a plan wants, but not one that's rejec
   with_server(() => {
     (huda, _) = with_a_failed_seat()
     _ = huda.post("/shipments", `{"code":"feb"}`)
-    _ = upload(huda, with_broken("D", :seat), "/shipments/feb/chairs")
+    _ = upload(huda, rows("D", broken: [:seat]), "/shipments/feb/chairs")
     for label in ["S2", "S3"] {
       _ = choose(huda, json.object().put("type", "reject_part").put("part", label).finish(), "feb")
       expect is_refused(fit(huda, "seat", label), "rejected")
@@ -1161,15 +1170,15 @@ fn wheels_wanted(build: Reply) -> List<Text> {
 test "a wheel has to match the one that's now on the other side" with scenarios {
   with_server(() => {
     huda = open_shipment()
-    _ = upload(huda, rows("A").replace("solid", "air"))
+    _ = upload(huda, rows("A", air: rolling))
     _ = commit(huda)
-    wheels = """
+    spares = """
       W1,wheel,,good,24 in,standard,solid
       W2,wheel,,good,24 in,standard,solid
       W3,wheel,,worn,24 in,standard,air
       W4,wheel,,good,22 in,standard,air
       """
-    expect shelve(huda, wheels).int_at("added") == 4
+    expect shelve(huda, spares).int_at("added") == 4
 
     expect wheels_wanted(report(huda, "JAN.A.LEFT_WHEEL")) == ["610 air: W3"]
     expect is_refused(fit(huda, "left_wheel", "W1"), "does_not_fit")
@@ -1189,7 +1198,7 @@ test "a frame that came with odd wheels takes either size, and is offered the fi
     with scenarios {
   with_server(() => {
     huda = open_shipment()
-    _ = upload(huda, rows("A").replace("wheel,right,good,24 in", "wheel,right,missing,22 in"))
+    _ = upload(huda, rows("A", [:right_wheel], sizes: [(:right_wheel, "22 in")]))
     _ = shelve(huda, "W0,wheel,,good,24 in,standard,solid\n")
     _ = commit(huda)
     _ = shelve(huda, """
@@ -1334,15 +1343,14 @@ test "a printed order shows each build as it now stands" with scenarios {
 test "no page sends a part to the shelf once it has failed in another shipment" with scenarios {
   with_server(() => {
     huda = open_shipment()
-    odd = rows("A").replace("left,good,24 in,standard,solid", "left,good,24 in,standard,air")
-    _ = upload(huda, odd + rows("B", frame: "unsafe"))
+    _ = upload(huda, rows("A", air: [:left_wheel]) + rows("B", frame: :unsafe))
     _ = commit(huda)
     var expected = print_order(huda)
     expect expected[0].lines[10] == "seat | Put on the shelf | JAN.B.SEAT"
     expect expected[1].lines[0] == "left wheel | Take off, and put on the shelf | JAN.A.LEFT_WHEEL"
 
     _ = huda.post("/shipments", `{"code":"feb"}`)
-    sheet = rows("A", [:seat, :left_wheel]).replace("solid", "air")
+    sheet = rows("A", [:seat, :left_wheel], air: rolling)
     _ = upload(huda, sheet, "/shipments/feb/chairs")
     _ = commit(huda, "feb")
     for label in ["JAN.B.SEAT", "JAN.A.LEFT_WHEEL"] {
@@ -1371,8 +1379,8 @@ fn records(client: TestClient) -> List<Text> {
 // and that's withdrawn. Returns huda and a volunteer.
 fn with_a_withdrawn_failure() -> (TestClient, TestClient) {
   (huda, sami) = (open_shipment(), volunteer("sami"))
-  _ = upload(huda, with_broken("A", :seat) + rows("B", frame: "unsafe"))
-  _ = huda.put("/needs", `{"needs":[{"width":"18 in","chairs":3}]}`)
+  _ = upload(huda, rows("A", broken: [:seat]) + rows("B", frame: :unsafe))
+  _ = set_needs(huda, [("18 in", 3)])
   _ = commit(huda)
   _ = shelve(huda, spare_seat("S1"))
   before = records(sami)
@@ -1464,7 +1472,7 @@ test "a failure is withdrawn in its own build, and every shipment's pages follow
   with_server(() => {
     (huda, _) = with_a_withdrawn_failure()
     _ = huda.post("/shipments", `{"code":"feb"}`)
-    _ = upload(huda, with_broken("A", :backrest), "/shipments/feb/chairs")
+    _ = upload(huda, rows("A", broken: [:backrest]), "/shipments/feb/chairs")
     expect commit(huda, "feb").status() == 201 and shelf_size(huda) == 11
     expect report(huda, "JAN.B.BACKREST", "a", "feb").status() == 200
     expect is_refused(withdraw(huda, "JAN.B.BACKREST"), "not_in_build")
@@ -1504,9 +1512,10 @@ test "a refused withdrawal changes nothing" with scenarios {
 test "a wheel or caster only goes back if it matches the one that's now on the other side"
     with scenarios {
   with_server(() => {
-    (kind, size, smaller) = each(("wheel", "24 in", "22 in"), ("caster", "8 in", "6 in"))
+    (kind, size, smaller) = each((Kind.wheel, "24 in", "22 in"), (Kind.caster, "8 in", "6 in"))
+    right = kind.slots()[1]
     huda = open_shipment()
-    _ = upload(huda, rows("A").replace("right,good,{size}", "right,missing,{smaller}"))
+    _ = upload(huda, rows("A", [right], sizes: [(right, smaller)]))
     _ = shelve(huda, "SAME,{kind},,good,{size},standard,solid")
     _ = commit(huda)
     (odd_size, odd_tire) = each((size, "air"), (smaller, "solid"))
@@ -1514,7 +1523,7 @@ test "a wheel or caster only goes back if it matches the one that's now on the o
     left = "jan.a.left_{kind}"
     _ = report(huda, left)
     _ = report(huda, "SAME")
-    expect fit(huda, "right_{kind}", "ODD").status() == 200
+    expect fit(huda, right.name, "ODD").status() == 200
 
     before = records(huda)
     expect is_refused(withdraw(huda, left), "does_not_fit")
@@ -1531,7 +1540,7 @@ test "however a part reached its build, its lines read as before once its failur
     with scenarios {
   with_server(() => {
     huda = open_shipment()
-    _ = upload(huda, rows("A") + rows("B", [:right_wheel], frame: "unsafe"))
+    _ = upload(huda, rows("A") + rows("B", [:right_wheel], frame: :unsafe))
     _ = choose(
       huda,
       `{"type":"pin_part","part":"JAN.A.LEFT_WHEEL","chair":"A","slot":"right_wheel"}`,
@@ -1568,8 +1577,7 @@ fn read_shelf(client: TestClient) -> List<Spare> {
 
 // A sheet's row for a spare of this slot's kind. It often fits a sample chair, and often doesn't.
 fn odd_spare(edit rng: random.Rng, label: Str, slot: Slot) -> Text {
-  rows_of_kind =
-    samples.odd_rows(edit rng, "X").lines().filter(row => row.contains(",{slot.kind},"))
+  rows_of_kind = odd_rows(edit rng, "X").lines().filter(row => row.contains(",{slot.kind},"))
   cells = (rng.choice(rows_of_kind) else return "").split(',').list()
   condition = if rng.below(2) == 0 { "good" } else { "worn" }
   size = if slot.kind.sizing is :seat_width { cells[2] } else { cells[6] }
@@ -1583,7 +1591,7 @@ fn commit_odd_chairs(
   shipment: Str,
   round: Int,
 ) -> List<ModelBuild> {
-  sheet = List.filled_by(5, at => samples.odd_rows(edit rng, "C{at}-{round / 2}")).join("")
+  sheet = List.filled_by(5, at => odd_rows(edit rng, "C{at}-{round / 2}")).join("")
   expect upload(huda, sheet, "/shipments/{shipment}/chairs").status() == 200
   committed = commit(huda, shipment)
   if is_refused(committed, "empty_plan") { return [] }
@@ -1734,7 +1742,7 @@ test "when a frame is found unsafe as it's committed, only one of those is accep
     seen = approval(huda)
     statuses = simulate(only: [], () => tasks.map_index(2, at => {
       if at == 0 { return huda.post("/shipments/jan/orders", seen).status() }
-      upload(sami, rows("A", frame: "unsafe"), replacing).status()
+      upload(sami, rows("A", frame: :unsafe), replacing).status()
     }))
 
     expect statuses == [201, 409] or statuses == [409, 200]
@@ -1796,7 +1804,7 @@ test "whatever fails, a commit is saved whole or not at all, and only once" with
   set_time_limit(120s)
   with_server(() => {
     huda = open_shipment()
-    _ = upload(huda, rows("A", [:seat, :backrest]) + rows("U", [:seat], frame: "unsafe"))
+    _ = upload(huda, rows("A", [:seat, :backrest]) + rows("U", [:seat], frame: :unsafe))
     _ = shelve(huda, spare_seat("S1"))
     seen = approval(huda)
     reply = simulate(() => huda.post("/shipments/jan/orders", seen))
@@ -1933,7 +1941,7 @@ fn set_up_workshop(name: Str) -> Customer {
   _ = huda.post("{shipment}/orders", approval(huda, name))
   _ = upload(
     helper,
-    rows("C", [:seat]) + rows("D") + rows("U", frame: "unsafe"),
+    rows("C", [:seat]) + rows("D") + rows("U", frame: :unsafe),
     "{shipment}/chairs",
   )
   _ = mark_unsafe(helper, "B", name)
@@ -1943,7 +1951,7 @@ fn set_up_workshop(name: Str) -> Customer {
   _ = report(helper, "{name.upper_ascii()}.E.BACKREST", "E", name)
   _ = withdraw(huda, "{name.upper_ascii()}.E.BACKREST", "E", name)
   _ = finish(huda, "E", name)
-  _ = huda.put("/needs", `{"needs":[{"width":"18 in","chairs":2}]}`)
+  _ = set_needs(huda, [("18 in", 2)])
   _ = huda.post("{shipment}/choices", `{"type":"pin_repair","chair":"C"}`)
 
   id = anonymous().post("/login", login("{name}-leaver")).text_at("id")

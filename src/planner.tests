@@ -1,7 +1,7 @@
 import random
 import ./choices { OfChair, OfPart, Placement }
 import ./containers { container, most_needed, most_repairs }
-import ./samples { chair, spare }
+import ./samples { chair, rolling, spare, wheels }
 import ./sheets
 import ./tire_model {
   add_twins, chosen_donors, could_be_less_worn, has_better_twin, with_wear, fewest_moves,
@@ -104,8 +104,8 @@ fn spares_with_tires(wanted: [(Slot, Tire)]) -> List<Part> {
 
 test "the tires of a chair's wheels are chosen apart from those of its casters" {
   chairs = [
-    with_air(chair("A", [:right_caster]), Kind.wheel.slots()),
-    with_air(chair("B", Kind.wheel.slots()), [:right_caster]),
+    with_air(chair("A", [:right_caster]), wheels),
+    with_air(chair("B", wheels), [:right_caster]),
   ]
   wanted =
     List.filled(2, (Slot.left_wheel, Tire.solid)) + List.filled(3, (Slot.left_caster, Tire.air))
@@ -113,10 +113,7 @@ test "the tires of a chair's wheels are chosen apart from those of its casters" 
 }
 
 test "a safe frame isn't stripped for its wheels if the shelf has a pair with other tires" {
-  chairs = [
-    chair("A", Kind.wheel.slots()),
-    with_air(chair("B", [:seat], width: 406), Kind.wheel.slots()),
-  ]
+  chairs = [chair("A", wheels), with_air(chair("B", [:seat], width: 406), wheels)]
   spares = [spare("S1", :left_wheel), spare("S2", :left_wheel)]
   expect stripped(Workbench { chairs, spares }).is_empty()
 }
@@ -140,7 +137,6 @@ fn worn_in(take sample: Chair, slots: [Slot]) -> Chair {
 }
 
 test "a donor is chosen for its good wheels, even if that takes other tires" {
-  wheels = Kind.wheel.slots()
   chairs = [
     chair("A", wheels + [Slot.left_brake]),
     worn_in(chair("B", [:seat], width: 406), wheels),
@@ -264,7 +260,7 @@ fn random_bench(edit rng: random.Rng, chair_count: Size) -> Workbench {
     }
 
     has_air = rng.below(2) == 0
-    for slot in Kind.wheel.slots() {
+    for slot in wheels {
       if has_air != (rng.below(8) == 0) {
         sample = with_design(sample, slot, design => design.tire = :air)
       }
@@ -354,8 +350,8 @@ test "the model agrees that a plan is possible, and can't add a repair to it" (
 
 // The tires that would let a chair keep the most of its own wheels.
 fn easiest_tires(sample: Chair) -> List<Tire> {
-  wheels = sample.parts.filter(own => own.slot.kind is :wheel)
-  Tire.all.filter(tire => 2 * wheels.count(own => own.part.design.tire == tire) >= wheels.size)
+  tires = sample.parts.filter(own => own.slot.kind is :wheel).map(own => own.part.design.tire)
+  Tire.all.filter(tire => 2 * tires.count(own => own == tire) >= tires.size)
 }
 
 test "the model can't make the same repairs without one of the safe donors" (seed: u32) {
@@ -394,7 +390,6 @@ test "on 500 sample shipments of six chairs, the plan is the best there is" {
 // Chairs with any wheels and casters, and a shelf with just what would repair them all.
 fn repairable_bench(edit rng: random.Rng, chair_count: Size) -> Workbench {
   var chairs = List<Chair>(), wanted = List<(Slot, Tire)>()
-  rolling = Kind.wheel.slots() + Kind.caster.slots()
   for at in 0..chair_count {
     lacks = rolling.filter(_ => rng.below(5) < 2)
     sample = with_air(chair("C{at}", lacks), rolling.filter(_ => rng.below(2) == 0))

@@ -2,7 +2,8 @@ import ./choices { Choice, Placement }
 import ./inspection { ChairSheet }
 import ./planner { Workbench }
 import ./printed { sheets_on }
-import ./samples { chairs_header, rows, spare }
+import ./sample_rows { chairs_header, rows }
+import ./samples { spare }
 
 fn lines_under(heading: Str, html: Str) -> List<Text> {
   found = sheets_on(html).filter(sheet => sheet.heading == heading)
@@ -11,11 +12,9 @@ fn lines_under(heading: Str, html: Str) -> List<Text> {
 }
 
 test "each line of the sheets is printed, under its own chair" {
-  odd = rows("A", [:seat])
-    .replace("seat,,missing", "seat,,broken")
-    .replace("wheel,left,good,24 in,standard,solid", "wheel,left,good,24 in,standard,air")
-  donor = rows("U", Slot.all.filter(slot => slot is not :seat | :backrest), frame: "unsafe")
-    .replace("brake,left,missing", "brake,left,broken")
+  odd = rows("A", broken: [:seat], air: [:left_wheel])
+  lacks = Slot.all.filter(slot => slot is not :left_brake | :seat | :backrest)
+  donor = rows("U", lacks, frame: :unsafe, broken: [:left_brake])
   bench = Workbench {
     chairs: ChairSheet.read("JAN", chairs_header + odd + donor).chairs,
     spares: [spare("S1", :left_wheel)],

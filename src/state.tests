@@ -3,6 +3,7 @@
 import random
 import ./choices { OfChair, OfPart, Placement }
 import ./inspection { ChairSheet }
+import ./sample_rows { chairs_header, odd_rows }
 import ./samples { chair, spare }
 
 fn State.commit_plan_for(edit self, bench: Workbench, shipment: Str = "JAN") {
@@ -331,7 +332,7 @@ test "no commit uses a part while any shipment rejects it" (steps: List<(Bool, S
 // on the oddest chairs that a sheet can describe.
 
 fn odd_chair(edit rng: random.Rng, shipment: Str, tag: Str) -> Chair {
-  ChairSheet.read(shipment, samples.chairs_header + samples.odd_rows(edit rng, tag)).chairs[0]
+  ChairSheet.read(shipment, chairs_header + odd_rows(edit rng, tag)).chairs[0]
 }
 
 fn any_choice(edit rng: random.Rng, bench: Workbench) -> Choice? {

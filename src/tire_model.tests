@@ -5,9 +5,7 @@ import ./measure { Millimeters }
 import ./parts { Attached, Chair, Design, Kind, Mount, Part, Slot, Tire }
 import ./plan { Build, Plan }
 import ./planner { Workbench }
-import ./samples
-
-const rolling: List<Slot> = Kind.wheel.slots() + Kind.caster.slots()
+import ./samples { rolling }
 
 // A wheel or a caster has any tire. If `is_odd`, it may also have another size or fitting.
 fn any_design(edit rng: random.Rng, slot: Slot, is_odd: Bool) -> Design {
