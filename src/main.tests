@@ -410,9 +410,10 @@ fn mark_unsafe(client: TestClient, tag: Str, shipment: Str = "jan") -> Reply {
   client.post("/shipments/{shipment}/chairs/{tag}/unsafe", "")
 }
 
-// Commits a plan that builds C, builds A with B's seat, and strips B.
-fn commit_two_builds(huda: TestClient) -> Reply {
-  _ = upload(huda, rows("A", broken: [:seat]) + rows("B", frame: :unsafe) + rows("C"))
+// Commits a plan that builds A with B's seat, and strips B, when three 18 in chairs are needed.
+// `others` has the rows of any other chairs.
+fn commit_first_order(huda: TestClient, others: Str = "") -> Reply {
+  _ = upload(huda, rows("A", broken: [:seat]) + rows("B", frame: :unsafe) + others)
   _ = set_needs(huda, [("18 in", 3)])
   commit(huda)
 }
@@ -420,7 +421,7 @@ fn commit_two_builds(huda: TestClient) -> Reply {
 test "a crack that's found after a commit stops that build, for good" with scenarios {
   with_server(() => {
     (huda, sami) = (open_shipment(), volunteer("sami"))
-    committed = commit_two_builds(huda)
+    committed = commit_first_order(huda, others: rows("C"))
     [strip_b, build_a, build_c] = print_order(sami) else { panic("there are three sheets") }
     expect build_a.lines.has("seat | Fit from chair B | JAN.B.SEAT")
     shelf = sami.get("/spares")
@@ -462,7 +463,7 @@ test "a crack that's found after a commit stops that build, for good" with scena
 test "a stopped chair's parts stay out of later plans, and its record is final" with scenarios {
   with_server(() => {
     huda = open_shipment()
-    _ = commit_two_builds(huda)
+    _ = commit_first_order(huda, others: rows("C"))
     expect mark_unsafe(huda, "a").status() == 200
     _ = huda.post("/shipments", `{"code":"feb"}`)
     _ = upload(
@@ -994,7 +995,7 @@ test "the builds are the repairs of every order in the shipment, sorted by tag" 
   with_server(() => {
     (huda, sami) = (open_shipment(), volunteer("sami"))
     _ = huda.post("/shipments", `{"code":"feb"}`)
-    first = commit_two_builds(huda)
+    first = commit_first_order(huda, others: rows("C"))
     _ = upload(huda, rows("A2"))
     expect commit(huda).status() == 201
     _ = upload(huda, rows("W"))
@@ -1033,22 +1034,17 @@ fn is_refused(reply: Reply, error: Str) -> Bool {
 
 fn shelf_size(client: TestClient) -> Int { client.get("/spares").int_at("total") }
 
-// Commits a plan that builds A with B's seat, and then shelves three more seats.
-fn commit_one_build(huda: TestClient) -> Reply {
-  _ = upload(
-    huda,
-    rows("A", broken: [:seat], air: rolling) + rows("B", frame: :unsafe, air: rolling),
-  )
-  _ = set_needs(huda, [("18 in", 3)])
-  committed = commit(huda)
-  _ = shelve(huda, spare_seat("S1", :worn) + spare_seat("S2") + spare_seat("S3", width: "16 in"))
-  committed
+// S1 and S2 would fit A, and S3 wouldn't.
+fn three_seats() -> Text {
+  spare_seat("S1", :worn) + spare_seat("S2") + spare_seat("S3", width: "16 in")
 }
 
-// The same, and then a volunteer reports that B's seat has failed. Returns huda and the volunteer.
+// Commits the first order, and shelves the three seats. A volunteer then reports that B's seat has
+// failed. Returns huda and the volunteer.
 fn with_a_failed_seat() -> (TestClient, TestClient) {
   (huda, sami) = (open_shipment(), volunteer("sami"))
-  _ = commit_one_build(huda)
+  _ = commit_first_order(huda)
+  _ = shelve(huda, three_seats())
   expect report(sami, "jan.b.seat").status() == 200
   (huda, sami)
 }
@@ -1056,7 +1052,8 @@ fn with_a_failed_seat() -> (TestClient, TestClient) {
 test "a failure empties its slot, and changes nothing else" with scenarios {
   with_server(() => {
     (huda, sami) = (open_shipment(), volunteer("sami"))
-    committed = commit_one_build(huda)
+    committed = commit_first_order(huda)
+    _ = shelve(huda, three_seats())
     (chairs, needs) = (sami.get("/shipments/jan/chairs"), sami.get("/needs"))
     before = list_builds(sami)
     expect shelf_size(sami) == 14 and before.int_at("builds.size") == 1
@@ -1314,7 +1311,8 @@ test "only a build that isn't stopped can be worked on" with scenarios {
 test "a printed order shows each build as it now stands" with scenarios {
   with_server(() => {
     (huda, sami) = (open_shipment(), volunteer("sami"))
-    _ = commit_one_build(huda)
+    _ = commit_first_order(huda)
+    _ = shelve(huda, three_seats())
     var expected = print_order(sami)
     failed: Text = "seat | Failed: discard | JAN.B.SEAT"
 
@@ -1375,13 +1373,11 @@ fn records(client: TestClient) -> List<Text> {
   (of_jan + ["/spares", "/needs"]).map(path => client.get(path).body)
 }
 
-// Commits a plan that builds A with B's seat, and shelves the seat S1. B's seat is then reported,
-// and that's withdrawn. Returns huda and a volunteer.
+// Commits the first order, and shelves the seat S1. B's seat is then reported, and that's
+// withdrawn. Returns huda and a volunteer.
 fn with_a_withdrawn_failure() -> (TestClient, TestClient) {
   (huda, sami) = (open_shipment(), volunteer("sami"))
-  _ = upload(huda, rows("A", broken: [:seat]) + rows("B", frame: :unsafe))
-  _ = set_needs(huda, [("18 in", 3)])
-  _ = commit(huda)
+  _ = commit_first_order(huda)
   _ = shelve(huda, spare_seat("S1"))
   before = records(sami)
   expect report(sami, "JAN.B.SEAT").status() == 200
@@ -1917,7 +1913,8 @@ test "whatever fails, a withdrawal is saved whole or not at all" with scenarios 
   set_time_limit(120s)
   with_server(() => {
     huda = open_shipment()
-    _ = commit_one_build(huda)
+    _ = commit_first_order(huda)
+    _ = shelve(huda, three_seats())
     whole = records(huda)
     _ = report(huda, "JAN.B.SEAT")
     short = records(huda)
