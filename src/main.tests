@@ -1710,6 +1710,23 @@ test "whatever is done at the bench, each build is as a plain model says" (seed:
 
 // ## Races and failures
 
+// Makes these calls at the same time. The test is run again for each order that's tried.
+fn race_all(count: Int, call: concurrent fn(Int) -> Reply) -> List<Reply> {
+  simulate(only: [], () => tasks.map_index(count, call))
+}
+
+fn race(first: concurrent fn() -> Reply, second: concurrent fn() -> Reply) -> (Reply, Reply) {
+  replies = race_all(2, at => if at == 0 { first() } else { second() })
+  (replies[0], replies[1])
+}
+
+// Commits JAN's plan as `other` is called, and returns the statuses of the commit and of `other`.
+fn race_with_commit(huda: TestClient, other: concurrent fn() -> Reply) -> (Int, Int) {
+  seen = approval(huda)
+  (committed, reply) = race(() => huda.post("/shipments/jan/orders", seen), other)
+  (committed.status(), reply.status())
+}
+
 test "when two shipments are committed at once, only one gets the last spare" with scenarios {
   with_server(() => {
     huda = open_shipment()
@@ -1721,11 +1738,8 @@ test "when two shipments are committed at once, only one gets the last spare" wi
     }
 
     approvals = codes.map(code => approval(huda, code))
-    statuses = simulate(only: [], () => {
-      tasks.map_index(3, at => huda.post("/shipments/{codes[at]}/orders", approvals[at]).status())
-    })
-
-    expect statuses.sorted() == [201, 409, 409]
+    replies = race_all(3, at => huda.post("/shipments/{codes[at]}/orders", approvals[at]))
+    expect replies.map(reply => reply.status()).sorted() == [201, 409, 409]
     expect huda.get("/spares").int_at("total") == 0
   })
 }
@@ -1735,13 +1749,8 @@ test "when a frame is found unsafe as it's committed, only one of those is accep
   with_server(() => {
     (huda, sami) = (open_shipment(), volunteer("sami"))
     _ = upload(sami, rows("A"))
-    seen = approval(huda)
-    statuses = simulate(only: [], () => tasks.map_index(2, at => {
-      if at == 0 { return huda.post("/shipments/jan/orders", seen).status() }
-      upload(sami, rows("A", frame: :unsafe), replacing).status()
-    }))
-
-    expect statuses == [201, 409] or statuses == [409, 200]
+    statuses = race_with_commit(huda, () => upload(sami, rows("A", frame: :unsafe), replacing))
+    expect statuses == (201, 409) or statuses == (409, 200)
   })
 }
 
@@ -1750,17 +1759,12 @@ test "when a crack is posted as its chair is committed, the repair is refused or
   with_server(() => {
     (huda, sami) = (open_shipment(), volunteer("sami"))
     _ = upload(sami, rows("A"))
-    seen = approval(huda)
-    statuses = simulate(only: [], () => tasks.map_index(2, at => {
-      if at == 0 { return huda.post("/shipments/jan/orders", seen).status() }
-      mark_unsafe(sami, "a").status()
-    }))
-
+    statuses = race_with_commit(huda, () => mark_unsafe(sami, "a"))
     order = sami.get("/shipments/jan/orders/1")
-    if statuses == [201, 200] {
+    if statuses == (201, 200) {
       expect order.json_at("stopped") == `["A"]` and print_order(sami)[0].lines.is_empty()
     } else {
-      expect statuses == [409, 200] and order.status() == 404
+      expect statuses == (409, 200) and order.status() == 404
     }
   })
 }
@@ -1769,13 +1773,8 @@ test "when a repair is rejected as it's committed, only one of those is accepted
   with_server(() => {
     huda = open_shipment()
     _ = upload(huda, rows("A"))
-    seen = approval(huda)
-    statuses = simulate(only: [], () => tasks.map_index(2, at => {
-      if at == 0 { return huda.post("/shipments/jan/orders", seen).status() }
-      choose(huda, `{"type":"reject_repair","chair":"A"}`).status()
-    }))
-
-    expect statuses == [201, 400] or statuses == [409, 201]
+    statuses = race_with_commit(huda, () => choose(huda, `{"type":"reject_repair","chair":"A"}`))
+    expect statuses == (201, 400) or statuses == (409, 201)
   })
 }
 
@@ -1786,13 +1785,9 @@ test "when a spare is rejected as another shipment commits it, only one of those
     _ = huda.post("/shipments", `{"code":"feb"}`)
     _ = upload(huda, rows("A", [:seat]))
     _ = shelve(huda, spare_seat("S1"))
-    seen = approval(huda)
-    statuses = simulate(only: [], () => tasks.map_index(2, at => {
-      if at == 0 { return huda.post("/shipments/jan/orders", seen).status() }
-      choose(huda, `{"type":"reject_part","part":"S1"}`, "feb").status()
-    }))
-
-    expect statuses == [201, 400] or statuses == [409, 201]
+    statuses =
+      race_with_commit(huda, () => choose(huda, `{"type":"reject_part","part":"S1"}`, "feb"))
+    expect statuses == (201, 400) or statuses == (409, 201)
   })
 }
 
@@ -1825,10 +1820,10 @@ test "when two builds and a commit want the last spare at once, only one gets it
     _ = huda.delete("/spares/S1")
     _ = upload(huda, rows("D", [:seat]))
     seen = approval(huda)
-    replies = simulate(only: [], () => tasks.map_index(3, at => {
+    replies = race_all(3, at => {
       if at == 2 { return huda.post("/shipments/jan/orders", seen) }
       fit(huda, "seat", "S2", ["a", "c"][at])
-    }))
+    })
 
     lost = ["not_on_shelf", "not_on_shelf", "plan_changed"]
     expect [0, 1, 2].count(at => is_refused(replies[at], lost[at])) == 2
@@ -1840,11 +1835,8 @@ test "when a part fails as its chair is signed off, the chair isn't left finishe
   with_server(() => {
     (huda, sami) = with_a_failed_seat()
     _ = fit(huda, "seat", "S2")
-    replies = simulate(only: [], () => tasks.map_index(2, at => {
-      if at == 0 { finish(huda) } else { report(sami, "S2") }
-    }))
-
-    expect is_refused(replies[0], "short_of_parts") or replies[0].text_at("status") == "finished"
+    (signed, _) = race(() => finish(huda), () => report(sami, "S2"))
+    expect is_refused(signed, "short_of_parts") or signed.text_at("status") == "finished"
     expect list_builds(sami).text_at("builds.0.status") == "short_of_parts"
     expect fit(huda, "seat", "S1").text_at("status") == "building"
   })
@@ -1854,11 +1846,8 @@ test "when a crack is posted as a spare is fitted, it's in the stopped build or 
     with scenarios {
   with_server(() => {
     (huda, sami) = with_a_failed_seat()
-    replies = simulate(only: [], () => tasks.map_index(2, at => {
-      if at == 0 { fit(huda, "seat", "S2") } else { mark_unsafe(sami, "a") }
-    }))
-
-    is_fitted = not is_refused(replies[0], "stopped")
+    (fitted, _) = race(() => fit(huda, "seat", "S2"), () => mark_unsafe(sami, "a"))
+    is_fitted = not is_refused(fitted, "stopped")
     expect list_builds(sami).text_at("builds.0.status") == "stopped"
     expect list_builds(sami).contains("S2") == is_fitted
     expect shelf_size(sami) == if is_fitted { 13 } else { 14 }
@@ -1882,12 +1871,9 @@ test "when a failure is withdrawn as its slot is filled, only one of those is ac
     with scenarios {
   with_server(() => {
     (huda, _) = with_a_failed_seat()
-    replies = simulate(only: [], () => tasks.map_index(2, at => {
-      if at == 0 { withdraw(huda, "JAN.B.SEAT") } else { fit(huda, "seat", "S2") }
-    }))
-
-    is_back = replies[0].status() == 200
-    (won, lost) = if is_back { (replies[0], replies[1]) } else { (replies[1], replies[0]) }
+    (withdrawn, fitted) = race(() => withdraw(huda, "JAN.B.SEAT"), () => fit(huda, "seat", "S2"))
+    is_back = withdrawn.status() == 200
+    (won, lost) = if is_back { (withdrawn, fitted) } else { (fitted, withdrawn) }
     expect is_refused(lost, "slot_filled") and list_builds(huda).json_at("builds.0") == won.body
     expect won.json_at("failed") == if is_back { "[]" } else { `["JAN.B.SEAT"]` }
     expect shelf_size(huda) == if is_back { 14 } else { 13 }
@@ -1898,11 +1884,8 @@ test "when a crack is posted as a failure is withdrawn, the part is set aside or
     with scenarios {
   with_server(() => {
     (huda, sami) = with_a_failed_seat()
-    replies = simulate(only: [], () => tasks.map_index(2, at => {
-      if at == 0 { withdraw(huda, "JAN.B.SEAT") } else { mark_unsafe(sami, "a") }
-    }))
-
-    is_back = not is_refused(replies[0], "stopped")
+    (withdrawn, _) = race(() => withdraw(huda, "JAN.B.SEAT"), () => mark_unsafe(sami, "a"))
+    is_back = not is_refused(withdrawn, "stopped")
     action = if is_back { "Set aside: chair A is stopped" } else { "Failed: discard" }
     expect print_order(sami)[0].lines.has("seat | {action} | JAN.B.SEAT")
     expect list_builds(sami).text_at("builds.0.status") == "stopped" and shelf_size(sami) == 14
