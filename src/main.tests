@@ -1,27 +1,21 @@
 // These tests run the real server on a simulated network, disk and clock.
-import json { Json }
+import json
 import random
 import tasks
 import server/access_test { Customer }
 import server/request_search
-import server/scenarios { Reply, TestClient, anonymous, as_user, kill, start }
+import server/scenarios { Reply, TestClient, anonymous }
 import ./bench_model { Fitted, ModelBuild, Spare }
 import ./parts { Chair, Kind, Part, Slot, Tire }
-import ./printed { PrintedSheet, sheets_on }
-import ./sample_rows { chairs_header, odd_rows, rolling_spare, rows, spare_seat, spares_header }
+import ./printed { PrintedSheet }
+import ./sample_rows { odd_rows, rolling_spare, rows, spare_seat }
 import ./samples { rolling, wheels }
-import ./sheets { Sheets }
-
-const environment: List<Text> = ["MECHANIC_NAME=huda", "MECHANIC_PASSWORD=huda's password"]
-
-fn with_server(scene: fn()) { scenarios.run(main, settings: environment, scene) }
-
-fn login(name: Str) -> Text {
-  json.object().put("name", name).put("password", "{name}'s password").finish()
-}
-
-fn log_in(name: Str) -> TestClient {
-  as_user(name).with_login(anonymous().post("/login", login(name)))
+import ./scenes/setups { commit_first_order, three_seats, two_chairs, with_a_failed_seat }
+import ./scenes/steps {
+  add_shipment, approval, choose, commit, finish, fit, frames, is_refused, list_builds, log_in,
+  login, mark_unsafe, open_shipment, outline, plan, print_order, records, reject_part, replacing,
+  report, restart, set_needs, sheet_fields, shelf_size, shelve, upload, volunteer, with_server,
+  withdraw,
 }
 
 test "a shipment's code is used once, whatever its case, and survives a crash" with scenarios {
@@ -31,16 +25,9 @@ test "a shipment's code is used once, whatever its case, and survives a crash" w
     expect huda.post("/shipments", `{"code":"a.b"}`).status() == 400
     expect huda.post("/shipments", `{"code":"jan"}`).text_at("code") == "JAN"
 
-    kill()
-    start([])
+    restart()
     expect huda.post("/shipments", `{"code":"Jan"}`).status() == 409
   })
-}
-
-// Has the head mechanic add a volunteer, and logs them in.
-fn volunteer(name: Str) -> TestClient {
-  expect log_in("huda").post("/members", login(name)).status() == 201
-  log_in(name)
 }
 
 test "only the head mechanic adds and removes volunteers" with scenarios {
@@ -68,19 +55,6 @@ test "a volunteer can change their password" with scenarios {
       == 200
   })
 }
-
-// Logs the head mechanic in, and opens the shipment JAN.
-fn open_shipment() -> TestClient {
-  huda = log_in("huda")
-  expect huda.post("/shipments", `{"code":"jan"}`).status() == 201
-  huda
-}
-
-fn upload(client: TestClient, sheet: Str, path: Str = "/shipments/jan/chairs") -> Reply {
-  client.post(path, chairs_header + sheet, :text)
-}
-
-const replacing: Str = "/shipments/jan/chairs?replace=true"
 
 test "a volunteer's sheets are saved with their measurements normalized" with scenarios {
   with_server(() => {
@@ -150,10 +124,6 @@ test "a refused sheet says that nothing was saved, and which unsafe frames weren
   })
 }
 
-fn shelve(client: TestClient, sheet: Str) -> Reply {
-  client.post("/spares", spares_header + sheet, :text)
-}
-
 test "each spare is on the shelf once, however often its sheet is sent" with scenarios {
   with_server(() => {
     (huda, sami) = (log_in("huda"), volunteer("sami"))
@@ -184,14 +154,6 @@ test "a refused sheet of spares says that nothing was saved" with scenarios {
   })
 }
 
-data Need is Json { width: Text, chairs: Int }
-
-// Each need is a width, and a number of chairs.
-fn set_needs(client: TestClient, needs: [(Str, Int)]) -> Reply {
-  wanted = needs.map(((width, chairs)) => Need { width, chairs })
-  client.put("/needs", json.object().put("needs", wanted).finish())
-}
-
 test "the head mechanic says which widths are needed" with scenarios {
   with_server(() => {
     (huda, sami) = (log_in("huda"), volunteer("sami"))
@@ -203,10 +165,6 @@ test "the head mechanic says which widths are needed" with scenarios {
       == `[{"width":406,"chairs":1},{"width":457,"chairs":2}]`
     expect set_needs(huda, []).int_at("needs.size") == 0
   })
-}
-
-fn plan(client: TestClient, shipment: Str = "jan") -> Reply {
-  client.get("/shipments/{shipment}/plan")
 }
 
 test "the plan follows the shelf and the workshop's needs" with scenarios {
@@ -228,13 +186,6 @@ test "the plan follows the shelf and the workshop's needs" with scenarios {
     expect plan(huda, "feb").status() == 404
   })
 }
-
-fn choose(client: TestClient, choice: Str, shipment: Str = "jan") -> Reply {
-  client.post("/shipments/{shipment}/choices", choice)
-}
-
-// Left alone, the plan repairs B with a brake from A.
-fn two_chairs() -> Text { rows("A", [:seat, :backrest]) + rows("B", [:left_brake]) }
 
 test "the head mechanic's choices change the plan until they're withdrawn" with scenarios {
   with_server(() => {
@@ -262,26 +213,15 @@ test "a choice that could never be met is refused" with scenarios {
     _ = upload(huda, two_chairs() + rows("U", frame: :unsafe))
     expect choose(huda, `{"type":"pin_repair","chair":"U"}`).text_at("error") == "unsafe_frame"
     expect choose(huda, `{"type":"pin_strip","chair":"Z"}`).text_at("field") == "chair"
-    expect choose(huda, `{"type":"reject_part","part":"JAN.A.SEAT"}`).text_at("field") == "part"
-    expect choose(huda, `{"type":"reject_part","part":"FEB.B.SEAT"}`).text_at("field") == "part"
-    long = json.object().put("type", "reject_part").put("part", "x".repeat(20_000)).finish()
-    expect choose(huda, long).text_at("field") == "part"
+    expect reject_part(huda, "JAN.A.SEAT").text_at("field") == "part"
+    expect reject_part(huda, "FEB.B.SEAT").text_at("field") == "part"
+    expect reject_part(huda, "x".repeat(20_000)).text_at("field") == "part"
 
     pin = `{"type":"pin_part","part":"JAN.A.RIGHT_BRAKE","chair":"B","slot":"left_brake"}`
     expect choose(huda, pin).text_at("error") == "does_not_fit"
     expect plan(huda).int_at("choices.size") == 0
   })
 }
-
-fn approval(client: TestClient, shipment: Str = "jan") -> Text {
-  json.object().put("version", plan(client, shipment).text_at("version")).finish()
-}
-
-fn commit(client: TestClient, shipment: Str = "jan") -> Reply {
-  client.post("/shipments/{shipment}/orders", approval(client, shipment))
-}
-
-const sheet_fields: List<Text> = ["build_sheets", "stripping_sheets", "spares_used", "spares_added"]
 
 test "a commit saves the sheets, and updates the shelf and the needs" with scenarios {
   with_server(() => {
@@ -293,8 +233,7 @@ test "a commit saves the sheets, and updates the shelf and the needs" with scena
     expect commit(sami).status() == 403
     expect commit(huda).int_at("number") == 1
 
-    kill()
-    start([])
+    restart()
     order = sami.get("/shipments/jan/orders/1")
     for field in sheet_fields { expect order.json_at(field) == seen.json_at(field) }
 
@@ -377,12 +316,6 @@ test "an order prints as a sheet for each chair" with scenarios {
   })
 }
 
-fn print_order(client: TestClient, number: Int = 1, shipment: Str = "jan") -> List<PrintedSheet> {
-  reply = client.get("/shipments/{shipment}/orders/{number}/print")
-  expect reply.status() == 200
-  sheets_on(reply.body)
-}
-
 test "each order shows and prints its own sheets" with scenarios {
   with_server(() => {
     huda = open_shipment()
@@ -406,18 +339,6 @@ test "each order shows and prints its own sheets" with scenarios {
 
 // ## A crack that's found later
 
-fn mark_unsafe(client: TestClient, tag: Str, shipment: Str = "jan") -> Reply {
-  client.post("/shipments/{shipment}/chairs/{tag}/unsafe", "")
-}
-
-// Commits a plan that builds A with B's seat, and strips B, when three 18 in chairs are needed.
-// `others` has the rows of any other chairs.
-fn commit_first_order(huda: TestClient, others: Str = "") -> Reply {
-  _ = upload(huda, rows("A", broken: [:seat]) + rows("B", frame: :unsafe) + others)
-  _ = set_needs(huda, [("18 in", 3)])
-  commit(huda)
-}
-
 test "a crack that's found after a commit stops that build, for good" with scenarios {
   with_server(() => {
     (huda, sami) = (open_shipment(), volunteer("sami"))
@@ -437,8 +358,7 @@ test "a crack that's found after a commit stops that build, for good" with scena
     set_aside.lines[10] = "seat | Set aside: chair A is stopped | JAN.B.SEAT"
     for step in ["post", "repeat", "restart"] {
       if step == "restart" {
-        kill()
-        start([])
+        restart()
       } else {
         reply = mark_unsafe(sami, "a")
         expect reply.status() == 200
@@ -465,7 +385,7 @@ test "a stopped chair's parts stay out of later plans, and its record is final" 
     huda = open_shipment()
     _ = commit_first_order(huda, others: rows("C"))
     expect mark_unsafe(huda, "a").status() == 200
-    _ = huda.post("/shipments", `{"code":"feb"}`)
+    add_shipment(huda, "feb")
     _ = upload(
       huda,
       rows("D", broken: [:seat]) + rows("E", broken: [:backrest]),
@@ -610,7 +530,7 @@ test "whenever a frame is found unsafe, nothing says to build it, and no part is
     var rng = random.new(seed), unsafe_tags = Map<Text, List<Text>>()
     var orders = List<Committed>(), fitted = Set<Text>()
     (huda, sami) = (open_shipment(), volunteer("sami"))
-    _ = huda.post("/shipments", `{"code":"feb"}`)
+    add_shipment(huda, "feb")
     _ = set_needs(huda, [("18 in", 20)])
 
     // The two shipments use the same tags.
@@ -655,6 +575,7 @@ fn Inspected.rows_for(self, tag: Str) -> Text {
 
 // Up to four chairs, whose tags aren't in order.
 type AnySheet = [Inspected?; 4]
+
 const any_tags: List<Text> = ["D", "A2", "B", "A10"]
 
 fn sheet_of(chairs: AnySheet) -> Text {
@@ -702,11 +623,6 @@ test "a frame that a sheet marks unsafe is recorded so, or the reply says that i
 // ## Sheets that are typed by hand
 
 const notes_header = "chair,frame,width,part,condition,notes,by\n"
-
-fn frames(client: TestClient) -> List<Text> {
-  listed = client.get("/shipments/jan/chairs")
-  List.filled_by(listed.int_at("chairs.size"), at => listed.text_at("chairs.{at}.frame"))
-}
 
 test "a note of two lines that lacks its closing quote doesn't hide a later row" with scenarios {
   rest = each(
@@ -816,17 +732,6 @@ test "a hyphen may stand between a whole number and its fraction" with scenarios
 
 // ## Donors and tires
 
-// Each repair in JAN's plan with the parts that it's given, and then each chair that's stripped.
-fn outline(client: TestClient) -> List<Text> {
-  proposed = json.decode<Sheets>(plan(client).body)
-  repairs: List<Text> = proposed.build_sheets.map(sheet => {
-    given = sheet.parts.filter(pick => pick.source is not :own).map(pick => pick.part.label)
-    "{sheet.chair} gets {given.join(" ")}"
-  })
-
-  repairs + proposed.stripping_sheets.map(sheet => "strip {sheet.chair}")
-}
-
 test "a safe frame isn't stripped if two chairs can trade tires instead" with scenarios {
   with_server(() => {
     huda = open_shipment()
@@ -933,13 +838,12 @@ test "a rejected part is shelved, and no shipment uses it until that's withdrawn
   with_server(() => {
     huda = open_shipment()
     _ = upload(huda, rows("B", frame: :unsafe))
-    id = choose(huda, `{"type":"reject_part","part":"JAN.B.SEAT"}`).text_at("id")
+    id = reject_part(huda, "JAN.B.SEAT").text_at("id")
     expect commit(huda).status() == 201
-    _ = huda.post("/shipments", `{"code":"feb"}`)
+    add_shipment(huda, "feb")
     _ = upload(huda, rows("A", broken: [:seat]), "/shipments/feb/chairs")
 
-    kill()
-    start([])
+    restart()
     expect plan(huda, "feb").json_at("not_repaired")
       == `[{"chair":"A","reason":"short_of_parts","kinds":["seat"]}]`
     spares = huda.get("/spares")
@@ -969,8 +873,8 @@ test "a part stays rejected until each shipment that rejects it has withdrawn th
     _ = shelve(huda, spare_seat("S1"))
     codes: List<Text> = ["M2", "M-1", "M"]
     ids = codes.map(code => {
-      _ = huda.post("/shipments", json.object().put("code", code).finish())
-      choose(huda, `{"type":"reject_part","part":"s1"}`, code).text_at("id")
+      add_shipment(huda, code)
+      reject_part(huda, "s1", code).text_at("id")
     })
 
     for at, code in codes {
@@ -987,14 +891,10 @@ test "a part stays rejected until each shipment that rejects it has withdrawn th
 
 // ## At the bench
 
-fn list_builds(client: TestClient, shipment: Str = "jan") -> Reply {
-  client.get("/shipments/{shipment}/builds")
-}
-
 test "the builds are the repairs of every order in the shipment, sorted by tag" with scenarios {
   with_server(() => {
     (huda, sami) = (open_shipment(), volunteer("sami"))
-    _ = huda.post("/shipments", `{"code":"feb"}`)
+    add_shipment(huda, "feb")
     first = commit_first_order(huda, others: rows("C"))
     _ = upload(huda, rows("A2"))
     expect commit(huda).status() == 201
@@ -1021,32 +921,6 @@ test "the builds are the repairs of every order in the shipment, sorted by tag" 
     expect list_builds(sami, "feb").body == `{"builds":[]}`
     expect list_builds(sami, "mar").status() == 404 and list_builds(anonymous()).status() == 401
   })
-}
-
-fn report(client: TestClient, label: Str, tag: Str = "a", shipment: Str = "jan") -> Reply {
-  body = json.object().put("part", label).finish()
-  client.post("/shipments/{shipment}/chairs/{tag}/failures", body)
-}
-
-fn is_refused(reply: Reply, error: Str) -> Bool {
-  reply.status() == 409 and reply.text_at("error") == error
-}
-
-fn shelf_size(client: TestClient) -> Int { client.get("/spares").int_at("total") }
-
-// S1 and S2 would fit A, and S3 wouldn't.
-fn three_seats() -> Text {
-  spare_seat("S1", :worn) + spare_seat("S2") + spare_seat("S3", width: "16 in")
-}
-
-// Commits the first order, and shelves the three seats. A volunteer then reports that B's seat has
-// failed. Returns huda and the volunteer.
-fn with_a_failed_seat() -> (TestClient, TestClient) {
-  (huda, sami) = (open_shipment(), volunteer("sami"))
-  _ = commit_first_order(huda)
-  _ = shelve(huda, three_seats())
-  expect report(sami, "jan.b.seat").status() == 200
-  (huda, sami)
 }
 
 test "a failure empties its slot, and changes nothing else" with scenarios {
@@ -1093,11 +967,6 @@ test "a part can only fail in the build that has it" with scenarios {
   })
 }
 
-fn fit(client: TestClient, slot: Str, label: Str, tag: Str = "a", shipment: Str = "jan") -> Reply {
-  body = json.object().put("slot", slot).put("part", label).finish()
-  client.post("/shipments/{shipment}/chairs/{tag}/replacements", body)
-}
-
 test "the head mechanic moves a spare that fits to an empty slot" with scenarios {
   with_server(() => {
     (huda, sami) = with_a_failed_seat()
@@ -1128,10 +997,10 @@ test "a replacement may take a spare that a plan wants, but not one that's rejec
     with scenarios {
   with_server(() => {
     (huda, _) = with_a_failed_seat()
-    _ = huda.post("/shipments", `{"code":"feb"}`)
+    add_shipment(huda, "feb")
     _ = upload(huda, rows("D", broken: [:seat]), "/shipments/feb/chairs")
     for label in ["S2", "S3"] {
-      _ = choose(huda, json.object().put("type", "reject_part").put("part", label).finish(), "feb")
+      _ = reject_part(huda, label, "feb")
       expect is_refused(fit(huda, "seat", label), "rejected")
     }
 
@@ -1213,16 +1082,10 @@ test "a frame that came with odd wheels takes either size, and is offered the fi
       _ = shelve(huda, "W{number},wheel,,good,24 in,standard,air\n")
     }
 
-    for label in ["W10", "W11", "W12", "W13"] {
-      _ = choose(huda, json.object().put("type", "reject_part").put("part", label).finish())
-    }
+    for label in ["W10", "W11", "W12", "W13"] { _ = reject_part(huda, label) }
 
     expect wheels_wanted(report(huda, "W0"))[0] == "{takes}: W1 W14 W15 W16 W2"
   })
-}
-
-fn finish(client: TestClient, tag: Str = "a", shipment: Str = "jan") -> Reply {
-  client.post("/shipments/{shipment}/chairs/{tag}/finish", "")
 }
 
 // Goes on from `with_a_failed_seat`, until A has the seat S2 and is signed off.
@@ -1239,8 +1102,7 @@ fn with_a_finished_chair() -> (TestClient, TestClient) {
 test "a sign-off outlasts a restart, and a repeat of any action" with scenarios {
   with_server(() => {
     (huda, sami) = with_a_finished_chair()
-    kill()
-    start([])
+    restart()
     build = list_builds(sami).json_at("builds.0")
     expect list_builds(sami).text_at("builds.0.status") == "finished"
     expect finish(huda).body == build and fit(huda, "seat", "S2").body == build
@@ -1347,7 +1209,7 @@ test "no page sends a part to the shelf once it has failed in another shipment" 
     expect expected[0].lines[10] == "seat | Put on the shelf | JAN.B.SEAT"
     expect expected[1].lines[0] == "left wheel | Take off, and put on the shelf | JAN.A.LEFT_WHEEL"
 
-    _ = huda.post("/shipments", `{"code":"feb"}`)
+    add_shipment(huda, "feb")
     sheet = rows("A", [:seat, :left_wheel], air: rolling)
     _ = upload(huda, sheet, "/shipments/feb/chairs")
     _ = commit(huda, "feb")
@@ -1362,16 +1224,6 @@ test "no page sends a part to the shelf once it has failed in another shipment" 
 }
 
 // ## A failure that was reported by mistake
-
-fn withdraw(client: TestClient, label: Str, tag: Str = "a", shipment: Str = "jan") -> Reply {
-  client.delete("/shipments/{shipment}/chairs/{tag}/failures/{label}")
-}
-
-// All that can be read about JAN's first order, the shelf and the needs.
-fn records(client: TestClient) -> List<Text> {
-  of_jan = ["chairs", "builds", "orders/1", "orders/1/print"].map(end => "/shipments/jan/{end}")
-  (of_jan + ["/spares", "/needs"]).map(path => client.get(path).body)
-}
 
 // Commits the first order, and shelves the seat S1. B's seat is then reported, and that's
 // withdrawn. Returns huda and a volunteer.
@@ -1402,8 +1254,7 @@ test "a withdrawal leaves everything as it was before the report, even after a r
     expect shelf_size(sami) == 12 and sami.get("/needs").int_at("needs.0.chairs") == 2
 
     before = records(sami)
-    kill()
-    start([])
+    restart()
     expect records(sami) == before
   })
 }
@@ -1467,7 +1318,7 @@ test "a part only goes back if its slot is empty, whichever part left it last" w
 test "a failure is withdrawn in its own build, and every shipment's pages follow" with scenarios {
   with_server(() => {
     (huda, _) = with_a_withdrawn_failure()
-    _ = huda.post("/shipments", `{"code":"feb"}`)
+    add_shipment(huda, "feb")
     _ = upload(huda, rows("A", broken: [:backrest]), "/shipments/feb/chairs")
     expect commit(huda, "feb").status() == 201 and shelf_size(huda) == 11
     expect report(huda, "JAN.B.BACKREST", "a", "feb").status() == 200
@@ -1556,8 +1407,7 @@ test "however a part reached its build, its lines read as before once its failur
     before = records(huda)
     for label in ["JAN.A.LEFT_WHEEL", "JAN.A.RIGHT_WHEEL"] {
       expect report(huda, label).status() == 200
-      kill()
-      start([])
+      restart()
       expect withdraw(huda, label).status() == 200 and records(huda) == before
     }
   })
@@ -1675,14 +1525,13 @@ test "whatever is done at the bench, each build is as a plain model says" (seed:
   with_server(() => {
     var rng = random.new(seed), builds = List<ModelBuild>()
     huda = open_shipment()
-    _ = huda.post("/shipments", `{"code":"feb"}`)
+    add_shipment(huda, "feb")
 
     // The two shipments use the same tags.
     for round, shipment in ["jan", "feb", "jan"] {
       spares = List.filled_by(18, at => odd_spare(edit rng, "S{at}-{round}", busy_slots[at % 6]))
       expect shelve(huda, spares.join("")).status() == 200
-      rejection = json.object().put("type", "reject_part").put("part", "S{rng.below(18)}-{round}")
-      _ = choose(huda, rejection.finish(), "feb")
+      _ = reject_part(huda, "S{rng.below(18)}-{round}", "feb")
       builds.append(commit_odd_chairs(edit rng, huda, shipment, round))
       if builds.is_empty() { continue }
 
@@ -1730,7 +1579,7 @@ fn race_with_commit(huda: TestClient, other: concurrent fn() -> Reply) -> (Int, 
 test "when two shipments are committed at once, only one gets the last spare" with scenarios {
   with_server(() => {
     huda = open_shipment()
-    _ = huda.post("/shipments", `{"code":"feb"}`)
+    add_shipment(huda, "feb")
     _ = shelve(huda, spare_seat("S1"))
     codes: List<Text> = ["jan", "feb", "jan"]
     for code in codes {
@@ -1782,11 +1631,10 @@ test "when a spare is rejected as another shipment commits it, only one of those
     with scenarios {
   with_server(() => {
     huda = open_shipment()
-    _ = huda.post("/shipments", `{"code":"feb"}`)
+    add_shipment(huda, "feb")
     _ = upload(huda, rows("A", [:seat]))
     _ = shelve(huda, spare_seat("S1"))
-    statuses =
-      race_with_commit(huda, () => choose(huda, `{"type":"reject_part","part":"S1"}`, "feb"))
+    statuses = race_with_commit(huda, () => reject_part(huda, "S1", "feb"))
     expect statuses == (201, 400) or statuses == (409, 201)
   })
 }
