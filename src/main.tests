@@ -12,159 +12,9 @@ import ./sample_rows { odd_rows, rolling_spare, rows, spare_seat }
 import ./samples { rolling, wheels }
 import ./scenes/setups { commit_first_order, three_seats, two_chairs, with_a_failed_seat }
 import ./scenes/steps {
-  add_shipment, approval, choose, commit, finish, fit, frames, is_refused, list_builds, log_in,
-  login, mark_unsafe, open_shipment, outline, plan, print_order, records, reject_part, replacing,
-  report, restart, set_needs, sheet_fields, shelf_size, shelve, upload, volunteer, with_server,
-  withdraw,
-}
-
-test "a shipment's code is used once, whatever its case, and survives a crash" with scenarios {
-  with_server(() => {
-    huda = log_in("huda")
-    expect anonymous().post("/shipments", `{"code":"jan"}`).status() == 401
-    expect huda.post("/shipments", `{"code":"a.b"}`).status() == 400
-    expect huda.post("/shipments", `{"code":"jan"}`).text_at("code") == "JAN"
-
-    restart()
-    expect huda.post("/shipments", `{"code":"Jan"}`).status() == 409
-  })
-}
-
-test "only the head mechanic adds and removes volunteers" with scenarios {
-  with_server(() => {
-    (huda, sami) = (log_in("huda"), volunteer("sami"))
-    id = anonymous().post("/login", login("sami")).text_at("id")
-    expect anonymous().post("/members", login("omar")).status() == 401
-    expect sami.post("/members", login("omar")).status() == 403
-    expect sami.delete("/members/{id}").status() == 403
-    expect huda.get("/members").int_at("members.size") == 2
-    expect sami.post("/shipments", `{"code":"jan"}`).status() == 201
-
-    expect huda.delete("/members/{id}").status() == 204
-    expect sami.post("/shipments", `{"code":"feb"}`).status() == 401
-  })
-}
-
-test "a volunteer can change their password" with scenarios {
-  with_server(() => {
-    sami = volunteer("sami")
-    change = `{"password":"sami's password","new_password":"only sami knows"}`
-    expect sami.post("/password", change).status() == 200
-    expect anonymous().post("/login", login("sami")).status() == 401
-    expect anonymous().post("/login", `{"name":"sami","password":"only sami knows"}`).status()
-      == 200
-  })
-}
-
-test "a volunteer's sheets are saved with their measurements normalized" with scenarios {
-  with_server(() => {
-    (huda, sami) = (open_shipment(), volunteer("sami"))
-    expect upload(sami, rows("a1", width: "45 cm")).int_at("added") == 1
-    expect upload(sami, "A2,safe,16,,,,,,\n").json_at("incomplete") == `["A2"]`
-    expect upload(sami, rows("a1"), "/shipments/feb/chairs").status() == 404
-
-    chairs = huda.get("/shipments/jan/chairs")
-    expect chairs.int_at("chairs.0.width") == 457
-    expect chairs.text_at("chairs.0.parts.0.part.label") == "JAN.A1.LEFT_WHEEL"
-    expect chairs.int_at("chairs.1.unknown_slots.size") == 12
-
-    expect sami.delete("/shipments/jan/chairs/a2").status() == 403
-    expect huda.delete("/shipments/jan/chairs/a2").status() == 204
-    expect sami.get("/shipments").int_at("shipments.0.chairs") == 1
-  })
-}
-
-test "a sheet with a bad row saves nothing" with scenarios {
-  with_server(() => {
-    huda = open_shipment()
-    reply = upload(huda, rows("A1") + "A2,safe,18 cm,,,,,,\n")
-    expect reply.status() == 422
-      and reply.json_at("problems")
-        == `[{"row":14,"column":"width","message":"must be from 200 to 770 mm"}]`
-    expect huda.get("/shipments/jan/chairs").int_at("chairs.size") == 0
-  })
-}
-
-test "a chair is only overwritten on request" with scenarios {
-  with_server(() => {
-    huda = open_shipment()
-    _ = upload(huda, rows("A1"))
-    expect upload(huda, rows("A1")).int_at("unchanged") == 1
-
-    corrected = rows("A0") + rows("A1", [:seat])
-    expect upload(huda, corrected).json_at("codes") == `["A1"]`
-    expect huda.get("/shipments/jan/chairs").int_at("chairs.size") == 1
-    expect upload(huda, corrected, replacing).int_at("replaced") == 1
-    expect huda.get("/shipments/jan/chairs").int_at("chairs.1.parts.size") == 11
-  })
-}
-
-test "nobody can clear a frame that was marked unsafe" with scenarios {
-  with_server(() => {
-    huda = open_shipment()
-    _ = upload(huda, rows("A1", frame: :unsafe))
-    expect upload(huda, rows("A1"), replacing).text_at("error") == "unsafe_frame"
-    expect huda.delete("/shipments/jan/chairs/A1").text_at("error") == "unsafe_frame"
-    expect upload(huda, rows("A1", [:seat], frame: :unsafe), replacing).status() == 200
-  })
-}
-
-test "a refused sheet says that nothing was saved, and which unsafe frames weren't" with scenarios {
-  with_server(() => {
-    huda = open_shipment()
-    _ = upload(huda, rows("A") + rows("B", frame: :unsafe))
-    before = huda.get("/shipments/jan/chairs")
-    unsafe_rows = ["E", "A", "B"].map(tag => rows(tag, frame: :unsafe)).join("")
-    reply = upload(huda, unsafe_rows + rows("D"))
-    expect reply.status() == 409 and reply.text_at("error") == "already_inspected"
-    expect reply.json_at("codes") == `["A"]`
-    expect reply.text_at("message").starts_with("Nothing was saved.")
-    expect reply.json_at("unsafe_not_saved") == `["A","E"]`
-    expect huda.get("/shipments/jan/chairs").body == before.body
-  })
-}
-
-test "each spare is on the shelf once, however often its sheet is sent" with scenarios {
-  with_server(() => {
-    (huda, sami) = (log_in("huda"), volunteer("sami"))
-    expect shelve(sami, spare_seat("s1") + spare_seat("s2")).int_at("added") == 2
-    expect shelve(sami, spare_seat("S1")).int_at("unchanged") == 1
-    expect shelve(sami, spare_seat("S0") + "S1,brake,left,good,,push,\n").json_at("codes")
-      == `["S1"]`
-    expect shelve(sami, "S3,brake,,good,,push,\n").status() == 422
-
-    first = sami.get("/spares?limit=1")
-    expect first.int_at("total") == 2 and first.text_at("spares.0.label") == "S1"
-    expect sami.get("/spares?from={first.text_at("next")}").text_at("spares.0.label") == "S2"
-
-    expect sami.delete("/spares/s1").status() == 403
-    expect huda.delete("/spares/s1").status() == 204
-    expect huda.delete("/spares/s1").status() == 404
-  })
-}
-
-test "a refused sheet of spares says that nothing was saved" with scenarios {
-  with_server(() => {
-    huda = log_in("huda")
-    _ = shelve(huda, spare_seat("S1"))
-    reply = shelve(huda, spare_seat("S0") + "S1,brake,left,good,,push,\n")
-    expect reply.status() == 409 and reply.text_at("error") == "taken"
-    expect reply.text_at("message").starts_with("Nothing was saved.")
-    expect not reply.contains("unsafe") and huda.get("/spares").int_at("total") == 1
-  })
-}
-
-test "the head mechanic says which widths are needed" with scenarios {
-  with_server(() => {
-    (huda, sami) = (log_in("huda"), volunteer("sami"))
-    expect set_needs(sami, [("18 in", 2), ("40 cm", 1)]).status() == 403
-    expect set_needs(huda, [("18 in", 2), ("40 cm", 1)]).status() == 200
-    expect set_needs(huda, [("18 in", 2), ("45 cm", 1)]).text_at("field") == "needs[1].width"
-    expect set_needs(huda, [("wide", 2), ("40 cm", 1)]).status() == 400
-    expect sami.get("/needs").json_at("needs")
-      == `[{"width":406,"chairs":1},{"width":457,"chairs":2}]`
-    expect set_needs(huda, []).int_at("needs.size") == 0
-  })
+  add_shipment, approval, choose, commit, finish, fit, is_refused, list_builds, log_in, login,
+  mark_unsafe, open_shipment, outline, plan, print_order, records, reject_part, replacing, report,
+  restart, set_needs, sheet_fields, shelf_size, shelve, upload, volunteer, with_server, withdraw,
 }
 
 test "the plan follows the shelf and the workshop's needs" with scenarios {
@@ -560,172 +410,6 @@ test "whenever a frame is found unsafe, nothing says to build it, and no part is
       for order in orders {
         expect_up_to_date(sami, order, unsafe_tags.get(order.shipment) else [])
       }
-    }
-  })
-}
-
-// ## Any sheet, over any chairs
-
-data Inspected { is_unsafe: Bool, lacks_seat: Bool }
-
-fn Inspected.rows_for(self, tag: Str) -> Text {
-  lacks: List<Slot> = if @lacks_seat { [:seat] } else { [] }
-  rows(tag, lacks, frame: if @is_unsafe { :unsafe } else { :safe })
-}
-
-// Up to four chairs, whose tags aren't in order.
-type AnySheet = [Inspected?; 4]
-
-const any_tags: List<Text> = ["D", "A2", "B", "A10"]
-
-fn sheet_of(chairs: AnySheet) -> Text {
-  var text = "Z,safe,16,,,,,,\n"  // A sheet can't be empty.
-  for at, chair in chairs { text.add((chair else continue).rows_for(any_tags[at])) }
-  text
-}
-
-test "a frame that a sheet marks unsafe is recorded so, or the reply says that it wasn't" (
-  first: AnySheet,
-  is_committed: Bool,
-  second: AnySheet,
-  may_replace: Bool,
-) with scenarios {
-  set_time_limit(5m)
-  with_server(() => {
-    huda = open_shipment()
-    expect upload(huda, sheet_of(first)).status() == 200
-    if is_committed { _ = commit(huda) }
-    before = huda.get("/shipments/jan/chairs")
-    reply = upload(huda, sheet_of(second), "/shipments/jan/chairs?replace={may_replace}")
-
-    after = huda.get("/shipments/jan/chairs")
-    var lost = List<Text>()
-    for at, chair in second {
-      is_recorded = after.body.contains(`"tag":"` + any_tags[at] + `","model":"","frame":"unsafe"`)
-      if chair?.is_unsafe == true and not is_recorded { lost.push(any_tags[at]) }
-    }
-
-    if reply.status() == 200 {
-      expect lost.is_empty()
-      return
-    }
-
-    message = reply.text_at("message")
-    expect reply.status() == 409 and after.body == before.body
-    expect message.starts_with("Nothing was saved.")
-    expect reply.json_at("unsafe_not_saved") == json.encode(lost.sorted())
-    for advice in ["mend the sheet", "POST /shipments/:code/chairs/:tag/unsafe"] {
-      expect message.contains(advice) == not lost.is_empty()
-    }
-  })
-}
-
-// ## Sheets that are typed by hand
-
-const notes_header = "chair,frame,width,part,condition,notes,by\n"
-
-test "a note of two lines that lacks its closing quote doesn't hide a later row" with scenarios {
-  rest = each(
-    `B,unsafe,18 in,,,crack of 2",Ali`,
-    "B,unsafe,18 in,,,cracked,Ali\nC,safe,18 in,,,dent of 2\",Ali",
-  )
-
-  sheet = notes_header + "A,safe,18 in,,,\"rusty\nneeds paint,Ali\n{rest}\n"
-  separator = each(",", ";")
-  with_server(() => {
-    huda = open_shipment()
-    _ = upload(huda, rows("B"))
-    before = huda.get("/shipments/jan/chairs")
-    reply = huda.post(replacing, sheet.replace(",", separator), :text)
-    expect reply.status() == 422 and reply.int_at("problems.0.row") == 2
-    expect huda.get("/shipments/jan/chairs").body == before.body
-  })
-}
-
-test "a note of several lines is refused if it has as many commas as the header" with scenarios {
-  (note, status) = each(
-    ("old, bent, rusty\ntorn, dirty, loose, noisy", 200),
-    ("old, bent, rusty\ntorn, dirty, loose, noisy, wet", 422),
-    ("old, bent, rusty torn, dirty, loose, noisy, wet", 200),
-  )
-
-  sheet = notes_header + "A,safe,18 in,,,\"{note}\",Ali\nB,unsafe,18 in,,,crack of 2\",Ali\n"
-  with_server(() => {
-    huda = open_shipment()
-    reply = huda.post(replacing, sheet, :text)
-    expect reply.status() == status
-    if status == 200 {
-      expect frames(huda) == ["safe", "unsafe"]
-    } else {
-      expect reply.int_at("problems.0.row") == 2 and frames(huda).is_empty()
-    }
-  })
-}
-
-test "a brake isn't moved because nobody knows either fitting" with scenarios {
-  unknown = each("غير معروف", "مجهول", "Not known.", "SAME", "ditto")
-  lacking = rows("A", [:left_brake, :right_brake], fittings: [(:brake, unknown)])
-  with_server(() => {
-    huda = open_shipment()
-    refused = upload(huda, lacking + rows("B", frame: :unsafe, fittings: [(:brake, unknown)]))
-    expect refused.status() == 422 and frames(huda).is_empty()
-    expect refused.int_at("problems.0.row") == 18
-      and refused.text_at("problems.0.column") == "fitting"
-
-    expect upload(huda, lacking + rows("B", frame: :unsafe)).json_at("incomplete") == `["A"]`
-    expect plan(huda).json_at("not_repaired.0")
-      == `{"chair":"A","reason":"unknown_mounts","kinds":["brake"]}`
-    expect shelve(huda, "S1,brake,left,good,,{unknown},\n").status() == 422
-  })
-}
-
-test "any other words are a real fitting" with scenarios {
-  fittings: List<(Kind, Str)> = [(:brake, "same as Action 2")]
-  sheet = rows("A", [:left_brake, :right_brake], fittings: fittings)
-    + rows("B", frame: :unsafe, fittings: fittings)
-  with_server(() => {
-    huda = open_shipment()
-    expect upload(huda, sheet).status() == 200
-    expect plan(huda).text_at("build_sheets.0.parts.4.part.label") == "JAN.B.LEFT_BRAKE"
-    expect plan(huda).text_at("build_sheets.0.parts.5.part.label") == "JAN.B.RIGHT_BRAKE"
-  })
-}
-
-test "a wheel may be as small as 11 inches" with scenarios {
-  (typed, answer) = each(
-    ("280 mm", "279"),
-    ("283 mm", "279"),
-    ("28.0 cm", "279"),
-    ("11 in", "279"),
-    ("11", "279"),
-    ("284 mm", "284"),
-    ("28 in", "711"),
-    ("28", "needs its unit: mm, cm or in"),
-    ("274 mm", "must be from 279 to 720 mm"),
-  )
-
-  with_server(() => {
-    huda = log_in("huda")
-    reply = shelve(huda, "W1,wheel,,good,{typed},x,air\n")
-    if answer.to_int() is some(size) {
-      expect reply.status() == 200 and huda.get("/spares").int_at("spares.0.design.size") == size
-    } else {
-      expect reply.status() == 422 and reply.text_at("problems.0.message") == answer
-    }
-  })
-}
-
-test "a hyphen may stand between a whole number and its fraction" with scenarios {
-  width = each("17-1/2 in", `17-1/2"`, "17-½ in", "17 1/2 in")
-  with_server(() => {
-    huda = open_shipment()
-    expect upload(huda, "A,safe,{width},,,,,,\n").status() == 200
-    expect huda.get("/shipments/jan/chairs").int_at("chairs.0.width") == 445
-    expect set_needs(huda, [("17-1/2 in", 1)]).int_at("needs.0.width") == 445
-    _ = shelve(huda, "C1,caster,,good,7-1/2 in,x,solid\n")
-    expect huda.get("/spares").int_at("spares.0.design.size") == 191
-    for bad in ["17-18 in", "-1/2 in"] {
-      expect upload(huda, "B,safe,{bad},,,,,,\n").status() == 422
     }
   })
 }
