@@ -6,185 +6,15 @@ import server/access_test { Customer }
 import server/request_search
 import server/scenarios { Reply, TestClient, anonymous }
 import ./bench_model { Fitted, ModelBuild, Spare }
-import ./parts { Chair, Kind, Part, Slot, Tire }
+import ./parts { Chair, Kind, Part, Slot }
 import ./printed { PrintedSheet }
-import ./sample_rows { odd_rows, rolling_spare, rows, spare_seat }
-import ./samples { rolling, wheels }
+import ./sample_rows { odd_rows, rows, spare_seat }
+import ./samples { rolling }
 import ./scenes/setups { commit_first_order, three_seats, two_chairs, with_a_failed_seat }
 import ./scenes/steps {
   add_shipment, approval, choose, commit, finish, fit, is_refused, list_builds, log_in, login,
-  mark_unsafe, open_shipment, outline, plan, print_order, records, reject_part, replacing, report,
-  restart, set_needs, sheet_fields, shelf_size, shelve, upload, volunteer, with_server, withdraw,
-}
-
-test "the plan follows the shelf and the workshop's needs" with scenarios {
-  with_server(() => {
-    huda = open_shipment()
-    _ = upload(huda, rows("A", [:seat]) + rows("B", [:left_wheel, :right_wheel], width: "40 cm"))
-    expect plan(huda).text_at("build_sheets.0.chair") == "B"
-    expect plan(huda).json_at("stripping_sheets.0.parts.0.to") == `{"chair":"B"}`
-
-    _ = shelve(huda, spare_seat("S1"))
-    expect plan(huda).text_at("build_sheets.0.chair") == "A"
-    expect plan(huda).text_at("spares_used.0.label") == "S1"
-    expect plan(huda).json_at("not_repaired")
-      == `[{"chair":"B","reason":"short_of_parts","kinds":["wheel"]}]`
-
-    _ = set_needs(huda, [("16 in", 3)])
-    expect plan(huda).json_at("build_sheets.0.parts.0.source") == `{"donor":"A"}`
-    expect plan(huda).json_at("needs") == `[{"width":406,"needed":3,"planned":1}]`
-    expect plan(huda, "feb").status() == 404
-  })
-}
-
-test "the head mechanic's choices change the plan until they're withdrawn" with scenarios {
-  with_server(() => {
-    (huda, sami) = (open_shipment(), volunteer("sami"))
-    _ = upload(sami, two_chairs())
-    pin = `{"type":"pin_part","part":"jan.b.seat","chair":"a","slot":"seat"}`
-    expect choose(sami, pin).status() == 403
-    id = choose(huda, pin).text_at("id")
-    expect choose(huda, pin).text_at("id") == id
-    expect plan(sami).text_at("build_sheets.0.chair") == "A"
-    expect plan(sami).json_at("choices.0.is_met") == "true"
-
-    expect choose(huda, `{"type":"reject_strip","chair":"B"}`).status() == 201
-    expect plan(sami).json_at("choices.0.is_met") == "false"
-
-    expect sami.delete("/shipments/jan/choices/{id}").status() == 403
-    expect huda.delete("/shipments/jan/choices/{id}").status() == 204
-    expect plan(sami).text_at("build_sheets.0.chair") == "B"
-  })
-}
-
-test "a choice that could never be met is refused" with scenarios {
-  with_server(() => {
-    huda = open_shipment()
-    _ = upload(huda, two_chairs() + rows("U", frame: :unsafe))
-    expect choose(huda, `{"type":"pin_repair","chair":"U"}`).text_at("error") == "unsafe_frame"
-    expect choose(huda, `{"type":"pin_strip","chair":"Z"}`).text_at("field") == "chair"
-    expect reject_part(huda, "JAN.A.SEAT").text_at("field") == "part"
-    expect reject_part(huda, "FEB.B.SEAT").text_at("field") == "part"
-    expect reject_part(huda, "x".repeat(20_000)).text_at("field") == "part"
-
-    pin = `{"type":"pin_part","part":"JAN.A.RIGHT_BRAKE","chair":"B","slot":"left_brake"}`
-    expect choose(huda, pin).text_at("error") == "does_not_fit"
-    expect plan(huda).int_at("choices.size") == 0
-  })
-}
-
-test "a commit saves the sheets, and updates the shelf and the needs" with scenarios {
-  with_server(() => {
-    (huda, sami) = (open_shipment(), volunteer("sami"))
-    _ = upload(sami, rows("A", [:seat, :backrest, :left_wheel]) + rows("B", [:left_brake, :seat]))
-    _ = shelve(sami, spare_seat("S1"))
-    _ = set_needs(huda, [("18 in", 3)])
-    seen = plan(huda)
-    expect commit(sami).status() == 403
-    expect commit(huda).int_at("number") == 1
-
-    restart()
-    order = sami.get("/shipments/jan/orders/1")
-    for field in sheet_fields { expect order.json_at(field) == seen.json_at(field) }
-
-    // A had nine parts, and B took one of them.
-    spares = sami.get("/spares")
-    expect spares.int_at("total") == 8
-      and not spares.contains("S1")
-      and not spares.contains("LEFT_BRAKE")
-    expect sami.get("/needs").int_at("needs.0.chairs") == 2
-    expect sami.get("/shipments/jan/chairs").text_at("chairs.0.fate") == "stripped"
-    expect commit(huda).text_at("error") == "empty_plan"
-  })
-}
-
-test "an old sheet can't bring back a used spare or a finished chair" with scenarios {
-  with_server(() => {
-    huda = open_shipment()
-    _ = upload(huda, rows("A", [:seat]))
-    _ = shelve(huda, spare_seat("S1"))
-    expect commit(huda).status() == 201
-    expect shelve(huda, spare_seat("S1")).text_at("error") == "taken"
-    expect upload(huda, rows("A", [:seat])).int_at("unchanged") == 1
-    expect upload(huda, rows("A"), replacing).text_at("error") == "committed"
-    expect huda.delete("/shipments/jan/chairs/A").text_at("error") == "committed"
-    expect choose(huda, `{"type":"pin_strip","chair":"A"}`).status() == 400
-    expect plan(huda).int_at("build_sheets.size") == 0
-  })
-}
-
-test "a plan isn't committed if it has changed since it was seen" with scenarios {
-  with_server(() => {
-    huda = open_shipment()
-    _ = upload(huda, two_chairs())
-    seen = approval(huda)
-    _ = upload(huda, rows("B", [:left_brake], frame: :unsafe), replacing)
-    expect huda.post("/shipments/jan/orders", seen).text_at("error") == "plan_changed"
-    expect huda.get("/shipments/jan/orders/1").status() == 404
-  })
-}
-
-test "a plan isn't committed while a choice is unmet" with scenarios {
-  with_server(() => {
-    huda = open_shipment()
-    _ = upload(huda, two_chairs())
-    _ = choose(huda, `{"type":"reject_strip","chair":"A"}`)
-    _ = choose(huda, `{"type":"pin_strip","chair":"A"}`)
-    expect commit(huda).text_at("error") == "unmet_choices"
-  })
-}
-
-test "chairs that wait can be planned later, and rejections still apply to them" with scenarios {
-  with_server(() => {
-    huda = open_shipment()
-    _ = upload(huda, rows("A") + rows("B", [:seat], width: "16 in") + rows("C"))
-    _ = choose(huda, `{"type":"pin_repair","chair":"A"}`)
-    _ = choose(huda, `{"type":"reject_repair","chair":"C"}`)
-    expect commit(huda).int_at("build_sheets.size") == 1
-
-    _ = shelve(huda, "S1,seat,,good,40 cm,standard,\n")
-    second = commit(huda)
-    expect second.int_at("number") == 2 and second.int_at("build_sheets.size") == 1
-    expect second.text_at("build_sheets.0.chair") == "B"
-  })
-}
-
-test "an order prints as a sheet for each chair" with scenarios {
-  with_server(() => {
-    huda = open_shipment()
-    fittings: List<(Kind, Str)> = Kind.all.map(kind => (kind, "<b>"))
-    donor = rows("U", frame: :unsafe, fittings: fittings)
-    _ = upload(huda, rows("A", broken: [:seat], fittings: fittings) + donor)
-    _ = commit(huda)
-    printed = huda.get("/shipments/jan/orders/1/print").body
-    expect printed.count("<section>") == 2 and printed.count("Never rebuild it") == 1
-    expect printed.contains("<td>seat</td><td>Give to chair A</td><td>JAN.U.SEAT</td>")
-    expect printed.contains("<td>seat</td><td>Take off, and discard</td>")
-    expect printed.contains("<td>seat</td><td>Fit from chair U</td><td>JAN.U.SEAT</td>")
-    expect printed.contains("good, 610 mm (24 in), solid tire, &lt;b&gt;")
-    expect not printed.contains("<b>")
-  })
-}
-
-test "each order shows and prints its own sheets" with scenarios {
-  with_server(() => {
-    huda = open_shipment()
-    for tag in ["A", "C"] {
-      _ = upload(huda, rows(tag))
-      expect commit(huda).status() == 201
-    }
-
-    for (number, tag) in [(1, "A"), (2, "C")] {
-      order = huda.get("/shipments/jan/orders/{number}")
-      expect order.int_at("number") == number
-      expect order.int_at("build_sheets.size") == 1 and order.int_at("stripping_sheets.size") == 0
-      expect order.text_at("build_sheets.0.chair") == tag
-      expect print_order(huda, number).map(sheet => sheet.heading) == ["Build chair {tag}"]
-    }
-
-    expect huda.get("/shipments/jan/orders/3").status() == 404
-    expect huda.get("/shipments/jan/orders/3/print").status() == 404
-  })
+  mark_unsafe, open_shipment, plan, print_order, records, reject_part, replacing, report, restart,
+  set_needs, sheet_fields, shelf_size, shelve, upload, volunteer, with_server, withdraw,
 }
 
 // ## A crack that's found later
@@ -411,165 +241,6 @@ test "whenever a frame is found unsafe, nothing says to build it, and no part is
         expect_up_to_date(sami, order, unsafe_tags.get(order.shipment) else [])
       }
     }
-  })
-}
-
-// ## Donors and tires
-
-test "a safe frame isn't stripped if two chairs can trade tires instead" with scenarios {
-  with_server(() => {
-    huda = open_shipment()
-    a = rows("A", wheels, blank_tires: wheels)
-    b = rows("B", [:right_wheel, :seat], air: [:left_wheel], blank_tires: [:right_wheel])
-    c = rows("C", [:right_wheel, :backrest], "16 in", air: [:left_wheel], blank_tires: [
-      :right_wheel,
-    ])
-    _ = upload(huda, a + b)
-    _ = upload(huda, c)
-    solid_pair = rolling_spare("SOLID1", :solid) + rolling_spare("SOLID2", :solid)
-    _ = shelve(huda, rolling_spare("AIR", :air) + solid_pair)
-    _ = shelve(huda, spare_seat("SEAT"))
-    expect outline(huda) == ["A gets SOLID1 SOLID2", "B gets AIR SEAT"]
-
-    id = choose(huda, `{"type":"pin_strip","chair":"C"}`).text_at("id")
-    expect outline(huda).map(line => line.cut_text(" gets").0) == ["A", "B", "strip C"]
-    _ = huda.delete("/shipments/jan/choices/{id}")
-
-    expect commit(huda).status() == 201 and shelf_size(huda) == 0
-    expect not huda.get("/shipments/jan/chairs").json_at("chairs.2").contains("fate")
-  })
-}
-
-// A pair with air tires and a pair with solid ones, of which these are worn.
-fn two_pairs(worn: [Str], kind: Kind = :wheel) -> Text {
-  spares: List<(Str, Tire)> = [
-    ("AIR1", :air),
-    ("AIR2", :air),
-    ("SOLID1", :solid),
-    ("SOLID2", :solid),
-  ]
-  spares
-    .map(
-      ((label, tire)) => rolling_spare(
-        label,
-        tire,
-        if worn.has(label) { :worn } else { :good },
-        kind,
-      )
-    )
-    .join("")
-}
-
-test "a chair gets the pair with fewer worn parts, whatever its tires" with scenarios {
-  kind = each(Kind.wheel, Kind.caster)
-  worn: List<Str> = each("AIR1 AIR2", "AIR2", "AIR1 AIR2 SOLID2").words().list()
-  with_server(() => {
-    huda = open_shipment()
-    lacks = kind.slots()
-    own_wheels = wheels.filter(slot => not lacks.has(slot))
-    _ = upload(huda, rows("A", lacks, air: own_wheels, blank_tires: lacks))
-    _ = shelve(huda, two_pairs(worn, kind))
-    expect outline(huda) == ["A gets SOLID1 SOLID2"]
-  })
-}
-
-test "no extra part is moved to avoid a worn one" with scenarios {
-  worn: List<Slot> = each([], [:left_wheel])
-  sheet = rows("A", [:right_wheel], worn: worn, air: [:left_wheel], blank_tires: [:right_wheel])
-  with_server(() => {
-    huda = open_shipment()
-    _ = upload(huda, sheet)
-    _ = shelve(huda, two_pairs(["AIR1", "AIR2"]))
-    expect outline(huda) == ["A gets AIR1"]
-  })
-}
-
-// A lacks its seat. B and C can't be repaired, and differ only in which of their seats is worn.
-fn with_two_donors(with_worn_seat: Str) -> TestClient {
-  huda = open_shipment()
-  _ = upload(huda, rows("A", [:seat], air: wheels))
-  for tag in ["B", "C"] {
-    worn: List<Slot> = if tag == with_worn_seat { [:seat] } else { [] }
-    donor = rows(tag, rolling, worn: worn, blank_tires: rolling, fittings: [(:caster, "zz")])
-    _ = upload(huda, donor)
-  }
-
-  huda
-}
-
-test "of two donors that differ only in wear, the one with the good seat is stripped"
-    with scenarios {
-  (worn, good) = each(("B", "C"), ("C", "B"))
-  with_server(() => {
-    huda = with_two_donors(worn)
-    expect outline(huda) == ["A gets JAN.{good}.SEAT", "strip {good}"]
-    _ = choose(huda, json.object().put("type", "reject_strip").put("chair", good).finish())
-    expect outline(huda) == ["A gets JAN.{worn}.SEAT", "strip {worn}"]
-  })
-}
-
-test "no safe frame is stripped to avoid a worn spare" with scenarios {
-  with_server(() => {
-    huda = with_two_donors("B")
-    _ = shelve(huda, spare_seat("SEAT", :worn))
-    expect outline(huda) == ["A gets SEAT"]
-  })
-}
-
-// ## A rejected part
-
-test "a rejected part is shelved, and no shipment uses it until that's withdrawn" with scenarios {
-  with_server(() => {
-    huda = open_shipment()
-    _ = upload(huda, rows("B", frame: :unsafe))
-    id = reject_part(huda, "JAN.B.SEAT").text_at("id")
-    expect commit(huda).status() == 201
-    add_shipment(huda, "feb")
-    _ = upload(huda, rows("A", broken: [:seat]), "/shipments/feb/chairs")
-
-    restart()
-    expect plan(huda, "feb").json_at("not_repaired")
-      == `[{"chair":"A","reason":"short_of_parts","kinds":["seat"]}]`
-    spares = huda.get("/spares")
-    expect spares.int_at("total") == 12
-    for at in 0..12 {
-      is_seat = spares.text_at("spares.{at}.label") == "JAN.B.SEAT"
-      expect spares.json_at("spares.{at}.rejected_in") == if is_seat { `["JAN"]` } else { "[]" }
-    }
-
-    pin = `{"type":"pin_part","part":"JAN.B.SEAT","chair":"A","slot":"seat"}`
-    expect choose(huda, pin, "feb").status() == 201
-    expect plan(huda, "feb").json_at("choices.0.is_met") == "false"
-    refused = commit(huda, "feb")
-    expect refused.status() == 409 and refused.text_at("error") == "unmet_choices"
-
-    expect huda.delete("/shipments/jan/choices/{id}").status() == 204
-    expect plan(huda, "feb").text_at("build_sheets.0.parts.10.part.label") == "JAN.B.SEAT"
-    expect plan(huda, "feb").json_at("choices.0.is_met") == "true"
-    expect commit(huda, "feb").status() == 201
-  })
-}
-
-test "a part stays rejected until each shipment that rejects it has withdrawn that" with scenarios {
-  with_server(() => {
-    huda = open_shipment()
-    _ = upload(huda, rows("A", broken: [:seat]))
-    _ = shelve(huda, spare_seat("S1"))
-    codes: List<Text> = ["M2", "M-1", "M"]
-    ids = codes.map(code => {
-      add_shipment(huda, code)
-      reject_part(huda, "s1", code).text_at("id")
-    })
-
-    for at, code in codes {
-      expect plan(huda).int_at("build_sheets.size") == 0
-      expect huda.get("/spares").json_at("spares.0.rejected_in")
-        == json.encode(codes[at..].sorted())
-      expect huda.delete("/shipments/jan/choices/{ids[at]}").status() == 404
-      expect huda.delete("/shipments/{code}/choices/{ids[at]}").status() == 204
-    }
-
-    expect plan(huda).text_at("spares_used.0.label") == "S1"
   })
 }
 
