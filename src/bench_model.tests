@@ -1,5 +1,5 @@
-// A slow, plain model of a build, written from the tickets' words. It shares no logic with the
-// program, which main.tests compares with it.
+// A slow, plain model of a build, written from the rules for the bench in README.md and NOTES.md.
+// It shares no logic with the program, which scenes/random_bench_work.tests compares with it.
 import json { Json }
 import ./measure { Millimeters }
 import ./parts { Chair, Design, Part, Slot, Tire }
@@ -43,7 +43,8 @@ fn ModelBuild.fits(self, slot: Slot, design: Design) -> Bool {
 
 const sample_sizes: List<Millimeters> = [152, 203, 406, 457, 559, 610]
 
-// Every design that a sample sheet can give a part of this slot's kind, in the ticket's order.
+// Every design that a sample sheet can give a part of this slot's kind: smaller first, and then air
+// before solid.
 fn sample_designs(slot: Slot) -> List<Design> {
   var designs = List<Design>()
   for fitting in ["standard", "other"] {
