@@ -1,5 +1,5 @@
-// Logging in, and adding and removing volunteers.
-import server/scenarios { anonymous }
+// Logging in and out, and adding and removing volunteers.
+import server/scenarios { anonymous, as_user }
 import ./steps { log_in, login, volunteer, with_server }
 
 with scenarios
@@ -27,5 +27,17 @@ test "a volunteer can change their password" {
     expect anonymous().post("/login", login("sami")).status() == 401
     expect anonymous().post("/login", `{"name":"sami","password":"only sami knows"}`).status()
       == 200
+  })
+}
+
+test "the head mechanic can't remove their own account, and logging out ends just one session" {
+  with_server(() => {
+    session = anonymous().post("/login", login("huda"))
+    (first, second) = (as_user("huda").with_login(session), log_in("huda"))
+    refused = first.delete("/members/{session.text_at("id")}")
+    expect refused.status() == 403 and refused.text_at("error") == "outranked"
+
+    expect first.post("/logout", "").status() == 204
+    expect first.get("/needs").status() == 401 and second.get("/needs").status() == 200
   })
 }

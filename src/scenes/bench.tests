@@ -1,14 +1,15 @@
 // The work at the bench: listing builds, reporting failures, fitting spares and signing off.
 import json
 import server/scenarios { Reply, TestClient, anonymous }
+import ../parts { Slot }
 import ../printed { PrintedSheet }
 import ../sample_rows { rows, spare_seat }
-import ../samples { rolling }
+import ../samples { rolling, wheels }
 import ./setups { commit_first_order, three_seats, with_a_failed_seat }
 import ./steps {
   add_shipment, approval, choose, commit, finish, fit, is_refused, list_builds, mark_unsafe,
-  open_shipment, plan, print_order, reject_part, report, restart, shelf_size, shelve, upload,
-  volunteer, with_server, withdraw,
+  open_shipment, outline, plan, print_order, reject_part, report, restart, shelf_size, shelve,
+  upload, volunteer, with_server, withdraw,
 }
 
 with scenarios
@@ -227,6 +228,21 @@ test "a frame that came with odd wheels takes either size, and is offered the fi
     for label in ["W10", "W11", "W12", "W13"] { _ = reject_part(huda, label) }
 
     expect wheels_wanted(report(huda, "W0"))[0] == "{takes}: W1 W14 W15 W16 W2"
+  })
+}
+
+test "of two odd wheels the left is kept, but an empty slot lists the smaller size first" {
+  (smaller, given, unused) = each((Slot.right_wheel, "W24", "W22"), (Slot.left_wheel, "W22", "W24"))
+  with_server(() => {
+    huda = open_shipment()
+    _ = upload(huda, rows("A", air: wheels, sizes: [(smaller, "22 in")]))
+    _ = shelve(huda, "W22,wheel,,good,22 in,standard,air\nW24,wheel,,good,24 in,standard,air\n")
+    expect outline(huda) == ["A gets {given}"]
+    expect commit(huda).text_at("build_sheets.0.parts.0.part.label") == "JAN.A.LEFT_WHEEL"
+
+    _ = report(huda, "JAN.A.LEFT_WHEEL")
+    either = "559 air, 559 solid, 610 air, 610 solid: JAN.A.RIGHT_WHEEL {unused}"
+    expect wheels_wanted(report(huda, given)) == [either, either]
   })
 }
 

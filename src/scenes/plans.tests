@@ -2,10 +2,11 @@
 import json
 import server/scenarios
 import ../sample_rows { rows, spare_seat }
+import ../samples { wheels }
 import ./setups { two_chairs }
 import ./steps {
-  add_shipment, choose, commit, open_shipment, plan, reject_part, restart, set_needs, shelve,
-  upload, volunteer, with_server,
+  add_shipment, choose, commit, is_refused, open_shipment, plan, print_order, reject_part, restart,
+  set_needs, shelf_size, shelve, upload, volunteer, with_server,
 }
 
 with scenarios
@@ -63,6 +64,44 @@ test "a choice that could never be met is refused" {
     pin = `{"type":"pin_part","part":"JAN.A.RIGHT_BRAKE","chair":"B","slot":"left_brake"}`
     expect choose(huda, pin).text_at("error") == "does_not_fit"
     expect plan(huda).int_at("choices.size") == 0
+  })
+}
+
+test "a chair's wheels only change sides if both are pinned" {
+  with_server(() => {
+    huda = open_shipment()
+    _ = upload(huda, rows("A", air: wheels))
+    _ = choose(
+      huda,
+      `{"type":"pin_part","part":"JAN.A.LEFT_WHEEL","chair":"A","slot":"right_wheel"}`,
+    )
+    expect plan(huda).json_at("choices.0.is_met") == "false"
+    expect plan(huda).int_at("build_sheets.size") == 0 and is_refused(commit(huda), "unmet_choices")
+
+    _ = choose(
+      huda,
+      `{"type":"pin_part","part":"JAN.A.RIGHT_WHEEL","chair":"A","slot":"left_wheel"}`,
+    )
+    for at in 0..2 { expect plan(huda).json_at("choices.{at}.is_met") == "true" }
+    expect commit(huda).status() == 201 and shelf_size(huda) == 0
+    expect print_order(huda)[0].lines[..2] == [
+      "left wheel | Move from the other side | JAN.A.RIGHT_WHEEL",
+      "right wheel | Move from the other side | JAN.A.LEFT_WHEEL",
+    ]
+  })
+}
+
+test "a choice outlasts its chair, and applies to the next one that has its tag" {
+  with_server(() => {
+    huda = open_shipment()
+    _ = upload(huda, rows("A", air: wheels))
+    id = choose(huda, `{"type":"reject_repair","chair":"A"}`).text_at("id")
+    expect huda.delete("/shipments/jan/chairs/A").status() == 204
+    expect plan(huda).text_at("choices.0.id") == id
+
+    _ = upload(huda, rows("A", width: "16 in", air: wheels))
+    expect plan(huda).int_at("build_sheets.size") == 0
+    expect plan(huda).text_at("not_repaired.0.reason") == "rejected"
   })
 }
 

@@ -1,7 +1,11 @@
 // The shelf of spares, and the widths that are needed.
 import server/scenarios
-import ../sample_rows { spare_seat }
-import ./steps { log_in, set_needs, shelve, volunteer, with_server }
+import ../sample_rows { rows, spare_seat }
+import ../samples { wheels }
+import ./steps {
+  commit, log_in, open_shipment, print_order, set_needs, shelf_size, shelve, upload, volunteer,
+  with_server,
+}
 
 with scenarios
 
@@ -32,6 +36,23 @@ test "a refused sheet of spares says that nothing was saved" {
     expect reply.status() == 409 and reply.text_at("error") == "taken"
     expect reply.text_at("message").starts_with("Nothing was saved.")
     expect not reply.contains("unsafe") and huda.get("/spares").int_at("total") == 1
+  })
+}
+
+test "a deleted spare comes back with its sheet, but a deleted part from a chair can't" {
+  with_server(() => {
+    huda = open_shipment()
+    _ = upload(huda, rows("B", frame: :unsafe, air: wheels))
+    _ = shelve(huda, spare_seat("S1"))
+    expect commit(huda).status() == 201
+    for label in ["S1", "JAN.B.SEAT"] { expect huda.delete("/spares/{label}").status() == 204 }
+
+    again = shelve(huda, spare_seat("S1"))
+    expect again.status() == 200 and again.int_at("added") == 1
+    refused = shelve(huda, spare_seat("JAN.B.SEAT"))
+    expect refused.status() == 422 and refused.text_at("problems.0.column") == "label"
+    expect shelf_size(huda) == 12
+    expect print_order(huda)[0].lines.has("seat | Put on the shelf | JAN.B.SEAT")
   })
 }
 

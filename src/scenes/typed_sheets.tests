@@ -48,6 +48,33 @@ test "a note of several lines is refused if it has as many commas as the header"
   })
 }
 
+test "a note of two lines is refused if its row has the header's commas on each side of the break" {
+  (by, status) = each((`"Ali, Sami"`, 422), ("Ali", 200))
+  sheet = notes_header + "A,safe,18 in,,,\"old, bent\ntorn, wet, loose, noisy, dirty\",{by}\n"
+  with_server(() => {
+    reply = open_shipment().post("/shipments/jan/chairs", sheet, :text)
+    expect reply.status() == status
+    if status == 200 {
+      expect reply.int_at("added") == 1
+    } else {
+      expect reply.int_at("problems.0.row") == 2
+    }
+  })
+}
+
+test "two columns can't have the same name, even ignored ones, but both may have none" {
+  row = "A,safe,18 in,,,old,bent\n"
+  with_server(() => {
+    (huda, path) = (open_shipment(), "/shipments/jan/chairs")
+    refused = huda.post(path, "chair,frame,width,part,condition,notes,notes\n" + row, :text)
+    expect refused.status() == 422 and refused.int_at("problems.0.row") == 1
+    expect refused.text_at("problems.0.message") == "two columns have the same name"
+
+    accepted = huda.post(path, "chair,frame,width,part,condition,,\n" + row, :text)
+    expect accepted.status() == 200 and accepted.json_at("incomplete") == `["A"]`
+  })
+}
+
 test "a brake isn't moved because nobody knows either fitting" {
   unknown = each("غير معروف", "مجهول", "Not known.", "SAME", "ditto")
   lacking = rows("A", [:left_brake, :right_brake], fittings: [(:brake, unknown)])

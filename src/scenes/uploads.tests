@@ -3,7 +3,10 @@ import json
 import server/scenarios { anonymous }
 import ../parts { Slot }
 import ../sample_rows { rows }
-import ./steps { commit, log_in, open_shipment, replacing, restart, upload, volunteer, with_server }
+import ../samples { wheels }
+import ./steps {
+  commit, log_in, open_shipment, outline, plan, replacing, restart, upload, volunteer, with_server,
+}
 
 with scenarios
 
@@ -102,6 +105,23 @@ test "a refused sheet says that nothing was saved, and which unsafe frames weren
     expect reply.text_at("message").starts_with("Nothing was saved.")
     expect reply.json_at("unsafe_not_saved") == `["A","E"]`
     expect huda.get("/shipments/jan/chairs").body == before.body
+  })
+}
+
+test "a bad row doesn't name the sheet's unsafe frames, and a lone row replaces a whole chair" {
+  with_server(() => {
+    huda = open_shipment()
+    _ = upload(huda, rows("A", air: wheels))
+    only_the_frame = "A,unsafe,18 in,,,,,,\n"
+    refused = upload(huda, only_the_frame + "Z,safe,wide,,,,,,\n", replacing)
+    expect refused.status() == 422 and refused.int_at("problems.size") == 1
+    expect refused.int_at("problems.0.row") == 3 and refused.text_at("problems.0.column") == "width"
+    expect not refused.contains("unsafe_not_saved")
+    expect plan(huda).text_at("build_sheets.0.chair") == "A"
+
+    expect upload(huda, only_the_frame, replacing).int_at("replaced") == 1
+    expect huda.get("/shipments/jan/chairs").int_at("chairs.0.parts.size") == 0
+    expect outline(huda) == ["strip A"] and plan(huda).json_at("spares_added") == "[]"
   })
 }
 
