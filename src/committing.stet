@@ -1,8 +1,8 @@
 // What a commit does to the stored data.
 part of state
 
-// Carries out a plan that was made from this shipment's workbench as it is now, and returns its
-// order's number. A plan for any other workbench panics if it names what isn't there.
+// Carries out a plan that was made from this shipment's input as it is now, and returns its
+// order's number. A plan for any other input panics if it names what isn't there.
 pub fn State.commit(edit self, shipment: Str, approved: Approval, now: Moment) -> Int {
   // No route can commit sheets that go against one of the shipment's pins or rejections.
   proved require every id: Text {

@@ -3,7 +3,7 @@
 import random
 import ./measure { Millimeters }
 import ./parts { Attached, Chair, Design, Kind, Mount, Part, Slot, Tire }
-import ./planner { Workbench }
+import ./planner { PlanInput }
 import ./samples
 
 const chair_count = 150
@@ -19,8 +19,8 @@ fn design_by(maker: Int, slot: Slot, width: Millimeters, tire: Tire) -> Design {
 }
 
 // A container has chairs from one to six makers, with 10% to 40% of their parts missing.
-pub fn container(seed: u32) -> Workbench {
-  var rng = random.new(seed), bench = Workbench { chairs: [] }
+pub fn container(seed: u32) -> PlanInput {
+  var rng = random.new(seed), input = PlanInput { chairs: [] }
   (makers, percent_missing) = (1 + rng.below(6), 10 + rng.below(31))
   for at in 0..chair_count {
     (maker, width) = (rng.below(makers), widths[rng.below(widths.size)])
@@ -36,21 +36,21 @@ pub fn container(seed: u32) -> Workbench {
       chair.parts.push(Attached { slot, part })
     }
 
-    bench.chairs.push(chair)
+    input.chairs.push(chair)
   }
 
   for at in 0..rng.below(chair_count + 1) {
     (slot, width) = (Slot.all[rng.below(Slot.all.size)], widths[rng.below(widths.size)])
     design = design_by(rng.below(makers), slot, width, Tire.all[rng.below(2)])
-    bench.spares.push(Part { label: "S{at}", design, condition: :good })
+    input.spares.push(Part { label: "S{at}", design, condition: :good })
   }
 
   for _ in 0..rng.below(4) {
     width = widths[rng.below(widths.size)]
-    bench.needs[width] = 1 + rng.below(chair_count / 3 + 1)
+    input.needs[width] = 1 + rng.below(chair_count / 3 + 1)
   }
 
-  bench
+  input
 }
 
 // ## The limit
@@ -72,15 +72,15 @@ type Market {
   repairs: List<Repair> = [],
 }
 
-fn Market.of(bench: Workbench) -> Market {
+fn Market.of(input: PlanInput) -> Market {
   var market = Market {}
-  for part in bench.spares + bench.chairs.flat_map(chair => chair.parts.map(own => own.part)) {
+  for part in input.spares + input.chairs.flat_map(chair => chair.parts.map(own => own.part)) {
     at = market.position(part.design)
     market.supply[at] += 1
     market.supply[at + 1] = market.supply[at] / 2
   }
 
-  for chair in bench.chairs {
+  for chair in input.chairs {
     if chair.frame is :unsafe { continue }
     options = Kind.all.map(kind => {
       tires: List<Tire?> = if kind is :wheel | :caster { [:air, :solid] } else { [none] }
@@ -160,9 +160,9 @@ fn Market.limit(self, needs: Map<Millimeters, Int>, per_needed: F64, per_repair:
 fn price(goods: [Size], prices: [F64]) -> F64 { goods.sum(good => prices[good]) }
 
 // No plan meets more of the needs than this.
-pub fn most_needed(bench: Workbench) -> Int { Market.of(bench).limit(bench.needs, 1.0, 0.0) }
+pub fn most_needed(input: PlanInput) -> Int { Market.of(input).limit(input.needs, 1.0, 0.0) }
 
 // No plan that meets `needed` of the needs has more repairs than this.
-pub fn most_repairs(bench: Workbench, needed: Int) -> Int {
-  Market.of(bench).limit(bench.needs, 3.0, 1.0) - 3 * needed
+pub fn most_repairs(input: PlanInput, needed: Int) -> Int {
+  Market.of(input).limit(input.needs, 3.0, 1.0) - 3 * needed
 }

@@ -41,20 +41,20 @@ data Seen is Json { version: Text }
 
 fn commit(mechanic: Staff<Text>, request: Request, code: Str, seen: Seen) -> Response {
   // Planning is too slow to make other writers wait for it.
-  (shipment, bench, plan) = database.read(request, state => {
+  (shipment, input, plan) = database.read(request, state => {
     found = shipments.find(state, code)
-    current = state.workbench(found)
+    current = state.plan_input(found)
     (found, current, planner.propose(current).plan)
   })
 
-  verdict = request.compute(() => approval.judge(plan, bench, seen.version))
+  verdict = request.compute(() => approval.judge(plan, input, seen.version))
   database.write(request, mechanic, (state, tx) => {
     if verdict is :unmet_choices {
       fail error.conflict("Withdraw the choices that the plan can't meet.", code: "unmet_choices")
     }
 
     :approved(approved) = verdict else fail plan_changed()
-    if state.workbench(shipment) != approved.bench { fail plan_changed() }
+    if state.plan_input(shipment) != approved.input { fail plan_changed() }
     if plan.builds.is_empty() and plan.strips.is_empty() {
       fail error.conflict("The plan has nothing to repair or strip.", code: "empty_plan")
     }

@@ -6,8 +6,8 @@ import ./parts { Chair, Design, Kind, Part, Slot, Tire }
 import ./plan { Build, Pick, Plan, Source }
 import ./search { Candidate, DesignId, Donor, Options, Way }
 
-// All that a plan depends on. The same workbench always gets the same plan.
-pub data Workbench {
+// All that a plan depends on. The same input always gets the same plan.
+pub data PlanInput {
   chairs: List<Chair>,
   spares: List<Part> = [],
   needs: Map<Millimeters, Int> = Map(),
@@ -23,38 +23,38 @@ pub data Proposal { plan: Plan, obstacles: List<Obstacle> }
 
 // Pins change the search's course, so it can miss a plan that it would find without them. The
 // mechanic may have taken them from that very plan, so this tries it first.
-pub fn propose(bench: Workbench) -> Proposal {
+pub fn propose(input: PlanInput) -> Proposal {
   var tries: List<List<Choice>> = [
-    bench.choices.filter(choice => not choice.is_pin()),
-    bench.choices.filter(choice => choice is not :pin_repair(_)),
+    input.choices.filter(choice => not choice.is_pin()),
+    input.choices.filter(choice => choice is not :pin_repair(_)),
   ]
   tries.dedup()
   for fewer in tries {
-    if fewer.size == bench.choices.size { break }
-    proposal = propose_once(bench, fewer)
-    if proposal.meets(bench.choices) { return proposal }
+    if fewer.size == input.choices.size { break }
+    proposal = propose_once(input, fewer)
+    if proposal.meets(input.choices) { return proposal }
   }
 
-  propose_once(bench, bench.choices)
+  propose_once(input, input.choices)
 }
 
 fn Proposal.meets(self, choices: [Choice]) -> Bool {
   choices.all(choice => choice.is_met_by(@plan))
 }
 
-fn propose_once(bench: Workbench, to_follow: [Choice]) -> Proposal {
-  rules = Constraints.of(to_follow, bench.chairs, bench.spares)
+fn propose_once(input: PlanInput, to_follow: [Choice]) -> Proposal {
+  rules = Constraints.of(to_follow, input.chairs, input.spares)
   var stock = Stock {}
-  for spare in bench.spares {
+  for spare in input.spares {
     if rules.allows(spare) { stock.add(spare) }
   }
 
-  for chair in bench.chairs {
+  for chair in input.chairs {
     for part in rules.offer(chair) { stock.add(part) }
   }
 
   var obstacles = List<Obstacle>(), hopeful = List<Int>()
-  for at, chair in bench.chairs {
+  for at, chair in input.chairs {
     if obstacle_for(chair, rules) is some(obstacle) {
       obstacles.push(obstacle)
     } else {
@@ -62,32 +62,32 @@ fn propose_once(bench: Workbench, to_follow: [Choice]) -> Proposal {
     }
   }
 
-  candidates = hopeful.map(at => stock.candidate(bench.chairs[at], rules))
-  (to_strip, undecided) = sort_donors(bench.chairs, rules)
+  candidates = hopeful.map(at => stock.candidate(input.chairs[at], rules))
+  (to_strip, undecided) = sort_donors(input.chairs, rules)
   donors = undecided.map(at => {
-    offered = rules.offer(bench.chairs[at])
+    offered = rules.offer(input.chairs[at])
     offer = offered.map(part => stock.id_of(part))
     Donor { candidate: hopeful.find(at), offer, worn: stock.worn_among(offered, rules) }
   })
 
-  worn = stock.worn_among(bench.spares, rules)
-    + to_strip.flat_map(at => stock.worn_among(rules.offer(bench.chairs[at]), rules))
-  decision = search.choose(candidates, stock.supply, bench.needs, donors, worn)
+  worn = stock.worn_among(input.spares, rules)
+    + to_strip.flat_map(at => stock.worn_among(rules.offer(input.chairs[at]), rules))
+  decision = search.choose(candidates, stock.supply, input.needs, donors, worn)
   needed = decision.stripped.map(position => undecided[position])
-  strips = (to_strip + needed).sorted().map(at => bench.chairs[at])
+  strips = (to_strip + needed).sorted().map(at => input.chairs[at])
   var repairs = Map<Int, List<Way>>()
   for position, outcome in decision.outcomes {
     at = hopeful[position]
     match outcome {
       :repair(ways) => repairs[at] = ways
       :short_of(kinds) => {
-        obstacles.push(Obstacle { chair: bench.chairs[at].tag, reason: :short_of_parts, kinds })
+        obstacles.push(Obstacle { chair: input.chairs[at].tag, reason: :short_of_parts, kinds })
       }
     }
   }
 
   obstacles.sort_by(obstacle => obstacle.chair[..])
-  Proposal { plan: assemble(bench, rules, stock, repairs, strips), obstacles }
+  Proposal { plan: assemble(input, rules, stock, repairs, strips), obstacles }
 }
 
 // Returns the positions of the chairs that are sure to be stripped, and of those that may be. An
@@ -199,16 +199,16 @@ fn Stock.way(self, chair: Chair, layout: Layout, rules: Constraints) -> Way? {
 // A part that has been freed for the repairs.
 data Loose { part: Part, source: Source }
 
-// Gives each repair particular parts. `repairs` is keyed by position in `bench.chairs`.
+// Gives each repair particular parts. `repairs` is keyed by position in `input.chairs`.
 fn assemble(
-  bench: Workbench,
+  input: PlanInput,
   rules: Constraints,
   stock: Stock,
   repairs: Map<Int, List<Way>>,
   take strips: List<Chair>,
 ) -> Plan {
   var bins = List.filled_by(stock.supply.size, _ => List<Loose>())
-  for part in bench.spares {
+  for part in input.spares {
     if rules.allows(part) { bins[stock.id_of(part)].push(Loose { part, source: :shelf }) }
   }
 
@@ -226,7 +226,7 @@ fn assemble(
 
   var builds = List<Build>()
   for at, ways in repairs {
-    chair = bench.chairs[at]
+    chair = input.chairs[at]
     borrows = ways.flat_map(way => way.borrows)
     var picks = List<Pick>()
     for slot in Slot.all {

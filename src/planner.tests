@@ -5,18 +5,18 @@ import ./samples { chair, rolling, spare, wheels }
 import ./sheets
 import ./tire_model {
   add_twins, chosen_donors, could_be_less_worn, has_better_twin, with_wear, fewest_moves,
-  given_parts, loose_parts, tire_bench,
+  given_parts, loose_parts, tire_shipment,
 }
 
-fn repaired(bench: Workbench) -> List<Text> {
-  propose(bench).plan.builds.map(build => build.chair.tag)
+fn repaired(input: PlanInput) -> List<Text> {
+  propose(input).plan.builds.map(build => build.chair.tag)
 }
 
-fn stripped(bench: Workbench) -> List<Text> { propose(bench).plan.strips.map(donor => donor.tag) }
+fn stripped(input: PlanInput) -> List<Text> { propose(input).plan.strips.map(donor => donor.tag) }
 
 // The labels of the parts that chairs get from elsewhere.
-fn borrowed(bench: Workbench) -> List<Text> {
-  picks = propose(bench).plan.builds.flat_map(build => build.picks)
+fn borrowed(input: PlanInput) -> List<Text> {
+  picks = propose(input).plan.builds.flat_map(build => build.picks)
   picks.filter(pick => pick.source is not :own).map(pick => pick.part.label)
 }
 
@@ -32,34 +32,34 @@ fn with_design(take sample: Chair, slot: Slot, change: fn(edit Design)) -> Chair
 }
 
 test "two incomplete chairs make one, from the frame that's less work" {
-  bench = Workbench { chairs: [chair("A", [:seat, :backrest]), chair("B", [:left_brake])] }
-  expect repaired(bench) == ["B"] and stripped(bench) == ["A"]
-  expect borrowed(bench) == ["JAN.A.LEFT_BRAKE"]
-  expect propose(bench).obstacles
+  input = PlanInput { chairs: [chair("A", [:seat, :backrest]), chair("B", [:left_brake])] }
+  expect repaired(input) == ["B"] and stripped(input) == ["A"]
+  expect borrowed(input) == ["JAN.A.LEFT_BRAKE"]
+  expect propose(input).obstacles
     == [Obstacle { chair: "A", reason: :short_of_parts, kinds: [:brake, :seat, :backrest] }]
 }
 
 test "a needed width is repaired though it's more work" {
   chairs = [chair("A", [:left_wheel, :right_wheel], width: 406), chair("B")]
-  expect repaired(Workbench { chairs }) == ["B"]
-  expect repaired(Workbench { chairs, needs: Map.of_pairs([(406, 1)]) }) == ["A"]
+  expect repaired(PlanInput { chairs }) == ["B"]
+  expect repaired(PlanInput { chairs, needs: Map.of_pairs([(406, 1)]) }) == ["A"]
 }
 
 test "a safe frame isn't stripped for what the shelf has" {
   chairs = [chair("A", [:seat]), chair("B", [:left_brake, :right_brake])]
-  bench = Workbench { chairs, spares: [spare("S1", :seat)] }
-  expect borrowed(bench) == ["S1"] and stripped(bench).is_empty()
+  input = PlanInput { chairs, spares: [spare("S1", :seat)] }
+  expect borrowed(input) == ["S1"] and stripped(input).is_empty()
 }
 
 test "a good spare is used before a worn one" {
   spares = [Part { ..spare("S1", :seat), condition: :worn }, spare("S2", :seat)]
-  expect borrowed(Workbench { chairs: [chair("A", [:seat])], spares }) == ["S2"]
+  expect borrowed(PlanInput { chairs: [chair("A", [:seat])], spares }) == ["S2"]
 }
 
 test "a complete chair with an unsafe frame is stripped, even in a needed width" {
   chairs = [unsafe(chair("A")), chair("B", Slot.all)]
-  bench = Workbench { chairs, needs: Map.of_pairs([(457, 2)]) }
-  expect repaired(bench) == ["B"] and stripped(bench) == ["A"] and borrowed(bench).size == 12
+  input = PlanInput { chairs, needs: Map.of_pairs([(457, 2)]) }
+  expect repaired(input) == ["B"] and stripped(input) == ["A"] and borrowed(input).size == 12
 }
 
 test "one donor that has everything is stripped in place of two" {
@@ -69,19 +69,19 @@ test "one donor that has everything is stripped in place of two" {
     only_seat,
     chair("C", [:left_brake, :right_brake, :left_wheel]),
   ]
-  expect stripped(Workbench { chairs }) == ["C"]
+  expect stripped(PlanInput { chairs }) == ["C"]
 }
 
 test "an odd wheel is replaced" {
   odd = with_design(chair("A"), :left_wheel, design => design.tire = :air)
-  expect repaired(Workbench { chairs: [odd] }).is_empty()
-  expect borrowed(Workbench { chairs: [odd], spares: [spare("S1", :left_wheel)] }) == ["S1"]
+  expect repaired(PlanInput { chairs: [odd] }).is_empty()
+  expect borrowed(PlanInput { chairs: [odd], spares: [spare("S1", :left_wheel)] }) == ["S1"]
 }
 
 test "a chair that's repaired keeps even the odd wheel that it won't use" {
   odd = with_design(chair("A"), :left_wheel, design => design.tire = :air)
   wants_air = with_design(chair("B", [:right_wheel]), :left_wheel, design => design.tire = :air)
-  expect repaired(Workbench { chairs: [odd, wants_air], spares: [spare("S1", :left_wheel)] }).size
+  expect repaired(PlanInput { chairs: [odd, wants_air], spares: [spare("S1", :left_wheel)] }).size
     == 1
 }
 
@@ -109,13 +109,13 @@ test "the tires of a chair's wheels are chosen apart from those of its casters" 
   ]
   wanted =
     List.filled(2, (Slot.left_wheel, Tire.solid)) + List.filled(3, (Slot.left_caster, Tire.air))
-  expect repaired(Workbench { chairs, spares: spares_with_tires(wanted) }) == ["A", "B"]
+  expect repaired(PlanInput { chairs, spares: spares_with_tires(wanted) }) == ["A", "B"]
 }
 
 test "a safe frame isn't stripped for its wheels if the shelf has a pair with other tires" {
   chairs = [chair("A", wheels), with_air(chair("B", [:seat], width: 406), wheels)]
   spares = [spare("S1", :left_wheel), spare("S2", :left_wheel)]
-  expect stripped(Workbench { chairs, spares }).is_empty()
+  expect stripped(PlanInput { chairs, spares }).is_empty()
 }
 
 test "a safe frame is stripped to match a chair's one good wheel, which moves fewer parts" {
@@ -124,7 +124,7 @@ test "a safe frame is stripped to match a chair's one good wheel, which moves fe
     with_air(chair("B", [:right_wheel, :seat], width: 406), [:left_wheel]),
   ]
   spares = [spare("S1", :left_wheel), spare("S2", :left_wheel)]
-  expect borrowed(Workbench { chairs, spares }) == ["JAN.B.LEFT_WHEEL"]
+  expect borrowed(PlanInput { chairs, spares }) == ["JAN.B.LEFT_WHEEL"]
 }
 
 fn worn_in(take sample: Chair, slots: [Slot]) -> Chair {
@@ -143,14 +143,14 @@ test "a donor is chosen for its good wheels, even if that takes other tires" {
     chair("C", [:seat], width: 406),
   ]
   spares = spares_with_tires(List.filled(2, (Slot.left_wheel, Tire.air)))
-  bench = Workbench { chairs, spares: spares.map(part => Part { ..part, condition: :worn }) }
-  expect borrowed(bench) == ["JAN.C.LEFT_WHEEL", "JAN.C.RIGHT_WHEEL", "JAN.C.LEFT_BRAKE"]
+  input = PlanInput { chairs, spares: spares.map(part => Part { ..part, condition: :worn }) }
+  expect borrowed(input) == ["JAN.C.LEFT_WHEEL", "JAN.C.RIGHT_WHEEL", "JAN.C.LEFT_BRAKE"]
 }
 
 test "a chair keeps its own worn parts, though there are good spares" {
   spares = Slot.all.map(slot => spare("S{Int(slot)}", slot))
-  bench = Workbench { chairs: [worn_in(chair("A"), Slot.all)], spares }
-  expect repaired(bench) == ["A"] and borrowed(bench).is_empty()
+  input = PlanInput { chairs: [worn_in(chair("A"), Slot.all)], spares }
+  expect repaired(input) == ["A"] and borrowed(input).is_empty()
 }
 
 fn with_only(tag: Str, slots: [Slot]) -> Chair {
@@ -166,27 +166,27 @@ test "a safe frame isn't stripped for what the other donors have" {
     with_only("C", left),
     with_only("D", right),
   ]
-  expect stripped(Workbench { chairs }) == ["C", "D"]
+  expect stripped(PlanInput { chairs }) == ["C", "D"]
 }
 
 test "a chair isn't planned until all its mounts are known" {
   var unknown = chair("A", [:seat])
   unknown.mounts.retain(mount => mount.slot != :seat)
-  expect propose(Workbench { chairs: [unknown], spares: [spare("S1", :seat)] }).obstacles
+  expect propose(PlanInput { chairs: [unknown], spares: [spare("S1", :seat)] }).obstacles
     == [Obstacle { chair: "A", reason: :unknown_mounts, kinds: [:seat] }]
 }
 
-expect repaired(Workbench { chairs: [] }).is_empty()
+expect repaired(PlanInput { chairs: [] }).is_empty()
 
 // ## The mechanic's choices
 // Left alone, the planner repairs B with a brake from A.
-fn with_choices(take choices: List<Choice>) -> Workbench {
-  Workbench { chairs: [chair("A", [:seat, :backrest]), chair("B", [:left_brake])], choices }
+fn with_choices(take choices: List<Choice>) -> PlanInput {
+  PlanInput { chairs: [chair("A", [:seat, :backrest]), chair("B", [:left_brake])], choices }
 }
 
-fn met(bench: Workbench) -> List<Bool> {
-  proposal = propose(bench)
-  bench.choices.map(choice => choice.is_met_by(proposal.plan))
+fn met(input: PlanInput) -> List<Bool> {
+  proposal = propose(input)
+  input.choices.map(choice => choice.is_met_by(proposal.plan))
 }
 
 const a = OfChair { chair: "A" }
@@ -202,19 +202,19 @@ test "each kind of choice changes the plan" {
     Choice.reject_part(OfPart { part: "JAN.A.LEFT_BRAKE" }),
   )
 
-  bench = with_choices([choice])
-  expect not choice.is_met_by(propose(with_choices([])).plan) and met(bench) == [true]
-  expect not repaired(bench).has("B")
+  input = with_choices([choice])
+  expect not choice.is_met_by(propose(with_choices([])).plan) and met(input) == [true]
+  expect not repaired(input).has("B")
 }
 
 test "a pinned repair comes before a needed width" {
-  bench = Workbench {
+  input = PlanInput {
     chairs: [chair("A", [:left_wheel]), chair("B", width: 406)],
     needs: Map.of_pairs([(406, 1)]),
     choices: [:pin_repair(a)],
   }
 
-  expect repaired(bench) == ["A"]
+  expect repaired(input) == ["A"]
 }
 
 test "a pinned wheel brings a matching one with it" {
@@ -222,31 +222,31 @@ test "a pinned wheel brings a matching one with it" {
   first.design.tire = :air
   choices: List<Choice> = [:pin_part(Placement { part: "S1", chair: "A", slot: :right_wheel })]
   spares = [first, Part { ..first, label: "S2" }]
-  expect borrowed(Workbench { chairs: [chair("A")], spares, choices }) == ["S2", "S1"]
-  expect met(Workbench { chairs: [chair("A")], spares: [first], choices }) == [false]
+  expect borrowed(PlanInput { chairs: [chair("A")], spares, choices }) == ["S2", "S1"]
+  expect met(PlanInput { chairs: [chair("A")], spares: [first], choices }) == [false]
 }
 
 test "a chair's own part is replaced if it's rejected" {
   choices: List<Choice> = [:reject_part(OfPart { part: "JAN.A.SEAT" })]
-  expect borrowed(Workbench { chairs: [chair("A")], spares: [spare("S1", :seat)], choices })
+  expect borrowed(PlanInput { chairs: [chair("A")], spares: [spare("S1", :seat)], choices })
     == ["S1"]
 }
 
 test "a pinned chair that can't be finished still isn't stripped" {
-  bench = with_choices([:pin_repair(a), :pin_repair(b)])
-  expect met(bench) == [false, false] and stripped(bench).is_empty()
+  input = with_choices([:pin_repair(a), :pin_repair(b)])
+  expect met(input) == [false, false] and stripped(input).is_empty()
 }
 
 test "no pin rebuilds an unsafe frame" {
-  expect met(Workbench { chairs: [unsafe(chair("A"))], choices: [:pin_repair(a)] }) == [false]
+  expect met(PlanInput { chairs: [unsafe(chair("A"))], choices: [:pin_repair(a)] }) == [false]
 }
 
 // ## Against a model
 // The model tries every set of repairs with every choice of tires. Its chairs vary in these slots.
 const varied: List<Slot> = [:left_wheel, :right_wheel, :left_brake, :left_footrest, :seat]
 
-fn random_bench(edit rng: random.Rng, chair_count: Size) -> Workbench {
-  var bench = Workbench { chairs: [] }
+fn random_shipment(edit rng: random.Rng, chair_count: Size) -> PlanInput {
+  var input = PlanInput { chairs: [] }
   for at in 0..chair_count {
     lacks = varied.filter(_ => rng.below(4) == 0)
     var sample = chair("C{at}", lacks, width: if rng.below(2) == 0 { 406 } else { 457 })
@@ -266,22 +266,22 @@ fn random_bench(edit rng: random.Rng, chair_count: Size) -> Workbench {
       }
     }
 
-    bench.chairs.push(sample)
+    input.chairs.push(sample)
   }
 
   for at in 0..rng.below(3) {
-    bench.spares.push(spare("S{at}", varied[rng.below(varied.size)]))
+    input.spares.push(spare("S{at}", varied[rng.below(varied.size)]))
   }
 
-  bench.needs[406] = rng.below(3)
-  bench
+  input.needs[406] = rng.below(3)
+  input
 }
 
 // Whether the shelf and the other chairs have what these repairs lack. A chair that isn't repaired
 // has no tire.
-fn is_possible(bench: Workbench, tires: [Tire?]) -> Bool {
-  var loose = bench.spares.map(part => part.design), wanted = List<Design>()
-  for at, sample in bench.chairs {
+fn is_possible(input: PlanInput, tires: [Tire?]) -> Bool {
+  var loose = input.spares.map(part => part.design), wanted = List<Design>()
+  for at, sample in input.chairs {
     if tires[at] is none {
       loose.append(sample.parts.filter(own => varied.has(own.slot)).map(own => own.part.design))
       continue
@@ -302,29 +302,29 @@ fn is_possible(bench: Workbench, tires: [Tire?]) -> Bool {
 }
 
 // How many needed chairs are repaired, and how many in all.
-fn worth(bench: Workbench, tires: [Tire?]) -> (Int, Int) {
+fn worth(input: PlanInput, tires: [Tire?]) -> (Int, Int) {
   var narrow = 0
-  for at, sample in bench.chairs {
+  for at, sample in input.chairs {
     if tires[at] is not none and sample.width == 406 { narrow += 1 }
   }
 
-  (min(narrow, bench.needs.get(406) else 0), tires.count(tire => tire is not none))
+  (min(narrow, input.needs.get(406) else 0), tires.count(tire => tire is not none))
 }
 
-fn best_worth(bench: Workbench) -> (Int, Int) {
+fn best_worth(input: PlanInput) -> (Int, Int) {
   choices: List<Tire?> = [none, :air, :solid]
   var best = (0, 0)
-  for code in 0..Int(3).pow(bench.chairs.size) {
-    tires = List.filled_by(bench.chairs.size, at => choices[code / Int(3).pow(at) % 3])
-    if worth(bench, tires) > best and is_possible(bench, tires) { best = worth(bench, tires) }
+  for code in 0..Int(3).pow(input.chairs.size) {
+    tires = List.filled_by(input.chairs.size, at => choices[code / Int(3).pow(at) % 3])
+    if worth(input, tires) > best and is_possible(input, tires) { best = worth(input, tires) }
   }
 
   best
 }
 
-fn planned_tires(bench: Workbench) -> List<Tire?> {
-  builds = propose(bench).plan.builds
-  bench.chairs.map(sample => {
+fn planned_tires(input: PlanInput) -> List<Tire?> {
+  builds = propose(input).plan.builds
+  input.chairs.map(sample => {
     build = try builds.first_where(each => each.chair.tag == sample.tag)
     (try build.picks.first_where(pick => pick.slot == :left_wheel)).part.design.tire
   })
@@ -335,15 +335,15 @@ test "the model agrees that a plan is possible, and can't add a repair to it" (
   count: u8,
 ) {
   var rng = random.new(seed)
-  bench = random_bench(edit rng, count % 20)
-  tires = planned_tires(bench)
-  expect is_possible(bench, tires)
+  input = random_shipment(edit rng, count % 20)
+  tires = planned_tires(input)
+  expect is_possible(input, tires)
   for at, planned in tires {
     if planned is not none { continue }
     for tire in Tire.all {
       var more = copy tires
       more[at] = tire
-      expect not is_possible(bench, more)
+      expect not is_possible(input, more)
     }
   }
 }
@@ -357,17 +357,17 @@ fn easiest_tires(sample: Chair) -> List<Tire> {
 test "the model can't make the same repairs without one of the safe donors" (seed: u32) {
   set_time_limit(120s)
   var rng = random.new(seed)
-  bench = random_bench(edit rng, 2 + rng.below(40))
-  (tires, donors) = (planned_tires(bench), stripped(bench))
-  for spared in bench.chairs.filter(sample => sample.frame is :safe and donors.has(sample.tag)) {
-    var without = copy bench
+  input = random_shipment(edit rng, 2 + rng.below(40))
+  (tires, donors) = (planned_tires(input), stripped(input))
+  for spared in input.chairs.filter(sample => sample.frame is :safe and donors.has(sample.tag)) {
+    var without = copy input
     for at, edit sample in without.chairs {
       gives_parts = donors.has(sample.tag) and sample.tag != spared.tag
       if tires[at] is none and not gives_parts { sample.parts.clear() }
     }
 
     expect not is_possible(without, tires)
-    for at, sample in bench.chairs {
+    for at, sample in input.chairs {
       if tires[at] is none { continue }
       for tire in easiest_tires(sample).filter(easy => easy != tires[at]) {
         var changed = copy tires
@@ -382,13 +382,13 @@ test "on 500 sample shipments of six chairs, the plan is the best there is" {
   set_time_limit(120s)
   var rng = random.new(1)
   for _ in 0..500 {
-    bench = random_bench(edit rng, 6)
-    expect worth(bench, planned_tires(bench)) == best_worth(bench)
+    input = random_shipment(edit rng, 6)
+    expect worth(input, planned_tires(input)) == best_worth(input)
   }
 }
 
 // Chairs with any wheels and casters, and a shelf with just what would repair them all.
-fn repairable_bench(edit rng: random.Rng, chair_count: Size) -> Workbench {
+fn repairable_shipment(edit rng: random.Rng, chair_count: Size) -> PlanInput {
   var chairs = List<Chair>(), wanted = List<(Slot, Tire)>()
   for at in 0..chair_count {
     lacks = rolling.filter(_ => rng.below(5) < 2)
@@ -403,25 +403,25 @@ fn repairable_bench(edit rng: random.Rng, chair_count: Size) -> Workbench {
     chairs.push(sample)
   }
 
-  Workbench { chairs, spares: spares_with_tires(wanted) }
+  PlanInput { chairs, spares: spares_with_tires(wanted) }
 }
 
 test "on 1,000 small shipments that the shelf has the parts for, every chair is repaired" {
   set_time_limit(120s)
   var rng = random.new(3)
   for _ in 0..1_000 {
-    bench = repairable_bench(edit rng, 2 + rng.below(4))
-    expect repaired(bench).size == bench.chairs.size
+    input = repairable_shipment(edit rng, 2 + rng.below(4))
+    expect repaired(input).size == input.chairs.size
   }
 }
 
-fn random_choice(edit rng: random.Rng, bench: Workbench) -> Choice {
-  tag = "C{rng.below(bench.chairs.size)}"
+fn random_choice(edit rng: random.Rng, input: PlanInput) -> Choice {
+  tag = "C{rng.below(input.chairs.size)}"
   slot = varied[rng.below(varied.size)]
   part = if rng.below(4) == 0 {
     "S{rng.below(2)}"
   } else {
-    parts.label_of("JAN", "C{rng.below(bench.chairs.size)}", slot.kind.slots()[0])
+    parts.label_of("JAN", "C{rng.below(input.chairs.size)}", slot.kind.slots()[0])
   }
 
   match rng.below(7) {
@@ -438,10 +438,10 @@ test "whatever the mechanic chooses, there's a plan, and it meets every rejectio
   set_time_limit(120s)
   var rng = random.new(2)
   for _ in 0..1_000 {
-    var bench = random_bench(edit rng, 1 + rng.below(6))
-    for _ in 0..rng.below(8) { bench.choices.push(random_choice(edit rng, bench)) }
-    proposal = propose(bench)
-    for choice in bench.choices {
+    var input = random_shipment(edit rng, 1 + rng.below(6))
+    for _ in 0..rng.below(8) { input.choices.push(random_choice(edit rng, input)) }
+    proposal = propose(input)
+    for choice in input.choices {
       if choice is :reject_repair(_) | :reject_strip(_) | :reject_part(_) {
         expect choice.is_met_by(proposal.plan)
       }
@@ -452,20 +452,20 @@ test "whatever the mechanic chooses, there's a plan, and it meets every rejectio
 // ## Every choice of tires
 
 // Adds up to three choices, of those that the plan can meet.
-fn add_choices(edit rng: random.Rng, edit bench: Workbench) {
+fn add_choices(edit rng: random.Rng, edit input: PlanInput) {
   for _ in 0..rng.below(4) {
-    bench.choices.push(random_choice(edit rng, bench))
-    if met(bench).has(false) { _ = bench.choices.pop() }
+    input.choices.push(random_choice(edit rng, input))
+    if met(input).has(false) { _ = input.choices.pop() }
   }
 }
 
 // The safe frames that the plan strips, though its repairs could do without them for no more work.
-fn stripped_for_nothing(bench: Workbench) -> List<Text> {
-  proposed = propose(bench).plan
-  moves = given_parts(bench, proposed.builds).size
-  needless = chosen_donors(bench, proposed).filter(spared => {
-    loose = loose_parts(bench, proposed.strips.filter(donor => donor.tag != spared.tag))
-    fewest_moves(bench, proposed.builds, loose) is some(fewest) and fewest <= moves
+fn stripped_for_nothing(input: PlanInput) -> List<Text> {
+  proposed = propose(input).plan
+  moves = given_parts(input, proposed.builds).size
+  needless = chosen_donors(input, proposed).filter(spared => {
+    loose = loose_parts(input, proposed.strips.filter(donor => donor.tag != spared.tag))
+    fewest_moves(input, proposed.builds, loose) is some(fewest) and fewest <= moves
   })
 
   needless.map(donor => donor.tag)
@@ -477,18 +477,18 @@ test "no safe frame is stripped that the repairs could do without, whatever thei
   set_time_limit(120s)
   var rng = random.new(seed)
   for is_odd in [false, true] {
-    var bench = tire_bench(edit rng, 2 + rng.below(30), is_odd)
-    expect stripped_for_nothing(bench).is_empty()
-    add_choices(edit rng, edit bench)
-    expect stripped_for_nothing(bench).is_empty()
+    var input = tire_shipment(edit rng, 2 + rng.below(30), is_odd)
+    expect stripped_for_nothing(input).is_empty()
+    add_choices(edit rng, edit input)
+    expect stripped_for_nothing(input).is_empty()
   }
 }
 
 // A shipment with some chairs that are alike. All its parts are good.
-fn bench_with_twins(edit rng: random.Rng) -> Workbench {
-  var bench = tire_bench(edit rng, 2 + rng.below(20), is_odd: rng.below(2) == 0)
-  add_twins(edit rng, edit bench)
-  bench
+fn shipment_with_twins(edit rng: random.Rng) -> PlanInput {
+  var input = tire_shipment(edit rng, 2 + rng.below(20), is_odd: rng.below(2) == 0)
+  add_twins(edit rng, edit input)
+  input
 }
 
 test "no chair gets a worn part that it could avoid, with what's left or another donor" (
@@ -496,25 +496,25 @@ test "no chair gets a worn part that it could avoid, with what's left or another
 ) {
   set_time_limit(120s)
   var rng = random.new(seed)
-  var bench = with_wear(edit rng, bench_with_twins(edit rng))
-  add_choices(edit rng, edit bench)
-  expect stripped_for_nothing(bench).is_empty()
-  proposed = propose(bench).plan
-  expect not proposed.builds.any(build => could_be_less_worn(bench, proposed, build))
-  expect not chosen_donors(bench, proposed).any(donor => has_better_twin(bench, proposed, donor))
+  var input = with_wear(edit rng, shipment_with_twins(edit rng))
+  add_choices(edit rng, edit input)
+  expect stripped_for_nothing(input).is_empty()
+  proposed = propose(input).plan
+  expect not proposed.builds.any(build => could_be_less_worn(input, proposed, build))
+  expect not chosen_donors(input, proposed).any(donor => has_better_twin(input, proposed, donor))
 }
 
 test "avoiding a worn part never costs a repair, a move or a safe frame" (seed: u32) {
   set_time_limit(120s)
   var rng = random.new(seed)
-  all_good = bench_with_twins(edit rng)
-  bench = with_wear(edit rng, all_good)
-  expect Set.of(repaired(bench)).has_all(Set.of(repaired(all_good)))
+  all_good = shipment_with_twins(edit rng)
+  input = with_wear(edit rng, all_good)
+  expect Set.of(repaired(input)).has_all(Set.of(repaired(all_good)))
 
   // The parts that it frees may allow another repair, which has needs of its own.
-  if repaired(bench) == repaired(all_good) {
-    expect borrowed(bench).size <= borrowed(all_good).size
-    expect stripped(bench).size <= stripped(all_good).size
+  if repaired(input) == repaired(all_good) {
+    expect borrowed(input).size <= borrowed(all_good).size
+    expect stripped(input).size <= stripped(all_good).size
   }
 }
 
@@ -523,24 +523,24 @@ test "avoiding a worn part never costs a repair, a move or a safe frame" (seed: 
 test "the limit on a plan is never below what an exhaustive search finds" (seed: u32) {
   set_time_limit(120s)
   var rng = random.new(seed)
-  bench = random_bench(edit rng, 6)
-  (needed, repairs) = best_worth(bench)
-  expect most_needed(bench) >= needed and most_repairs(bench, needed) >= repairs
+  input = random_shipment(edit rng, 6)
+  (needed, repairs) = best_worth(input)
+  expect most_needed(input) >= needed and most_repairs(input, needed) >= repairs
 }
 
 test "on 100 sample containers of 150 chairs, the plan is at or near the limit" {
   set_time_limit(5m)
   var shortfalls = List<Int>()
   for seed in 0..100 {
-    bench = container(u32(seed))
-    builds = propose(bench).plan.builds
+    input = container(u32(seed))
+    builds = propose(input).plan.builds
     var needed = 0
-    for width, wanted in bench.needs {
+    for width, wanted in input.needs {
       needed += min(wanted, builds.count(build => build.chair.width == width))
     }
 
-    expect needed == most_needed(bench)
-    shortfalls.push(most_repairs(bench, needed) - builds.size)
+    expect needed == most_needed(input)
+    shortfalls.push(most_repairs(input, needed) - builds.size)
   }
 
   // README.md gives these numbers.
@@ -557,9 +557,9 @@ test "a chair keeps a matching pair of its own" {
 test "a wheel only comes off its chair if nothing is left that matches it" {
   set_time_limit(5m)
   for seed in 0..100 {
-    bench = container(u32(seed))
-    paperwork = sheets.sheets_for(propose(bench).plan)
-    shelf = bench.spares.filter(part => not paperwork.spares_used.has(part))
+    input = container(u32(seed))
+    paperwork = sheets.sheets_for(propose(input).plan)
+    shelf = input.spares.filter(part => not paperwork.spares_used.has(part))
     salvaged =
       paperwork.stripping_sheets.flat_map(sheet => sheet.parts).filter(line => line.to is :shelf)
     left = Set.of(shelf.map(part => part.design) + salvaged.map(line => line.part.design))
@@ -572,10 +572,10 @@ test "a wheel only comes off its chair if nothing is left that matches it" {
 }
 
 // The same container, with every repair in its plan pinned.
-fn with_repairs_pinned(bench: Workbench) -> Workbench {
-  Workbench {
-    ..bench,
-    choices: repaired(bench).map(tag => Choice.pin_repair(OfChair { chair: tag })),
+fn with_repairs_pinned(input: PlanInput) -> PlanInput {
+  PlanInput {
+    ..input,
+    choices: repaired(input).map(tag => Choice.pin_repair(OfChair { chair: tag })),
   }
 }
 
@@ -602,18 +602,18 @@ fn pins_from(proposed: Plan) -> List<Choice> {
 }
 
 test "the mechanic can pin all the repairs and strippings that were proposed" {
-  bench = container(69)
-  choices = pins_from(propose(bench).plan).filter(pin => pin is not :pin_part(_))
-  expect not met(Workbench { ..bench, choices }).has(false)
+  input = container(69)
+  choices = pins_from(propose(input).plan).filter(pin => pin is not :pin_part(_))
+  expect not met(PlanInput { ..input, choices }).has(false)
 }
 
 test "pinning any of what was proposed leaves the sheets as they were" (seed: u32) {
   set_time_limit(5m)
-  var rng = random.new(seed), bench = container(seed)
-  for _ in 0..4 { bench.choices.push(random_choice(edit rng, bench)) }
-  bench.choices.retain(choice => not choice.is_pin())
-  proposed = propose(bench).plan
+  var rng = random.new(seed), input = container(seed)
+  for _ in 0..4 { input.choices.push(random_choice(edit rng, input)) }
+  input.choices.retain(choice => not choice.is_pin())
+  proposed = propose(input).plan
   one_in = 1 << rng.below(10)
-  bench.choices.append(pins_from(proposed).filter(_ => rng.below(one_in) == 0))
-  expect sheets.sheets_for(propose(bench).plan).version() == sheets.sheets_for(proposed).version()
+  input.choices.append(pins_from(proposed).filter(_ => rng.below(one_in) == 0))
+  expect sheets.sheets_for(propose(input).plan).version() == sheets.sheets_for(proposed).version()
 }

@@ -36,10 +36,10 @@ data PlanView is Json {
 fn show_plan(_: SignedIn<Text>, request: Request, code: Str) -> PlanView {
   database.read(request, state => {
     shipment = shipments.find(state, code)
-    bench = state.workbench(shipment)
-    proposal = planner.propose(bench)
+    input = state.plan_input(shipment)
+    proposal = planner.propose(input)
     paperwork = sheets.sheets_for(proposal.plan)
-    needs = bench.needs.map((width, needed) => {
+    needs = input.needs.map((width, needed) => {
       Progress {
         width,
         needed,

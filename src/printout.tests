@@ -1,6 +1,6 @@
 import ./choices { Choice, Placement }
 import ./inspection { ChairSheet }
-import ./planner { Workbench }
+import ./planner { PlanInput }
 import ./printed { sheets_on }
 import ./sample_rows { chairs_header, rows }
 import ./samples { spare }
@@ -15,13 +15,13 @@ test "each line of the sheets is printed, under its own chair" {
   odd = rows("A", broken: [:seat], air: [:left_wheel])
   lacks = Slot.all.filter(slot => slot is not :left_brake | :seat | :backrest)
   donor = rows("U", lacks, frame: :unsafe, broken: [:left_brake])
-  bench = Workbench {
+  input = PlanInput {
     chairs: ChairSheet.read("JAN", chairs_header + odd + donor).chairs,
     spares: [spare("S1", :left_wheel)],
   }
 
   printed =
-    page(state.empty_state(), "JAN", 1, sheets.sheets_for(planner.propose(bench).plan)).text()
+    page(state.empty_state(), "JAN", 1, sheets.sheets_for(planner.propose(input).plan)).text()
   expect lines_under("Strip chair U", printed) == [
     "left brake | Take off, and discard | ",
     "seat | Give to chair A | JAN.U.SEAT",
@@ -49,10 +49,10 @@ test "each line of the sheets is printed, under its own chair" {
 // The build sheet of a complete chair, when its part from one slot is pinned to another.
 fn lines_with_pin(from: Slot, to: Slot) -> List<Text> {
   pin = Choice.pin_part(Placement { part: parts.label_of("JAN", "A", from), chair: "A", slot: to })
-  bench = Workbench { chairs: [samples.chair("A")], spares: [spare("S1", from)], choices: [pin] }
+  input = PlanInput { chairs: [samples.chair("A")], spares: [spare("S1", from)], choices: [pin] }
   lines_under(
     "Build chair A",
-    page(state.empty_state(), "JAN", 1, sheets.sheets_for(planner.propose(bench).plan)).text(),
+    page(state.empty_state(), "JAN", 1, sheets.sheets_for(planner.propose(input).plan)).text(),
   )
 }
 

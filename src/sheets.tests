@@ -1,21 +1,21 @@
 import ./parts { Chair }
-import ./planner { Workbench }
+import ./planner { PlanInput }
 import ./samples { chair, spare }
 
 // A gets a seat from the unsafe chair U, and a wheel from the shelf in place of its odd one.
-fn sample_bench() -> Workbench {
+fn sample_input() -> PlanInput {
   var repaired = Chair { ..chair("A", [:seat]), broken: [:seat] }
   repaired.parts[0].part.design.tire = :air
   lacks = Slot.all.filter(slot => slot is not :seat | :backrest)
   donor = Chair { ..chair("U", lacks), frame: :unsafe, broken: [:left_brake] }
-  Workbench {
+  PlanInput {
     chairs: [repaired, donor],
     spares: [spare("S1", :left_wheel), spare("S2", :left_brake)],
   }
 }
 
 test "the sheets say where every part that moves goes" {
-  sheets = sheets_for(planner.propose(sample_bench()).plan)
+  sheets = sheets_for(planner.propose(sample_input()).plan)
   [build] = sheets.build_sheets else { panic("one chair is repaired") }
   expect build.parts.map(pick => pick.slot) == Slot.all and build.discard == [:seat]
   expect build.parts.filter(pick => pick.source is not :own).map(pick => (pick.slot, pick.source))
@@ -32,18 +32,18 @@ test "the sheets say where every part that moves goes" {
 }
 
 test "the version changes with the plan, and only with it" {
-  var bench = sample_bench()
-  version = sheets_for(planner.propose(bench).plan).version()
-  _ = bench.spares.pop()
-  expect sheets_for(planner.propose(bench).plan).version() == version
-  bench.spares[0].condition = :worn
-  expect sheets_for(planner.propose(bench).plan).version() != version
+  var input = sample_input()
+  version = sheets_for(planner.propose(input).plan).version()
+  _ = input.spares.pop()
+  expect sheets_for(planner.propose(input).plan).version() == version
+  input.spares[0].condition = :worn
+  expect sheets_for(planner.propose(input).plan).version() != version
 }
 
 test "the version changes if a chair is to be stripped, even though no build does" {
-  var bench = sample_bench()
-  seen = sheets_for(planner.propose(bench).plan)
-  bench.chairs.push(Chair { ..chair("V", Slot.all), frame: :unsafe })
-  now = sheets_for(planner.propose(bench).plan)
+  var input = sample_input()
+  seen = sheets_for(planner.propose(input).plan)
+  input.chairs.push(Chair { ..chair("V", Slot.all), frame: :unsafe })
+  now = sheets_for(planner.propose(input).plan)
   expect now.build_sheets == seen.build_sheets and now.version() != seen.version()
 }

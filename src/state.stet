@@ -10,7 +10,7 @@ import ./choices { Choice }
 import ./measure { Millimeters }
 import ./parts { Chair, Part, Slot }
 import ./plan { Build, Pick, Plan }
-import ./planner { Workbench }
+import ./planner { PlanInput }
 import ./sheets { BuildSheet, Sheets }
 
 // The head mechanic's role. Volunteers have role 0.
@@ -307,7 +307,7 @@ spec fn has_rejection(choices: Choices, label: Str) -> Bool {
   }
 }
 
-pub fn State.workbench(self, shipment: Str) -> Workbench {
+pub fn State.plan_input(self, shipment: Str) -> PlanInput {
   // A plan is offered every spare but those that some shipment rejects. A part that's still on a
   // chair can only be rejected in its own shipment, whose choices the plan follows.
   claim every spare in result.spares { not has_rejection(@choices, spare.label) }
@@ -321,7 +321,7 @@ pub fn State.workbench(self, shipment: Str) -> Workbench {
     if @choices.row((shipment, id)) is some(choice) { result.choices.has(choice) }
   }
 
-  Workbench {
+  PlanInput {
     chairs: @chairs.all()
       .under(shipment)
       .values()

@@ -6,10 +6,10 @@ import ./inspection { ChairSheet }
 import ./sample_rows { chairs_header, odd_rows }
 import ./samples { chair, spare }
 
-fn State.commit_plan_for(edit self, bench: Workbench, shipment: Str = "JAN") {
-  proposed = planner.propose(bench).plan
+fn State.commit_plan_for(edit self, input: PlanInput, shipment: Str = "JAN") {
+  proposed = planner.propose(input).plan
   version = sheets.sheets_for(proposed).version()
-  :approved(approved) = approval.judge(proposed, bench, version) else panic("it's as seen")
+  :approved(approved) = approval.judge(proposed, input, version) else panic("it's as seen")
   _ = @commit(shipment, approved, Moment.epoch())
 }
 
@@ -22,7 +22,7 @@ fn sample_state() -> State {
   state.chairs.put(("JAN", "U"), Chair { ..chair("U"), frame: :unsafe })
   state.spares.put("S1", spare("S1", :seat))
   state.chairs.put(("JAN", "R"), chair("R"))
-  state.commit_plan_for(Workbench { chairs: [chair("R")] })
+  state.commit_plan_for(PlanInput { chairs: [chair("R")] })
   state
 }
 
@@ -66,7 +66,7 @@ test "a shipment has at most 2,000 choices" {
 }
 
 fn empty_order() -> Order {
-  nothing = planner.propose(Workbench { chairs: [] }).plan
+  nothing = planner.propose(PlanInput { chairs: [] }).plan
   Order { committed: Moment.epoch(), sheets: sheets.sheets_for(nothing) }
 }
 
@@ -291,7 +291,7 @@ test "over many plans, each part that came in is in exactly one place" (steps: L
         state.spares.insert("S{at}", spare("S{at}", slot))
         received.push("S{at}")
       }
-      :commit => state.commit_plan_for(state.workbench("JAN"))
+      :commit => state.commit_plan_for(state.plan_input("JAN"))
     }
 
     expect all_labels(state) == received.sorted()
@@ -312,7 +312,7 @@ test "no commit uses a part while any shipment rejects it" (steps: List<(Bool, S
       :donor_arrives => state.chairs.insert((shipment, "C{at}"), unsafe(chair("C{at}")))
       :seatless_chair_arrives => state.chairs.insert((shipment, "C{at}"), chair("C{at}", [:seat]))
       :reject(nth) => {
-        waiting = state.workbench(shipment).chairs.flat_map(it => it.parts.map(own => own.part))
+        waiting = state.plan_input(shipment).chairs.flat_map(it => it.parts.map(own => own.part))
         seats = (state.spares.all().values() + waiting).filter(part => part.design.kind is :seat)
         if seats.is_empty() { continue }
         label = seats[nth % seats.size].label
@@ -320,7 +320,7 @@ test "no commit uses a part while any shipment rejects it" (steps: List<(Bool, S
         rejections.push(((shipment, "{at}"), label))
       }
       :withdraw(nth) => if nth < rejections.size { state.choices.remove(rejections.remove(nth).0) }
-      :commit => state.commit_plan_for(state.workbench(shipment), shipment)
+      :commit => state.commit_plan_for(state.plan_input(shipment), shipment)
     }
 
     expect rejections.all(((_, label)) => not state.homes.has(label))
@@ -335,9 +335,9 @@ fn odd_chair(edit rng: random.Rng, shipment: Str, tag: Str) -> Chair {
   ChairSheet.read(shipment, chairs_header + odd_rows(edit rng, tag)).chairs[0]
 }
 
-fn any_choice(edit rng: random.Rng, bench: Workbench) -> Choice? {
-  tag = (try rng.choice(bench.chairs)).tag
-  on_hand = bench.spares + bench.chairs.flat_map(waiting => waiting.parts.map(own => own.part))
+fn any_choice(edit rng: random.Rng, input: PlanInput) -> Choice? {
+  tag = (try rng.choice(input.chairs)).tag
+  on_hand = input.spares + input.chairs.flat_map(waiting => waiting.parts.map(own => own.part))
   part = try rng.choice(on_hand)
   slots = part.design.kind.slots()
   match rng.below(7) {
@@ -364,18 +364,18 @@ test "odd chairs in two shipments are planned and committed, with any choices" (
 
     // The mechanic withdraws a choice if the plan then fails to meet one.
     for at in 0..rng.below(6) {
-      choice = any_choice(edit rng, state.workbench(shipment)) else break
+      choice = any_choice(edit rng, state.plan_input(shipment)) else break
       state.choices.insert((shipment, "{round}-{at}"), choice)
-      bench = state.workbench(shipment)
-      proposed = planner.propose(bench).plan
-      if not bench.choices.all(made => made.is_met_by(proposed)) {
+      input = state.plan_input(shipment)
+      proposed = planner.propose(input).plan
+      if not input.choices.all(made => made.is_met_by(proposed)) {
         state.choices.remove((shipment, "{round}-{at}"))
       }
     }
 
     before = copy state
     var tx = saved_state.fake_tx("huda", Moment.epoch(), mechanic_role)
-    state.commit_plan_for(state.workbench(shipment), shipment)
+    state.commit_plan_for(state.plan_input(shipment), shipment)
     saved_state.run_rules(before, state, edit tx)
     expect tx.broken_rule is none
     expect all_labels(state) == received.sorted()

@@ -4,7 +4,7 @@ import random
 import ./measure { Millimeters }
 import ./parts { Attached, Chair, Design, Kind, Mount, Part, Slot, Tire }
 import ./plan { Build, Plan }
-import ./planner { Workbench }
+import ./planner { PlanInput }
 import ./samples { rolling }
 
 // A wheel or a caster has any tire. If `is_odd`, it may also have another size or fitting.
@@ -21,8 +21,8 @@ fn any_design(edit rng: random.Rng, slot: Slot, is_odd: Bool) -> Design {
 }
 
 // The chairs lack only wheels, casters and seats. About a third can only be donors.
-pub fn tire_bench(edit rng: random.Rng, chair_count: Size, is_odd: Bool) -> Workbench {
-  var bench = Workbench { chairs: [] }
+pub fn tire_shipment(edit rng: random.Rng, chair_count: Size, is_odd: Bool) -> PlanInput {
+  var input = PlanInput { chairs: [] }
   for at in 0..chair_count {
     var chair = Chair { ..samples.chair("C{at}", Slot.all), mounts: [] }
     if rng.below(12) == 0 { chair.frame = :unsafe }
@@ -36,29 +36,29 @@ pub fn tire_bench(edit rng: random.Rng, chair_count: Size, is_odd: Bool) -> Work
       chair.parts.push(Attached { slot, part })
     }
 
-    bench.chairs.push(chair)
+    input.chairs.push(chair)
   }
 
   for at in 0..rng.below(2 * chair_count + 1) {
     design = any_design(edit rng, rolling[rng.below(rolling.size)], is_odd)
-    bench.spares.push(Part { label: "S{at}", design, condition: :good })
+    input.spares.push(Part { label: "S{at}", design, condition: :good })
   }
 
-  bench
+  input
 }
 
 // Adds a copy of about a third of the chairs, under a new tag.
-pub fn add_twins(edit rng: random.Rng, edit bench: Workbench) {
-  for chair in bench.chairs.filter(_ => rng.below(3) == 0) {
-    var twin = Chair { ..chair, tag: "C{bench.chairs.size}" }
+pub fn add_twins(edit rng: random.Rng, edit input: PlanInput) {
+  for chair in input.chairs.filter(_ => rng.below(3) == 0) {
+    var twin = Chair { ..chair, tag: "C{input.chairs.size}" }
     for edit own in twin.parts { own.part.label = parts.label_of("JAN", twin.tag, own.slot) }
-    bench.chairs.push(twin)
+    input.chairs.push(twin)
   }
 }
 
-// The same workbench, with about a third of its parts worn.
-pub fn with_wear(edit rng: random.Rng, take bench: Workbench) -> Workbench {
-  var worn = bench
+// The same shipment, with about a third of its parts worn.
+pub fn with_wear(edit rng: random.Rng, take input: PlanInput) -> PlanInput {
+  var worn = input
   for edit spare in worn.spares {
     if rng.below(3) == 0 { spare.condition = :worn }
   }
@@ -73,8 +73,8 @@ pub fn with_wear(edit rng: random.Rng, take bench: Workbench) -> Workbench {
 }
 
 // Whether the head mechanic has rejected this part, or pinned it somewhere.
-fn is_spoken_for(bench: Workbench, part: Part) -> Bool {
-  bench.choices.any(choice => match choice {
+fn is_spoken_for(input: PlanInput, part: Part) -> Bool {
+  input.choices.any(choice => match choice {
     :reject_part(it) => it.part == part.label
     :pin_part(it) => it.part == part.label
     else => false
@@ -82,15 +82,15 @@ fn is_spoken_for(bench: Workbench, part: Part) -> Bool {
 }
 
 // The parts on the shelf and on these donors that any repair may have.
-pub fn loose_parts(bench: Workbench, donors: [Chair]) -> List<Part> {
-  all = bench.spares + donors.flat_map(donor => donor.parts.map(own => own.part))
-  all.filter(part => not is_spoken_for(bench, part))
+pub fn loose_parts(input: PlanInput, donors: [Chair]) -> List<Part> {
+  all = input.spares + donors.flat_map(donor => donor.parts.map(own => own.part))
+  all.filter(part => not is_spoken_for(input, part))
 }
 
 // The safe frames that the plan strips, though no pin calls for it.
-pub fn chosen_donors(bench: Workbench, proposed: Plan) -> List<Chair> {
+pub fn chosen_donors(input: PlanInput, proposed: Plan) -> List<Chair> {
   proposed.strips.filter(
-    donor => donor.frame is :safe and not bench.choices.any(choice => {
+    donor => donor.frame is :safe and not input.choices.any(choice => {
       match choice {
         :pin_strip(it) => it.chair == donor.tag
         :pin_part(it) => donor.parts.any(own => own.part.label == it.part)
@@ -101,14 +101,14 @@ pub fn chosen_donors(bench: Workbench, proposed: Plan) -> List<Chair> {
 }
 
 // The loose parts that the plan gives its repairs.
-pub fn given_parts(bench: Workbench, builds: [Build]) -> List<Part> {
+pub fn given_parts(input: PlanInput, builds: [Build]) -> List<Part> {
   picks = builds.flat_map(build => build.picks).filter(pick => pick.source is not :own)
-  picks.map(pick => pick.part).filter(part => not is_spoken_for(bench, part))
+  picks.map(pick => pick.part).filter(part => not is_spoken_for(input, part))
 }
 
 // For each tire that the pins allow, the loose parts that a build would need of this kind and size.
 fn needs_by_tire(
-  bench: Workbench,
+  input: PlanInput,
   build: Build,
   kind: Kind,
   size: Millimeters?,
@@ -118,11 +118,11 @@ fn needs_by_tire(
     var needed = List<Design>()
     for pick in build.picks.filter(each => each.slot.kind == kind) {
       design = Design { ..pick.part.design, size, tire }
-      if is_spoken_for(bench, pick.part) {
+      if is_spoken_for(input, pick.part) {
         if design != pick.part.design { return none }
       } else if not (build.chair.part_in(pick.slot) is some(own)
           and own.design == design
-          and not is_spoken_for(bench, own)) {
+          and not is_spoken_for(input, own)) {
         needed.push(design)
       }
     }
@@ -132,7 +132,7 @@ fn needs_by_tire(
 }
 
 // The fewest loose parts that make these repairs in their sizes, or none if there aren't enough.
-pub fn fewest_moves(bench: Workbench, builds: [Build], loose: [Part]) -> Int? {
+pub fn fewest_moves(input: PlanInput, builds: [Build], loose: [Part]) -> Int? {
   var moves = 0
   for kind in Kind.all {
     stock = loose.map(part => part.design).filter(design => design.kind == kind)
@@ -144,7 +144,7 @@ pub fn fewest_moves(bench: Workbench, builds: [Build], loose: [Part]) -> Int? {
     for build in builds {
       var next = Set<List<Int>>()
       pick = build.picks.first_where(each => each.slot.kind == kind) else panic("it has them all")
-      for needed in needs_by_tire(bench, build, kind, pick.part.design.size) {
+      for needed in needs_by_tire(input, build, kind, pick.part.design.size) {
         if not needed.all(design => designs.has(design)) { continue }
         taken = designs.map(design => needed.count(each => each == design))
         for before in outcomes {
@@ -178,12 +178,12 @@ fn fewest_worn(needed: [Design], loose: [Part]) -> Int? {
 fn count_worn(given: [Part]) -> Int { given.count(part => part.condition is :worn) }
 
 // Whether this build could get fewer worn parts from what the plan leaves, and move no more.
-pub fn could_be_less_worn(bench: Workbench, proposed: Plan, build: Build) -> Bool {
-  others = given_parts(bench, proposed.builds.filter(each => each.chair.tag != build.chair.tag))
-  left = loose_parts(bench, proposed.strips).filter(part => not others.has(part))
+pub fn could_be_less_worn(input: PlanInput, proposed: Plan, build: Build) -> Bool {
+  others = given_parts(input, proposed.builds.filter(each => each.chair.tag != build.chair.tag))
+  left = loose_parts(input, proposed.strips).filter(part => not others.has(part))
   build.chair.mounts.any(mount => {
-    given = given_parts(bench, [build]).filter(part => part.design.kind == mount.slot.kind)
-    needs_by_tire(bench, build, mount.slot.kind, mount.size).any(needed => {
+    given = given_parts(input, [build]).filter(part => part.design.kind == mount.slot.kind)
+    needs_by_tire(input, build, mount.slot.kind, mount.size).any(needed => {
       needed.size <= given.size
         and fewest_worn(needed, left) is some(worn)
         and worn < count_worn(given)
@@ -193,25 +193,25 @@ pub fn could_be_less_worn(bench: Workbench, proposed: Plan, build: Build) -> Boo
 
 // Whether the repairs would get fewer worn parts from a waiting chair that differs from this donor
 // only in wear.
-pub fn has_better_twin(bench: Workbench, proposed: Plan, donor: Chair) -> Bool {
-  given = given_parts(bench, proposed.builds)
+pub fn has_better_twin(input: PlanInput, proposed: Plan, donor: Chair) -> Bool {
+  given = given_parts(input, proposed.builds)
   others = proposed.strips.filter(each => each.tag != donor.tag)
-  bench.chairs.any(twin => {
-    is_waiting(bench, proposed, twin)
-      and offered_by(bench, twin) == offered_by(bench, donor)
-      and fewest_worn(given.map(part => part.design), loose_parts(bench, others + [twin]))
+  input.chairs.any(twin => {
+    is_waiting(input, proposed, twin)
+      and offered_by(input, twin) == offered_by(input, donor)
+      and fewest_worn(given.map(part => part.design), loose_parts(input, others + [twin]))
         is some(worn)
       and worn < count_worn(given)
   })
 }
 
-fn offered_by(bench: Workbench, chair: Chair) -> List<Design> {
-  chair.parts.filter(own => not is_spoken_for(bench, own.part)).map(own => own.part.design)
+fn offered_by(input: PlanInput, chair: Chair) -> List<Design> {
+  chair.parts.filter(own => not is_spoken_for(input, own.part)).map(own => own.part.design)
 }
 
 // Whether the plan leaves this chair alone, though it may be stripped.
-fn is_waiting(bench: Workbench, proposed: Plan, chair: Chair) -> Bool {
+fn is_waiting(input: PlanInput, proposed: Plan, chair: Chair) -> Bool {
   not proposed.strips.has(chair)
     and not proposed.builds.any(build => build.chair == chair)
-    and not bench.choices.any(choice => choice is :reject_strip(it) and it.chair == chair.tag)
+    and not input.choices.any(choice => choice is :reject_strip(it) and it.chair == chair.tag)
 }
