@@ -129,14 +129,14 @@ Every commit also checks that the plan's chairs are still waiting and unchanged,
 - A failure is only removed if that part goes back to the build and the slot that it left.
 - Only a repair that isn't stopped has its parts changed or is signed off, and a sign-off isn't carried over to other parts.
 
-**Proved of all the data, starting from an empty store** (src/labels.stet, src/history.stet, src/replaced.stet). Nothing checks these of data that an earlier version saved.
+**Proved of all the data, starting from an empty store** (src/labels.stet, src/history.stet, src/bench_proofs.stet). Nothing checks these of data that an earlier version saved.
 - No two parts have the same label, whether they're on a waiting chair, on the shelf, in a build or failed.
 - Across all orders, no part goes into two chairs, no repaired chair is stripped, and a chair with a build sheet is stopped if, and only if, its frame is unsafe.
 - No two builds have the same part, whatever has been replaced or put back.
 - Until its failure is withdrawn, a failed part isn't on the shelf, on a waiting chair or in any build. That no proposed plan has one is only tested, though every commit checks it.
 - A build's status is `finished` only if it's signed off, its frame is safe, and it has twelve parts that fit, with matching wheels and casters and none failed. The fit is checked at each sign-off, by the check that plans get.
 
-**Proved of the work at the bench** (src/building.stet, src/assembly.stet). These say how a build changes. That it starts with all the parts on its build sheet is only tested.
+**Proved of the work at the bench** (src/bench_actions.stet, src/assembly.stet). These say how a build changes. That it starts with all the parts on its build sheet is only tested.
 - A refusal changes nothing, and no action changes the needs, the orders, a chair's inspection or fate, or another build.
 - A new failure is recorded with its part and slot, and takes just that part and the sign-off from its build. A repeat changes nothing.
 - A failure is withdrawn if, and only if, the part failed in that build, the build isn't stopped, the slot is empty, no shipment rejects the part, and it still fits. A wheel or caster only fits if it matches the one on the other side.

@@ -41,7 +41,7 @@ pub fn State.commit(edit self, shipment: Str, approved: Approval, now: Moment) -
   claim if (old self).is_labeled() { @is_labeled() }
   claim if (old self).agrees_with_orders() { @agrees_with_orders() }
 
-  @finish_chairs(shipment, approved.plan)
+  @record_fates(shipment, approved.plan)
   @take_spares(approved.sheets.spares_used)
   @record_homes(shipment, approved.plan)
   @shelve(approved.sheets.spares_added)
@@ -118,15 +118,15 @@ spec fn is_shelf_after(plan: Plan, before: Shelf, after: Shelf) -> Bool {
     }
 }
 
-fn State.finish_chairs(edit self, shipment: Str, plan: Plan) {
+fn State.record_fates(edit self, shipment: Str, plan: Plan) {
   claim are_fates_after(plan, shipment, old @fates, @fates)
   claim are_chairs_of(plan, shipment, @chairs)
 
-  for build in plan.builds { @finish(shipment, build.chair, :repaired) }
-  for chair in plan.strips { @finish(shipment, chair, :stripped) }
+  for build in plan.builds { @record_fate(shipment, build.chair, :repaired) }
+  for chair in plan.strips { @record_fate(shipment, chair, :stripped) }
 }
 
-fn State.finish(edit self, shipment: Str, chair: Chair, fate: Fate) {
+fn State.record_fate(edit self, shipment: Str, chair: Chair, fate: Fate) {
   if @waiting_chair(shipment, chair.tag) != chair { panic("the plan is wrong about a chair") }
   @fates.insert((shipment, chair.tag), fate)
 }

@@ -38,7 +38,7 @@ spec fn is_released(label: Str, fates: Fates) -> Bool {
 
 pub proof fn a_new_state_is_labeled() { claim State {}.is_labeled() }
 
-// A part that a plan moves or keeps was on the shelf, or on one of the chairs that it finishes.
+// A part that a plan moves or keeps was on the shelf, or on a chair that it repairs or strips.
 proof fn a_commit_keeps_labels(plan: Plan, shipment: Str, before: State, after: State) {
   require before.is_labeled(), are_chairs_of(plan, shipment, before.chairs)
   require are_fates_after(plan, shipment, before.fates, after.fates)

@@ -10,7 +10,7 @@ import server/http
 import server/members
 import server/saved_state
 import ./accounts
-import ./builds
+import ./bench_routes
 import ./choosing
 import ./orders
 import ./planning
@@ -25,7 +25,7 @@ fn add_routes(edit router: http.Router<Text>) {
   planning.add_routes(edit router)
   choosing.add_routes(edit router)
   orders.add_routes(edit router)
-  builds.add_routes(edit router)
+  bench_routes.add_routes(edit router)
   router.health("/healthz", () => true)
 }
 

@@ -18,7 +18,7 @@ pub table Kind | sizing: Sizing | is_handed: Bool {
   backrest     | :seat_width    | false
 }
 
-// The places on a frame. A finished chair has a part in every one.
+// The places on a frame. A complete chair has a part in every one.
 pub table Slot   | kind: Kind | side: Side? {
   left_wheel     | :wheel     | :left
   right_wheel    | :wheel     | :right

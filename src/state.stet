@@ -1,6 +1,6 @@
 // The stored data, and the rules that every change to it has to pass. There's one workshop, and
 // everyone who is signed in may see all of it.
-part building, committing, history, labels, replaced
+part bench_actions, bench_proofs, committing, history, labels
 
 import server/saved_state { Tx }
 import server/store

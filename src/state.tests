@@ -257,7 +257,7 @@ test "a sign-off doesn't carry over to other parts" {
 data Arrival { lacks: List<Slot>, is_unsafe: Bool, has_odd_wheel: Bool, is_narrow: Bool }
 type Step = arrive(Arrival) | shelve(Slot) | commit
 
-// The labels of all the parts that are on the shelf, in a finished chair, or on a waiting one.
+// The labels of all the parts that are on the shelf, in a repaired chair, or on a waiting one.
 fn all_labels(state: State) -> List<Text> {
   var labels = state.spares.all().keys()
   for order in state.orders.all().values() {

@@ -35,7 +35,7 @@ test "a commit saves the sheets, and updates the shelf and the needs" {
   })
 }
 
-test "an old sheet can't bring back a used spare or a finished chair" {
+test "an old sheet can't bring back a used spare or a committed chair" {
   with_server(() => {
     huda = open_shipment()
     _ = upload(huda, rows("A", [:seat]))

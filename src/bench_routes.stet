@@ -1,4 +1,5 @@
-// The routes for builds. A build is a committed repair, as it now stands at the bench.
+// The routes for the work at the bench, which comes after a commit. A build is a committed repair,
+// as it now stands.
 import error
 import json { Json }
 import server/http { Request, Response, SignedIn, Staff }
