@@ -2,7 +2,7 @@
 // to try them all. Nothing here uses the planner's code.
 import random
 import ./measure { Millimeters }
-import ./parts { Attached, Chair, Design, Kind, Mount, Part, Slot, Tire }
+import ./parts { Chair, Design, Frame, Kind, Part, Slot, Tire }
 import ./planner { PlanInput }
 import ./samples
 
@@ -25,18 +25,12 @@ pub fn container(seed: u32) -> PlanInput {
   for at in 0..chair_count {
     (maker, width) = (rng.below(makers), widths[rng.below(widths.size)])
     tires = Kind.all.map(_ => Tire.all[rng.below(2)])
-    var chair = Chair { ..samples.chair("C{at}", Slot.all, width), mounts: [] }
-    if rng.below(10) == 0 { chair.frame = :unsafe }
-    for slot in Slot.all {
+    frame: Frame = if rng.below(10) == 0 { :unsafe } else { :safe }
+    input.chairs.push(samples.chair_with("C{at}", width, frame, slot => {
       tire = if rng.below(20) == 0 { Tire.all[rng.below(2)] } else { tires[Int(slot.kind)] }
       design = design_by(maker, slot, width, tire)
-      chair.mounts.push(Mount { slot, size: design.size, fitting: design.fitting })
-      if rng.below(100) < percent_missing { continue }
-      part = Part { label: parts.label_of("JAN", chair.tag, slot), design, condition: :good }
-      chair.parts.push(Attached { slot, part })
-    }
-
-    input.chairs.push(chair)
+      if rng.below(100) < percent_missing { :missing(design) } else { :good(design) }
+    }))
   }
 
   for at in 0..rng.below(chair_count + 1) {

@@ -1,4 +1,4 @@
-import ./samples { chair, spare }
+import ./samples { chair, spare, unsafe }
 
 // The chair's own parts, and these others.
 fn picks_for(repaired: Chair, others: [Pick] = []) -> List<Pick> {
@@ -23,7 +23,7 @@ test "a build needs a safe frame and a part in every slot" {
   picks = picks_for(lacking, [from_shelf(slot)])
   expect Build.of(lacking, picks) is not none
   expect Build.of(lacking, picks_for(lacking)) is none
-  expect Build.of(Chair { ..lacking, frame: :unsafe }, picks) is none
+  expect Build.of(unsafe(lacking), picks) is none
 }
 
 test "a build refuses a narrow seat, odd tires, and one wheel on both sides" {

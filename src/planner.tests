@@ -1,7 +1,7 @@
 import random
 import ./choices { OfChair, OfPart, Placement }
 import ./containers { container, most_needed, most_repairs }
-import ./samples { chair, rolling, spare, wheels }
+import ./samples { chair, rolling, spare, unsafe, wheels }
 import ./sheets
 import ./tire_model {
   add_twins, chosen_donors, could_be_less_worn, has_better_twin, with_wear, fewest_moves,
@@ -19,8 +19,6 @@ fn borrowed(input: PlanInput) -> List<Text> {
   picks = propose(input).plan.builds.flat_map(build => build.picks)
   picks.filter(pick => pick.source is not :own).map(pick => pick.part.label)
 }
-
-fn unsafe(take sample: Chair) -> Chair { Chair { ..sample, frame: :unsafe } }
 
 fn with_design(take sample: Chair, slot: Slot, change: fn(edit Design)) -> Chair {
   var changed = sample
@@ -415,7 +413,8 @@ test "on 1,000 small shipments that the shelf has the parts for, every chair is 
   }
 }
 
-fn random_choice(edit rng: random.Rng, input: PlanInput) -> Choice {
+// The part may be one that its chair lacks, as when a sheet is corrected after the choice.
+fn choice_of_any_label(edit rng: random.Rng, input: PlanInput) -> Choice {
   tag = "C{rng.below(input.chairs.size)}"
   slot = varied[rng.below(varied.size)]
   part = if rng.below(4) == 0 {
@@ -424,14 +423,7 @@ fn random_choice(edit rng: random.Rng, input: PlanInput) -> Choice {
     parts.label_of("JAN", "C{rng.below(input.chairs.size)}", slot.kind.slots()[0])
   }
 
-  match rng.below(7) {
-    0 => :pin_repair(OfChair { chair: tag })
-    1 => :reject_repair(OfChair { chair: tag })
-    2 => :pin_strip(OfChair { chair: tag })
-    3 => :reject_strip(OfChair { chair: tag })
-    4 => :reject_part(OfPart { part })
-    else => :pin_part(Placement { part, chair: tag, slot })
-  }
+  samples.random_choice(edit rng, tag, part, slot)
 }
 
 test "whatever the mechanic chooses, there's a plan, and it meets every rejection" {
@@ -439,7 +431,7 @@ test "whatever the mechanic chooses, there's a plan, and it meets every rejectio
   var rng = random.new(2)
   for _ in 0..1_000 {
     var input = random_shipment(edit rng, 1 + rng.below(6))
-    for _ in 0..rng.below(8) { input.choices.push(random_choice(edit rng, input)) }
+    for _ in 0..rng.below(8) { input.choices.push(choice_of_any_label(edit rng, input)) }
     proposal = propose(input)
     for choice in input.choices {
       if choice is :reject_repair(_) | :reject_strip(_) | :reject_part(_) {
@@ -454,7 +446,7 @@ test "whatever the mechanic chooses, there's a plan, and it meets every rejectio
 // Adds up to three choices, of those that the plan can meet.
 fn add_choices(edit rng: random.Rng, edit input: PlanInput) {
   for _ in 0..rng.below(4) {
-    input.choices.push(random_choice(edit rng, input))
+    input.choices.push(choice_of_any_label(edit rng, input))
     if met(input).has(false) { _ = input.choices.pop() }
   }
 }
@@ -610,7 +602,7 @@ test "the mechanic can pin all the repairs and strippings that were proposed" {
 test "pinning any of what was proposed leaves the sheets as they were" (seed: u32) {
   set_time_limit(5m)
   var rng = random.new(seed), input = container(seed)
-  for _ in 0..4 { input.choices.push(random_choice(edit rng, input)) }
+  for _ in 0..4 { input.choices.push(choice_of_any_label(edit rng, input)) }
   input.choices.retain(choice => not choice.is_pin())
   proposed = propose(input).plan
   one_in = 1 << rng.below(10)

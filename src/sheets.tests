@@ -1,6 +1,6 @@
 import ./parts { Chair }
 import ./planner { PlanInput }
-import ./samples { chair, spare }
+import ./samples { chair, spare, unsafe }
 
 // A gets a seat from the unsafe chair U, and a wheel from the shelf in place of its odd one.
 fn sample_input() -> PlanInput {
@@ -43,7 +43,7 @@ test "the version changes with the plan, and only with it" {
 test "the version changes if a chair is to be stripped, even though no build does" {
   var input = sample_input()
   seen = sheets_for(planner.propose(input).plan)
-  input.chairs.push(Chair { ..chair("V", Slot.all), frame: :unsafe })
+  input.chairs.push(unsafe(chair("V", Slot.all)))
   now = sheets_for(planner.propose(input).plan)
   expect now.build_sheets == seen.build_sheets and now.version() != seen.version()
 }

@@ -1,10 +1,10 @@
 // These tests break each rule in `State.rules` on purpose. The routes never do, so nothing else
 // would notice if a rule were weakened or removed.
 import random
-import ./choices { OfChair, OfPart, Placement }
+import ./choices { OfChair, OfPart }
 import ./inspection { ChairSheet }
 import ./sample_rows { chairs_header, odd_rows }
-import ./samples { chair, spare }
+import ./samples { chair, spare, unsafe }
 
 fn State.commit_plan_for(edit self, input: PlanInput, shipment: Str = "JAN") {
   proposed = planner.propose(input).plan
@@ -19,7 +19,7 @@ pub fn empty_state() -> State { State {} }
 fn sample_state() -> State {
   var state = State {}
   state.chairs.put(("JAN", "A"), chair("A"))
-  state.chairs.put(("JAN", "U"), Chair { ..chair("U"), frame: :unsafe })
+  state.chairs.put(("JAN", "U"), unsafe(chair("U")))
   state.spares.put("S1", spare("S1", :seat))
   state.chairs.put(("JAN", "R"), chair("R"))
   state.commit_plan_for(PlanInput { chairs: [chair("R")] })
@@ -39,7 +39,7 @@ fn is_allowed(
 }
 
 test "a frame that's marked unsafe stays so" {
-  expect is_allowed(state => state.chairs.put(("JAN", "A"), Chair { ..chair("A"), frame: :unsafe }))
+  expect is_allowed(state => state.chairs.put(("JAN", "A"), unsafe(chair("A"))))
   expect not is_allowed(state => state.chairs.put(("JAN", "U"), chair("U")))
   expect not is_allowed(state => state.chairs.remove(("JAN", "U")))
 }
@@ -83,8 +83,6 @@ test "only the head mechanic decides" {
   expect is_allowed(role, state => state.homes.put("S2", home)) == may
   expect is_allowed(role, state => state.orders.put(("JAN", 2), empty_order())) == may
 }
-
-fn unsafe(sample: Chair) -> Chair { Chair { ..sample, frame: :unsafe } }
 
 test "only a safe frame is repaired" {
   expect not is_allowed(state => state.chairs.put(("JAN", "R"), unsafe(chair("R"))))
@@ -335,19 +333,12 @@ fn odd_chair(edit rng: random.Rng, shipment: Str, tag: Str) -> Chair {
   ChairSheet.read(shipment, chairs_header + odd_rows(edit rng, tag)).chairs[0]
 }
 
-fn any_choice(edit rng: random.Rng, input: PlanInput) -> Choice? {
+fn choice_of_part_on_hand(edit rng: random.Rng, input: PlanInput) -> Choice? {
   tag = (try rng.choice(input.chairs)).tag
   on_hand = input.spares + input.chairs.flat_map(waiting => waiting.parts.map(own => own.part))
   part = try rng.choice(on_hand)
-  slots = part.design.kind.slots()
-  match rng.below(7) {
-    0 => :pin_repair(OfChair { chair: tag })
-    1 => :reject_repair(OfChair { chair: tag })
-    2 => :pin_strip(OfChair { chair: tag })
-    3 => :reject_strip(OfChair { chair: tag })
-    4 => :reject_part(OfPart { part: part.label })
-    else => :pin_part(Placement { part: part.label, chair: tag, slot: try rng.choice(slots) })
-  }
+  slot = try rng.choice(part.design.kind.slots())
+  samples.random_choice(edit rng, tag, part.label, slot)
 }
 
 test "odd chairs in two shipments are planned and committed, with any choices" (seed: u32) {
@@ -364,7 +355,7 @@ test "odd chairs in two shipments are planned and committed, with any choices" (
 
     // The mechanic withdraws a choice if the plan then fails to meet one.
     for at in 0..rng.below(6) {
-      choice = any_choice(edit rng, state.plan_input(shipment)) else break
+      choice = choice_of_part_on_hand(edit rng, state.plan_input(shipment)) else break
       state.choices.insert((shipment, "{round}-{at}"), choice)
       input = state.plan_input(shipment)
       proposed = planner.propose(input).plan

@@ -2,7 +2,7 @@
 // Nothing here uses the planner's code.
 import random
 import ./measure { Millimeters }
-import ./parts { Attached, Chair, Design, Kind, Mount, Part, Slot, Tire }
+import ./parts { Chair, Design, Frame, Kind, Part, Slot, Tire }
 import ./plan { Build, Plan }
 import ./planner { PlanInput }
 import ./samples { rolling }
@@ -24,19 +24,14 @@ fn any_design(edit rng: random.Rng, slot: Slot, is_odd: Bool) -> Design {
 pub fn tire_shipment(edit rng: random.Rng, chair_count: Size, is_odd: Bool) -> PlanInput {
   var input = PlanInput { chairs: [] }
   for at in 0..chair_count {
-    var chair = Chair { ..samples.chair("C{at}", Slot.all), mounts: [] }
-    if rng.below(12) == 0 { chair.frame = :unsafe }
-    for slot in Slot.all {
-      if slot is :backrest and rng.below(3) == 0 { continue }
+    frame: Frame = if rng.below(12) == 0 { :unsafe } else { :safe }
+    input.chairs.push(samples.chair_with("C{at}", 457, frame, slot => {
+      if slot is :backrest and rng.below(3) == 0 { return :unknown }
       design = any_design(edit rng, slot, is_odd)
-      chair.mounts.push(Mount { slot, size: design.size, fitting: design.fitting })
-      if rolling.has(slot) and rng.below(2) == 0 { continue }
-      if slot is :seat and rng.below(8) == 0 { continue }
-      part = Part { label: parts.label_of("JAN", chair.tag, slot), design, condition: :good }
-      chair.parts.push(Attached { slot, part })
-    }
-
-    input.chairs.push(chair)
+      is_missing =
+        (rolling.has(slot) and rng.below(2) == 0) or (slot is :seat and rng.below(8) == 0)
+      if is_missing { :missing(design) } else { :good(design) }
+    }))
   }
 
   for at in 0..rng.below(2 * chair_count + 1) {
