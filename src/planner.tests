@@ -1,7 +1,8 @@
 import random
 import ./choices { OfChair, OfPart, Placement }
 import ./containers { container, most_needed, most_repairs }
-import ./samples { chair, rolling, spare, unsafe, wheels }
+import ./repair_model { best_worth, easiest_tires, is_possible, random_shipment, varied, worth }
+import ./samples { chair, rolling, spare, unsafe, wheels, with_design }
 import ./sheets
 import ./tire_model {
   add_twins, chosen_donors, could_be_less_worn, has_better_twin, with_wear, fewest_moves,
@@ -18,15 +19,6 @@ fn stripped(input: PlanInput) -> List<Text> { propose(input).plan.strips.map(don
 fn borrowed(input: PlanInput) -> List<Text> {
   picks = propose(input).plan.builds.flat_map(build => build.picks)
   picks.filter(pick => pick.source is not :own).map(pick => pick.part.label)
-}
-
-fn with_design(take sample: Chair, slot: Slot, change: fn(edit Design)) -> Chair {
-  var changed = sample
-  for edit own in changed.parts {
-    if own.slot == slot { change(edit own.part.design) }
-  }
-
-  changed
 }
 
 test "two incomplete chairs make one, from the frame that's less work" {
@@ -239,86 +231,7 @@ test "no pin rebuilds an unsafe frame" {
   expect met(PlanInput { chairs: [unsafe(chair("A"))], choices: [:pin_repair(a)] }) == [false]
 }
 
-// ## Against a model
-// The model tries every set of repairs with every choice of tires. Its chairs vary in these slots.
-const varied: List<Slot> = [:left_wheel, :right_wheel, :left_brake, :left_footrest, :seat]
-
-fn random_shipment(edit rng: random.Rng, chair_count: Size) -> PlanInput {
-  var input = PlanInput { chairs: [] }
-  for at in 0..chair_count {
-    lacks = varied.filter(_ => rng.below(4) == 0)
-    var sample = chair("C{at}", lacks, width: if rng.below(2) == 0 { 406 } else { 457 })
-    if rng.below(8) == 0 { sample.frame = :unsafe }
-    for slot in [Slot.left_brake, Slot.left_footrest] {
-      if rng.below(2) == 0 { continue }
-      sample = with_design(sample, slot, design => design.fitting = "other")
-      for edit mount in sample.mounts {
-        if mount.slot == slot { mount.fitting = "other" }
-      }
-    }
-
-    has_air = rng.below(2) == 0
-    for slot in wheels {
-      if has_air != (rng.below(8) == 0) {
-        sample = with_design(sample, slot, design => design.tire = :air)
-      }
-    }
-
-    input.chairs.push(sample)
-  }
-
-  for at in 0..rng.below(3) {
-    input.spares.push(spare("S{at}", varied[rng.below(varied.size)]))
-  }
-
-  input.needs[406] = rng.below(3)
-  input
-}
-
-// Whether the shelf and the other chairs have what these repairs lack. A chair that isn't repaired
-// has no tire.
-fn is_possible(input: PlanInput, tires: [Tire?]) -> Bool {
-  var loose = input.spares.map(part => part.design), wanted = List<Design>()
-  for at, sample in input.chairs {
-    if tires[at] is none {
-      loose.append(sample.parts.filter(own => varied.has(own.slot)).map(own => own.part.design))
-      continue
-    }
-
-    if sample.frame is :unsafe { return false }
-    for mount in sample.mounts {
-      if not varied.has(mount.slot) { continue }
-      var design = Design { ..samples.design_for(mount.slot, sample.width), fitting: mount.fitting }
-      if design.kind is :wheel { design.tire = tires[at] }
-      if not sample.parts.any(own => own.slot == mount.slot and own.part.design == design) {
-        wanted.push(design)
-      }
-    }
-  }
-
-  wanted.all(design => wanted.count(each => each == design) <= loose.count(each => each == design))
-}
-
-// How many needed chairs are repaired, and how many in all.
-fn worth(input: PlanInput, tires: [Tire?]) -> (Int, Int) {
-  var narrow = 0
-  for at, sample in input.chairs {
-    if tires[at] is not none and sample.width == 406 { narrow += 1 }
-  }
-
-  (min(narrow, input.needs.get(406) else 0), tires.count(tire => tire is not none))
-}
-
-fn best_worth(input: PlanInput) -> (Int, Int) {
-  choices: List<Tire?> = [none, :air, :solid]
-  var best = (0, 0)
-  for code in 0..Int(3).pow(input.chairs.size) {
-    tires = List.filled_by(input.chairs.size, at => choices[code / Int(3).pow(at) % 3])
-    if worth(input, tires) > best and is_possible(input, tires) { best = worth(input, tires) }
-  }
-
-  best
-}
+// ## Every set of repairs
 
 fn planned_tires(input: PlanInput) -> List<Tire?> {
   builds = propose(input).plan.builds
@@ -344,12 +257,6 @@ test "the model agrees that a plan is possible, and can't add a repair to it" (
       expect not is_possible(input, more)
     }
   }
-}
-
-// The tires that would let a chair keep the most of its own wheels.
-fn easiest_tires(sample: Chair) -> List<Tire> {
-  tires = sample.parts.filter(own => own.slot.kind is :wheel).map(own => own.part.design.tire)
-  Tire.all.filter(tire => 2 * tires.count(own => own == tire) >= tires.size)
 }
 
 test "the model can't make the same repairs without one of the safe donors" (seed: u32) {

@@ -56,6 +56,15 @@ pub fn chair(tag: Str, lacks: [Slot] = [], width: Millimeters = 457) -> Chair {
 
 pub fn unsafe(take sample: Chair) -> Chair { Chair { ..sample, frame: :unsafe } }
 
+pub fn with_design(take sample: Chair, slot: Slot, change: fn(edit Design)) -> Chair {
+  var changed = sample
+  for edit own in changed.parts {
+    if own.slot == slot { change(edit own.part.design) }
+  }
+
+  changed
+}
+
 // A good spare that fits this slot of a sample chair.
 pub fn spare(label: Str, slot: Slot, width: Millimeters = 457) -> Part {
   Part { label, design: design_for(slot, width), condition: :good }
