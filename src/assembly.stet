@@ -1,5 +1,5 @@
 // The parts that a committed chair has now. They start as its build sheet says.
-import ./parts { Chair, Design, Slot, Tire }
+import ./parts { Chair, Design, Slot }
 import ./plan { Pick }
 
 // `picks` has one for each filled slot, in any order. A sign-off is for just these parts, so make
@@ -33,18 +33,17 @@ pub spec fn Assembly.has_room_for(self, chair: Chair, slot: Slot, design: Design
   }
 }
 
-// Every design that this empty slot takes: smaller first, and then air before solid.
+// Every design that this empty slot takes: smaller first, and then air before solid. People read
+// this list, so it doesn't depend on which side each size was on, as the layouts' order does.
 pub fn Assembly.designs_for(self, chair: Chair, slot: Slot) -> List<Design> {
-  kind = slot.kind
-  mounts = chair.mounts.filter(mount => mount.slot.kind == kind)
-  own = mounts.first_where(mount => mount.slot == slot) else panic("a build has every mount")
-  var sizes = mounts.map(mount => mount.size).sorted_by(size => size else 0)
-  sizes.dedup()
-  tires: List<Tire?> = if kind.sizing is :diameter { [:air, :solid] } else { [none] }
-  side = if kind.is_handed { slot.side } else { none }
-  sizes
-    .flat_map(size => tires.map(tire => Design { kind, side, size, fitting: own.fitting, tire }))
-    .filter(design => @takes(chair, slot, design))
+  var designs = List<Design>()
+  for layout in chair.layouts(slot.kind) {
+    (_, design) = layout.first_where(it => it.0 == slot) else panic("a build has every mount")
+    if @takes(chair, slot, design) { designs.push(design) }
+  }
+
+  designs.sort_by(design => design.size else 0)
+  designs
 }
 
 pub type Status = stopped | short_of_parts | finished | building

@@ -94,6 +94,23 @@ pub fn Chair.takes(self, slot: Slot, design: Design) -> Bool {
     and has_size
 }
 
+// A design for each slot of one kind.
+pub type Layout = List<(Slot, Design)>
+
+// Wheels and casters have a layout for each size and tire, and the other kinds have just one. The
+// left side's size comes first, and then air before solid. Of two that are as much work, the
+// planner tries the earlier first, so another order would change its plans.
+pub fn Chair.layouts(self, kind: Kind) -> List<Layout> {
+  mounts = @mounts.filter(mount => mount.slot.kind == kind)
+  var sizes = mounts.map(mount => mount.size)
+  sizes.dedup()
+  tires: List<Tire?> = if kind.sizing is :diameter { [:air, :solid] } else { [none] }
+  sizes.flat_map(size => tires.map(tire => mounts.map(mount => {
+    side = if kind.is_handed { mount.slot.side } else { none }
+    (mount.slot, Design { kind, side, size, fitting: mount.fitting, tire })
+  })))
+}
+
 // Returns whether two wheels, or two casters, may go on opposite sides of a chair.
 pub fn Design.matches(self, other: Design) -> Bool { @size == other.size and @tire == other.tire }
 

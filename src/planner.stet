@@ -2,7 +2,7 @@
 import json { Json }
 import ./choices { Choice, Constraints }
 import ./measure { Millimeters }
-import ./parts { Chair, Design, Kind, Part, Slot, Tire }
+import ./parts { Chair, Design, Kind, Layout, Part, Slot }
 import ./plan { Build, Pick, Plan, Source }
 import ./search { Candidate, DesignId, Donor, Options, Way }
 
@@ -146,31 +146,11 @@ fn Stock.worn_among(self, parts: [Part], rules: Constraints) -> List<DesignId> {
 
 fn Stock.candidate(self, chair: Chair, rules: Constraints) -> Candidate {
   options = Kind.all.map(kind => {
-    ways = layouts(chair, kind).filter_map(layout => @way(chair, layout, rules))
+    ways = chair.layouts(kind).filter_map(layout => @way(chair, layout, rules))
     Options { kind, ways: ways.sorted_by(way => way.borrows.size) }
   })
 
   Candidate { width: chair.width, is_pinned: rules.must_repair.has(chair.tag), options }
-}
-
-// A design for each slot of one kind.
-type Layout = List<(Slot, Design)>
-
-// Wheels and casters have a layout for each size and tire, and the other kinds have just one.
-fn layouts(chair: Chair, kind: Kind) -> List<Layout> {
-  mounts = chair.mounts.filter(mount => mount.slot.kind == kind)
-  var sizes = mounts.map(mount => mount.size)
-  sizes.dedup()
-  tires: List<Tire?> = if kind.sizing is :diameter {
-    Tire.all.map(tire => some(tire))
-  } else {
-    [none]
-  }
-
-  sizes.flat_map(size => tires.map(tire => mounts.map(mount => {
-    side = if kind.is_handed { mount.slot.side } else { none }
-    (mount.slot, Design { kind, side, size, fitting: mount.fitting, tire })
-  })))
 }
 
 // Returns none if the layout calls for a design that isn't on offer, or goes against a pin.

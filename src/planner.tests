@@ -1,6 +1,7 @@
 import random
 import ./choices { OfChair, OfPart, Placement }
 import ./containers { container, most_needed, most_repairs }
+import ./parts { Tire }
 import ./repair_model { best_worth, easiest_tires, is_possible, random_shipment, varied, worth }
 import ./samples { chair, rolling, spare, unsafe, wheels, with_design }
 import ./sheets
