@@ -6,6 +6,31 @@ part of search
 // `offer` is in the order of its slots, and `worn` has those of its parts that are.
 pub data Donor { candidate: Int?, offer: List<DesignId>, worn: List<DesignId> = [] }
 
+// Keeping a safe frame whole matters more than wear, so wear comes second. It only chooses among
+// tires and donors that are otherwise as good, and choosing the donors again undoes its work.
+type DonorStep = choose_donors | avoid_wear
+
+// The search's last stage. Returns the positions of the donors to strip.
+fn Search.settle_donors(edit self, donors: [Donor], worn: [DesignId]) -> List<Int> {
+  // Repairs and moves come before frames, so the donors are chosen once no more can be gained.
+  while @use_free_parts() {}
+
+  var stripped = List<Int>(), steps_done = 0
+  while DonorStep.all.get(steps_done) is some(step) {
+    match step {
+      :choose_donors => stripped = @choose_donors(donors)
+      :avoid_wear => @avoid_wear(worn, donors, edit stripped)
+    }
+
+    // Either step may change a repair's tires, which frees parts. If those are put to use, other
+    // donors may be needed, so the steps start again. That can't go on forever, since it only
+    // happens when the score rises, no step lowers the score, and the score has a maximum.
+    steps_done = if @use_free_parts() { 0 } else { steps_done + 1 }
+  }
+
+  stripped
+}
+
 // Returns the positions of the donors to strip. Repairs may get other tires, if that saves one.
 fn Search.choose_donors(edit self, donors: [Donor]) -> List<Int> {
   var whole = @not_repaired(donors), stripped = List<Int>()
@@ -19,11 +44,11 @@ fn Search.choose_donors(edit self, donors: [Donor]) -> List<Int> {
     for design in donors[at].offer { left[design] += 1 }
   }
 
-  // Later donors may have all that an earlier one was chosen for. The most complete are spared
-  // first.
+  // Later donors may have all that an earlier one was chosen for. The most complete get the
+  // first chance to stay whole.
   stripped.sort_by(at => -donors[at].offer.size)
   var pool = @pool(left)
-  pool.spare(donors, edit stripped)
+  pool.drop_needless_donors(donors, edit stripped)
   @follow(pool)
   stripped
 }

@@ -265,10 +265,12 @@ test "the model can't make the same repairs without one of the safe donors" (see
   var rng = random.new(seed)
   input = random_shipment(edit rng, 2 + rng.below(40))
   (tires, donors) = (planned_tires(input), stripped(input))
-  for spared in input.chairs.filter(sample => sample.frame is :safe and donors.has(sample.tag)) {
+  for left_whole in input.chairs.filter(
+    sample => sample.frame is :safe and donors.has(sample.tag)
+  ) {
     var without = copy input
     for at, edit sample in without.chairs {
-      gives_parts = donors.has(sample.tag) and sample.tag != spared.tag
+      gives_parts = donors.has(sample.tag) and sample.tag != left_whole.tag
       if tires[at] is none and not gives_parts { sample.parts.clear() }
     }
 
@@ -363,8 +365,8 @@ fn add_choices(edit rng: random.Rng, edit input: PlanInput) {
 fn stripped_for_nothing(input: PlanInput) -> List<Text> {
   proposed = propose(input).plan
   moves = given_parts(input, proposed.builds).size
-  needless = chosen_donors(input, proposed).filter(spared => {
-    loose = loose_parts(input, proposed.strips.filter(donor => donor.tag != spared.tag))
+  needless = chosen_donors(input, proposed).filter(left_whole => {
+    loose = loose_parts(input, proposed.strips.filter(donor => donor.tag != left_whole.tag))
     fewest_moves(input, proposed.builds, loose) is some(fewest) and fewest <= moves
   })
 

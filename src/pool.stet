@@ -111,9 +111,10 @@ fn Pool.undo(edit self, kept: Size) {
   }
 }
 
-// Makes exchanges until the repairs move as few parts as they can in their sizes. Then no move can
-// be saved in one place to make up for doing without a part in another, so `find` needn't try that.
-fn Pool.lessen_moves(edit self) {
+// Makes exchanges until the repairs move as few parts as they can in their sizes, with just the
+// parts in the pool. Then no move can be saved in one place to make up for doing without a part in
+// another, so `find` needn't try that.
+fn Pool.trade_for_fewer_moves(edit self) {
   loop {
     before = @made.size
     for at in 0..@switches.size {
@@ -127,28 +128,33 @@ fn Pool.lessen_moves(edit self) {
 }
 
 // Leaves whole each of these donors that the repairs can do without for no more moves.
-fn Pool.spare(edit self, donors: [Donor], edit stripped: List<Int>) {
+fn Pool.drop_needless_donors(edit self, donors: [Donor], edit stripped: List<Int>) {
   // One change can allow another, so this ends with a round that finds none.
   loop {
     before = (stripped.size, @made.size)
-    var needed = Set<List<DesignId>>()
-    stripped.retain(at => not @try_without(donors[at].offer, edit needed))
-    @lessen_moves()
+    var failed_searches = Set<List<DesignId>>()
+    stripped.retain(at => not @try_without(donors[at].offer, edit failed_searches))
+    @trade_for_fewer_moves()
     if (stripped.size, @made.size) == before { return }
   }
 }
 
 // Takes these parts out, and returns true, if that costs no moves. Otherwise it changes nothing but
-// `needed`, which remembers the searches that failed.
-fn Pool.try_without(edit self, parts: [DesignId], edit needed: Set<List<DesignId>>) -> Bool {
+// `failed_searches`. Each of those is a part that the repairs couldn't do without, preceded by any
+// that had just been taken out.
+fn Pool.try_without(
+  edit self,
+  parts: [DesignId],
+  edit failed_searches: Set<List<DesignId>>,
+) -> Bool {
   if parts.any(design => @left[design] == 0 and not @giving.has(design)) { return false }
   before = @made.size
   for done, design in parts {
     // Of the parts that are already out, only the last can be of the same kind.
     pair = parts[..=done].last_items(2)
-    found = if needed.has(pair) { none } else { @find_without(design) }
+    found = if failed_searches.has(pair) { none } else { @find_without(design) }
     exchange = found else {
-      needed.add(copy pair)
+      failed_searches.add(copy pair)
       for earlier in parts[..done] { @left[earlier] += 1 }
       @undo(before)
       return false

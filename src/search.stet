@@ -2,7 +2,7 @@
 //
 // Finding the best choice is a knapsack problem. This takes the easiest repairs first, and then
 // tries giving some up for whatever their parts would allow. It finds a good answer, and not always
-// the best.
+// the best. Its last stage, in donors.stet, decides which safe frames those repairs need.
 part donors, pool, wear
 
 import random
@@ -56,16 +56,8 @@ pub fn choose(
     if trial.score > search.score { search = trial }
   }
 
-  // Each of these can free parts for the other.
-  while search.tidy() {}
-  loop {
-    var stripped = search.choose_donors(donors)
-    if search.tidy() { continue }
-    search.avoid_wear(worn, donors, edit stripped)
-    if search.tidy() { continue }
-    outcomes = List.filled_by(candidates.size, at => search.outcome(at))
-    return Decision { outcomes, stripped }
-  }
+  stripped = search.settle_donors(donors, worn)
+  Decision { outcomes: List.filled_by(candidates.size, at => search.outcome(at)), stripped }
 }
 
 // A round takes time in the square of the number of chairs, and few rounds gain anything.
@@ -162,9 +154,13 @@ fn Search.wander(edit self, lowest: Priority) {
   @skips = no_skips
 }
 
-// Gives each repair the easiest ways that there are now parts for, and returns whether that gained
-// anything.
-fn Search.tidy(edit self) -> Bool {
+// Moves each repair to the easiest ways that there are free parts for, adds any repair that's then
+// possible, and returns whether that raised the score. If it didn't, nothing has changed.
+//
+// A part is free if no repair holds it, even if its chair isn't to be stripped. So unlike
+// `Pool.trade_for_fewer_moves`, this can call for another donor, and only moves one repair at a
+// time.
+fn Search.use_free_parts(edit self) -> Bool {
   before = @score
   for at, candidate in @candidates {
     if @chosen[at] is none { continue }

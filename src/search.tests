@@ -48,18 +48,22 @@ fn needs_a_wheel(wheels: [(DesignId, Millimeters)]) -> Candidate {
 }
 
 // Whether all these chairs are repaired without the donor, if there's one part of each design.
-fn is_spared(take offer: List<DesignId>, chairs: [Candidate], designs: Size) -> Bool {
+fn stays_whole(take offer: List<DesignId>, chairs: [Candidate], designs: Size) -> Bool {
   decision = choose(chairs, List.filled(designs, 1), Map(), [Donor { candidate: none, offer }])
   decision.stripped.is_empty() and decision.outcomes.all(outcome => outcome is :repair(_))
 }
 
-test "a donor is spared though every one of 999 chairs has to take other tires" {
+test "a donor stays whole though every one of 999 chairs has to take other tires" {
   set_time_limit(120s)
-  expect is_spared([0], List.filled_by(999, at => needs_a_wheel([(at, 610), (at + 1, 610)])), 1_000)
+  expect stays_whole(
+    [0],
+    List.filled_by(999, at => needs_a_wheel([(at, 610), (at + 1, 610)])),
+    1_000,
+  )
 }
 
-test "a chair takes its other size to spare a donor, but not if other tires would do better" {
-  expect is_spared([0], [needs_a_wheel([(0, 610), (1, 559)])], 2)
+test "a chair takes its other size to keep a donor whole, but not if other tires would do better" {
+  expect stays_whole([0], [needs_a_wheel([(0, 610), (1, 559)])], 2)
   either_size = needs_a_wheel([(0, 610), (3, 559), (1, 610)])
-  expect is_spared([0, 2], [either_size, needs_a_wheel([(2, 559), (3, 559)])], 4)
+  expect stays_whole([0, 2], [either_size, needs_a_wheel([(2, 559), (3, 559)])], 4)
 }

@@ -23,7 +23,7 @@ fn Search.avoid_wear(edit self, worn: [DesignId], donors: [Donor], edit stripped
     if saved == 0 { return }
 
     // A repair that has changed its size may now do without a donor.
-    pool.spare(donors, edit stripped)
+    pool.drop_needless_donors(donors, edit stripped)
     @follow(pool)
   }
 }
