@@ -11,7 +11,7 @@ pub data Donor { candidate: Int?, offer: List<DesignId>, worn: List<DesignId> = 
 type DonorStep = choose_donors | avoid_wear
 
 // The search's last stage. Returns the positions of the donors to strip.
-fn Search.settle_donors(edit self, donors: [Donor], worn: [DesignId]) -> List<Int> {
+fn Search.settle_donors(edit self, donors: [Donor]) -> List<Int> {
   // Repairs and moves come before frames, so the donors are chosen once no more can be gained.
   while @use_free_parts() {}
 
@@ -19,7 +19,7 @@ fn Search.settle_donors(edit self, donors: [Donor], worn: [DesignId]) -> List<In
   while DonorStep.all.get(steps_done) is some(step) {
     match step {
       :choose_donors => stripped = @choose_donors(donors)
-      :avoid_wear => @avoid_wear(worn, donors, edit stripped)
+      :avoid_wear => @avoid_wear(donors, edit stripped)
     }
 
     // Either step may change a repair's tires, which frees parts. If those are put to use, other
@@ -47,7 +47,7 @@ fn Search.choose_donors(edit self, donors: [Donor]) -> List<Int> {
   // Later donors may have all that an earlier one was chosen for. The most complete get the
   // first chance to stay whole.
   stripped.sort_by(at => -donors[at].offer.size)
-  var pool = @pool(left)
+  var pool = @pool(donors, stripped)
   pool.drop_needless_donors(donors, edit stripped)
   @follow(pool)
   stripped
@@ -58,6 +58,11 @@ fn Search.not_repaired(self, donors: [Donor]) -> List<Int> {
   List.filled_by(donors.size, at => at).filter(at => {
     not (donors[at].candidate is some(candidate) and @chosen[candidate] is not none)
   })
+}
+
+// The positions of the donors that are neither repaired nor stripped.
+fn Search.left_whole(self, donors: [Donor], stripped: [Int]) -> List<Int> {
+  @not_repaired(donors).filter(at => not stripped.has(at))
 }
 
 // What would be left of each design if these donors stayed whole. It's below 0 if it's short.

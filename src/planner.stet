@@ -4,7 +4,7 @@ import ./choices { Choice, Constraints }
 import ./measure { Millimeters }
 import ./parts { Chair, Design, Kind, Layout, Part, Slot }
 import ./plan { Build, Pick, Plan, Source }
-import ./search { Candidate, DesignId, Donor, Options, Way }
+import ./search { Candidate, DesignId, Donor, Options, Supply, Way }
 
 // All that a plan depends on. The same input always gets the same plan.
 pub data PlanInput {
@@ -66,13 +66,14 @@ fn propose_once(input: PlanInput, to_follow: [Choice]) -> Proposal {
   (to_strip, undecided) = sort_donors(input.chairs, rules)
   donors = undecided.map(at => {
     offered = rules.offer(input.chairs[at])
-    offer = offered.map(part => stock.id_of(part))
-    Donor { candidate: hopeful.find(at), offer, worn: stock.worn_among(offered, rules) }
+    Donor {
+      candidate: hopeful.find(at),
+      offer: offered.map(part => stock.id_of(part)),
+      worn: offered.filter(part => part.condition is :worn).map(part => stock.id_of(part)),
+    }
   })
 
-  worn = stock.worn_among(input.spares, rules)
-    + to_strip.flat_map(at => stock.worn_among(rules.offer(input.chairs[at]), rules))
-  decision = search.choose(candidates, stock.supply, input.needs, donors, worn)
+  decision = search.choose(candidates, stock.supply, input.needs, donors)
   needed = decision.stripped.map(position => undecided[position])
   strips = (to_strip + needed).sorted().map(at => input.chairs[at])
   var repairs = Map<Int, List<Way>>()
@@ -127,21 +128,18 @@ fn obstacle_for(chair: Chair, rules: Constraints) -> Obstacle? {
 }
 
 // Counts the parts that are on offer, by design.
-type Stock { ids: Map<Design, DesignId> = Map(), supply: List<Int> = [] }
+type Stock { ids: Map<Design, DesignId> = Map(), supply: Supply = Supply {} }
 
 fn Stock.add(edit self, part: Part) {
-  id = @ids.get_or_insert(part.design, @supply.size)
-  @supply.grow_to(id + 1, 0)
-  @supply[id] += 1
+  id = @ids.get_or_insert(part.design, @supply.parts.size)
+  @supply.parts.grow_to(id + 1, 0)
+  @supply.worn.grow_to(id + 1, 0)
+  @supply.parts[id] += 1
+  if part.condition is :worn { @supply.worn[id] += 1 }
 }
 
 fn Stock.id_of(self, part: Part) -> DesignId {
   @ids.get(part.design) else panic("every part on offer was counted")
-}
-
-// The design of each of these parts that's worn, and that the planner may use.
-fn Stock.worn_among(self, parts: [Part], rules: Constraints) -> List<DesignId> {
-  parts.filter(part => part.condition is :worn and rules.allows(part)).map(part => @id_of(part))
 }
 
 fn Stock.candidate(self, chair: Chair, rules: Constraints) -> Candidate {
@@ -187,7 +185,7 @@ fn assemble(
   repairs: Map<Int, List<Way>>,
   take strips: List<Chair>,
 ) -> Plan {
-  var bins = List.filled_by(stock.supply.size, _ => List<Loose>())
+  var bins = List.filled_by(stock.ids.size, _ => List<Loose>())
   for part in input.spares {
     if rules.allows(part) { bins[stock.id_of(part)].push(Loose { part, source: :shelf }) }
   }

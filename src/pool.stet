@@ -20,6 +20,7 @@ type Exchange = List<Int>
 // The parts on the shelf and on the stripped chairs, and the repairs that borrow them.
 type Pool {
   left: List<Int>,  // How many of each design no repair borrows.
+  worn: List<Int>,  // How many of each design are worn, whether they're borrowed or not.
   max_tries: Int,
   teams: List<Team> = [],
   switches: List<Switch> = [],
@@ -32,8 +33,18 @@ type Pool {
 // chairs have different fittings on their two sides. Then no quick search can always succeed.
 const total_tries = 200_000
 
-fn Search.pool(self, take left: List<Int>) -> Pool {
-  var pool = Pool { left, max_tries: total_tries / max(@candidates.size, 1) }
+// The pool that there is if these donors are stripped, and no others.
+fn Search.pool(self, donors: [Donor], stripped: [Int]) -> Pool {
+  var pool = Pool {
+    left: @left_without(donors, @left_whole(donors, stripped)),
+    worn: copy @worn,
+    max_tries: total_tries / max(@candidates.size, 1),
+  }
+
+  for at, donor in donors {
+    if not stripped.has(at) { pool.remove_worn(donor) }
+  }
+
   var first_teams = Map<List<Loan>, Int>()
   for at, chosen in @chosen {
     for kind, way in chosen else continue {
@@ -51,6 +62,10 @@ fn Search.pool(self, take left: List<Int>) -> Pool {
   }
 
   pool
+}
+
+fn Pool.remove_worn(edit self, donor: Donor) {
+  for design in donor.worn { @worn[design] -= 1 }
 }
 
 // Gives each repair the way that it has in the pool.
@@ -133,20 +148,17 @@ fn Pool.drop_needless_donors(edit self, donors: [Donor], edit stripped: List<Int
   loop {
     before = (stripped.size, @made.size)
     var failed_searches = Set<List<DesignId>>()
-    stripped.retain(at => not @try_without(donors[at].offer, edit failed_searches))
+    stripped.retain(at => not @try_without(donors[at], edit failed_searches))
     @trade_for_fewer_moves()
     if (stripped.size, @made.size) == before { return }
   }
 }
 
-// Takes these parts out, and returns true, if that costs no moves. Otherwise it changes nothing but
-// `failed_searches`. Each of those is a part that the repairs couldn't do without, preceded by any
-// that had just been taken out.
-fn Pool.try_without(
-  edit self,
-  parts: [DesignId],
-  edit failed_searches: Set<List<DesignId>>,
-) -> Bool {
+// Takes this donor's parts out, and returns true, if that costs no moves. Otherwise it changes
+// nothing but `failed_searches`. Each of those is a part that the repairs couldn't do without,
+// preceded by the one that had just been taken out, if there was one.
+fn Pool.try_without(edit self, donor: Donor, edit failed_searches: Set<List<DesignId>>) -> Bool {
+  parts = donor.offer
   if parts.any(design => @left[design] == 0 and not @giving.has(design)) { return false }
   before = @made.size
   for done, design in parts {
@@ -164,6 +176,7 @@ fn Pool.try_without(
     @left[design] -= 1
   }
 
+  @remove_worn(donor)
   true
 }
 

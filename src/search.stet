@@ -12,6 +12,10 @@ import ./parts { Kind, Slot }
 // A position in the supply.
 pub type DesignId = Size
 
+// How many parts there are of each design, on the shelf or on a chair that may be stripped, and how
+// many of those are worn.
+pub data Supply { parts: List<Int> = [], worn: List<Int> = [] }
+
 // One way to give a chair all its parts of one kind. `uses` has what it borrows, and also the parts
 // that the chair came with, since no other chair can have those once it's to be repaired.
 // `size` is that of the parts that it ends up with.
@@ -28,20 +32,18 @@ pub type Outcome = repair(List<Way>) | short_of(List<Kind>)
 // An outcome for each candidate, and the positions of the donors to strip.
 pub data Decision { outcomes: List<Outcome>, stripped: List<Int> }
 
-// `supply` counts the parts of each design, wherever they are, and `needs` counts the chairs that
-// are wanted in each width. `worn` has the worn parts on the shelf, and on the chairs that are sure
-// to be stripped.
+// `needs` counts the chairs that are wanted in each width.
 pub fn choose(
   candidates: [Candidate],
-  supply: [Int],
+  supply: Supply,
   needs: Map<Millimeters, Int>,
   donors: [Donor] = [],
-  worn: [DesignId] = [],
 ) -> Decision {
   var search = Search {
     candidates,
     order: List.filled_by(candidates.size, at => at).sorted_by(at => candidates[at].least_work()),
-    free: copy supply,
+    free: supply.parts,
+    worn: supply.worn,
     unmet: needs,
     chosen: List.filled_by(candidates.size, _ => none),
   }
@@ -56,7 +58,7 @@ pub fn choose(
     if trial.score > search.score { search = trial }
   }
 
-  stripped = search.settle_donors(donors, worn)
+  stripped = search.settle_donors(donors)
   Decision { outcomes: List.filled_by(candidates.size, at => search.outcome(at)), stripped }
 }
 
@@ -85,6 +87,7 @@ type Search {
   candidates: [Candidate],
   order: List<Int>,
   free: List<Int>,
+  worn: [Int],                   // This is as in the Supply, whether the parts are free or not.
   unmet: Map<Millimeters, Int>,  // This goes below 0 once a width has more repairs than it needs.
   chosen: List<List<Way>?>,
   score: Score = Score {},

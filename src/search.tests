@@ -1,3 +1,5 @@
+fn all_good(counts: [Int]) -> Supply { Supply { parts: counts, worn: counts.map(_ => 0) } }
+
 // A chair that needs one part of each of these designs, and has borrowed `work` of them.
 fn candidate(designs: [DesignId], work: Size = 0, width: Millimeters = 457) -> Candidate {
   way = Way { uses: copy designs, borrows: designs[..work].map(design => (Slot.seat, design)) }
@@ -9,7 +11,8 @@ fn repaired(
   supply: [Int],
   needs: [(Millimeters, Int)] = [],
 ) -> List<Bool> {
-  choose(candidates, supply, Map.of_pairs(needs)).outcomes.map(outcome => outcome is :repair(_))
+  choose(candidates, all_good(supply), Map.of_pairs(needs)).outcomes
+    .map(outcome => outcome is :repair(_))
 }
 
 test "of two chairs that want one part, the one that's less work gets it" {
@@ -35,7 +38,7 @@ test "a chair changes its tires if that lets another be repaired" {
 }
 
 test "a chair that's left out says what it's short of" {
-  expect choose([candidate([0, 0])], [1], Map()).outcomes == [:short_of([:seat])]
+  expect choose([candidate([0, 0])], all_good([1]), Map()).outcomes == [:short_of([:seat])]
 }
 
 // A chair that needs one wheel, of any of these designs and sizes.
@@ -49,7 +52,8 @@ fn needs_a_wheel(wheels: [(DesignId, Millimeters)]) -> Candidate {
 
 // Whether all these chairs are repaired without the donor, if there's one part of each design.
 fn stays_whole(take offer: List<DesignId>, chairs: [Candidate], designs: Size) -> Bool {
-  decision = choose(chairs, List.filled(designs, 1), Map(), [Donor { candidate: none, offer }])
+  supply = all_good(List.filled(designs, 1))
+  decision = choose(chairs, supply, Map(), [Donor { candidate: none, offer }])
   decision.stripped.is_empty() and decision.outcomes.all(outcome => outcome is :repair(_))
 }
 

@@ -2,18 +2,13 @@
 // frames have been settled without regard to wear, and nothing here makes those worse.
 part of search
 
-// `worn` has the worn parts that are there whichever donors are stripped.
-fn Search.avoid_wear(edit self, worn: [DesignId], donors: [Donor], edit stripped: List<Int>) {
+fn Search.avoid_wear(edit self, donors: [Donor], edit stripped: List<Int>) {
   loop {
-    var whole = @not_repaired(donors).filter(at => not stripped.has(at))
-    var pool = @pool(@left_without(donors, whole))
-    var worn_counts = List.filled(@free.size, 0)
-    for design in worn + stripped.flat_map(at => donors[at].worn) { worn_counts[design] += 1 }
-
-    var saved = pool.switch_to_good(List.filled_by(pool.switches.size, at => at), worn_counts)
+    var whole = @left_whole(donors, stripped), pool = @pool(donors, stripped)
+    var saved = pool.switch_to_good(List.filled_by(pool.switches.size, at => at))
     for edit at in stripped {
       for edit twin in whole {
-        if pool.try_twin(donors[at], donors[twin], edit worn_counts) {
+        if pool.try_twin(donors[at], donors[twin]) {
           swap(edit at, edit twin)
           saved += 1
         }
@@ -29,17 +24,17 @@ fn Search.avoid_wear(edit self, worn: [DesignId], donors: [Donor], edit stripped
 }
 
 // How many worn parts of this design are borrowed, if `more` are taken. Good ones go first.
-fn Pool.worn_in_use(self, design: DesignId, worn_counts: [Int], more: Int = 0) -> Int {
-  max(worn_counts[design] - @left[design] + more, 0)
+fn Pool.worn_in_use(self, design: DesignId, more: Int = 0) -> Int {
+  max(@worn[design] - @left[design] + more, 0)
 }
 
 // Makes each of these switches for as long as it saves worn parts, and returns how many it saved.
-fn Pool.switch_to_good(edit self, switches: [Int], worn_counts: [Int]) -> Int {
+fn Pool.switch_to_good(edit self, switches: [Int]) -> Int {
   var total = 0
   for at in switches {
     while @can_make(at) {
       saved = @switches[at].takes.sum(((design, count)) => {
-        @worn_in_use(design, worn_counts) - @worn_in_use(design, worn_counts, more: count)
+        @worn_in_use(design) - @worn_in_use(design, more: count)
       })
 
       if saved <= 0 { break }
@@ -53,37 +48,32 @@ fn Pool.switch_to_good(edit self, switches: [Int], worn_counts: [Int]) -> Int {
 
 // Puts the twin's parts in place of the donor's, and returns true, if they differ only in wear and
 // fewer worn parts are then borrowed. Otherwise it changes nothing.
-fn Pool.try_twin(edit self, donor: Donor, twin: Donor, edit worn_counts: List<Int>) -> Bool {
+fn Pool.try_twin(edit self, donor: Donor, twin: Donor) -> Bool {
   if twin.offer != donor.offer or twin.worn == donor.worn or donor.worn.is_empty() { return false }
   before = @made.size
-  var saved = @replace_worn(donor.worn, twin.worn, edit worn_counts)
+  var saved = @replace_worn(donor.worn, twin.worn)
   for design in donor.offer {
-    if @giving.get(design) is some(giving) { saved += @switch_to_good(giving, worn_counts) }
-    if @taking.get(design) is some(taking) { saved += @switch_to_good(taking, worn_counts) }
+    if @giving.get(design) is some(giving) { saved += @switch_to_good(giving) }
+    if @taking.get(design) is some(taking) { saved += @switch_to_good(taking) }
   }
 
   if saved > 0 { return true }
   @undo(before)
-  _ = @replace_worn(twin.worn, donor.worn, edit worn_counts)
+  _ = @replace_worn(twin.worn, donor.worn)
   false
 }
 
 // Changes which of the pool's parts are worn, and returns how many fewer of those are borrowed.
-fn Pool.replace_worn(
-  self,
-  before: [DesignId],
-  after: [DesignId],
-  edit worn_counts: List<Int>,
-) -> Int {
+fn Pool.replace_worn(edit self, before: [DesignId], after: [DesignId]) -> Int {
   var saved = 0
   for design in before {
-    if @worn_in_use(design, worn_counts) > 0 { saved += 1 }
-    worn_counts[design] -= 1
+    if @worn_in_use(design) > 0 { saved += 1 }
+    @worn[design] -= 1
   }
 
   for design in after {
-    worn_counts[design] += 1
-    if @worn_in_use(design, worn_counts) > 0 { saved -= 1 }
+    @worn[design] += 1
+    if @worn_in_use(design) > 0 { saved -= 1 }
   }
 
   saved
