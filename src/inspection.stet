@@ -1,7 +1,8 @@
 // Reads the sheets that volunteers upload: one kind for chairs, and one for spares.
-import ./measure { Millimeters }
+import ./measure { Millimeters, width_range }
+import ./part_columns { Entry }
 import ./parts { Attached, Chair, Frame, Mount, Part, Side, Slot }
-import ./sheet_rows { Entry, Problem, Row, bad_sheet, for_each_row, width_range }
+import ./sheet_rows { Problem, Row, bad_sheet, for_each_row }
 
 // Sheets that have been read. Their types carry what's known of their labels into the change that
 // saves them.
@@ -75,7 +76,7 @@ fn agree<T: Equal>(edit known: T?, take value: T, row: Row, column: Str) {
 }
 
 fn Findings.add_part(edit self, row: Row) {
-  entry = row.entry()
+  entry = Entry.read(row)
   slots = entry.slots()
   if slots.is_empty() { fail row.problem("side", "is needed for a {entry.kind}") }
   for slot in slots {
@@ -149,7 +150,7 @@ fn read_spare(row: Row) -> Part {
   claim if succeeds { parts.is_code(result.label) }
 
   label = row.code("label")
-  entry = row.entry()
+  entry = Entry.read(row)
   condition = entry.wear() else fail row.problem("condition", "must be good or worn for a spare")
   if entry.kind.is_handed and entry.sides.size != 1 {
     fail row.problem("side", "must be left or right for a spare {entry.kind}")

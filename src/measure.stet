@@ -7,6 +7,8 @@ pub type Millimeters = Int where 1 <= it <= 2_000
 // missing one.
 pub data Range { low: Millimeters, high: Millimeters }
 
+pub const width_range = Range { low: 200, high: 770 }
+
 pub type MeasureError = unreadable | needs_unit | out_of_range
 
 type Amount = Decimal(4)

@@ -6,9 +6,8 @@ import json { Json }
 import server/http { Request, Response, SignedIn, Staff }
 import server/verbs { Verbs }
 import ./inspection { SpareSheet }
-import ./measure { Millimeters }
+import ./measure { Millimeters, width_range }
 import ./parts { Part }
-import ./sheet_rows { width_range }
 import ./state { ChairCount, database, State }
 import ./uploads
 
