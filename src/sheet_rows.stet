@@ -4,6 +4,7 @@ import json { Json }
 import unicode
 import ./measure { Millimeters, Range }
 import ./parts
+import ./stray_quotes { QuoteCheck, line_breaks }
 
 // `row` is the number that a spreadsheet shows.
 pub data Problem is Json { row: Int?, column: Text?, message: Text }
@@ -14,7 +15,7 @@ pub data BadSheet { problems: List<Problem> }
 const max_problems = 100
 const max_columns = 100
 const max_name_chars = 60
-const line_breaks = ascii_set("\r\n")
+const stray_quote: Str = "has a quote or a ditto mark that runs on to a later row"
 
 pub fn bad_sheet(take problems: List<Problem>) -> BadSheet {
   problems.truncate(max_problems)
@@ -26,6 +27,21 @@ pub type Row { reader: read csv.Reader }
 // Calls `read_row` on each row that isn't blank. If it fails on any, this fails with their
 // problems.
 pub fn for_each_row(bytes: [u8], needed_columns: [Str], read_row: fn(Row) fails Problem) {
+  (text, separator) = decode(bytes)
+  var reading = Reading { quotes: QuoteCheck(separator) }
+  {
+    var reader = csv.named_reader(text, separator, max_columns)
+    reading.read_header(edit reader, needed_columns)
+    if reading.problems.is_empty() { reading.read_rows(edit reader, read_row) }
+  } catch e {
+    reading.add_problem(reading.row_at(e.line), "{e.kind.message()}")
+  }
+
+  if not reading.problems.is_empty() { fail bad_sheet(reading.problems) }
+}
+
+// Returns the sheet as strict CSV, and its separator.
+fn decode(bytes: [u8]) -> (Text, csv.Separator) {
   sent = bytes.utf8() else fail bad_sheet([
     Problem { row: none, column: none, message: "isn't UTF-8 text, so save it as CSV UTF-8" },
   ])
@@ -35,73 +51,47 @@ pub fn for_each_row(bytes: [u8], needed_columns: [Str], read_row: fn(Row) fails 
   separator = csv.guess_separator(first_line else "")
 
   // An inch mark is a quote, which people don't escape.
-  text = csv.repair(sent, separator, csv.Leniency { quotes: :allow_bare, allow_lone_cr: true })
-  var problems = List<Problem>(), breaks_in_cells = 0
-  {
-    var reader = csv.named_reader(text, separator, max_columns)
-    breaks_in_cells += reader.names.sum(name => name.count("\n"))
-    if hides_rows(reader.names, separator) { problems.push(open_quote(1)) }
+  leniency = csv.Leniency { quotes: :allow_bare, allow_lone_cr: true }
+  (csv.repair(sent, separator, leniency), separator)
+}
 
-    // A header that runs on into a row may gain columns. A row on one line rules that out.
-    var is_header_in_doubt = could_be_two_rows(reader.names, separator, needed_columns.size)
-    reader.rename_columns(name => measure.plain(name))
-    for column in needed_columns {
-      if not reader.names.has(column) {
-        problems.push(Problem { row: 1, column, message: "is missing from the header" })
-      }
+// What has been found in a sheet so far.
+type Reading { quotes: QuoteCheck, problems: List<Problem> = [], breaks_in_cells: Int = 0 }
+
+fn Reading.read_header(edit self, edit reader: csv.Reader, needed_columns: [Str]) {
+  @count_breaks(reader.names)
+  if @quotes.refuses_header(reader.names, needed_columns.size) { @add_problem(1, stray_quote) }
+  reader.rename_columns(name => measure.plain(name))
+  for column in needed_columns {
+    if not reader.names.has(column) {
+      @problems.push(Problem { row: 1, column, message: "is missing from the header" })
     }
+  }
+}
 
-    has_header = problems.is_empty()
-    while has_header and problems.size < max_problems and reader.next() {
-      breaks_in_cells += reader.row.sum(cell => cell.count("\n"))
-      if is_header_in_doubt and not reader.row.any(has_lines) { is_header_in_doubt = false }
-      if hides_rows(reader.row, separator) {
-        problems.push(open_quote(reader.row_number))
-      } else if not reader.row.all(cell => cell.is_blank()) {
-        read_row(Row { reader }) catch problem { problems.push(problem) }
-      }
+fn Reading.read_rows(edit self, edit reader: csv.Reader, read_row: fn(Row) fails Problem) {
+  while @problems.size < max_problems and reader.next() {
+    @count_breaks(reader.row)
+    if @quotes.refuses_row(reader.row) {
+      @add_problem(reader.row_number, stray_quote)
+    } else if not reader.row.all(cell => cell.is_blank()) {
+      read_row(Row { reader }) catch problem { @problems.push(problem) }
     }
-
-    if is_header_in_doubt and problems.is_empty() { problems.push(open_quote(1)) }
-  } catch e {
-    row = e.line - breaks_in_cells
-    problems.push(Problem { row, column: none, message: "{e.kind.message()}" })
   }
 
-  if not problems.is_empty() { fail bad_sheet(problems) }
+  if @problems.is_empty() and @quotes.is_header_in_doubt { @add_problem(1, stray_quote) }
 }
 
-// A quote that starts a cell, such as a ditto mark, runs on to the next one, even in a later row.
-// If that's in the same column, the cell holds a whole row's separators. With more stray quotes,
-// several cells may share them.
-fn hides_rows(cells: [Text], separator: csv.Separator) -> Bool {
-  cells.any(cell => has_lines(cell) and separators_in(cell, separator) >= cells.size - 1)
-    or could_be_two_rows(cells, separator, cells.size)
+fn Reading.add_problem(edit self, row: Int, message: Str) {
+  @problems.push(Problem { row, column: none, message })
 }
 
-// Whether a line break in these cells has this many columns on each side, if quotes are ignored.
-fn could_be_two_rows(cells: [Text], separator: csv.Separator, columns: Int) -> Bool {
-  if not cells.any(has_lines) { return false }
-  typed = cells.join("{Char(separator)}")
-  total = separators_in(typed, separator)
-  var before = 0
-  for byte in typed.bytes {
-    if byte == separator { before += 1 }
-    if line_breaks.has(byte) and min(before, total - before) >= columns - 1 { return true }
-  }
-
-  false
+fn Reading.count_breaks(edit self, cells: [Text]) {
+  @breaks_in_cells += cells.sum(cell => cell.count("\n"))
 }
 
-fn has_lines(cell: Str) -> Bool { cell.find_in(line_breaks) is not none }
-
-fn separators_in(text: Str, separator: csv.Separator) -> Int {
-  text.bytes.count(byte => byte == separator)
-}
-
-fn open_quote(row: Int) -> Problem {
-  Problem { row, column: none, message: "has a quote or a ditto mark that runs on to a later row" }
-}
+// The parser's failures give a line of the file, but a spreadsheet shows a row as one line.
+fn Reading.row_at(self, line: Int) -> Int { line - @breaks_in_cells }
 
 pub fn Row.number(self) -> Int { @reader.row_number }
 
