@@ -1,6 +1,6 @@
-// The stored data, and the rules that every change to it has to pass. There's one workshop, and
-// everyone who is signed in may see all of it.
-part bench_actions, bench_proofs, committing, history, labels
+// The stored data. rules.stet has the rules that every change to it has to pass. There's one
+// workshop, and everyone who is signed in may see all of it.
+part bench_actions, bench_proofs, committing, history, labels, rules
 
 import server/saved_state { Tx }
 import server/store
@@ -80,176 +80,36 @@ pub const database = saved_state.Database<State>.new()
 pub State is saved_state.Stored {
   keeps_members = true
 
+  // The numbers are those of the rules in NOTES.md. Rules 1 to 4 are also checked of each plan, in
+  // plan.stet. Rule 11 is claimed of `withdraw_failure`, 12 is in stray_quotes.stet, and 13 is in
+  // donors.stet.
   fn rules(before: State, after: State, edit tx: Tx) {
-    // A new table won't compile until it's listed here.
-    State {
-      shipments,
-      chairs,
-      spares,
-      needs,
-      choices,
-      fates,
-      homes,
-      orders,
-      assemblies,
-      failures,
-    } = after
+    // Unsafe frames
+    unsafe_frames_stay_unsafe(before, after, edit tx)      // 4
+    only_safe_frames_are_repaired(before, after, edit tx)  // 4
+    only_unsafe_frames_are_stopped(before, after, edit tx)
 
-    stays_unsafe = chairs.all_changes(before.chairs, (_, old_chair, new_chair) => {
-      old_chair?.frame != :unsafe or new_chair?.frame == :unsafe
-    })
+    // Commits and the shelf
+    commits_are_final(before, after, edit tx)              // 1 and 2
+    used_parts_are_off_the_shelf(before, after, edit tx)   // 1 and 6
+    the_shelf_follows_new_orders(before, after, edit tx)   // 6
+    rejected_parts_go_in_no_chair(before, after, edit tx)  // 8
 
-    kept_stays_unsafe = tx.keeps_rule("a frame that's marked unsafe stays so", stays_unsafe)
-    proved require kept_stays_unsafe
+    // The bench
+    only_unstopped_repairs_are_worked_on(before, after, edit tx)  // 4
+    builds_have_only_their_own_parts(before, after, edit tx)      // 1 and 10
+    failed_parts_leave_their_builds(before, after, edit tx)       // 10
+    withdrawn_failures_go_back(before, after, edit tx)            // 10
+    sign_offs_are_for_the_fitted_parts(before, after, edit tx)    // 9
 
-    is_safe = fates.all_changes(before.fates, (key, _, fate) => {
-      fate != :repaired or chairs.get(key)?.frame == :safe
-    })
-      and chairs.all_changes(before.chairs, (key, _, chair) => {
-        fates.get(key) != :repaired or chair?.frame == :safe
-      })
-
-    kept_is_safe = tx.keeps_rule("only a safe frame is repaired", is_safe)
-    proved require kept_is_safe
-
-    has_cause = fates.all_changes(before.fates, (key, old_fate, fate) => {
-      fate != :stopped or (old_fate == :repaired and chairs.get(key)?.frame == :unsafe)
-    })
-
-    kept_has_cause = tx.keeps_rule("only the repair of an unsafe frame is stopped", has_cause)
-    proved require kept_has_cause
-
-    // So a part has one home, and a chair that was repaired isn't stripped later. The one change
-    // that's allowed is that a frame is found unsafe, which stops its repair.
-    is_final = homes.all_old_rows(before.homes, _ => false)
-      and fates.all_changes(
-        before.fates,
-        (_, old_fate, fate) => old_fate is none or fate == :stopped,
-      )
-      and orders.all_old_rows(before.orders, _ => false)
-      and chairs.all_changes(before.chairs, (key, old_chair, chair) => {
-        not before.fates.has(key)
-          or (old_chair is some(was) and chair == Chair { ..was, frame: :unsafe })
-      })
-
-    kept_is_final = tx.keeps_rule("what's committed is final", is_final)
-    proved require kept_is_final
-
-    is_in_one_place = spares.all_changes(before.spares, (label, _, spare) => {
-      spare is none or not homes.has(label)
-    }) and homes.all_changes(before.homes, (label, _, _) => not spares.has(label))
-
-    kept_one_place = tx.keeps_rule("a part that's in a chair isn't on the shelf", is_in_one_place)
-    proved require kept_one_place
-
-    follows_orders = orders.all_changes(before.orders, (_, _, order) => {
-      paperwork = (order else return true).sheets
-      paperwork.spares_used.all(part => before.spares.get(part.label) == part)
-        and paperwork.spares_used.all(part => not spares.has(part.label))
-        and paperwork.spares_added.all(part => spares.get(part.label) == part)
-    })
-
-    kept_follows_orders = tx.keeps_rule("the shelf changes as a new order says", follows_orders)
-    proved require kept_follows_orders
-
-    is_under_way = assemblies.all_changes(before.assemblies, (key, _, now) => {
-      now is not none and fates.get(key) == :repaired
-    })
-
-    kept_under_way = tx.keeps_rule("only a repair that isn't stopped is worked on", is_under_way)
-    proved require kept_under_way
-
-    is_sound = assemblies.all_changes(before.assemblies, (key, was, now) => {
-      it = now else return true
-      if not it.is_signed_off { return true }
-      (was is none or was?.picks == it.picks)
-        and chairs.get(key) is some(chair)
-        and Build.of(chair, it.picks) is not none
-    })
-
-    kept_is_sound = tx.keeps_rule("a sign-off is for sound parts that were already there", is_sound)
-    proved require kept_is_sound
-
-    // A volunteer can add shipments, chairs and spares, correct an inspection, stop a repair, and
-    // report a failure.
-    only_records = chairs.all_changes(before.chairs, (_, _, chair) => chair is not none)
-      and spares.all_old_rows(before.spares, _ => false)
-      and needs.all_changes(before.needs, (_, _, _) => false)
-      and choices.all_changes(before.choices, (_, _, _) => false)
-      and fates.all_changes(before.fates, (_, _, fate) => fate == :stopped)
-      and homes.all_changes(before.homes, (_, _, _) => false)
-      and orders.all_changes(before.orders, (_, _, _) => false)
-      and assemblies.all_changes(before.assemblies, (_, _, now) => now?.is_signed_off == false)
-      and failures.all_old_rows(before.failures, _ => false)
-    is_permitted = only_records or tx.role >= mechanic_role
-    kept_is_permitted = tx.keeps_rule("only the head mechanic decides", is_permitted)
-    proved require kept_is_permitted
-
-    tx.guard_rule(
-      "a part that any shipment rejects goes in no chair",
-      homes.all_changes(before.homes, (label, _, _) => not before.is_rejected(label)),
-    )
-
-    tx.guard_rule(
-      "a build only has parts that are recorded as its own, and haven't failed",
-      assemblies.all_changes(before.assemblies, (key, _, now) => {
-        (now else return true).picks.all(pick => {
-          homes.get(pick.part.label) == Home { shipment: key.0, chair: key.1 }
-            and not failures.has(pick.part.label)
-        })
-      }),
-    )
-
-    tx.guard_rule(
-      "a failed part leaves its build, and its failure isn't altered",
-      failures.all_changes(before.failures, (label, old_failure, failure) => {
-        home = (failure else return true).home
-        old_failure is none
-          and homes.get(label) == home
-          and assemblies.get((home.shipment, home.chair)) is some(now)
-          and not now.has(label)
-      }),
-    )
-
-    is_back = failures.all_old_rows(before.failures, failure => {
-      assemblies.get((failure.home.shipment, failure.home.chair)) is some(now)
-        and now.pick_in(failure.slot)?.part == failure.part
-    })
-
-    kept_is_back =
-      tx.keeps_rule("a withdrawn failure's part is back in the slot that it left", is_back)
-    proved require kept_is_back
-
-    // A request may go over these limits, and then gets 409 and the message.
-    tx.guard_rule(
-      "a shipment has at most 1,000 chairs",
-      chairs.all_changes(before.chairs, ((code, _), _, _) => chairs.count_under(code) <= 1_000),
-      message: "A shipment can have at most 1,000 chairs.",
-    )
-
-    tx.guard_rule(
-      "there are at most 1,000 shipments",
-      shipments.size() <= 1_000,
-      message: "There are too many shipments.",
-    )
-
-    tx.guard_rule(
-      "the shelf has at most 50,000 spares",
-      spares.size() <= 50_000,
-      message: "The shelf can have at most 50,000 spares.",
-    )
-
-    tx.guard_rule(
-      "a shipment has at most 2,000 choices",
-      choices.all_changes(before.choices, ((code, _), _, _) => choices.count_under(code) <= 2_000),
-      message: "A shipment can have at most 2,000 choices.",
-    )
+    only_the_head_mechanic_decides(before, after, edit tx)  // 5, 9 and 10
+    sizes_stay_within_limits(before, after, edit tx)
 
     // These are about every row, so they're only proved, and never run.
     if not tx.skips_proof {
-      proved require if before.is_labeled() { after.is_labeled() }
-      proved require if before.agrees_with_orders() { after.agrees_with_orders() }
-      proved require if before.is_valid() { after.agrees_with_bench() }
+      proved require if before.is_labeled() { after.is_labeled() }                  // 7
+      proved require if before.agrees_with_orders() { after.agrees_with_orders() }  // 1, 2 and 4
+      proved require if before.is_valid() { after.agrees_with_bench() }             // 1, 9 and 10
     }
   }
 }
