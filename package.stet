@@ -6,5 +6,5 @@ limits src/main.stet
   may read $BACKUP_SENT
   // `including` lets an operator link a subfolder to another disk, which they name in MORE_DATA.
   may edit ($DATA or data) including $MORE_DATA
-  // Every route has to be proved to keep the rules in src/state.stet.
+  // Every route has to be proved to keep the rules in src/rules.stet.
   nobody may use saved_state.Tx.skip_proof
