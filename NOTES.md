@@ -34,7 +34,7 @@ Sheets:
 - A heading may have several lines. But if it could be two rows that have run together, the sheet is refused unless one of its rows is on a single line.
 - A refused sheet doesn't even save "unsafe". That frame can be planned and committed until the sheet is accepted, or it's marked by its own route. A 422, or a 409 for going over a limit, doesn't name the sheet's unsafe frames.
 - `replace` replaces the whole of each chair that's on the sheet. So a single row that only marks a chair unsafe also erases its parts, and the reply doesn't say so.
-- A sheet may be sent again, unless it calls a frame safe that has been marked unsafe since. Any of its spares that were deleted then come back to the shelf. A deleted part from a chair can only come back under a new label.
+- Sending a sheet again changes nothing, except that any of its spares that were deleted come back to the shelf. It's refused if it calls a frame safe that has been marked unsafe since. A deleted part from a chair can only come back under a new label.
 
 Plans:
 - A plan aims first for the pinned repairs, then for needed widths up to the number needed, then for the most repairs, and then for the fewest parts moved. Needs don't decide which of the other chairs are stripped.
@@ -52,14 +52,14 @@ Pins and rejections:
 - A choice stays when its chair or part is corrected or removed, and applies to the next one that has that tag or label.
 
 After a commit:
-- A commit can't be undone, and its chairs' inspections can't be corrected. Their frames can be marked unsafe, but only by that route, and not by a sheet.
+- A commit can't be undone, and its chairs' inspections can't be corrected. Their frames can be marked unsafe, but only by the `unsafe` route, and not by a sheet.
 - A commit lowers the needs by the chairs that it repairs. The chairs that it leaves alone wait for a later plan in the same shipment, where earlier rejections still apply.
 - A stopped chair stays stopped, is never stripped, and still counts against the needs. Its parts, whether planned or replacements, stay off the shelf and out of every plan.
 
 At the bench:
 - Only a failure empties a slot. To change a chair to the other kind of tire, its good wheel has to be reported too.
 - A failure removes any sign-off, and withdrawing it doesn't bring that back. It's withdrawn in the build where it was reported, and the part can then be reported again.
-- A failure, a replacement or a sign-off may be repeated, and a chair that's been signed off since stays so. A stopped build refuses even a repeat.
+- Repeating a failure, a replacement or a sign-off changes nothing, so a chair that's been signed off since stays so. A stopped build refuses even a repeat.
 - A failed part's stripping line reads "Failed: discard" even if the part went by way of the shelf to another order or shipment. A build sheet that shelved it reads "Take off, and discard".
 
 Limits:
